@@ -1,0 +1,34 @@
+// The ordinary things that go around the street.
+
+// No kind of thing has more copies than this.
+pub const most_copies = 10
+
+// `copies` is how many are dealt in a year, and `joy` is the points for enjoying one.
+pub table Kind | label: Str       | plural: Str       | copies: Int | joy: Int {
+  ticket_stub  | "Ticket stub"    | "ticket stubs"    | 10          | 110
+  comic        | "Comic book"     | "comic books"     | 9           | 130
+  lunch_box    | "Lunch box"      | "lunch boxes"     | 9           | 100
+  ball_card    | "Baseball card"  | "baseball cards"  | 8           | 80
+  mixtape      | "Mixtape"        | "mixtapes"        | 8           | 120
+  soda         | "Orange soda"    | "orange sodas"    | 7           | 90
+  yo_yo        | "Yo-yo"          | "yo-yos"          | 6           | 70
+  snapshot     | "Snapshot"       | "snapshots"       | 5           | 60
+  robot        | "Tin robot"      | "tin robots"      | 5           | 120
+  plate        | "Souvenir plate" | "souvenir plates" | 5           | 30
+  skate        | "Roller skate"   | "roller skates"   | 4           | 140
+  teddy        | "Teddy bear"     | "teddy bears"     | 4           | 80
+}
+
+claim every kind: Kind { 2 <= kind.copies <= most_copies and kind.joy > 0 }
+
+// What becomes of a thing that someone picks. There's no third way.
+pub type Fate = enjoyed | buried
+
+// Every copy of every kind, in the table's order.
+pub fn all_things() -> List<Kind> {
+  claim every kind: Kind { result.count(thing => thing == kind) == kind.copies }
+
+  Kind.all.flat_map(kind => List.filled(kind.copies, kind))
+}
+
+expect all_things().size == 80
