@@ -24,11 +24,19 @@ claim every kind: Kind { 2 <= kind.copies <= most_copies and kind.joy > 0 }
 // What becomes of a thing that someone picks. There's no third way.
 pub type Fate = enjoyed | buried
 
+// The extra points for enjoying a thing while it's the season's craze.
+pub const craze_bonus = 50
+
+pub fn joy_of(kind: Kind, craze: Kind) -> Int {
+  kind.joy + if kind == craze { craze_bonus } else { 0 }
+}
+
 // Every copy of every kind, in the table's order.
 pub fn all_things() -> List<Kind> {
+  claim result.size == 80
   claim every kind: Kind { result.count(thing => thing == kind) == kind.copies }
 
   Kind.all.flat_map(kind => List.filled(kind.copies, kind))
 }
 
-expect all_things().size == 80
+expect joy_of(:yo_yo, :yo_yo) == 120 and joy_of(:yo_yo, :comic) == 70

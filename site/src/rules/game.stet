@@ -1,0 +1,131 @@
+// The draft itself: what's left in each pack, and what became of every pick.
+import ./calendar { Seat, Turn, pack_count, pack_held, pack_size, seat_count, turn_count }
+import ./deal { Deal, copies_in }
+import ./things { Fate, Kind }
+
+pub data Choice { kind: Kind, fate: Fate }
+
+// `pack` is what the neighbor was holding, including the thing that they took.
+pub data Pick { turn: Turn, seat: Seat, pack: List<Kind>, kind: Kind, fate: Fate }
+
+pub type Game {
+  pub readonly deal: Deal,
+  pub readonly packs: List<List<Kind>>,
+  pub readonly picks: List<Pick>,
+  pub readonly turns_played: Int,
+}
+  claim 0 <= @turns_played <= turn_count and @packs.size == pack_count
+  // Each neighbor has made exactly one pick on each turn.
+  claim @picks.size == @turns_played * seat_count
+  claim every i, pick in @picks {
+    pick.turn == i / seat_count and Int(pick.seat) == i % seat_count
+  }
+  claim every number, pack in @packs { pack.size == things_left(number, @turns_played) }
+  // Each copy is in one place: it's still in a pack, or it was enjoyed, or it was buried.
+  claim every kind: Kind { accounted_for(@packs, @picks, kind) == kind.copies }
+
+spec fn things_left(pack_number: Int, turns_played: Int) -> Int {
+  min(max((pack_number / seat_count + 1) * pack_size - turns_played, 0), pack_size)
+}
+
+spec fn accounted_for(packs: [List<Kind>], picks: [Pick], kind: Kind) -> Int {
+  copies_in(packs, kind)
+    + picks.count(pick => pick.kind == kind and pick.fate == :enjoyed)
+    + picks.count(pick => pick.kind == kind and pick.fate == :buried)
+}
+
+pub fn Game.new(take deal: Deal) -> Game {
+  Game { packs: deal.packs, deal, picks: [], turns_played: 0 }
+}
+
+pub fn Game.is_over(self) -> Bool { @turns_played == turn_count }
+
+// The pack that a neighbor has to pick from now.
+pub fn Game.hand(self, seat: Seat) -> [Kind] {
+  claim result.is_empty() == @is_over()
+
+  if @is_over() { [] } else { @packs[pack_held(@turns_played, seat)] }
+}
+
+// How many of a kind have met this fate, among all four neighbors.
+pub fn Game.count(self, kind: Kind, fate: Fate) -> Int {
+  @picks.count(pick => pick.kind == kind and pick.fate == fate)
+}
+
+// Plays one turn, given a choice for each seat from left to right. Returns false, and changes
+// nothing, unless everyone chose a thing from their own pack.
+pub fn Game.play(edit self, choices: [Choice]) -> Bool {
+  require choices.size == seat_count
+  claim result == every seat: Seat { (old self).hand(seat).has(choices[Int(seat)].kind) }
+  claim if not result { identical(self, old self) }
+  claim identical(@deal, old @deal)
+  claim every i, pick in old @picks { @picks[i] == pick }
+  claim if result {
+    @turns_played == old @turns_played + 1 and every seat: Seat {
+      is_record_of(@picks[old @picks.size + Int(seat)], choices[Int(seat)], (old self).hand(seat))
+    }
+  }
+
+  if not Seat.all.all(seat => @hand(seat).has(choices[Int(seat)].kind)) { return false }
+  turn: Turn = @turns_played
+  for done, seat in Seat.all {
+    invariant @packs.size == pack_count and @picks.size == old @picks.size + done
+    invariant every kind: Kind { accounted_for(@packs, @picks, kind) == kind.copies }
+    invariant every i, pick in old @picks { @picks[i] == pick }
+    invariant every number, pack in @packs {
+      number / seat_count == turn / pack_size or pack == (old @packs)[number]
+    }
+
+    invariant every other: Seat {
+      held = pack_held(turn, other)
+      if Int(other) < done {
+        pick = @picks[old @picks.size + Int(other)]
+        pick.turn == turn
+          and pick.seat == other
+          and @packs[held].size == (old @packs)[held].size - 1
+          and is_record_of(pick, choices[Int(other)], (old @packs)[held])
+      } else {
+        @packs[held] == (old @packs)[held]
+      }
+    }
+
+    take_pick(edit @packs, edit @picks, turn, seat, choices[done])
+  }
+
+  @turns_played += 1
+  true
+}
+
+pub spec fn is_record_of(pick: Pick, choice: Choice, pack: [Kind]) -> Bool {
+  pick.kind == choice.kind and pick.fate == choice.fate and pick.pack == pack
+}
+
+// Moves one thing out of a neighbor's pack and into the record.
+fn take_pick(
+  edit packs: List<List<Kind>>,
+  edit picks: List<Pick>,
+  turn: Turn,
+  seat: Seat,
+  choice: Choice,
+) {
+  spec held = pack_held(turn, seat)
+  proved require packs.size == pack_count and packs[held].has(choice.kind)
+  claim packs.size == pack_count and packs[held].size == old packs[held].size - 1
+  claim every number, pack in packs { number == held or pack == (old packs)[number] }
+  claim picks
+    == old picks
+      + [Pick { turn, seat, pack: old packs[held], kind: choice.kind, fate: choice.fate }]
+  claim every kind: Kind {
+    accounted_for(packs, picks, kind) == accounted_for(old packs, old picks, kind)
+  }
+
+  edit pack = packs[pack_held(turn, seat)]
+  picks.push(Pick { turn, seat, pack, kind: choice.kind, fate: choice.fate })
+  _ = pack.remove(pack.find(choice.kind) else panic("the choice was checked"))
+}
+
+// When the year ends, every copy has been enjoyed or buried, and none has been both.
+pub proof fn nothing_is_left_over(game: Game, kind: Kind) {
+  require game.is_over()
+  claim game.count(kind, :enjoyed) + game.count(kind, :buried) == kind.copies
+}
