@@ -1,5 +1,7 @@
 // The draft itself: what's left in each pack, and what became of every pick.
-import ./calendar { Seat, Turn, pack_count, pack_held, pack_size, seat_count, turn_count }
+import ./calendar {
+  Seat, Turn, pack_count, pack_held, pack_size, season_of, seat_count, turn_count,
+}
 import ./deal { Deal, copies_in }
 import ./things { Fate, Kind }
 
@@ -8,11 +10,17 @@ pub data Choice { kind: Kind, fate: Fate }
 // `pack` is what the neighbor was holding, including the thing that they took.
 pub data Pick { turn: Turn, seat: Seat, pack: List<Kind>, kind: Kind, fate: Fate }
 
+// Your one look inside a rival's capsule, and the turn on which you took it.
+pub data Dig { seat: Seat, turn: Int }
+
+pub fn Dig.uncovers(self, pick: Pick) -> Bool { pick.seat == @seat and pick.turn < @turn }
+
 pub type Game {
   pub readonly deal: Deal,
   pub readonly packs: List<List<Kind>>,
   pub readonly picks: List<Pick>,
   pub readonly turns_played: Int,
+  pub readonly dig: Dig?,
 }
   claim 0 <= @turns_played <= turn_count and @packs.size == pack_count
   // Each neighbor has made exactly one pick on each turn.
@@ -35,10 +43,15 @@ spec fn accounted_for(packs: [List<Kind>], picks: [Pick], kind: Kind) -> Int {
 }
 
 pub fn Game.new(take deal: Deal) -> Game {
-  Game { packs: deal.packs, deal, picks: [], turns_played: 0 }
+  Game { packs: deal.packs, deal, picks: [], turns_played: 0, dig: none }
 }
 
 pub fn Game.is_over(self) -> Bool { @turns_played == turn_count }
+
+// The turn that's being played, or the last one once the game is over.
+pub fn Game.turn(self) -> Turn { min(@turns_played, turn_count - 1) }
+
+pub fn Game.craze(self) -> Kind { @deal.craze(season_of(@turn())) }
 
 // The pack that a neighbor has to pick from now.
 pub fn Game.hand(self, seat: Seat) -> [Kind] {
@@ -58,7 +71,7 @@ pub fn Game.play(edit self, choices: [Choice]) -> Bool {
   require choices.size == seat_count
   claim result == every seat: Seat { (old self).hand(seat).has(choices[Int(seat)].kind) }
   claim if not result { identical(self, old self) }
-  claim identical(@deal, old @deal)
+  claim identical(@deal, old @deal) and @dig == old @dig
   claim every i, pick in old @picks { @picks[i] == pick }
   claim if result {
     @turns_played == old @turns_played + 1 and every seat: Seat {
@@ -122,6 +135,26 @@ fn take_pick(
   edit pack = packs[pack_held(turn, seat)]
   picks.push(Pick { turn, seat, pack, kind: choice.kind, fate: choice.fate })
   _ = pack.remove(pack.find(choice.kind) else panic("the choice was checked"))
+}
+
+pub fn Game.can_dig(self, seat: Seat) -> Bool {
+  has_buried = @picks.any(pick => pick.seat == seat and pick.fate == :buried)
+  @dig is none and seat != :you and has_buried and not @is_over()
+}
+
+// Returns false if the dig isn't allowed. It's only a look, so everything stays buried.
+pub fn Game.dig_up(edit self, seat: Seat) -> Bool {
+  claim result
+    == (old @dig is none
+      and seat != :you
+      and old @turns_played < turn_count
+      and any pick in old @picks { pick.seat == seat and pick.fate == :buried })
+  claim @dig == if result { some(Dig { seat, turn: @turns_played }) } else { old @dig }
+  claim identical(self, Game { ..old self, dig: @dig })
+
+  if not @can_dig(seat) { return false }
+  @dig = Dig { seat, turn: @turns_played }
+  true
 }
 
 // When the year ends, every copy has been enjoyed or buried, and none has been both.
