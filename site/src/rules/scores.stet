@@ -1,0 +1,53 @@
+// What each pick earns, and who wins.
+import ./calendar { Seat, season_of }
+import ./game { Game, Pick }
+import ./price { price }
+import ./things { Fate, Kind, joy_of }
+
+// The museum's price for one survivor, or none if nobody buried this kind.
+pub fn final_price(game: Game, kind: Kind) -> Int? {
+  spec enjoyed = game.picks.count(pick => pick.kind == kind and pick.fate == :enjoyed)
+  spec buried = game.picks.count(pick => pick.kind == kind and pick.fate == :buried)
+  claim result == if buried == 0 { none } else { some(50 * enjoyed / buried) }
+
+  survivors = game.count(kind, :buried)
+  if survivors == 0 { none } else { price(game.count(kind, :enjoyed), survivors) }
+}
+
+// A pick earns its joy or its price, and never both. A dollar counts as a point.
+pub fn earnings(game: Game, pick: Pick) -> Int {
+  spec is_craze = pick.kind == game.deal.craze(season_of(pick.turn))
+  claim if pick.fate == :enjoyed {
+    result == pick.kind.joy + if is_craze { 50 } else { 0 }
+  }
+
+  claim if pick.fate == :buried and game.picks.has(pick) { final_price(game, pick.kind) == result }
+  claim result >= 0
+
+  match pick.fate {
+    :enjoyed => joy_of(pick.kind, game.deal.craze(season_of(pick.turn)))
+    :buried => final_price(game, pick.kind) else panic("the pick is from another game")
+  }
+}
+
+// What a neighbor's picks earn by one of the two fates.
+pub fn points(game: Game, seat: Seat, fate: Fate) -> Int {
+  game.picks
+    .filter(pick => pick.seat == seat and pick.fate == fate)
+    .sum(pick => earnings(game, pick))
+}
+
+pub fn total(game: Game, seat: Seat) -> Int {
+  claim result == game.picks.sum(pick => if pick.seat == seat { earnings(game, pick) } else { 0 })
+
+  points(game, seat, :enjoyed) + points(game, seat, :buried)
+}
+
+// Everyone who has the highest total, so a tie is shared.
+pub fn winners(game: Game) -> List<Seat> {
+  claim every seat: Seat {
+    result.has(seat) == every other: Seat { total(game, seat) >= total(game, other) }
+  }
+
+  Seat.all.filter(seat => Seat.all.all(other => total(game, seat) >= total(game, other)))
+}
