@@ -10,6 +10,7 @@ pub type DealNumber = Int where 1 <= it <= 99_999, "Enter a number from 1 to 999
 pub type Deal { pub readonly packs: List<List<Kind>>, crazes: List<Kind> }
   claim @packs.size == pack_count and every pack in @packs { pack.size == pack_size }
   claim every kind: Kind { copies_in(@packs, kind) == kind.copies }
+  claim @crazes.size == Season.all.size
 
 pub spec fn copies_in(packs: [List<Kind>], kind: Kind) -> Int {
   packs.sum(pack => pack.count(thing => thing == kind))

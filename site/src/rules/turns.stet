@@ -1,0 +1,49 @@
+// Plays a turn against the three rivals.
+import ./calendar { Seat, seat_count }
+import ./game { Choice, Game, is_record_of }
+import ./rivals
+import ./secrets { sight_of }
+
+// Returns false, and changes nothing, unless you're holding the thing that you chose.
+pub fn play_turn(edit game: Game, yours: Choice) -> Bool {
+  claim result == (old game).hand(:you).has(yours.kind)
+  claim if not result { identical(game, old game) }
+  claim if result {
+    is_record_of(game.picks[old game.picks.size], yours, (old game).hand(:you))
+  }
+
+  // The rivals choose from what they saw before this turn, so your choice can't sway theirs.
+  claim if result {
+    every seat: Seat {
+      pick = game.picks[old game.picks.size + Int(seat)]
+      seat == :you or is_record_of(pick, rival_choice(old game, seat), (old game).hand(seat))
+    }
+  }
+
+  if game.is_over() { return false }
+  game.play([yours, rival_choice(game, :rosa), rival_choice(game, :otis), rival_choice(game, :mei)])
+}
+
+fn rival_choice(game: Game, seat: Seat) -> Choice { rivals.choose(sight_of(game, seat)) }
+
+// Two games look alike to a rival if they agree on what's public, and on that rival's own packs
+// and picks. They may differ in all else: the other packs, the other capsules, and your dig.
+spec fn look_alike(a: Game, b: Game, seat: Seat) -> Bool {
+  a.turns_played == b.turns_played
+    and a.craze() == b.craze()
+    and a.hand(seat) == b.hand(seat)
+    and every i in 0..a.turns_played * seat_count {
+      (one, other) = (a.picks[i], b.picks[i])
+      one.fate == other.fate
+        and (if one.fate == :enjoyed { one.kind == other.kind })
+        and (if one.seat == seat { one == other })
+    }
+}
+
+pub proof fn rivals_never_cheat(a: Game, b: Game, seat: Seat) {
+  require seat != :you and not a.is_over() and look_alike(a, b, seat)
+  claim identical(sight_of(a, seat), sight_of(b, seat))
+  claim if rival_choice(a, seat) returns choice { rival_choice(b, seat) == choice }
+
+  prove identical(sight_of(a, seat).picks, sight_of(b, seat).picks)
+}
