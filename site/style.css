@@ -4,6 +4,7 @@
 
 :root {
   --radius: 10px;
+  --font-size: 15px;
   --font-sans: "Avenir Next", Avenir, "Segoe UI", "Liberation Sans", system-ui, sans-serif;
   --font-heading: "Cooper Black", "Iowan Old Style", Georgia, "Liberation Serif", serif;
 
@@ -25,7 +26,8 @@
   --brass: #e6c478;
 }
 
-body { background: var(--paper); color: var(--ink) }
+body, .page { background: var(--paper); color: var(--ink) }
+.page { min-height: 100dvh }
 h1, h2, h3 { font-family: var(--font-heading); font-weight: 700; letter-spacing: -0.01em }
 
 /* Every drawing shares one pen and one box of paints. */
@@ -49,3 +51,7 @@ h1, h2, h3 { font-family: var(--font-heading); font-weight: 700; letter-spacing:
 .drawing .tan { fill: #efc797 }
 .drawing .steel { fill: #c3cdd1 }
 .drawing .slate { fill: #59626e }
+
+@media (prefers-reduced-motion: reduce) {
+  *, ::before, ::after { animation: none !important; transition: none !important }
+}

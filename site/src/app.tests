@@ -1,6 +1,69 @@
-import test_tabs { open_tab }
+import test_tabs { css, open_tab }
 
-test "the page gives the formula" with test_tabs {
+import ./page_helpers { names_in_pack, open_deal_7, play_turns }
+
+with test_tabs
+
+test "a new visitor is dealt a pack of five" {
   tab = open_tab("/")
-  expect tab.is_visible("A thing buried in 1977 is worth $50 × enjoyed ÷ buried.")
+  tab.click("Open the first pack")
+  expect names_in_pack(tab).size == 5
+}
+
+test "each card gives its joy and its copies, and the craze adds 50" {
+  tab = open_deal_7()
+  expect names_in_pack(tab) == ["Tin robot", "Ticket stub", "Yo-yo", "Orange soda", "Baseball card"]
+  expect tab.texts(css(".thing-card .joy")) == ["+120", "+110", "+70", "+90", "+130"]
+  expect tab.has_text(css("#card-1"), "10 in town")
+  expect tab.count(css(".sticker")) == 1 and tab.has_text(css("#card-4"), "Craze!")
+}
+
+test "the pack says where it goes next, and that changes with the season" {
+  tab = open_deal_7()
+  expect tab.texts(css(".passing")) == ["The rest go to Rosa. One will come back to you."]
+  play_turns(tab, 0, 4)
+  expect tab.texts(css(".passing")) == ["It’s the last in the pack."]
+  play_turns(tab, 4, 6)
+  expect tab.texts(css(".passing")) == ["The rest go to Mei."]
+}
+
+test "picking a thing up shows both of its futures" {
+  tab = open_deal_7()
+  tab.click(css("#card-4"))
+  expect tab.texts(css(".choice strong")) == ["+130", "$0 to $350"]
+  expect tab.texts(css(".ladder .price"))
+    == ["$350", "$150", "$83", "$50", "$30", "$16", "$7", "$0"]
+  tab.click(css("#card-0"))
+  expect tab.texts(css(".choice strong")) == ["+120", "$0 to $200"]
+  expect tab.attribute(css(".joy-line"), "style")?.contains("0.6") == true
+}
+
+test "the prices that your notes rule out are left out" {
+  // Of the seven sodas, three have been enjoyed, one is yours, and Otis's has gone missing.
+  tab = open_deal_7(turns: 13)
+  tab.click(css("#card-0"))
+  expect tab.texts(css(".bury strong")) == ["$37 to $66"]
+  expect tab.texts(css(".ladder li:not(.ruled-out) .survivors")) == ["3", "4"]
+}
+
+test "a double click spends only one turn" {
+  tab = open_deal_7()
+  tab.click(css("#card-0"))
+  tab.double_click(css(".enjoy"))
+  expect names_in_pack(tab).size == 4
+}
+
+test "a reload goes on from the same turn" {
+  tab = open_deal_7(turns: 7)
+  tab.reload()
+  expect names_in_pack(tab) == ["Souvenir plate", "Lunch box", "Lunch box"]
+}
+
+test "a turn that's played in another tab puts down what you'd picked up" {
+  tab = open_deal_7()
+  other = open_tab("/")
+  tab.click(css("#card-1"))
+  expect tab.count(css(".enjoy")) == 1
+  play_turns(other, 0, 1)
+  expect names_in_pack(tab).size == 4 and tab.count(css(".enjoy")) == 0
 }

@@ -1,4 +1,5 @@
 // Who plays, when, and which way the packs go.
+import json { Json }
 
 pub const seat_count = 4
 pub const pack_size = 5
@@ -15,6 +16,8 @@ pub table Seat | label: Str {
   otis         | "Otis"
   mei          | "Mei"
 }
+
+pub Seat is Json
 
 // `stride` is how many houses to the right a pack moves, wrapping around, so 3 is one to the left.
 pub table Season | label: Str | stride: Int {

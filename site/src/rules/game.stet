@@ -1,4 +1,6 @@
 // The draft itself: what's left in each pack, and what became of every pick.
+import json { Json }
+
 import ./calendar {
   Seat, Turn, pack_count, pack_held, pack_size, season_of, seat_count, turn_count,
 }
@@ -6,6 +8,7 @@ import ./deal { Deal, copies_in }
 import ./things { Fate, Kind }
 
 pub data Choice { kind: Kind, fate: Fate }
+pub Choice is Json
 
 // `pack` is what the neighbor was holding, including the thing that they took.
 pub data Pick { turn: Turn, seat: Seat, pack: List<Kind>, kind: Kind, fate: Fate }

@@ -1,4 +1,5 @@
 // The ordinary things that go around the street.
+import json { Json }
 
 // No kind of thing has more copies than this.
 pub const most_copies = 10
@@ -19,10 +20,13 @@ pub table Kind | label: Str       | plural: Str       | copies: Int | joy: Int {
   teddy        | "Teddy bear"     | "teddy bears"     | 4           | 80
 }
 
+pub Kind is Json
+
 claim every kind: Kind { 2 <= kind.copies <= most_copies and kind.joy > 0 }
 
 // What becomes of a thing that someone picks. There's no third way.
 pub type Fate = enjoyed | buried
+pub Fate is Json
 
 // The extra points for enjoying a thing while it's the season's craze.
 pub const craze_bonus = 50

@@ -1,0 +1,52 @@
+// The game that's being played in this browser.
+import json { Json }
+import storage
+
+import ./rules/deal { DealNumber }
+import ./rules/diary { Diary, Move }
+import ./rules/game { Choice }
+import ./rules/secrets { sight_of }
+import ./rules/things { Fate, Kind }
+
+data Saved { diary: Diary? = none }
+Saved is Json
+
+live saved = storage.slot("worth-keeping", Saved {}, on.outside_change: @selected = none)
+
+// Where in your pack the thing is that you're thinking about.
+pub var selected: Int? = none
+
+pub live has_started = @saved.value.diary is not none
+pub live diary = @saved.value.diary else Diary { deal: 1 }
+pub live game = @diary.replay()
+
+// Until the museum opens, the page draws from this, so that it shows you no secrets.
+pub live sight = sight_of(@game, :you)
+
+pub live selected_kind: Kind? = if @selected is some(position) {
+  @sight.hand.get(position)
+} else {
+  none
+}
+
+pub fn start(deal: DealNumber) {
+  @selected = none
+  @saved.change(it => it.diary = Diary { deal })
+}
+
+pub fn start_at_random() { start(1 + Random.below(99_999)) }
+
+pub fn select(position: Int) { @selected = position }
+
+// This takes the selection away, so a second click can't spend the next turn too.
+pub fn decide(fate: Fate) {
+  kind = @selected_kind else return
+  @selected = none
+  make_move(:pick(Choice { kind, fate }))
+}
+
+// The move is dropped if another tab has played on, since it was meant for a turn that has gone.
+fn make_move(move: Move) {
+  on_screen = @diary
+  @saved.change(it => if edit it.diary is some(newest) and newest == on_screen { newest.add(move) })
+}

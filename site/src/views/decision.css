@@ -1,0 +1,64 @@
+.decision { display: grid; grid-template-columns: 11.5rem 1fr 11.5rem; gap: 0.75rem 1rem; min-height: 9.2rem }
+
+.prompt {
+  grid-column: 1 / -1;
+  display: grid;
+  place-content: center;
+  gap: 0.2rem;
+  padding: 1rem;
+  border: 2px dashed var(--rule);
+  border-radius: 14px;
+  color: var(--faded-ink);
+  text-align: center;
+}
+
+.prompt strong { color: var(--ink); font-family: var(--font-heading); font-size: 1.3rem }
+
+.choice {
+  display: grid;
+  place-content: center;
+  justify-items: center;
+  gap: 0.15rem;
+  padding: 0.6rem 0.3rem;
+  border: 2px solid var(--ink);
+  border-radius: 14px;
+  box-shadow: 0 3px 0 var(--ink);
+  text-align: center;
+}
+
+.choice:hover { filter: brightness(1.08) }
+.choice:active { translate: 0 3px; box-shadow: none }
+.choice strong { font-family: var(--font-heading); font-size: 1.6rem; line-height: 1.2 }
+.choice small { color: inherit; font-size: 0.8rem }
+.verb { display: flex; align-items: center; gap: 0.4rem; font-size: 1.1rem; font-weight: 700 }
+.enjoy { background: var(--yellow); color: var(--ink) }
+.bury { background: var(--teal); color: #fff }
+
+.ladder { --bar-room: 4.8rem; --foot: 1.3rem; display: grid; align-content: space-between; min-width: 0; margin: 0 }
+figcaption { color: var(--faded-ink); font-size: 0.85rem; text-align: center }
+.chart { position: relative }
+ol { display: flex; align-items: end; gap: 3px; height: calc(var(--bar-room) + var(--foot) + 1.2rem); margin: 0; padding: 0 }
+li { flex: 1; display: grid; min-width: 0; margin: 0; text-align: center }
+.price { z-index: 1; justify-self: center; background: var(--paper); font-size: 0.8rem; font-weight: 700; line-height: 1.2 }
+.bar { height: calc(var(--share) * var(--bar-room)); border-radius: 4px 4px 0 0; background: var(--teal) }
+.survivors { height: var(--foot); border-top: 2px solid var(--ink); font-size: 0.8rem }
+.ruled-out { color: #9c8a72 }
+.ruled-out .price { font-weight: 400; text-decoration: line-through }
+.ruled-out .bar { background: var(--rule) }
+.ruled-out .survivors { border-color: var(--rule) }
+
+.joy-line {
+  position: absolute;
+  inset: auto 0 calc(var(--foot) + var(--share) * var(--bar-room));
+  border-bottom: 2px dashed var(--orange);
+  color: #9a4a0c;
+  font-size: 0.75rem;
+  font-weight: 700;
+  text-align: right;
+}
+
+@media (max-width: 700px) {
+  .decision { grid-template-columns: 1fr 1fr; gap: 0.75rem 0.5rem; min-height: 5rem }
+  .ladder { grid-column: 1 / -1; grid-row: 2 }
+  .choice strong { font-size: 1.3rem }
+}

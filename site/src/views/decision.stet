@@ -1,0 +1,70 @@
+// The choice between enjoying the thing that you've taken and burying it.
+import icons { Icon }
+
+import ../rules/calendar { year_opened }
+import ../rules/notes { Note, note_on, price_with }
+import ../rules/things { Fate, joy_of }
+import ../session
+
+pub view Decision() {
+  <section class="decision" aria-label="Enjoy or bury">
+    if session.selected_kind is some(kind) {
+      note = note_on(session.sight, kind)
+      <button class="plain choice enjoy" on.click={decide(:enjoyed)}>
+        <span class="verb"><Icon name={icons.sun}/>"Enjoy it now"</span>
+        <strong>"+{joy_of(kind, session.sight.craze)}"</strong>
+        <small>"points, and everyone sees"</small>
+      </button>
+      <PriceLadder note={note}/>
+      <button class="plain choice bury" on.click={decide(:buried)}>
+        <span class="verb"><Icon name={icons.shovel}/>"Bury it"</span>
+        <strong>{price_range(note)}</strong>
+        <small>"in {year_opened}, and nobody sees"</small>
+      </button>
+    } else {
+      <p class="prompt">
+        <strong>"Pick up something from the pack."</strong>
+        "Then enjoy it for points now, or bury it and hope that everyone else uses theirs up."
+      </p>
+    }
+  </section>
+}
+
+fn decide(fate: Fate) {
+  session.decide(fate)
+  Window.focus("card-0")
+}
+
+fn price_range(note: Note) -> Text {
+  lowest = price_with(note.kind, note.most_survivors())
+  highest = price_with(note.kind, note.fewest_survivors())
+  if lowest == highest { "${highest}" } else { "${lowest} to ${highest}" }
+}
+
+// A bar for each number of survivors. Those that your notes rule out are faded.
+view PriceLadder(note: Note) {
+  live kind = note.kind
+  live joy = joy_of(@kind, session.sight.craze)
+  live tallest = max(price_with(@kind, 1), @joy)
+
+  <figure class="ladder">
+    <figcaption>
+      "Price each, by how many of the {@kind.copies} {@kind.plural} get buried"
+    </figcaption>
+    <div class="chart">
+      <ol>
+        for survivors in 1..=@kind.copies {
+          price = price_with(@kind, survivors)
+          is_possible = note.fewest_survivors() <= survivors <= note.most_survivors()
+          <li class.ruled-out={not is_possible}>
+            <span class="price">"${price}"</span>
+            <span class="bar" style.--share={F64(price) / F64(@tallest)}></span>
+            <span class="survivors">"{survivors}"</span>
+            if not is_possible { <span class="sr-only">"ruled out"</span> }
+          </li>
+        }
+      </ol>
+      <span class="joy-line" style.--share={F64(@joy) / F64(@tallest)}>"enjoying it: +{@joy}"</span>
+    </div>
+  </figure>
+}

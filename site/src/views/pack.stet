@@ -1,0 +1,46 @@
+// The pack in your hands.
+import ../art/thing_picture { ThingPicture }
+import ../rules/calendar { pack_size, passes_to, season_of }
+import ../rules/things { Kind, joy_of }
+import ../session
+
+pub view Pack() {
+  live turn = session.game.turn()
+  live next_door = passes_to(:you, season_of(@turn))
+
+  <section class="pack" aria-label="Your pack">
+    <header>
+      <h2>"Take one thing"</h2>
+      <p class="passing">
+        if session.sight.hand.size == 1 {
+          "It’s the last in the pack."
+        } else {
+          "The rest go to {@next_door.label}."
+        }
+        if @turn % pack_size == 0 { " One will come back to you." }
+      </p>
+    </header>
+    <div class="cards" key={@turn}>
+      for position, kind in session.sight.hand key position {
+        <Card kind={kind} position={position}/>
+      }
+    </div>
+  </section>
+}
+
+view Card(kind: Kind, position: Int) {
+  live joy = joy_of(kind, session.sight.craze)
+
+  <button
+    class="plain thing-card"
+    id="card-{position}"
+    style.--position={position}
+    aria-pressed={session.selected == position}
+    on.click={session.select(position)}
+  >
+    <ThingPicture kind={kind}/>
+    <strong>{kind.label}</strong>
+    <span class="facts"><b class="joy">"+{@joy}"</b><span>"{kind.copies} in town"</span></span>
+    if kind == session.sight.craze { <span class="sticker">"Craze!"</span> }
+  </button>
+}

@@ -1,0 +1,19 @@
+.year {
+  display: grid;
+  grid-template-columns: minmax(0, 1fr) 24.5rem;
+  align-items: start;
+  gap: 1.25rem;
+  max-width: 88rem;
+  margin: 0 auto;
+  padding: 0 1.25rem 1rem;
+}
+
+.table { display: grid; grid-template-columns: minmax(0, 1fr); gap: 0.9rem }
+
+@media (max-width: 1120px) {
+  .year { grid-template-columns: minmax(0, 1fr); max-width: 56rem }
+}
+
+@media (max-width: 600px) {
+  .year { padding-inline: 0.6rem }
+}

@@ -1,0 +1,15 @@
+// The screen on which the year is played.
+import ../session
+import ./decision { Decision }
+import ./pack { Pack }
+
+pub view Year() {
+  <main class="year">
+    <div class="table">
+      if not session.game.is_over() {
+        <Pack/>
+        <Decision/>
+      }
+    </div>
+  </main>
+}
