@@ -28,6 +28,7 @@
 
 body, .page { background: var(--paper); color: var(--ink) }
 .page { min-height: 100dvh }
+h1, h2, h3, p { margin: 0 }
 h1, h2, h3 { font-family: var(--font-heading); font-weight: 700; letter-spacing: -0.01em }
 
 /* Every drawing shares one pen and one box of paints. */
@@ -51,6 +52,17 @@ h1, h2, h3 { font-family: var(--font-heading); font-weight: 700; letter-spacing:
 .drawing .tan { fill: #efc797 }
 .drawing .steel { fill: #c3cdd1 }
 .drawing .slate { fill: #59626e }
+.drawing .shirt { fill: var(--seat) }
+.drawing .skin { fill: var(--skin) }
+.drawing .hair { fill: var(--hair) }
+.drawing.old .hair { fill: #d9d6d0 }
+.drawing .spectacles { stroke-width: 1.4 }
+.drawing .wall { fill: var(--wall) }
+
+.seat-you { --seat: #2f9a90; --wall: #fff3d6; --skin: #e6b183; --hair: #8a5328 }
+.seat-rosa { --seat: #dd5240; --wall: #fbd9cc; --skin: #d2976a; --hair: #5a2e1c }
+.seat-otis { --seat: #eda72c; --wall: #e4ecc4; --skin: #a56c45; --hair: #2f221c }
+.seat-mei { --seat: #7873c4; --wall: #dce9f3; --skin: #f3cfa4; --hair: #2c2a33 }
 
 @media (prefers-reduced-motion: reduce) {
   *, ::before, ::after { animation: none !important; transition: none !important }

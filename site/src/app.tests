@@ -67,3 +67,25 @@ test "a turn that's played in another tab puts down what you'd picked up" {
   play_turns(other, 0, 1)
   expect names_in_pack(tab).size == 4 and tab.count(css(".enjoy")) == 0
 }
+
+test "the street shows everyone's points, and what they just did" {
+  tab = open_deal_7(turns: 3)
+  expect tab.texts(css(".date")) == ["Spring 1977 · pick 4 of 20"]
+  expect tab.texts(css(".yard .points")) == ["210 pts", "220 pts", "0 pts", "260 pts"]
+  expect tab.texts(css(".bubble b")) == ["+90", "+90", "Buried", "+130"]
+  expect tab.attribute(css(".seat-mei .bubble .thing"), "data-kind") == "comic"
+}
+
+test "the last pick of a season is scored by that season's craze, and not the next one's" {
+  tab = open_deal_7(turns: 5)
+  expect tab.texts(css(".date")) == ["Summer 1977 · pick 6 of 20"]
+  expect tab.texts(css(".bubble b")) == ["+70", "+130", "+130", "+80"]
+}
+
+test "you can see into your own capsule, and only count what's in the others" {
+  tab = open_deal_7(turns: 7)
+  expect tab.texts(css(".seat-you .capsule li")) == ["Ticket stub", "Orange soda", "Mixtape"]
+  expect tab.texts(css(".seat-otis .capsule li")) == List.filled(6, "A secret")
+  expect tab.texts(css(".seat-mei .capsule li")) == ["A secret", "A secret"]
+  expect tab.count(css(".capsule [data-kind]")) == 3 and tab.count(css(".bubble [data-kind]")) == 2
+}

@@ -2,10 +2,12 @@
 import ../session
 import ./decision { Decision }
 import ./pack { Pack }
+import ./street { Street }
 
 pub view Year() {
   <main class="year">
     <div class="table">
+      <Street/>
       if not session.game.is_over() {
         <Pack/>
         <Decision/>

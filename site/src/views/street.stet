@@ -1,0 +1,81 @@
+// The four yards: what each neighbor just did, their points, and their capsule underground.
+import ../art/house { House }
+import ../art/thing_picture { ThingPicture }
+import ../rules/calendar { Seat, season_of }
+import ../rules/scores { points }
+import ../rules/sight { SeenPick }
+import ../rules/things { Kind, joy_of }
+import ../session
+import ./scenery { Scenery }
+
+pub table motto(seat: Seat) -> Str {
+  :you  => "That’s your house."
+  :rosa => "Rosa lives for today, and buries little."
+  :otis => "Otis gets attached to things, and buries plenty."
+  :mei  => "Mei does the math, and waits for a bargain."
+}
+
+pub view Street() {
+  <Scenery season={season_of(session.game.turn())} aria-label="The street">
+    for seat in Seat.all { <Yard seat={seat}/> }
+  </Scenery>
+}
+
+view Yard(seat: Seat) {
+  <article class="yard seat-{seat.name}" aria-label={seat.label}>
+    <div class="above" data-tip={motto(seat)}>
+      <House seat={seat}/>
+      if session.sight.picks.last_where(pick => pick.seat == seat) is some(pick) {
+        <Bubble pick={pick} key={pick.turn}/>
+      }
+    </div>
+    <div class="below">
+      <h2>
+        <span>{seat.label}</span>
+        <span class="points">
+          {points(session.game, seat, :enjoyed).with_commas()}<small>" pts"</small>
+        </span>
+      </h2>
+      <Capsule things={session.sight.capsule(seat)}/>
+    </div>
+  </article>
+}
+
+view Bubble(pick: SeenPick) {
+  <p class="bubble {pick.fate.name}" style.--order={Int(pick.seat)}>
+    if pick.fate == :enjoyed and pick.kind is some(kind) {
+      <ThingPicture kind={kind}/>
+      <span class="sr-only">"{kind.label} enjoyed for "</span>
+      <b>"+{joy_of(kind, session.game.deal.craze(season_of(pick.turn)))}"</b>
+    } else {
+      <Parcel/>
+      <b>"Buried"</b>
+    }
+  </p>
+}
+
+view Capsule(things: [Kind?]) {
+  <div class="capsule" class.crowded={things.size > 10}>
+    if things.is_empty() { <span class="nothing">"Empty capsule"</span> }
+    <ul aria-label="Time capsule">
+      for i, thing in things key i {
+        <li data-tip={thing?.label else "A secret"}>
+          if thing is some(kind) { <ThingPicture kind={kind}/> } else { <Parcel/> }
+          <span class="sr-only">{thing?.label else "A secret"}</span>
+        </li>
+      }
+    </ul>
+  </div>
+}
+
+view Parcel() {
+  <svg class="thing drawing" viewBox="0 0 100 100" aria-hidden="true">
+    <rect class="tan" x="14" y="24" width="72" height="62" rx="6" stroke-width="5"/>
+    <path
+      class="line"
+      stroke-width="5"
+      d="M50 24v62M14 54h72M50 24C20 20 30-2 50 24 70-2 80 20 50 24"
+    />
+    <circle class="red" cx="50" cy="54" r="11" stroke-width="4"/>
+  </svg>
+}
