@@ -1,6 +1,7 @@
 // The screen on which the year is played.
 import ../session
 import ./decision { Decision }
+import ./notebook { Notebook }
 import ./pack { Pack }
 import ./street { Street }
 
@@ -13,5 +14,6 @@ pub view Year() {
         <Decision/>
       }
     </div>
+    <Notebook/>
   </main>
 }

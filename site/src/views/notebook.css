@@ -1,0 +1,31 @@
+.notebook { display: grid; grid-template-columns: minmax(0, 1fr); gap: 0.5rem; padding: 0.8rem 0.9rem; border: 2px solid var(--ink); border-radius: 14px; background: var(--cream) }
+h2 { font-size: 1.3rem }
+.rule { font-size: 1.05rem; font-weight: 700 }
+
+.notebook :global(table) { table-layout: auto }
+.notebook :global(td), .notebook :global(th) { height: auto; padding: 0.27rem 0.3rem; border-color: #eee0c4; font-size: 0.9rem }
+.notebook :global(th) { background: var(--cream) }
+.notebook :global(tr) { --row-background: var(--cream) }
+.notebook :global(tr:has(.held)) { --row-background: #fdf1d0 }
+.notebook :global(tr:has(.chosen)) { --row-background: #ffe294 }
+
+.name { display: flex; align-items: center; gap: 0.4rem; white-space: nowrap }
+.name :global(.thing) { flex: none; width: 1.8rem; height: 1.8rem }
+.held { font-weight: 700 }
+
+.marks { display: flex; gap: 2px }
+.mark { flex: none; box-sizing: border-box; width: 12px; height: 12px; border: 1.5px solid var(--ink); border-radius: 2px }
+.mark.enjoyed { border-radius: 50%; background: var(--yellow) }
+.mark.own { background: #2fb3a6 }
+.mark.elsewhere { background: var(--ink) }
+.mark.unknown { border-color: #ad9a7c; border-radius: 50% }
+
+.legend { display: grid; grid-template-columns: 1fr 1fr; gap: 0.1rem 0.8rem; margin: 0; padding: 0; font-size: 0.85rem }
+.legend li { display: flex; align-items: center; gap: 0.35rem; margin: 0 }
+.hint { color: var(--faded-ink); font-size: 0.8rem }
+
+@media (max-width: 600px) {
+  .notebook { padding-inline: 0.5rem }
+  .notebook :global(td), .notebook :global(th) { padding-inline: 0.15rem; font-size: 0.8rem }
+  .mark { width: 10px; height: 10px }
+}

@@ -1,0 +1,41 @@
+import test_tabs { BrowserTab, css }
+
+import ../page_helpers { open_deal_7 }
+
+with test_tabs
+
+fn marks(tab: BrowserTab, kind: Kind) -> Text { tab.name_of(css("#marks-{kind.name}")) }
+
+test "at first every copy is unknown, and the best price is a sole survivor's" {
+  tab = open_deal_7()
+  expect tab.texts(css(".notebook .rule")) == ["Price = $50 × enjoyed ÷ buried"]
+  expect tab.count(css(".marks .unknown")) == 80
+  expect tab.texts(css(".best"))[..4] == ["$450", "$400", "$400", "$350"]
+}
+
+test "after spring, it has the burials from packs that you'd held, and no others" {
+  tab = open_deal_7(turns: 5)
+  expect marks(tab, :soda) == "2 enjoyed, 1 buried by a rival, 4 unknown"
+  expect marks(tab, :teddy) == "1 enjoyed, 1 buried by a rival, 2 unknown"
+
+  // Otis buried one of each before those packs reached you.
+  expect marks(tab, :ticket_stub) == "1 enjoyed, 1 in your capsule, 8 unknown"
+  expect marks(tab, :robot) == "1 enjoyed, 4 unknown"
+
+  expect tab.count(css("#marks-soda .enjoyed")) == 2
+    and tab.count(css("#marks-soda .elsewhere")) == 1
+  expect tab.texts(css(".best"))[..6] == ["$200", "$400", "$400", "$350", "$350", "$125"]
+}
+
+test "a kind that's all accounted for has no best price" {
+  tab = open_deal_7(turns: 17)
+  expect marks(tab, :skate) == "4 enjoyed"
+  expect tab.texts(css(".best"))[10] == "–"
+}
+
+test "the kinds in your pack stand out, and so does the one you've picked up" {
+  tab = open_deal_7(turns: 3)
+  tab.click(css("#card-0"))
+  expect tab.texts(css(".held")) == ["Baseball card", "Yo-yo"]
+  expect tab.texts(css(".chosen")) == ["Yo-yo"]
+}
