@@ -31,6 +31,8 @@ body, .page { background: var(--paper); color: var(--ink) }
 h1, h2, h3, p { margin: 0 }
 h1, h2, h3 { font-family: var(--font-heading); font-weight: 700; letter-spacing: -0.01em }
 
+.page dialog { border: 2px solid var(--ink); border-radius: 16px; background: var(--cream); color: var(--ink) }
+
 /* Every drawing shares one pen and one box of paints. */
 .drawing { stroke: var(--ink); stroke-width: 3; stroke-linecap: round; stroke-linejoin: round }
 .drawing .fine { stroke-width: 2 }

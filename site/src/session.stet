@@ -2,6 +2,7 @@
 import json { Json }
 import storage
 
+import ./rules/calendar { Seat }
 import ./rules/deal { DealNumber }
 import ./rules/diary { Diary, Move }
 import ./rules/game { Choice }
@@ -44,6 +45,8 @@ pub fn decide(fate: Fate) {
   @selected = none
   make_move(:pick(Choice { kind, fate }))
 }
+
+pub fn dig(seat: Seat) { make_move(:dig(seat)) }
 
 // The move is dropped if another tab has played on, since it was meant for a turn that has gone.
 fn make_move(move: Move) {

@@ -3,9 +3,9 @@
 
 .below {
   display: grid;
-  align-content: start;
+  grid-template-rows: auto 1fr minmax(1.7rem, auto);
   gap: 0.3rem;
-  padding: 0.3rem 0.7rem 0.6rem;
+  padding: 0.3rem 0.7rem 0.4rem;
   border-top: 9px solid var(--grass);
   background:
     radial-gradient(#0002 2px, transparent 3px) 0 0 / 37px 29px,

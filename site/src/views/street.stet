@@ -6,6 +6,7 @@ import ../rules/scores { points }
 import ../rules/sight { SeenPick }
 import ../rules/things { Kind, joy_of }
 import ../session
+import ./dig { DigButton }
 import ./scenery { Scenery }
 
 pub table motto(seat: Seat) -> Str {
@@ -37,6 +38,7 @@ view Yard(seat: Seat) {
         </span>
       </h2>
       <Capsule things={session.sight.capsule(seat)}/>
+      <DigButton seat={seat}/>
     </div>
   </article>
 }

@@ -1,0 +1,63 @@
+// Your one early look inside a rival's capsule.
+import icons { Icon }
+import widgets/dialog
+
+import ../art/people { Portrait }
+import ../art/thing_picture { ThingPicture }
+import ../rules/calendar { Seat }
+import ../session
+
+pub view DigButton(seat: Seat) {
+  var is_open = false
+  live was_dug = session.game.dig?.seat == seat
+
+  if session.game.can_dig(seat) {
+    <button class="plain dig" aria-label="Dig up {seat.label}’s capsule" on.click={@is_open = true}>
+      <Icon name={icons.shovel}/>"Dig up"
+    </button>
+  } else if @was_dug {
+    <button class="plain dig done" on.click={@is_open = true}>"What you saw"</button>
+  }
+
+  if @is_open {
+    <dialog.Dialog class="dig-site" aria-label="{seat.label}’s capsule" on.close={@is_open = false}>
+      <Portrait seat={seat}/>
+      if @was_dug {
+        <Finds seat={seat} on.close={@is_open = false}/>
+      } else {
+        <Question seat={seat} on.close={@is_open = false}/>
+      }
+    </dialog.Dialog>
+  }
+}
+
+view Question(seat: Seat, on.close) {
+  live size = session.sight.capsule(seat).size
+
+  <h2>"Dig up {seat.label}’s capsule?"</h2>
+  <p>
+    "You get one dig in the whole year. You’ll see the {@size.with_noun("thing", "things")} "
+    "in there now, but nothing that {seat.label} buries later."
+  </p>
+  <footer>
+    <button autofocus on.click={on.close()}>"Not yet"</button>
+    <button class="primary" disabled={not session.game.can_dig(seat)} on.click={session.dig(seat)}>
+      "Start digging"
+    </button>
+  </footer>
+}
+
+view Finds(seat: Seat, on.close) {
+  live finds = session.sight.capsule(seat).filter_map(thing => thing)
+
+  <h2>"Inside {seat.label}’s capsule"</h2>
+  <ul class="finds">
+    for i, kind in @finds key i {
+      <li style.--order={i}><ThingPicture kind={kind}/>{kind.label}</li>
+    }
+  </ul>
+  <p>"It’s all in your notebook now, and {seat.label} will never know."</p>
+  <footer>
+    <button class="primary" autofocus on.click={on.close()}>"Put it all back"</button>
+  </footer>
+}

@@ -1,0 +1,50 @@
+import test_tabs { css, open_tab }
+
+import ../page_helpers { open_deal_7, play_turns }
+
+with test_tabs
+
+test "there's nothing to dig until a rival has buried something" {
+  tab = open_deal_7()
+  expect tab.count(css(".dig")) == 0
+  play_turns(tab, 0, 1)
+  expect tab.count(css(".dig")) == 3
+}
+
+test "backing out keeps the dig for later" {
+  tab = open_deal_7(turns: 2)
+  tab.click("Dig up Otis’s capsule")
+  expect tab.has_text(css("dialog"), "You’ll see the 2 things in there now")
+  tab.click("Not yet")
+  tab.click("Dig up Mei’s capsule")
+  tab.press("escape")
+  expect tab.count(css("dialog")) == 0 and tab.texts(css(".dig")) == ["Dig up", "Dig up", "Dig up"]
+}
+
+test "a dig shows what's there, fills in the notebook, and can't be had again after a reload" {
+  tab = open_deal_7(turns: 5)
+  tab.click("Dig up Otis’s capsule")
+  tab.click("Start digging")
+  expect tab.texts(css(".finds li")) == ["Ticket stub", "Tin robot", "Orange soda", "Teddy bear"]
+  tab.click("Put it all back")
+  expect tab.name_of(css("#marks-robot")) == "1 enjoyed, 1 buried by a rival, 3 unknown"
+
+  // The soda had already gone missing, and isn't counted twice.
+  expect tab.name_of(css("#marks-soda")) == "2 enjoyed, 1 buried by a rival, 4 unknown"
+
+  play_turns(tab, 5, 6)
+  tab.reload()
+  expect tab.texts(css(".dig")) == ["What you saw"]
+  expect tab.texts(css(".seat-otis .capsule li"))[3..] == ["Teddy bear", "A secret"]
+  tab.click("What you saw")
+  expect tab.count(css(".finds li")) == 4
+}
+
+test "a dig in another tab uses up the one that you were about to make" {
+  tab = open_deal_7(turns: 2)
+  tab.click("Dig up Otis’s capsule")
+  other = open_tab("/")
+  other.click("Dig up Mei’s capsule")
+  other.click("Start digging")
+  expect tab.is_disabled("Start digging")
+}
