@@ -28,10 +28,13 @@
 
 body, .page { background: var(--paper); color: var(--ink) }
 .page { min-height: 100dvh }
+.page.after-hours { background: var(--gallery) }
 h1, h2, h3, p { margin: 0 }
 h1, h2, h3 { font-family: var(--font-heading); font-weight: 700; letter-spacing: -0.01em }
 
 .page dialog { border: 2px solid var(--ink); border-radius: 16px; background: var(--cream); color: var(--ink) }
+
+.page .big { height: auto; padding: 0.7rem 1.6rem; border: 2px solid var(--ink); border-radius: 14px; box-shadow: 0 3px 0 var(--ink); font-size: 1.15rem; font-weight: 700 }
 
 /* Every drawing shares one pen and one box of paints. */
 .drawing { stroke: var(--ink); stroke-width: 3; stroke-linecap: round; stroke-linejoin: round }

@@ -9,7 +9,7 @@ import ./rules/game { Choice }
 import ./rules/secrets { sight_of }
 import ./rules/things { Fate, Kind }
 
-data Saved { diary: Diary? = none }
+data Saved { diary: Diary? = none, is_museum_open: Bool = false }
 Saved is Json
 
 live saved = storage.slot("worth-keeping", Saved {}, on.outside_change: @selected = none)
@@ -17,9 +17,13 @@ live saved = storage.slot("worth-keeping", Saved {}, on.outside_change: @selecte
 // Where in your pack the thing is that you're thinking about.
 pub var selected: Int? = none
 
+// How many of the museum's cases are still under their drapes.
+pub var veiled_cases = 0
+
 pub live has_started = @saved.value.diary is not none
 pub live diary = @saved.value.diary else Diary { deal: 1 }
 pub live game = @diary.replay()
+pub live is_museum_open = @saved.value.is_museum_open and @game.is_over()
 
 // Until the museum opens, the page draws from this, so that it shows you no secrets.
 pub live sight = sight_of(@game, :you)
@@ -32,7 +36,10 @@ pub live selected_kind: Kind? = if @selected is some(position) {
 
 pub fn start(deal: DealNumber) {
   @selected = none
-  @saved.change(it => it.diary = Diary { deal })
+  @saved.change(it => {
+    it.diary = Diary { deal }
+    it.is_museum_open = false
+  })
 }
 
 pub fn start_at_random() { start(1 + Random.below(99_999)) }
@@ -47,6 +54,22 @@ pub fn decide(fate: Fate) {
 }
 
 pub fn dig(seat: Seat) { make_move(:dig(seat)) }
+
+pub fn open_museum() {
+  @veiled_cases = Kind.all.size
+  @saved.change(it => it.is_museum_open = true)
+}
+
+pub fn unveil_everything() { @veiled_cases = 0 }
+
+task unveil {
+  run while @veiled_cases > 0
+
+  loop {
+    await sleep(800ms)
+    @veiled_cases -= 1
+  }
+}
 
 // The move is dropped if another tab has played on, since it was meant for a turn that has gone.
 fn make_move(move: Move) {

@@ -9,11 +9,28 @@ pub view Year() {
   <main class="year">
     <div class="table">
       <Street/>
-      if not session.game.is_over() {
+      if session.game.is_over() {
+        <YearEnd/>
+      } else {
         <Pack/>
         <Decision/>
       }
     </div>
     <Notebook/>
   </main>
+}
+
+view YearEnd() {
+  live buried = session.sight.picks.count(pick => pick.fate == :buried)
+
+  <section class="year-end">
+    <h2>"The lids go on."</h2>
+    <p>
+      "The packs are empty, and the street has {@buried.with_noun("thing", "things")} under the snow. "
+      "There’s nothing left to do but grow up."
+    </p>
+    <button class="primary big" autofocus on.click={session.open_museum()}>
+      "Wait fifty years"
+    </button>
+  </section>
 }

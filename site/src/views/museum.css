@@ -1,0 +1,21 @@
+.museum { display: grid; grid-template-columns: minmax(0, 1fr); gap: 0.6rem; max-width: 88rem; margin: 0 auto; padding: 1rem 1.25rem 3rem; color: var(--cream) }
+
+header { display: flex; flex-wrap: wrap; justify-content: space-between; align-items: center; gap: 0.6rem 1rem }
+.eyebrow { color: var(--brass); font-size: 0.8rem; letter-spacing: 0.12em; text-transform: uppercase }
+h1 { color: var(--cream); font-size: clamp(1.5rem, 4vw, 2.2rem) }
+.actions { display: flex; flex-wrap: wrap; align-items: center; gap: 0.5rem }
+
+.gallery { display: grid; grid-template-columns: repeat(6, minmax(0, 1fr)); gap: 1.2rem 0.75rem; margin: 0; padding: 0.3rem 0 0; list-style: none }
+
+@media (max-width: 1200px) {
+  .gallery { grid-template-columns: repeat(4, minmax(0, 1fr)) }
+}
+
+@media (max-width: 820px) {
+  .gallery { grid-template-columns: repeat(3, minmax(0, 1fr)) }
+}
+
+@media (max-width: 600px) {
+  .museum { padding-inline: 0.6rem }
+  .gallery { grid-template-columns: repeat(2, minmax(0, 1fr)); column-gap: 0.5rem }
+}

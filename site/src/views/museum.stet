@@ -1,0 +1,46 @@
+// The ending, in which the survivors are unveiled from the cheapest to the dearest.
+import ../rules/calendar { Seat, year_buried, year_opened }
+import ../rules/exhibits { exhibits }
+import ../rules/scores { winners }
+import ../session
+import ./display_case { DisplayCase }
+import ./standings { Standings }
+
+pub view Museum() {
+  live cases = exhibits(session.game)
+  live is_final = session.veiled_cases == 0
+  live unveiled_count = @cases.size - session.veiled_cases
+
+  <main class="museum">
+    <header>
+      <hgroup>
+        <p class="eyebrow">"The Town Museum, {year_opened} · Everyday Life in {year_buried}"</p>
+        <h1 aria-live="polite">
+          if @is_final { {verdict(winners(session.game))} } else { "The capsules are open…" }
+        </h1>
+      </hgroup>
+      <div class="actions">
+        if not @is_final {
+          <button autofocus on.click={session.unveil_everything()}>"Unveil everything"</button>
+        }
+      </div>
+    </header>
+    <Standings unveiled={@cases[..@unveiled_count]} is_final={@is_final}/>
+    <ol class="gallery" aria-label="Display cases">
+      for i, exhibit in @cases {
+        <DisplayCase exhibit={exhibit} is_unveiled={i < @unveiled_count}/>
+      }
+    </ol>
+  </main>
+}
+
+fn verdict(seats: [Seat]) -> Text {
+  match seats {
+    [:you] => "You knew what was worth keeping. You win!"
+    [rival] => "{rival.label} wins, fifty years on."
+    else => "{seats.map(seat => seat.label).join(" and ")} share the win."
+  }
+}
+
+expect verdict([:you]) == "You knew what was worth keeping. You win!"
+expect verdict([:you, :otis]) == "You and Otis share the win."

@@ -1,0 +1,52 @@
+import test_tabs { BrowserTab, css, wait }
+
+import ../page_helpers { open_deal_7 }
+
+with test_tabs
+
+fn open_museum() -> BrowserTab {
+  tab = open_deal_7(turns: 20)
+  tab.click("Wait fifty years")
+  tab
+}
+
+test "each case has its kind's counts, its price and its lenders" {
+  tab = open_museum()
+  tab.click("Unveil everything")
+  expect tab.texts(css(".case h3")) == [
+    "Roller skate", "Souvenir plate", "Ticket stub", "Orange soda", "Baseball card", "Mixtape",
+    "Teddy bear", "Lunch box", "Snapshot", "Tin robot", "Yo-yo", "Comic book",
+  ]
+  expect tab.texts(css(".case .price")) == [
+    "None survive", "$75", "$116", "$125", "$150", "$150", "$150", "$175", "$200", "$200", "$250",
+    "$400",
+  ]
+  expect tab.texts(css(".case:nth-child(3) .sum")) == ["$50 × 7 enjoyed ÷ 3 buried"]
+  expect tab.texts(css(".case:nth-child(3) .lenders li")) == ["Otis", "You", "You"]
+  expect tab.attribute(css(".case:nth-child(3) .thing"), "data-kind") == "ticket_stub"
+  expect tab.count(css(".ribbon")) == 5
+}
+
+test "the totals grow with each case, and the winner is named only after the last" {
+  tab = open_museum()
+  expect tab.texts(css(".total")) == ["1,140", "2,210", "1,390", "1,880"]
+  expect tab.count(css(".case h3")) == 0
+
+  // The skate, the plates and the ticket stubs come first.
+  wait(2500ms)
+  expect tab.texts(css(".total")) == ["1,372", "2,210", "1,581", "1,955"]
+  expect tab.texts(css("h1")) == ["The capsules are open…"] and tab.count(css(".winner")) == 0
+
+  wait(10s)
+  expect tab.texts(css(".total")) == ["1,797", "2,360", "2,581", "2,780"]
+  expect tab.texts(css(".seat-you .parts")) == ["1,140 enjoyed + $657 buried"]
+  expect tab.attribute(css(".seat-you .paid"), "style")?.contains("23%") == true
+  expect tab.texts(css("h1")) == ["Mei wins, fifty years on."]
+  expect tab.count(css(".winner.seat-mei")) == 1 and tab.count(css(".winner")) == 1
+}
+
+test "a reload comes back to the museum, with everything unveiled" {
+  tab = open_museum()
+  tab.reload()
+  expect tab.count(css(".case h3")) == 12
+}

@@ -1,0 +1,37 @@
+.standings {
+  position: sticky;
+  top: 0;
+  z-index: 1;
+  display: grid;
+  grid-template-columns: repeat(4, minmax(0, 1fr));
+  gap: 0.75rem;
+  margin: 0;
+  padding: 0.4rem 0;
+  background: var(--gallery);
+  list-style: none;
+}
+
+li { display: grid; grid-template-columns: auto minmax(0, 1fr); align-items: center; gap: 0.1rem 0.6rem; margin: 0; padding: 0.45rem 0.7rem; border: 2px solid transparent; border-radius: 12px; background: #ffffff12 }
+.winner { border-color: var(--brass); background: #e6c47822 }
+li :global(.portrait) { grid-row: span 3; width: 3.4rem; border-radius: 50%; background: var(--wall) }
+
+.who { display: flex; justify-content: space-between; align-items: baseline; font-family: var(--font-heading); font-size: 1.15rem; font-weight: 700; line-height: 1.2 }
+.who span { display: flex; align-items: center; gap: 0.3rem }
+.winner .who { color: var(--brass) }
+.total { font-size: 1.4rem }
+.parts { color: #c3d4cf; font-size: 0.8rem }
+
+.bar { display: flex; height: 8px; overflow: hidden; border-radius: 4px; background: #0005 }
+.enjoyed { background: var(--yellow) }
+.paid { background: #4fcabd; transition: width 0.5s }
+
+@media (max-width: 1000px) {
+  .standings { grid-template-columns: repeat(2, minmax(0, 1fr)); gap: 0.35rem }
+}
+
+@media (max-width: 600px) {
+  li { column-gap: 0.35rem; padding: 0.25rem 0.4rem }
+  li :global(.portrait) { grid-row: span 2; width: 2rem }
+  .who, .total { font-size: 1rem }
+  .parts { grid-column: 1 / -1; font-size: 0.7rem }
+}

@@ -1,0 +1,38 @@
+// Everyone's total, which grows as the cases are unveiled.
+import icons { Icon }
+
+import ../art/people { Portrait }
+import ../rules/calendar { Seat }
+import ../rules/exhibits { Exhibit, paid_to }
+import ../rules/scores { points, total, winners }
+import ../session
+
+pub view Standings(unveiled: [Exhibit], is_final: Bool) {
+  live longest = Seat.all.map(seat => total(session.game, seat)).max() else 0
+
+  <ul class="standings" aria-label="Totals">
+    for seat in Seat.all {
+      enjoyed = points(session.game, seat, :enjoyed)
+      paid = paid_to(seat, unveiled)
+      has_won = is_final and winners(session.game).has(seat)
+      <li class="seat-{seat.name}" class.winner={has_won}>
+        <Portrait seat={seat} is_old={true}/>
+        <p class="who">
+          <span>
+            {seat.label} if has_won { <Icon name={icons.crown}/> }
+          </span>
+          <strong class="total">{(enjoyed + paid).with_commas()}</strong>
+        </p>
+        <div class="bar" aria-hidden="true">
+          <i class="enjoyed" style.width="{percent(enjoyed, @longest)}%"></i>
+          <i class="paid" style.width="{percent(paid, @longest)}%"></i>
+        </div>
+        <p class="parts">"{enjoyed.with_commas()} enjoyed + ${paid.with_commas()} buried"</p>
+      </li>
+    }
+  </ul>
+}
+
+fn percent(part: Int, whole: Int) -> Int {
+  if whole == 0 { 0 } else { part * 100 / whole }
+}
