@@ -89,3 +89,11 @@ test "you can see into your own capsule, and only count what's in the others" {
   expect tab.texts(css(".seat-mei .capsule li")) == ["A secret", "A secret"]
   expect tab.count(css(".capsule [data-kind]")) == 3 and tab.count(css(".bubble [data-kind]")) == 2
 }
+
+test "the rules open over the game, and close again" {
+  tab = open_deal_7()
+  tab.click("How to play")
+  expect tab.has_text(css("dialog"), "Every copy in town gets picked")
+  tab.click("Close")
+  expect tab.count(css("dialog")) == 0
+}

@@ -23,6 +23,7 @@ pub var veiled_cases = 0
 pub live has_started = @saved.value.diary is not none
 pub live diary = @saved.value.diary else Diary { deal: 1 }
 pub live game = @diary.replay()
+pub live is_under_way = @game.turns_played > 0 and not @is_museum_open
 pub live is_museum_open = @saved.value.is_museum_open and @game.is_over()
 
 // Until the museum opens, the page draws from this, so that it shows you no secrets.

@@ -5,7 +5,7 @@ import ./calendar { Season, pack_count, pack_size }
 import ./things { Kind, all_things }
 
 // The same number always gives the same packs and crazes.
-pub type DealNumber = Int where 1 <= it <= 99_999, "Enter a number from 1 to 99999."
+pub type DealNumber = Int where 1 <= it <= 99_999
 
 pub type Deal { pub readonly packs: List<List<Kind>>, crazes: List<Kind> }
   claim @packs.size == pack_count and every pack in @packs { pack.size == pack_size }

@@ -1,0 +1,34 @@
+// The first screen.
+import ../art/house { House }
+import ../art/thing_picture { ThingPicture }
+import ../rules/calendar { Seat, year_buried }
+import ../rules/things { Kind }
+import ../session
+import ./how_to_play { Basics }
+import ./price_toy { PriceToy }
+import ./scenery { Scenery }
+
+pub view Welcome(on.choose_deal) {
+  <main class="welcome">
+    <hgroup>
+      <h1>"Worth Keeping for Later"</h1>
+      <p>"It’s {year_buried}. Four neighbors have a pile of ordinary things, and one shovel."</p>
+    </hgroup>
+    <Scenery season={:spring} aria-hidden="true">
+      for seat in Seat.all { <House seat={seat}/> }
+      <div class="ground">
+        for kind in Kind.all { <ThingPicture kind={kind}/> }
+      </div>
+    </Scenery>
+    <div class="lesson">
+      <Basics/>
+      <PriceToy/>
+    </div>
+    <div class="start">
+      <button class="primary big" on.click={session.start_at_random()}>
+        "Open the first pack"
+      </button>
+      <button class="link" on.click={on.choose_deal()}>"Play a friend’s deal"</button>
+    </div>
+  </main>
+}
