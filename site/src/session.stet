@@ -6,10 +6,11 @@ import ./rules/calendar { Seat }
 import ./rules/deal { DealNumber }
 import ./rules/diary { Diary, Move }
 import ./rules/game { Choice }
+import ./rules/scores { total }
 import ./rules/secrets { sight_of }
 import ./rules/things { Fate, Kind }
 
-data Saved { diary: Diary? = none, is_museum_open: Bool = false }
+data Saved { diary: Diary? = none, is_museum_open: Bool = false, best_total: Int = 0 }
 Saved is Json
 
 live saved = storage.slot("worth-keeping", Saved {}, on.outside_change: @selected = none)
@@ -21,6 +22,7 @@ pub var selected: Int? = none
 pub var veiled_cases = 0
 
 pub live has_started = @saved.value.diary is not none
+pub live best_total = @saved.value.best_total
 pub live diary = @saved.value.diary else Diary { deal: 1 }
 pub live game = @diary.replay()
 pub live is_under_way = @game.turns_played > 0 and not @is_museum_open
@@ -58,7 +60,11 @@ pub fn dig(seat: Seat) { make_move(:dig(seat)) }
 
 pub fn open_museum() {
   @veiled_cases = Kind.all.size
-  @saved.change(it => it.is_museum_open = true)
+  yours = total(@game, :you)
+  @saved.change(it => {
+    it.is_museum_open = true
+    it.best_total = max(it.best_total, yours)
+  })
 }
 
 pub fn unveil_everything() { @veiled_cases = 0 }

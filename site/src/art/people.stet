@@ -39,7 +39,7 @@ view Head(seat: Seat, is_old: Bool) {
     :rosa => <path class="hair fine" d="M-17-2a17 17 0 0 1 34 0q-12-2-17-10-5 8-17 10z"/>
     :otis => <path class="hair flat" d="M-18-6a19 19 0 0 1 36 0q-18-9-36 0z"/>
     :mei => <path class="hair fine" d="M-17-6a18 18 0 0 1 34 0z"/>
-    :you => <path class="shirt fine" d="M-18-6a18 17 0 0 1 36 0zM-4-6h30q-2-6-10-6"/>
+    :you => <path class="shirt fine" d="M-18-6a18 16 0 0 1 35-5q8 0 10 5z"/>
   }
   <path class="line" d="M-7 1v1.5M7 1v1.5"/>
   <path class="line fine" d="M-5 9q5 5 10 0"/>

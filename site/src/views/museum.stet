@@ -3,6 +3,7 @@ import ../rules/calendar { Seat, year_buried, year_opened }
 import ../rules/exhibits { exhibits }
 import ../rules/scores { winners }
 import ../session
+import ./appraisal { Appraisal }
 import ./display_case { DisplayCase }
 import ./standings { Standings }
 
@@ -20,7 +21,13 @@ pub view Museum() {
         </h1>
       </hgroup>
       <div class="actions">
-        if not @is_final {
+        if @is_final {
+          <p class="record">
+            "Deal {session.diary.deal} · your best total is {session.best_total.with_commas()}"
+          </p>
+          <button on.click={session.start(session.diary.deal)}>"Replay this deal"</button>
+          <button class="primary" on.click={session.start_at_random()}>"Play again"</button>
+        } else {
           <button autofocus on.click={session.unveil_everything()}>"Unveil everything"</button>
         }
       </div>
@@ -31,6 +38,7 @@ pub view Museum() {
         <DisplayCase exhibit={exhibit} is_unveiled={i < @unveiled_count}/>
       }
     </ol>
+    if @is_final { <Appraisal/> }
   </main>
 }
 

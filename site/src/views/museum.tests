@@ -50,3 +50,37 @@ test "a reload comes back to the museum, with everything unveiled" {
   tab.reload()
   expect tab.count(css(".case h3")) == 12
 }
+
+test "your capsule is appraised against the points that you passed up" {
+  tab = open_museum()
+  expect tab.count(css(".appraisal")) == 0
+  tab.click("Unveil everything")
+  expect tab.texts(css(".summary"))
+    == ["You passed up 550 points to bury 5 things, and the museum paid $657."]
+  expect tab.texts(css(".appraisal tbody td"))[5..10]
+    == ["Orange soda", "Summer", "90", "$125", "+35"]
+  expect tab.texts(css(".gain")) == ["+6", "+35", "+30", "+30", "+6"]
+}
+
+test "a replay deals the same packs, and a worse game leaves your best total alone" {
+  tab = open_museum()
+  tab.click("Unveil everything")
+  expect tab.texts(css(".record")) == ["Deal 7 · your best total is 1,797"]
+  tab.click("Replay this deal")
+  expect tab.has_text(css("#card-0"), "Tin robot")
+  for turn in 0..20 {
+    tab.click(css("#card-0"))
+    tab.click(css(".bury"))
+  }
+
+  tab.click("Wait fifty years")
+  tab.click("Unveil everything")
+  expect tab.count(css(".gain")) == 20 and tab.has_text(css(".loss"), "−")
+  expect tab.texts(css(".record")) == ["Deal 7 · your best total is 1,797"]
+}
+
+test "a double click on Unveil doesn't go on to start another game" {
+  tab = open_museum()
+  tab.double_click("Unveil everything")
+  expect tab.count(css(".case h3")) == 12
+}

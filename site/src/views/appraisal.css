@@ -1,0 +1,13 @@
+.appraisal { display: grid; grid-template-columns: minmax(0, 1fr); gap: 0.4rem; width: min(100%, 44rem); margin: 1.5rem auto 0; padding: 1.2rem clamp(0.7rem, 3vw, 1.5rem); border-radius: 14px; background: var(--cream); color: var(--ink) }
+h2 { font-size: 1.5rem }
+.summary { color: var(--faded-ink) }
+
+.appraisal :global(table) { table-layout: auto }
+.appraisal :global(th) { background: var(--cream) }
+.appraisal :global(tr) { --row-background: var(--cream) }
+.appraisal :global(td), .appraisal :global(th) { padding: 0.35rem 0.3rem; border-color: #eee0c4 }
+
+.name { display: flex; align-items: center; gap: 0.5rem }
+.name :global(.thing) { flex: none; width: 2rem }
+.gain { color: var(--teal) }
+.loss { color: #b3341f }

@@ -1,0 +1,70 @@
+// Looks back at each thing that you buried, and whether the wait paid.
+import fields
+import extra/data_table
+
+import ../art/thing_picture { ThingPicture }
+import ../rules/calendar { season_of }
+import ../rules/game { Game, Pick }
+import ../rules/scores { earnings }
+import ../rules/things { Kind }
+import ../session
+
+data Line { turn: Int, name: Text, kind: Kind, season: Text, passed_up: Int, price: Int, gain: Int }
+Line is fields.Fields
+
+fn line_for(game: Game, pick: Pick) -> Line {
+  price = earnings(game, pick)
+  passed_up = earnings(game, Pick { ..pick, fate: :enjoyed })
+  Line {
+    turn: pick.turn,
+    name: pick.kind.label,
+    kind: pick.kind,
+    season: season_of(pick.turn).label,
+    passed_up,
+    price,
+    gain: price - passed_up,
+  }
+}
+
+pub view Appraisal() {
+  live burials = session.game.picks.filter(pick => pick.seat == :you and pick.fate == :buried)
+  live lines = @burials.map(pick => line_for(session.game, pick))
+  live columns = [
+    data_table.column("name", "Thing"),
+    data_table.column("season", "Buried in", sortable: false, cell_class: "wide-only"),
+    data_table.column("passed_up", "Passed up", numeric: true),
+    data_table.column("price", "Price", numeric: true),
+    data_table.column("gain", "Gain", numeric: true),
+  ]
+  live table = data_table.table(@lines, line => "{line.turn}", @columns, is_paged: false)
+
+  <section class="appraisal">
+    <h2>"Was it worth keeping?"</h2>
+    <p class="summary">{summary(@lines)}</p>
+    if not @lines.is_empty() {
+      <data_table.Table table={@table} label="Your capsule" cards={false}>
+        view cell(line, field) {
+          match field {
+            "name" => <span class="name"><ThingPicture kind={line.kind}/>{line.name}</span>
+            "price" => "${line.price}"
+            "gain" => <b class="gain" class.loss={line.gain < 0}>{with_sign(line.gain)}</b>
+            else => "{@table.cell_text(line, field)}"
+          }
+        }
+      </data_table.Table>
+    }
+  </section>
+}
+
+fn summary(lines: [Line]) -> Text {
+  if lines.is_empty() { return "You buried nothing, and had a lovely year." }
+  passed_up = lines.sum(line => line.passed_up).with_commas()
+  paid = lines.sum(line => line.price).with_commas()
+  "You passed up {passed_up} points to bury {lines.size.with_noun("thing", "things")}, and the museum paid ${paid}."
+}
+
+fn with_sign(number: Int) -> Text {
+  if number < 0 { "−{-number}" } else { "+{number}" }
+}
+
+expect summary([]) == "You buried nothing, and had a lovely year."
