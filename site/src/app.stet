@@ -2,10 +2,13 @@
 import icons { Icon }
 import widgets/tooltips
 
+import ./ceremony
+import ./rules/calendar { year_opened }
 import ./session
 import ./views/how_to_play { HowToPlay }
 import ./views/museum { Museum }
 import ./views/new_game { NewGame }
+import ./views/time_lapse { TimeLapse }
 import ./views/top_bar { TopBar }
 import ./views/welcome { Welcome }
 import ./views/year { Year }
@@ -16,7 +19,9 @@ var popup: Popup? = none
 
 view Page() {
   <div class="page light" class.after-hours={session.is_museum_open}>
-    if session.is_museum_open {
+    if session.is_museum_open and ceremony.year < year_opened {
+      <TimeLapse year={ceremony.year}/>
+    } else if session.is_museum_open {
       <Museum/>
     } else if session.has_started {
       <TopBar>

@@ -18,9 +18,6 @@ live saved = storage.slot("worth-keeping", Saved {}, on.outside_change: @selecte
 // Where in your pack the thing is that you're thinking about.
 pub var selected: Int? = none
 
-// How many of the museum's cases are still under their drapes.
-pub var veiled_cases = 0
-
 pub live has_started = @saved.value.diary is not none
 pub live best_total = @saved.value.best_total
 pub live diary = @saved.value.diary else Diary { deal: 1 }
@@ -59,23 +56,11 @@ pub fn decide(fate: Fate) {
 pub fn dig(seat: Seat) { make_move(:dig(seat)) }
 
 pub fn open_museum() {
-  @veiled_cases = Kind.all.size
   yours = total(@game, :you)
   @saved.change(it => {
     it.is_museum_open = true
     it.best_total = max(it.best_total, yours)
   })
-}
-
-pub fn unveil_everything() { @veiled_cases = 0 }
-
-task unveil {
-  run while @veiled_cases > 0
-
-  loop {
-    await sleep(800ms)
-    @veiled_cases -= 1
-  }
 }
 
 // The move is dropped if another tab has played on, since it was meant for a turn that has gone.

@@ -4,7 +4,7 @@ import ./people { Child }
 
 pub view House(seat: Seat) {
   <svg class="house drawing seat-{seat.name}" viewBox="0 0 210 140" aria-hidden="true">
-    <Tree/>
+    <g class="tree"><Tree/></g>
     <path class="brown fine" d="M28 62V30h13v32z"/>
     <path class="wall fine" d="M16 66h92v73H16z"/>
     <path class="shirt fine" d={roof(seat)}/>

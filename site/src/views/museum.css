@@ -1,6 +1,10 @@
 .museum { display: grid; grid-template-columns: minmax(0, 1fr); gap: 0.6rem; max-width: 88rem; margin: 0 auto; padding: 1rem 1.25rem 3rem; color: var(--cream) }
 
-header { display: flex; flex-wrap: wrap; justify-content: space-between; align-items: center; gap: 0.6rem 1rem }
+header { display: flex; flex-wrap: wrap; align-items: end; gap: 0.6rem 1.5rem }
+
+/* This keeps “Play again” from turning up under a pointer that was aiming for “Unveil everything”. */
+.final { justify-content: space-between }
+
 .eyebrow { color: var(--brass); font-size: 0.8rem; letter-spacing: 0.12em; text-transform: uppercase }
 h1 { color: var(--cream); font-size: clamp(1.5rem, 4vw, 2.2rem) }
 .actions { display: flex; flex-wrap: wrap; align-items: center; gap: 0.5rem }

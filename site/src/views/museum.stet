@@ -1,4 +1,5 @@
 // The ending, in which the survivors are unveiled from the cheapest to the dearest.
+import ../ceremony
 import ../rules/calendar { Seat, year_buried, year_opened }
 import ../rules/exhibits { exhibits }
 import ../rules/scores { winners }
@@ -9,11 +10,11 @@ import ./standings { Standings }
 
 pub view Museum() {
   live cases = exhibits(session.game)
-  live is_final = session.veiled_cases == 0
-  live unveiled_count = @cases.size - session.veiled_cases
+  live is_final = ceremony.veiled_cases == 0
+  live unveiled_count = @cases.size - ceremony.veiled_cases
 
   <main class="museum">
-    <header>
+    <header class.final={@is_final}>
       <hgroup>
         <p class="eyebrow">"The Town Museum, {year_opened} · Everyday Life in {year_buried}"</p>
         <h1 aria-live="polite">
@@ -28,7 +29,7 @@ pub view Museum() {
           <button on.click={session.start(session.diary.deal)}>"Replay this deal"</button>
           <button class="primary" on.click={session.start_at_random()}>"Play again"</button>
         } else {
-          <button autofocus on.click={session.unveil_everything()}>"Unveil everything"</button>
+          <button autofocus on.click={ceremony.unveil_everything()}>"Unveil everything"</button>
         }
       </div>
     </header>

@@ -4,10 +4,24 @@ import ../page_helpers { open_deal_7 }
 
 with test_tabs
 
+fn wait_fifty_years(tab: BrowserTab) {
+  tab.click("Wait fifty years")
+  wait(3500ms)
+}
+
 fn open_museum() -> BrowserTab {
   tab = open_deal_7(turns: 20)
-  tab.click("Wait fifty years")
+  wait_fifty_years(tab)
   tab
+}
+
+test "the year ends with a count of what's buried, and then the years go by" {
+  tab = open_deal_7(turns: 20)
+  expect tab.has_text(css(".year-end"), "has 18 things under the snow")
+  expect tab.count(css(".dig")) == 0 and tab.count(css(".capsule [data-kind]")) == 5
+  tab.click("Wait fifty years")
+  wait(1750ms)
+  expect tab.texts(css("h1")) == ["2002"]
 }
 
 test "each case has its kind's counts, its price and its lenders" {
@@ -63,6 +77,7 @@ test "your capsule is appraised against the points that you passed up" {
 }
 
 test "a replay deals the same packs, and a worse game leaves your best total alone" {
+  set_time_limit(120s)
   tab = open_museum()
   tab.click("Unveil everything")
   expect tab.texts(css(".record")) == ["Deal 7 · your best total is 1,797"]
@@ -73,7 +88,7 @@ test "a replay deals the same packs, and a worse game leaves your best total alo
     tab.click(css(".bury"))
   }
 
-  tab.click("Wait fifty years")
+  wait_fifty_years(tab)
   tab.click("Unveil everything")
   expect tab.count(css(".gain")) == 20 and tab.has_text(css(".loss"), "−")
   expect tab.texts(css(".record")) == ["Deal 7 · your best total is 1,797"]

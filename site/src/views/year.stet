@@ -1,4 +1,5 @@
 // The screen on which the year is played.
+import ../ceremony
 import ../session
 import ./decision { Decision }
 import ./notebook { Notebook }
@@ -29,8 +30,6 @@ view YearEnd() {
       "The packs are empty, and the street has {@buried.with_noun("thing", "things")} under the snow. "
       "There’s nothing left to do but grow up."
     </p>
-    <button class="primary big" autofocus on.click={session.open_museum()}>
-      "Wait fifty years"
-    </button>
+    <button class="primary big" autofocus on.click={ceremony.begin()}>"Wait fifty years"</button>
   </section>
 }
