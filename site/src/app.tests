@@ -1,6 +1,6 @@
-import test_tabs { css, open_tab }
+import test_tabs { css, open_tab, wait }
 
-import ./page_helpers { names_in_pack, open_deal_7, play_turns }
+import ./page_helpers { names_in_pack, open_deal_7, open_saved, play_turns }
 
 with test_tabs
 
@@ -54,7 +54,8 @@ test "a double click spends only one turn" {
 }
 
 test "a reload goes on from the same turn" {
-  tab = open_deal_7(turns: 7)
+  tab = open_deal_7()
+  play_turns(tab, 0, 7)
   tab.reload()
   expect names_in_pack(tab) == ["Souvenir plate", "Lunch box", "Lunch box"]
 }
@@ -96,4 +97,31 @@ test "the rules open over the game, and close again" {
   expect tab.has_text(css("dialog"), "Every copy in town gets picked")
   tab.click("Close")
   expect tab.count(css("dialog")) == 0
+}
+
+test "a whole game can be played, from the first pack to the museum and on to the next game" {
+  set_time_limit(120s)
+  tab = open_deal_7()
+  play_turns(tab, 0, 20)
+  tab.click("Wait fifty years")
+  wait(15s)
+  expect tab.texts(css(".total")) == ["1,797", "2,360", "2,581", "2,780"]
+  tab.click("Play again")
+  expect tab.texts(css(".date")) == ["Spring 1977 · pick 1 of 20"]
+}
+
+test "a damaged save goes back to the first screen" {
+  expect open_saved(`{"diary":{"deal":0}}`).is_visible("Open the first pack")
+}
+
+test "a save can't open the museum early" {
+  tab = open_saved(`{"diary":{"deal":7},"is_museum_open":true}`)
+  expect names_in_pack(tab).size == 5
+}
+
+test "the game goes on when it can't be saved" {
+  tab = open_deal_7()
+  tab.set_storage_full(true)
+  play_turns(tab, 0, 2)
+  expect tab.texts(css(".date")) == ["Spring 1977 · pick 3 of 20"]
 }

@@ -22,16 +22,30 @@
 //   17    ball card     lunch box     comic         mixtape
 //   18    teddy         mixtape       snapshot      ticket stub
 //   19    ticket stub   soda          teddy         yo-yo
+import json
 import test_tabs { BrowserTab, css, open_blank_tab }
+
+import ./rules/diary { Diary }
+import ./rules/game { Choice }
+import ./rules/things { Fate }
 
 const burial_turns = [1, 5, 6, 10, 15]
 
-// Opens that game, and plays its first `turns` turns.
+// Opens the page on that game, as it was saved after `turns` turns.
 pub fn open_deal_7(turns: Int = 0) -> BrowserTab {
+  var diary = Diary { deal: 7 }
+  for turn in 0..turns {
+    fate: Fate = if burial_turns.has(turn) { :buried } else { :enjoyed }
+    diary.add(:pick(Choice { kind: diary.replay().hand(:you)[0], fate }))
+  }
+
+  open_saved("\{\"diary\":{json.encode(diary)}}")
+}
+
+pub fn open_saved(saved: Str) -> BrowserTab {
   tab = open_blank_tab()
-  tab.store(:local, "worth-keeping", `{"diary":{"deal":7}}`)
+  tab.store(:local, "worth-keeping", saved)
   tab.visit("/")
-  play_turns(tab, 0, turns)
   tab
 }
 
