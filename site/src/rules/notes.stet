@@ -1,5 +1,5 @@
 // A neighbor's notebook, which accounts for every copy of each kind as far as they can.
-import ./pools { passed_pools }
+import ./pools { pools_of }
 import ./price { price }
 import ./sight { Sight }
 import ./things { Kind }
@@ -9,7 +9,7 @@ pub data Note {
   enjoyed: Int,
   // These are in the neighbor's own capsule.
   own: Int,
-  // These are in other capsules. They were dug up, or were passed on and have gone missing.
+  // These are in other capsules. They were dug up, or there's nowhere else that they could be.
   elsewhere: Int,
 }
 
@@ -20,7 +20,7 @@ pub fn note_on(sight: Sight, kind: Kind) -> Note {
     kind,
     enjoyed: picks.count(pick => pick.fate == :enjoyed),
     own: picks.count(pick => pick.fate == :buried and pick.seat == sight.seat),
-    elsewhere: dug_up + passed_pools(sight).sum(pool => pool.surely_buried(kind)),
+    elsewhere: dug_up + pools_of(sight).sum(pool => pool.surely_buried(kind)),
   }
 }
 

@@ -2,7 +2,6 @@ import ./calendar { Seat }
 import ./deal { Deal, DealNumber }
 import ./game { Choice, Game }
 import ./helpers { Whim, positions }
-import ./pools { unseen_pool }
 import ./secrets { sight_of }
 
 type DigTurn = Int where 0 <= it <= 20
@@ -34,11 +33,20 @@ test "the pools hold exactly what's out of sight" (
 ) {
   for game in positions(number, whims, dig_turn) {
     sight = sight_of(game, seat)
-    passed = passed_pools(sight)
-    pools = passed + [unseen_pool(sight, passed)]
+    pools = pools_of(sight)
     in_other_packs = game.packs.sum(pack => pack.size) - sight.hand.size
     expect pools.all(pool => 0 <= pool.buried <= pool.things.size)
     expect pools.sum(pool => pool.things.size - pool.buried) == in_other_packs
+  }
+}
+
+test "by the end of the year, every burial has been worked out" (
+  number: DealNumber,
+  whims: List<Whim>,
+) {
+  game = positions(number, whims, 20)[20]
+  for kind in Kind.all {
+    expect note_on(sight_of(game, :you), kind).buried() == game.count(kind, :buried)
   }
 }
 

@@ -14,8 +14,14 @@ pub fn Pool.surely_buried(self, kind: Kind) -> Int {
   max(0, @count(kind) - (@things.size - @buried))
 }
 
+// Everything that this neighbor can't see is in exactly one of these.
+pub fn pools_of(sight: Sight) -> List<Pool> {
+  passed = passed_pools(sight)
+  passed + [unseen_pool(sight, passed)]
+}
+
 // A pool for each pack that this neighbor has held and passed on.
-pub fn passed_pools(sight: Sight) -> List<Pool> {
+fn passed_pools(sight: Sight) -> List<Pool> {
   var pools = Map<Int, Pool>()
   for pick in sight.picks {
     number = pack_held(pick.turn, pick.seat)
@@ -35,7 +41,7 @@ pub fn passed_pools(sight: Sight) -> List<Pool> {
 }
 
 // The things that this neighbor has never set eyes on, given the pools of those that they have.
-pub fn unseen_pool(sight: Sight, passed: [Pool]) -> Pool {
+fn unseen_pool(sight: Sight, passed: [Pool]) -> Pool {
   var things = List<Kind>()
   for kind in Kind.all {
     seen = sight.picks.count(pick => pick.kind == kind)

@@ -4,7 +4,7 @@ import random
 import ./calendar { Seat }
 import ./game { Choice }
 import ./notes { price_with }
-import ./pools { Pool, passed_pools, unseen_pool }
+import ./pools { Pool, pools_of }
 import ./sight { Sight }
 import ./things { Kind, joy_of }
 
@@ -71,9 +71,8 @@ fn gain_from_burying(sight: Sight, kind: Kind) -> F64 {
 
 // The chance of ending up buried, for each copy whose fate is open, but for the one to be picked.
 fn burial_chances(sight: Sight, kind: Kind) -> List<F64> {
-  passed = passed_pools(sight)
   var chances = List.filled(sight.hand.count(thing => thing == kind) - 1, usual_burial_chance)
-  for pool in passed + [unseen_pool(sight, passed)] {
+  for pool in pools_of(sight) {
     if pool.count(kind) > 0 { chances.grow_by(pool.count(kind), burial_chance(pool)) }
   }
 

@@ -57,7 +57,7 @@ pub view Notebook() {
       for mark in Mark.all { <li><i class="mark {mark.name}"></i>{mark.label}</li> }
     </ul>
     <p class="hint">
-      "A rival’s burial is noted once you dig it up, or once a thing that you passed on goes missing. "
+      "A rival’s burial is noted once you dig it up, or once the packs you’ve held show that it can’t be anywhere else. "
       "“At best” is the most that burying one more could fetch."
     </p>
   </aside>

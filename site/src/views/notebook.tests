@@ -39,3 +39,8 @@ test "the kinds in your pack stand out, and so does the one you've picked up" {
   expect tab.texts(css(".held")) == ["Baseball card", "Yo-yo"]
   expect tab.texts(css(".chosen")) == ["Yo-yo"]
 }
+
+test "once you've held every pack, what you never saw must be buried" {
+  // Mei buried a comic on the first turn, and it's only now that no pack could be hiding it.
+  expect marks(open_deal_7(turns: 18), :comic) == "8 enjoyed, 1 buried by a rival"
+}

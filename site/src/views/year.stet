@@ -7,7 +7,7 @@ import ./pack { Pack }
 import ./street { Street }
 
 pub view Year() {
-  <main class="year">
+  <main class="year" class.over={session.game.is_over()}>
     <div class="table">
       <Street/>
       if session.game.is_over() {
@@ -17,7 +17,7 @@ pub view Year() {
         <Decision/>
       }
     </div>
-    <Notebook/>
+    if not session.game.is_over() { <Notebook/> }
   </main>
 }
 
