@@ -3,6 +3,7 @@ import icons { Icon }
 import widgets/tooltips
 
 import ./ceremony
+import ./keys
 import ./rules/calendar { year_opened }
 import ./session
 import ./views/how_to_play { HowToPlay }
@@ -18,7 +19,7 @@ type Popup = how_to_play | new_game
 var popup: Popup? = none
 
 view Page() {
-  <div class="page light" class.after-hours={session.is_museum_open}>
+  <div class="page light" class.after-hours={session.is_museum_open} on.keydown={keys.press(event)}>
     if session.is_museum_open and ceremony.year < year_opened {
       <TimeLapse year={ceremony.year}/>
     } else if session.is_museum_open {

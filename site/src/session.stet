@@ -44,7 +44,9 @@ pub fn start(deal: DealNumber) {
 
 pub fn start_at_random() { start(1 + Random.below(99_999)) }
 
-pub fn select(position: Int) { @selected = position }
+pub fn select(position: Int) {
+  if position < @sight.hand.size { @selected = position }
+}
 
 // This takes the selection away, so a second click can't spend the next turn too.
 pub fn decide(fate: Fate) {

@@ -15,6 +15,7 @@
 .prompt strong { color: var(--ink); font-family: var(--font-heading); font-size: 1.3rem }
 
 .choice {
+  position: relative;
   display: grid;
   place-content: center;
   justify-items: center;

@@ -10,13 +10,15 @@ pub view Decision() {
   <section class="decision" aria-label="Enjoy or bury">
     if session.selected_kind is some(kind) {
       note = note_on(session.sight, kind)
-      <button class="plain choice enjoy" on.click={decide(:enjoyed)}>
+      <button class="plain choice enjoy" aria-keyshortcuts="E" on.click={decide(:enjoyed)}>
+        <kbd aria-hidden="true">"E"</kbd>
         <span class="verb"><Icon name={icons.sun}/>"Enjoy it now"</span>
         <strong>"+{joy_of(kind, session.sight.craze)}"</strong>
         <small>"points, and everyone sees"</small>
       </button>
       <PriceLadder note={note}/>
-      <button class="plain choice bury" on.click={decide(:buried)}>
+      <button class="plain choice bury" aria-keyshortcuts="B" on.click={decide(:buried)}>
+        <kbd aria-hidden="true">"B"</kbd>
         <span class="verb"><Icon name={icons.shovel}/>"Bury it"</span>
         <strong>{price_range(note)}</strong>
         <small>"in {year_opened}, and nobody sees"</small>

@@ -34,10 +34,12 @@ view Card(kind: Kind, position: Int) {
   <button
     class="plain thing-card"
     id="card-{position}"
+    aria-keyshortcuts="{position + 1}"
     style.--position={position}
     aria-pressed={session.selected == position}
     on.click={session.select(position)}
   >
+    <kbd aria-hidden="true">{position + 1}</kbd>
     <ThingPicture kind={kind}/>
     <strong>{kind.label}</strong>
     <span class="facts"><b class="joy">"+{@joy}"</b><span>"{kind.copies} in town"</span></span>
