@@ -25,6 +25,7 @@ test "the pack says where it goes next, and that changes with the season" {
   expect tab.texts(css(".passing")) == ["It’s the last in the pack."]
   play_turns(tab, 4, 6)
   expect tab.texts(css(".passing")) == ["The rest go to Mei."]
+  expect tab.texts(css(".craze")) == ["Summer craze: comic books, +50"]
 }
 
 test "picking a thing up shows both of its futures" {
@@ -44,6 +45,7 @@ test "the prices that your notes rule out are left out" {
   tab.click(css("#card-0"))
   expect tab.texts(css(".bury strong")) == ["$37 to $66"]
   expect tab.texts(css(".ladder li:not(.ruled-out) .survivors")) == ["3", "4"]
+  expect tab.has_text(css(".bury"), "You have 1 already")
 }
 
 test "a double click spends only one turn" {
@@ -74,6 +76,7 @@ test "the street shows everyone's points, and what they just did" {
   expect tab.texts(css(".date")) == ["Spring 1977 · pick 4 of 20"]
   expect tab.texts(css(".yard .points")) == ["210 pts", "220 pts", "0 pts", "260 pts"]
   expect tab.texts(css(".bubble b")) == ["+90", "+90", "Buried", "+130"]
+  expect tab.has_text(css(".news"), "Rosa enjoyed the orange soda. Otis buried something.")
   expect tab.attribute(css(".seat-mei .bubble .thing"), "data-kind") == "comic"
 }
 

@@ -31,6 +31,7 @@
 .choice:active { translate: 0 3px; box-shadow: none }
 .choice strong { font-family: var(--font-heading); font-size: 1.6rem; line-height: 1.2 }
 .choice small { color: inherit; font-size: 0.8rem }
+.spoils { font-weight: 700; line-height: 1.2 }
 .verb { display: flex; align-items: center; gap: 0.4rem; font-size: 1.1rem; font-weight: 700 }
 .enjoy { background: var(--yellow); color: var(--ink) }
 .bury { background: var(--teal); color: #fff }

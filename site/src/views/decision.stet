@@ -22,6 +22,9 @@ pub view Decision() {
         <span class="verb"><Icon name={icons.shovel}/>"Bury it"</span>
         <strong>{price_range(note)}</strong>
         <small>"in {year_opened}, and nobody sees"</small>
+        if note.own > 0 {
+          <small class="spoils">"You have {note.own} already, and another lowers the price."</small>
+        }
       </button>
     } else {
       <p class="prompt">

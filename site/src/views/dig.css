@@ -15,6 +15,7 @@
 
 .dig:hover { background: var(--cream); color: var(--ink) }
 .done { border-style: dashed; font-weight: 400 }
+.digs-left { align-self: center; margin: 0; color: #dcc3a4; font-size: 0.85rem; text-align: center }
 
 .dig-site { text-align: center }
 .dig-site :global(.portrait) { display: block; width: 5rem; margin: 0 auto }

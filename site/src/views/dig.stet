@@ -7,6 +7,14 @@ import ../art/thing_picture { ThingPicture }
 import ../rules/calendar { Seat }
 import ../session
 
+pub view DigsLeft() {
+  if not session.game.is_over() {
+    <p class="digs-left">
+      if session.game.dig is none { "1 dig left" } else { "No digs left" }
+    </p>
+  }
+}
+
 pub view DigButton(seat: Seat) {
   var is_open = false
   live was_dug = session.game.dig?.seat == seat

@@ -18,6 +18,7 @@ test "backing out keeps the dig for later" {
   tab.click("Not yet")
   tab.click("Dig up Mei’s capsule")
   tab.press("escape")
+  expect tab.texts(css(".digs-left")) == ["1 dig left"]
   expect tab.count(css("dialog")) == 0 and tab.texts(css(".dig")) == ["Dig up", "Dig up", "Dig up"]
 }
 
@@ -27,6 +28,7 @@ test "a dig shows what's there, fills in the notebook, and can't be had again af
   tab.click("Start digging")
   expect tab.texts(css(".finds li")) == ["Ticket stub", "Tin robot", "Orange soda", "Teddy bear"]
   tab.click("Put it all back")
+  expect tab.texts(css(".digs-left")) == ["No digs left"]
   expect tab.name_of(css("#marks-robot")) == "1 enjoyed, 1 buried by a rival, 3 unknown"
 
   // The soda had already gone missing, and isn't counted twice.

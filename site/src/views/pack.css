@@ -1,7 +1,11 @@
-header { display: flex; flex-wrap: wrap; align-items: baseline; gap: 0 0.75rem; margin-bottom: 0.7rem }
+header { display: flex; flex-wrap: wrap; align-items: center; gap: 0.1rem 0.75rem; margin-bottom: 0.7rem }
 h2 { font-size: 1.3rem }
 .passing { color: var(--faded-ink) }
+.craze { display: flex; align-items: center; gap: 0.3rem; margin-left: auto; color: #a93a1c; font-weight: 700; animation: arrive 0.7s }
+.craze :global(.thing) { width: 1.8rem }
 
+/* A pack slides in from the side that it was passed from. */
+.from-right { --side: 1 }
 .cards { display: flex; flex-wrap: wrap; justify-content: center; gap: 0.75rem }
 
 .thing-card {
@@ -44,10 +48,11 @@ h2 { font-size: 1.3rem }
 }
 
 @keyframes arrive {
-  from { opacity: 0; transform: translateX(-2.5rem) rotate(-5deg) }
+  from { opacity: 0; transform: translateX(calc(var(--side, -1) * 2.5rem)) rotate(calc(var(--side, -1) * 5deg)) }
 }
 
 @media (max-width: 600px) {
+  .craze { margin-left: 0 }
   .cards { gap: 0.6rem 0.5rem }
   .thing-card { width: calc((100% - 1rem) / 3); padding: 0.4rem 0.2rem }
   .thing-card :global(.thing) { width: 3.2rem }

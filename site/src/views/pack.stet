@@ -1,7 +1,7 @@
 // The pack in your hands.
 import ../art/thing_picture { ThingPicture }
 import ../rules/calendar { pack_size, passes_to, season_of }
-import ../rules/things { Kind, joy_of }
+import ../rules/things { Kind, craze_bonus, joy_of }
 import ../session
 
 pub view Pack() {
@@ -19,13 +19,24 @@ pub view Pack() {
         }
         if @turn % pack_size == 0 { " One will come back to you." }
       </p>
+      <Craze key={season_of(@turn)}/>
     </header>
-    <div class="cards" key={@turn}>
+    <div class="cards" class.from-right={@next_door == :mei} key={@turn}>
       for position, kind in session.sight.hand key position {
         <Card kind={kind} position={position}/>
       }
     </div>
   </section>
+}
+
+view Craze() {
+  live season = season_of(session.game.turn())
+  live kind = session.sight.craze
+
+  <p class="craze">
+    <ThingPicture kind={@kind}/>
+    "{@season.label} craze: {@kind.plural}, +{craze_bonus}"
+  </p>
 }
 
 view Card(kind: Kind, position: Int) {

@@ -3,10 +3,10 @@ import ../art/house { House }
 import ../art/thing_picture { ThingPicture }
 import ../rules/calendar { Seat, season_of }
 import ../rules/scores { points }
-import ../rules/sight { SeenPick }
+import ../rules/sight { SeenPick, Sight }
 import ../rules/things { Kind, joy_of }
 import ../session
-import ./dig { DigButton }
+import ./dig { DigButton, DigsLeft }
 import ./scenery { Scenery }
 
 pub table motto(seat: Seat) -> Str {
@@ -20,6 +20,18 @@ pub view Street() {
   <Scenery season={season_of(session.game.turn())} aria-label="The street">
     for seat in Seat.all { <Yard seat={seat}/> }
   </Scenery>
+  <p class="sr-only news" role="status">{last_turn_in_words(session.sight)}</p>
+}
+
+// This is what the speech bubbles say, for someone who can't see them.
+fn last_turn_in_words(sight: Sight) -> Text {
+  sight.picks
+    .filter(pick => pick.turn == sight.turn - 1)
+    .map(pick => {
+      thing = if pick.kind is some(kind) { "the {kind.label.lower_ascii()}" } else { "something" }
+      "{pick.seat.label} {pick.fate.name} {thing}."
+    })
+    .join(" ")
 }
 
 view Yard(seat: Seat) {
@@ -38,7 +50,7 @@ view Yard(seat: Seat) {
         </span>
       </h2>
       <Capsule things={session.sight.capsule(seat)}/>
-      <DigButton seat={seat}/>
+      if seat == :you { <DigsLeft/> } else { <DigButton seat={seat}/> }
     </div>
   </article>
 }
