@@ -4,7 +4,7 @@
 
 :root {
   --radius: 10px;
-  --font-size: 15px;
+  --font-size: 0.9375rem;
   --font-sans: "Avenir Next", Avenir, "Segoe UI", "Liberation Sans", system-ui, sans-serif;
   --font-heading: "Cooper Black", "Iowan Old Style", Georgia, "Liberation Serif", serif;
 
@@ -24,6 +24,11 @@
   --soil: #573a28;
   --gallery: #14302f;
   --brass: #e6c478;
+}
+
+/* A large monitor gets a larger game, and not just wider margins. */
+@media (min-width: 1700px) and (min-height: 920px) {
+  :root { font-size: 118% }
 }
 
 body, .page { background: var(--paper); color: var(--ink) }

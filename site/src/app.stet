@@ -1,5 +1,6 @@
 // Chooses the screen, and the dialog that's over it.
 import icons { Icon }
+import widgets/floating
 import widgets/tooltips
 
 import ./ceremony
@@ -14,33 +15,56 @@ import ./views/top_bar { TopBar }
 import ./views/welcome { Welcome }
 import ./views/year { Year }
 
+type Screen = welcome | year | time_lapse | museum
 type Popup = how_to_play | new_game
 
 var popup: Popup? = none
 
+live screen: Screen = if not session.has_started {
+  :welcome
+} else if not session.is_museum_open {
+  :year
+} else if ceremony.year < year_opened {
+  :time_lapse
+} else {
+  :museum
+}
+
+task start_each_screen_at_its_top {
+  restart on @screen
+
+  Window.scroll_to("page")
+}
+
 view Page() {
-  <div class="page light" class.after-hours={session.is_museum_open} on.keydown={keys.press(event)}>
-    if session.is_museum_open and ceremony.year < year_opened {
-      <TimeLapse year={ceremony.year}/>
-    } else if session.is_museum_open {
-      <Museum/>
-    } else if session.has_started {
-      <TopBar>
-        <ToolButton label="How to play" on.click={@popup = :how_to_play}>
-          <Icon name={icons.book_open}/>
-        </ToolButton>
-        <ToolButton label="New game" on.click={@popup = :new_game}>
-          <Icon name={icons.rotate_ccw}/>
-        </ToolButton>
-      </TopBar>
-      <Year/>
-    } else {
-      <Welcome on.choose_deal={@popup = :new_game}/>
+  <div
+    id="page"
+    class="page light"
+    class.after-hours={session.is_museum_open}
+    on.keydown={keys.press(event)}
+  >
+    match @screen {
+      :welcome => <Welcome on.choose_deal={@popup = :new_game}/>
+      :year => {
+        <TopBar><Tools/></TopBar>
+        <Year/>
+      }
+      :time_lapse => <TimeLapse year={ceremony.year}/>
+      :museum => <Museum/>
     }
     if @popup == :how_to_play { <HowToPlay on.close={@popup = none}/> }
     if @popup == :new_game { <NewGame on.close={@popup = none}/> }
-    <tooltips.Tooltips/>
+    <tooltips.Tooltips placement={floating.Placement { side: :top, align: :center }}/>
   </div>
+}
+
+view Tools() {
+  <ToolButton label="How to play" on.click={@popup = :how_to_play}>
+    <Icon name={icons.book_open}/>
+  </ToolButton>
+  <ToolButton label="New game" on.click={@popup = :new_game}>
+    <Icon name={icons.rotate_ccw}/>
+  </ToolButton>
 }
 
 // On a phone there's only room for the icon.

@@ -1,4 +1,4 @@
-import test_tabs { css, open_tab, wait }
+import test_tabs { BrowserTab, css, open_tab, wait }
 
 import ./page_helpers { names_in_pack, open_deal_7, open_saved, play_turns }
 
@@ -127,4 +127,42 @@ test "the game goes on when it can't be saved" {
   tab.set_storage_full(true)
   play_turns(tab, 0, 2)
   expect tab.texts(css(".date")) == ["Spring 1977 · pick 3 of 20"]
+}
+
+test "no screen is wider than a small phone, a tablet or a laptop" {
+  set_time_limit(120s)
+  welcome = open_tab("/", browser: "first visit")
+  tab = open_deal_7(turns: 15)
+  tab.press("1")
+  expect fits_every_width(welcome) and fits_every_width(tab)
+  play_turns(tab, 15, 20)
+  tab.click("Wait fifty years")
+  wait(15s)
+  expect fits_every_width(tab)
+}
+
+fn fits_every_width(tab: BrowserTab) -> Bool {
+  for width in [340, 768, 1280] {
+    tab.resize(width, 800)
+    if tab.overflows_horizontally(css("html")) { return false }
+  }
+
+  true
+}
+
+test "on a phone, each new screen starts at its top" {
+  tab = open_tab("/")
+  tab.resize(390, 500)
+  tab.click("Open the first pack")
+  expect tab.bounding_box(css("h1")).y >= 0.0
+}
+
+test "pressing things at random never breaks the page" {
+  set_time_limit(120s)
+  for turns in [0, 18] {
+    tab = open_deal_7(turns: turns)
+    tab.run_random_steps(40)
+    expect tab.count(css("h1")) == 1
+    tab.close()
+  }
 }

@@ -25,7 +25,7 @@ pub live game = @diary.replay()
 pub live is_under_way = @game.turns_played > 0 and not @is_museum_open
 pub live is_museum_open = @saved.value.is_museum_open and @game.is_over()
 
-// Until the museum opens, the page draws from this, so that it shows you no secrets.
+// Until the museum opens, packs, capsules and notes are drawn from this, so they give nothing away.
 pub live sight = sight_of(@game, :you)
 
 pub live selected_kind: Kind? = if @selected is some(position) {

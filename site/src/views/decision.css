@@ -53,10 +53,15 @@ li { flex: 1; display: grid; min-width: 0; margin: 0; text-align: center }
   position: absolute;
   inset: auto 0 calc(var(--foot) + var(--share) * var(--bar-room));
   border-bottom: 2px dashed var(--orange);
-  color: #9a4a0c;
-  font-size: 0.75rem;
-  font-weight: 700;
-  text-align: right;
+}
+
+.joy-key { position: absolute; top: 0; right: 0; color: #9a4a0c; font-size: 0.8rem; font-weight: 700 }
+.joy-key::before { content: ""; display: inline-block; width: 1.4rem; margin-right: 0.3rem; border-bottom: 2px dashed var(--orange); vertical-align: middle }
+
+@media (max-height: 740px) {
+  .decision { min-height: 7.6rem }
+  .choice { padding-block: 0.2rem }
+  .ladder { --bar-room: 3.4rem }
 }
 
 @media (max-width: 700px) {

@@ -69,7 +69,8 @@ view PriceLadder(note: Note) {
           </li>
         }
       </ol>
-      <span class="joy-line" style.--share={F64(@joy) / F64(@tallest)}>"enjoying it: +{@joy}"</span>
+      <span class="joy-line" style.--share={F64(@joy) / F64(@tallest)}></span>
+      <span class="joy-key">"enjoying it: +{@joy}"</span>
     </div>
   </figure>
 }

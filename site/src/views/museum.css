@@ -23,5 +23,7 @@ h1 { color: var(--cream); font-size: clamp(1.5rem, 4vw, 2.2rem) }
 
 @media (max-width: 600px) {
   .museum { padding-inline: 0.6rem }
+  .eyebrow { font-size: 0.7rem; letter-spacing: 0.05em }
+  .record { width: 100% }
   .gallery { grid-template-columns: repeat(2, minmax(0, 1fr)); column-gap: 0.5rem }
 }

@@ -14,7 +14,7 @@ h2 { font-size: 1.3rem }
 .held { font-weight: 700 }
 
 .marks { display: flex; gap: 2px }
-.mark { flex: none; box-sizing: border-box; width: 12px; height: 12px; border: 1.5px solid var(--ink); border-radius: 2px }
+.mark { flex: none; box-sizing: border-box; width: 0.75rem; height: 0.75rem; border: 1.5px solid var(--ink); border-radius: 2px }
 .mark.enjoyed { border-radius: 50%; background: var(--yellow) }
 .mark.own { background: #2fb3a6 }
 .mark.elsewhere { background: var(--ink) }
@@ -25,7 +25,7 @@ h2 { font-size: 1.3rem }
 .hint { color: var(--faded-ink); font-size: 0.8rem }
 
 @media (max-width: 600px) {
-  .notebook { padding-inline: 0.5rem }
+  .notebook { padding-inline: 0.75rem }
   .notebook :global(td), .notebook :global(th) { padding-inline: 0.15rem; font-size: 0.8rem }
   .mark { width: 10px; height: 10px }
 }

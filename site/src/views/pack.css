@@ -27,7 +27,7 @@ h2 { font-size: 1.3rem }
 
 .thing-card:hover { translate: 0 -3px }
 .thing-card[aria-pressed="true"] { translate: 0 -6px; background: #ffe7a3; box-shadow: 0 0 0 2px var(--ink), 0 8px 0 var(--ink) }
-.thing-card :global(.thing) { width: min(100%, clamp(3.5rem, 11vh, 7.5rem)); height: auto }
+.thing-card :global(.thing) { width: min(100%, clamp(3rem, 26vh - 7.2rem, 8rem)); height: auto }
 .thing-card strong { font-family: var(--font-heading); font-size: 1.1rem; line-height: 1.1 }
 
 .facts { display: flex; flex-wrap: wrap; justify-content: center; align-items: center; gap: 0.1rem 0.45rem; color: var(--faded-ink); font-size: 0.85rem }

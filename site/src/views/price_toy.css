@@ -14,5 +14,5 @@ button:hover { background: #fff3 }
 button :global(.thing) { width: 100%; height: auto; translate: 0 9%; transition: translate 0.3s }
 [aria-pressed="true"] :global(.thing) { translate: 0 110% }
 
-.answer { min-height: 2.4rem; font-size: 1.05rem; font-weight: 700; line-height: 2.2rem }
+.answer { min-height: 2.4rem; font-size: 1.05rem; font-weight: 700; line-height: 1.7rem }
 .answer strong { font-family: var(--font-heading); font-size: 1.6rem }

@@ -16,7 +16,7 @@
   transition: border-color 0.9s;
 }
 
-h2 { display: flex; flex-wrap: wrap; justify-content: space-between; align-items: baseline; padding-inline: 0.4rem; font-size: 1.15rem }
+h2 { display: flex; flex-wrap: wrap; justify-content: center; align-items: baseline; gap: 0 0.5em; font-size: 1.15rem }
 .points { color: var(--yellow) }
 .points small { color: inherit; font-family: var(--font-sans); font-size: 0.7em; font-weight: 400 }
 
@@ -68,7 +68,7 @@ li :global(.thing) { display: block; width: 100%; height: auto }
 @media (max-width: 600px) {
   .above { padding-top: 1.6rem }
   .below { padding: 0.2rem 0.2rem 0.4rem; border-top-width: 6px }
-  h2 { padding-inline: 0.15rem; font-size: 0.9rem }
+  h2 { font-size: 0.9rem }
   .points small { display: none }
   .bubble { right: 5%; padding: 0 0.3rem 0 0.15rem; font-size: 0.72rem }
   .bubble :global(.thing) { width: 1.5rem }

@@ -11,6 +11,10 @@ i { width: 7px; height: 14px; border-radius: 3px; background: var(--rule) }
 .past { background: var(--ink) }
 .today { background: var(--red) }
 
+@media (max-height: 740px) {
+  .top-bar { max-width: 78rem; padding-block: 0.3rem }
+}
+
 @media (max-width: 1000px) {
   .top-bar { column-gap: 0.5rem }
   .calendar { order: 1; justify-content: space-between; width: 100% }

@@ -15,6 +15,11 @@
 .year-end h2 { font-size: 2rem }
 .year-end p { max-width: 30rem; color: var(--faded-ink); font-size: 1.1rem }
 
+/* A narrower street is also shorter, which leaves room for the two choices on a low screen. */
+@media (max-height: 740px) {
+  .year { max-width: 78rem }
+}
+
 @media (max-width: 1120px) {
   .year { grid-template-columns: minmax(0, 1fr); max-width: 56rem }
 }
