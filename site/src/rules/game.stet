@@ -82,6 +82,13 @@ pub fn Game.play(edit self, choices: [Choice]) -> Bool {
     }
   }
 
+  claim if result {
+    every seat: Seat {
+      passed_on = @packs[pack_held(old @turn(), seat)]
+      is_permutation(passed_on + [choices[Int(seat)].kind], (old self).hand(seat))
+    }
+  }
+
   if not Seat.all.all(seat => @hand(seat).has(choices[Int(seat)].kind)) { return false }
   turn: Turn = @turns_played
   for done, seat in Seat.all {
@@ -98,7 +105,7 @@ pub fn Game.play(edit self, choices: [Choice]) -> Bool {
         pick = @picks[old @picks.size + Int(other)]
         pick.turn == turn
           and pick.seat == other
-          and @packs[held].size == (old @packs)[held].size - 1
+          and is_permutation(@packs[held] + [pick.kind], (old @packs)[held])
           and is_record_of(pick, choices[Int(other)], (old @packs)[held])
       } else {
         @packs[held] == (old @packs)[held]
@@ -126,7 +133,7 @@ fn take_pick(
 ) {
   spec held = pack_held(turn, seat)
   proved require packs.size == pack_count and packs[held].has(choice.kind)
-  claim packs.size == pack_count and packs[held].size == old packs[held].size - 1
+  claim packs.size == pack_count and is_permutation(packs[held] + [choice.kind], old packs[held])
   claim every number, pack in packs { number == held or pack == (old packs)[number] }
   claim picks
     == old picks

@@ -14,8 +14,8 @@ test "a turn is refused if anyone picks a thing that they aren't holding" {
   for seat in Seat.all {
     var game = Game(Deal(7))
     var choices = first_things(game, :enjoyed)
-    choices[Int(seat)].kind =
-      Kind.all.first_where(kind => not game.hand(seat).has(kind)) else panic("none")
+    choices[Int(seat)].kind = Kind.all.first_where(kind => not game.hand(seat).has(kind))
+      else panic("five things can't be every kind")
     expect not game.play(choices)
     expect game == Game(Deal(7))
   }

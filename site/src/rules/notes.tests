@@ -2,6 +2,7 @@ import ./calendar { Seat }
 import ./deal { Deal, DealNumber }
 import ./game { Choice, Game }
 import ./helpers { Whim, positions }
+import ./scores { earnings }
 import ./secrets { sight_of }
 
 type DigTurn = Int where 0 <= it <= 20
@@ -47,6 +48,20 @@ test "by the end of the year, every burial has been worked out" (
   game = positions(number, whims, 20)[20]
   for kind in Kind.all {
     expect note_on(sight_of(game, :you), kind).buried() == game.count(kind, :buried)
+  }
+}
+
+test "what you bury always sells within the range that you were shown" (
+  number: DealNumber,
+  whims: List<Whim>,
+  dig_turn: DigTurn,
+) {
+  games = positions(number, whims, dig_turn)
+  for pick in games[20].picks.filter(pick => pick.seat == :you and pick.fate == :buried) {
+    note = note_on(sight_of(games[pick.turn], :you), pick.kind)
+    lowest = price_with(pick.kind, note.most_survivors())
+    highest = price_with(pick.kind, note.fewest_survivors())
+    expect lowest <= earnings(games[20], pick) <= highest
   }
 }
 

@@ -19,7 +19,7 @@ test "totals match a plain tally" (number: DealNumber, whims: List<Whim>) {
   expect Seat.all.map(seat => total(game, seat)) == totals
 }
 
-test "when the same things are earned, the win is shared" {
+test "equal totals share the win" {
   game = positions(7, [], 20)[0]
   expect winners(game) == Seat.all
 }
