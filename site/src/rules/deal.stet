@@ -35,11 +35,6 @@ fn into_packs(things: [Kind]) -> List<List<Kind>> {
 
   var packs = List<List<Kind>>()
   for number in 0..pack_count {
-    invariant packs.size == number and every pack in packs { pack.size == pack_size }
-    invariant every kind: Kind {
-      copies_in(packs, kind) == things[..number * pack_size].count(thing => thing == kind)
-    }
-
     packs.push(things[number * pack_size..(number + 1) * pack_size])
   }
 

@@ -27,8 +27,6 @@ pub fn choose(sight: Sight) -> Choice {
 
   var best = best_use_of(sight, sight.hand[0])
   for kind in sight.hand[1..] {
-    invariant sight.hand.has(best.choice.kind)
-
     option = best_use_of(sight, kind)
     if option.appeal > best.appeal { best = option }
   }

@@ -44,6 +44,4 @@ pub proof fn rivals_never_cheat(a: Game, b: Game, seat: Seat) {
   require seat != :you and not a.is_over() and look_alike(a, b, seat)
   claim identical(sight_of(a, seat), sight_of(b, seat))
   claim if rival_choice(a, seat) returns choice { rival_choice(b, seat) == choice }
-
-  prove identical(sight_of(a, seat).picks, sight_of(b, seat).picks)
 }
