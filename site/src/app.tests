@@ -15,6 +15,7 @@ test "each card gives its joy and its copies, and the craze adds 50" {
   expect names_in_pack(tab) == ["Tin robot", "Ticket stub", "Yo-yo", "Orange soda", "Baseball card"]
   expect tab.texts(css(".thing-card .joy")) == ["+120", "+110", "+70", "+90", "+130"]
   expect tab.has_text(css("#card-1"), "10 in town")
+  expect tab.attribute(css("#card-1 .thing"), "data-kind") == "ticket_stub"
   expect tab.count(css(".sticker")) == 1 and tab.has_text(css("#card-4"), "Craze!")
 }
 
@@ -37,6 +38,7 @@ test "picking a thing up shows both of its futures" {
   tab.click(css("#card-0"))
   expect tab.texts(css(".choice strong")) == ["+120", "$0 to $200"]
   expect tab.attribute(css(".joy-line"), "style")?.contains("0.6") == true
+  expect tab.attribute(css(".ladder li:nth-child(2) .bar"), "style")?.contains("0.375") == true
 }
 
 test "the prices that your notes rule out are left out" {
@@ -46,6 +48,13 @@ test "the prices that your notes rule out are left out" {
   expect tab.texts(css(".bury strong")) == ["$37 to $66"]
   expect tab.texts(css(".ladder li:not(.ruled-out) .survivors")) == ["3", "4"]
   expect tab.has_text(css(".bury"), "You have 1 already")
+}
+
+test "the last pick's price is certain" {
+  // Six ticket stubs have been enjoyed, and this would be the fourth to be buried.
+  tab = open_deal_7(turns: 19)
+  tab.click(css("#card-0"))
+  expect tab.texts(css(".bury strong")) == ["$75"]
 }
 
 test "a double click spends only one turn" {
@@ -83,6 +92,7 @@ test "the street shows everyone's points, and what they just did" {
 test "the last pick of a season is scored by that season's craze, and not the next one's" {
   tab = open_deal_7(turns: 5)
   expect tab.texts(css(".date")) == ["Summer 1977 · pick 6 of 20"]
+  expect tab.count(css(".days .past")) == 5 and tab.count(css(".scenery.summer")) == 1
   expect tab.texts(css(".bubble b")) == ["+70", "+130", "+130", "+80"]
 }
 

@@ -38,7 +38,9 @@ test "each case has its kind's counts, its price and its lenders" {
   expect tab.texts(css(".case:nth-child(3) .sum")) == ["$50 × 7 enjoyed ÷ 3 buried"]
   expect tab.texts(css(".case:nth-child(3) .lenders li")) == ["Otis", "You", "You"]
   expect tab.attribute(css(".case:nth-child(3) .thing"), "data-kind") == "ticket_stub"
-  expect tab.count(css(".ribbon")) == 5
+  expect tab.texts(css(".case:has(.ribbon) h3"))
+    == ["Teddy bear", "Snapshot", "Tin robot", "Yo-yo", "Comic book"]
+  expect tab.has_text(css(".lost"), "All 4 were loved to bits.")
 }
 
 test "the totals grow with each case, and the winner is named only after the last" {
@@ -55,6 +57,7 @@ test "the totals grow with each case, and the winner is named only after the las
   expect tab.texts(css(".total")) == ["1,797", "2,360", "2,581", "2,780"]
   expect tab.texts(css(".seat-you .parts")) == ["1,140 enjoyed + $657 buried"]
   expect tab.attribute(css(".seat-you .paid"), "style")?.contains("23%") == true
+  expect tab.attribute(css(".seat-you .bar .enjoyed"), "style")?.contains("41%") == true
   expect tab.texts(css("h1")) == ["Mei wins, fifty years on."]
   expect tab.count(css(".winner.seat-mei")) == 1 and tab.count(css(".winner")) == 1
 }
@@ -84,12 +87,13 @@ test "a replay deals the same packs, and a worse game leaves your best total alo
   tab.click("Replay this deal")
   expect tab.has_text(css("#card-0"), "Tin robot")
   for turn in 0..20 {
-    tab.click(css("#card-0"))
-    tab.click(css(".bury"))
+    tab.press(if turn == 0 { "5" } else { "1" })
+    tab.press("b")
   }
 
   wait_fifty_years(tab)
   tab.click("Unveil everything")
+  expect tab.texts(css(".appraisal tbody td"))[..3] == ["Baseball card", "Spring", "130"]
   expect tab.count(css(".gain")) == 20 and tab.has_text(css(".loss"), "−")
   expect tab.texts(css(".record")) == ["Deal 7 · your best total is 1,797"]
 }

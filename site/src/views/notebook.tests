@@ -10,6 +10,7 @@ test "at first every copy is unknown, and the best price is a sole survivor's" {
   tab = open_deal_7()
   expect tab.texts(css(".notebook .rule")) == ["Price = $50 × enjoyed ÷ buried"]
   expect tab.count(css(".marks .unknown")) == 80
+  expect tab.texts(css(".legend li:has(.elsewhere)")) == ["buried by a rival"]
   expect tab.texts(css(".best"))[..4] == ["$450", "$400", "$400", "$350"]
 }
 
