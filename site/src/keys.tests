@@ -17,6 +17,13 @@ test "E does nothing with empty hands, and a number past the end of the pack is 
   expect names_in_pack(tab).size == 2 and tab.texts(css(".chosen")) == ["Yo-yo"]
 }
 
+test "after a choice, the focus is on the next pack" {
+  tab = open_deal_7()
+  tab.press_in(css("#card-2"), "enter")
+  tab.press_in(css(".enjoy"), "enter")
+  expect names_in_pack(tab).size == 4 and tab.is_focused(css("#card-0"))
+}
+
 test "the keys don't reach the game through a dialog" {
   tab = open_deal_7()
   tab.press("1")
