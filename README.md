@@ -41,6 +41,7 @@ These hold for every deal and every way of playing. The claims are in site/src/r
 
 - The notebook never says anything false, and a thing always sells within the range that the Bury button gave. Both are compared with the truth in generated games. The range can be wider than a sharp player could work out.
 - The rivals' estimates are sensible. Over forty deals, weighing each pick wins at least half, and never burying or always burying wins at most four.
+- Which season a turn falls in, and which craze goes with it. The claims above take both as given.
 - The museum credits each survivor to its owner, and its running totals end at the proved ones.
 - All that the page draws, including that it shows no secret early. Page tests read back the cards, the chart, the street, the notebook and the museum against one game's record. They also try reloads, two tabs, damaged saves, double clicks, the keys and narrow screens.
 
