@@ -32,18 +32,23 @@ import ./rules/things { Fate }
 const burial_turns = [1, 5, 6, 10, 15]
 
 // Opens the page on that game, as it was saved after `turns` turns.
-pub fn open_deal_7(turns: Int = 0) -> BrowserTab {
+pub fn open_deal_7(turns: Int = 0, width: Int = 1280) -> BrowserTab {
   var diary = Diary { deal: 7 }
   for turn in 0..turns {
     fate: Fate = if burial_turns.has(turn) { :buried } else { :enjoyed }
     diary.add(:pick(Choice { kind: diary.replay().hand(:you)[0], fate }))
   }
 
-  open_saved("\{\"diary\":{json.encode(diary)}}")
+  open_diary(diary, width)
 }
 
-pub fn open_saved(saved: Str) -> BrowserTab {
+pub fn open_diary(diary: Diary, width: Int) -> BrowserTab {
+  open_saved("\{\"diary\":{json.encode(diary)}}", width: width)
+}
+
+pub fn open_saved(saved: Str, width: Int = 1280) -> BrowserTab {
   tab = open_blank_tab()
+  tab.resize(width, 800)
   tab.store(:local, "worth-keeping", saved)
   tab.visit("/")
   tab
