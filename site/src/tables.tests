@@ -1,0 +1,80 @@
+// What has to hold of both tables, in any game and at any width. Each game takes seconds in
+// Chromium, so they're drawn from a few seeds, and not generated by the hundred.
+import random
+import test_tabs { BrowserTab }
+
+import ./page_helpers { open_diary }
+import ./rules/calendar { season_of, turn_count }
+import ./rules/diary { Diary }
+import ./rules/game { Choice }
+import ./rules/notes { note_on }
+import ./rules/scores { final_price }
+import ./rules/secrets { sight_of }
+import ./rules/things { Fate, Kind, joy_of }
+import ./table_helpers { cells_under }
+
+with test_tabs
+
+const game_count = 4
+
+// The narrowest screen, and both sides of each width at which a style sheet changes a table's room.
+const edge_widths = [340, 600, 601, 768, 769, 1120, 1121, 1699, 1700]
+
+fn draw_diary(edit rng: random.Rng, turns: Int) -> Diary {
+  var diary = Diary { deal: 1 + rng.below(99_999) }
+  for _ in 0..turns {
+    hand = diary.replay().hand(:you)
+    diary.add(:pick(Choice { kind: hand[rng.below(hand.size)], fate: Fate.all[rng.below(2)] }))
+  }
+
+  diary
+}
+
+fn draw_phone_width(edit rng: random.Rng) -> Int { 340 + rng.below(100) }
+
+// Checks the page as it was opened, and then as it's resized.
+fn at_each_width(tab: BrowserTab, edit rng: random.Rng, check: fn()) {
+  check()
+  for width in edge_widths.list() + [340 + rng.below(1600), draw_phone_width(edit rng)] {
+    tab.resize(width, 1000)
+    check()
+  }
+}
+
+test "the notebook has each name and price under its heading" {
+  set_time_limit(120s)
+  var rng = random.new(each(1..=game_count))
+  turns = rng.below(turn_count)
+  diary = draw_diary(edit rng, turns)
+  sight = sight_of(diary.replay(), :you)
+  prices = Kind.all.map(kind => note_on(sight, kind).best_price().map(price => "${price}") else "–")
+  tab = open_diary(diary, draw_phone_width(edit rng))
+  at_each_width(tab, edit rng, () => {
+    expect cells_under(tab, "Thing") == Kind.all.map(kind => "{kind.label}")
+    expect cells_under(tab, "At best") == prices
+  })
+}
+
+test "the museum's table has each figure under its heading" {
+  set_time_limit(120s)
+  var rng = random.new(each(1..=game_count))
+  diary = draw_diary(edit rng, turn_count)
+  game = diary.replay()
+  burials = game.picks.filter(pick => pick.seat == :you and pick.fate == :buried)
+  joys = burials.map(pick => joy_of(pick.kind, game.deal.craze(season_of(pick.turn))))
+  prices = burials.map(pick => final_price(game, pick.kind) else panic("it was buried"))
+  gains = List.filled_by(burials.size, i => prices[i] - joys[i])
+  tab = open_diary(diary, draw_phone_width(edit rng))
+  tab.click("Wait fifty years")
+  tab.reload()
+  at_each_width(tab, edit rng, () => {
+    expect cells_under(tab, "Thing") == burials.map(pick => "{pick.kind.label}")
+    expect cells_under(tab, "Passed up") == joys.map(joy => "{joy}")
+    expect cells_under(tab, "Price") == prices.map(price => "${price}")
+    expect cells_under(tab, "Gain")
+      == gains.map(gain => if gain < 0 { "−{-gain}" } else { "+{gain}" })
+    if tab.is_visible("Buried in") {
+      expect cells_under(tab, "Buried in") == burials.map(pick => "{season_of(pick.turn).label}")
+    }
+  })
+}
