@@ -11,3 +11,8 @@ h2 { font-size: 1.5rem }
 .name :global(.thing) { flex: none; width: 2rem }
 .gain { color: var(--teal) }
 .loss { color: #b3341f }
+
+@media (max-width: 600px) {
+  /* The second column is the season. This one rule hides both its heading and its cells. */
+  .appraisal :global(tr > :nth-child(2)) { display: none }
+}

@@ -31,7 +31,7 @@ pub view Appraisal() {
   live lines = @burials.map(pick => line_for(session.game, pick))
   live columns = [
     data_table.column("name", "Thing"),
-    data_table.column("season", "Buried in", sortable: false, cell_class: "wide-only"),
+    data_table.column("season", "Buried in", sortable: false),
     data_table.column("passed_up", "Passed up", numeric: true),
     data_table.column("price", "Price", numeric: true),
     data_table.column("gain", "Gain", numeric: true),
