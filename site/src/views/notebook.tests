@@ -1,6 +1,7 @@
 import test_tabs { BrowserTab, css }
 
 import ../page_helpers { open_deal_7 }
+import ../table_helpers { cells_under, expect_table_in_sight }
 
 with test_tabs
 
@@ -44,4 +45,27 @@ test "the kinds in your pack stand out, and so does the one you've picked up" {
 test "once you've held every pack, what you never saw must be buried" {
   // Mei buried a comic on the first turn, and it's only now that no pack could be hiding it.
   expect marks(open_deal_7(turns: 18), :comic) == "8 enjoyed, 1 buried by a rival"
+}
+
+test "on a phone, every best price is in sight" {
+  set_time_limit(120s)
+  tab = open_deal_7(turns: 13, width: each(340, 360, 390))
+  expect cells_under(tab, "At best")
+    == ["$200", "$400", "$175", "$350", "$83", "$66", "$100", "$200", "$200", "$200", "$150", "$50"]
+  expect_table_in_sight(tab)
+}
+
+test "on a small phone, the longest row has room for its name, ten marks and its price" {
+  tab = open_deal_7(width: 340)
+  row = "tr:has(#marks-ticket_stub)"
+  expect tab.texts(css("{row} .name, {row} .best")) == ["Ticket stub", "$450"]
+  parts = tab.bounding_boxes(css("{row} .name, {row} .mark, {row} .best"))
+  expect parts.size == 12 and parts.all(part => parts.count(other => part.overlaps(other)) == 1)
+  expect_table_in_sight(tab)
+}
+
+test "on a laptop, the notebook has room for its longest name in bold" {
+  tab = open_deal_7(turns: 7, width: 1366)
+  expect tab.texts(css(".held")) == ["Lunch box", "Souvenir plate"]
+  expect_table_in_sight(tab)
 }
