@@ -1,9 +1,9 @@
 // What has to hold of both tables, in any game and at any width. Each game takes seconds in
 // Chromium, so they're drawn from a few seeds, and not generated by the hundred.
 import random
-import test_tabs { BrowserTab }
+import test_tabs { BrowserTab, css }
 
-import ./page_helpers { open_diary }
+import ./page_helpers { open_deal_7, open_diary }
 import ./rules/calendar { season_of, turn_count }
 import ./rules/diary { Diary }
 import ./rules/game { Choice }
@@ -11,7 +11,7 @@ import ./rules/notes { note_on }
 import ./rules/scores { final_price }
 import ./rules/secrets { sight_of }
 import ./rules/things { Fate, Kind, joy_of }
-import ./table_helpers { cells_under }
+import ./table_helpers { cells_under, expect_table_in_sight }
 
 with test_tabs
 
@@ -32,16 +32,30 @@ fn draw_diary(edit rng: random.Rng, turns: Int) -> Diary {
 
 fn draw_phone_width(edit rng: random.Rng) -> Int { 340 + rng.below(100) }
 
-// Checks the page as it was opened, and then as it's resized.
+// The table has to be in sight and pass `check` as it was opened, and then as it's resized.
 fn at_each_width(tab: BrowserTab, edit rng: random.Rng, check: fn()) {
   check()
+  expect_table_in_sight(tab)
   for width in edge_widths.list() + [340 + rng.below(1600), draw_phone_width(edit rng)] {
     tab.resize(width, 1000)
     check()
+    expect_table_in_sight(tab)
   }
 }
 
-test "the notebook has each name and price under its heading" {
+// A table is widest when it's sorted by every column, since each heading then has a number too.
+fn expect_in_sight_when_sorted(tab: BrowserTab) {
+  tab.key_down("shift")
+  for heading in tab.texts(css("th button")) { tab.click(heading) }
+  tab.key_up("shift")
+  expect tab.texts(css("th"))[0] == "Thing 1"
+  for width in edge_widths {
+    tab.resize(width, 1000)
+    expect_table_in_sight(tab)
+  }
+}
+
+test "the notebook has each name, mark and price in sight, under its heading" {
   set_time_limit(120s)
   var rng = random.new(each(1..=game_count))
   turns = rng.below(turn_count)
@@ -52,10 +66,13 @@ test "the notebook has each name and price under its heading" {
   at_each_width(tab, edit rng, () => {
     expect cells_under(tab, "Thing") == Kind.all.map(kind => "{kind.label}")
     expect cells_under(tab, "At best") == prices
+    expect tab.bounding_boxes(css(".marks .mark")).size == 80
   })
+
+  expect_in_sight_when_sorted(tab)
 }
 
-test "the museum's table has each figure under its heading" {
+test "the museum's table has each figure in sight, under its heading" {
   set_time_limit(120s)
   var rng = random.new(each(1..=game_count))
   diary = draw_diary(edit rng, turn_count)
@@ -77,4 +94,22 @@ test "the museum's table has each figure under its heading" {
       expect cells_under(tab, "Buried in") == burials.map(pick => "{season_of(pick.turn).label}")
     }
   })
+
+  expect_in_sight_when_sorted(tab)
+}
+
+test "a table doesn't fit a phone by making its figures small" {
+  // The notebook's text is 0.8rem on a phone and 0.9rem on a laptop. The museum's stays the same.
+  expect share_on_a_phone(open_deal_7(), ".best") > 0.88
+  tab = open_deal_7(turns: 20)
+  tab.click("Wait fifty years")
+  tab.reload()
+  expect share_on_a_phone(tab, ".gain") > 0.99
+}
+
+// How wide the first match is on the smallest phone, as a share of its width on a laptop.
+fn share_on_a_phone(tab: BrowserTab, selector: Str) -> F64 {
+  on_laptop = tab.bounding_boxes(css(selector))[0].width
+  tab.resize(340, 800)
+  tab.bounding_boxes(css(selector))[0].width / on_laptop
 }
