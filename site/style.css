@@ -48,6 +48,9 @@ button > kbd { position: absolute; top: 0.4rem; left: 0.4rem; padding: 0 0.35rem
   button > kbd { display: none }
 }
 
+/* A table fits its box, and wraps what it must. Left alone, it keeps 120px for each column and scrolls. */
+.page .data-table table { min-width: 0; table-layout: auto }
+
 /* Every drawing shares one pen and one box of paints. */
 .drawing { stroke: var(--ink); stroke-width: 3; stroke-linecap: round; stroke-linejoin: round }
 .drawing .fine { stroke-width: 2 }

@@ -2,12 +2,11 @@
 h2 { font-size: 1.5rem }
 .summary { color: var(--faded-ink) }
 
-.appraisal :global(table) { table-layout: auto }
 .appraisal :global(th) { background: var(--cream) }
 .appraisal :global(tr) { --row-background: var(--cream) }
 .appraisal :global(td), .appraisal :global(th) { padding: 0.35rem 0.3rem; border-color: #eee0c4 }
 
-.name { display: flex; align-items: center; gap: 0.5rem }
+.name { display: flex; align-items: center; gap: 0.5rem; line-height: 1; white-space: normal }
 .name :global(.thing) { flex: none; width: 2rem }
 .gain { color: var(--teal) }
 .loss { color: #b3341f }
@@ -15,4 +14,9 @@ h2 { font-size: 1.5rem }
 @media (max-width: 600px) {
   /* The second column is the season. This one rule hides both its heading and its cells. */
   .appraisal :global(tr > :nth-child(2)) { display: none }
+  .appraisal :global(td), .appraisal :global(th) { padding-inline: 0.15rem }
+  .appraisal :global(th button) { gap: 2px; height: auto; min-height: 28px; text-align: end }
+  .appraisal :global(th span) { line-height: 1.2; white-space: normal }
+  .name { gap: 0.3rem }
+  .name :global(.thing) { width: 1.5rem }
 }
