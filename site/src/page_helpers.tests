@@ -42,13 +42,14 @@ pub fn open_deal_7(turns: Int = 0, width: Int = 1280) -> BrowserTab {
   open_diary(diary, width)
 }
 
-pub fn open_diary(diary: Diary, width: Int) -> BrowserTab {
-  open_saved("\{\"diary\":{json.encode(diary)}}", width: width)
+pub fn open_diary(diary: Diary, width: Int, has_touch: Bool = false) -> BrowserTab {
+  open_saved("\{\"diary\":{json.encode(diary)}}", width: width, has_touch: has_touch)
 }
 
-pub fn open_saved(saved: Str, width: Int = 1280) -> BrowserTab {
+pub fn open_saved(saved: Str, width: Int = 1280, has_touch: Bool = false) -> BrowserTab {
   tab = open_blank_tab()
   tab.resize(width, 800)
+  if has_touch { tab.add_touch_screen() }
   tab.store(:local, "worth-keeping", saved)
   tab.visit("/")
   tab

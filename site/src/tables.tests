@@ -15,6 +15,7 @@ import ./table_helpers { cells_under, expect_table_in_sight }
 
 with test_tabs
 
+// Every other game is on a touch screen, for which the look makes text larger.
 const game_count = 4
 
 // The narrowest screen, and both sides of each width at which a style sheet changes a table's room.
@@ -57,12 +58,13 @@ fn expect_in_sight_when_sorted(tab: BrowserTab) {
 
 test "the notebook has each name, mark and price in sight, under its heading" {
   set_time_limit(120s)
-  var rng = random.new(each(1..=game_count))
+  seed = each(1..=game_count)
+  var rng = random.new(seed)
   turns = rng.below(turn_count)
   diary = draw_diary(edit rng, turns)
   sight = sight_of(diary.replay(), :you)
   prices = Kind.all.map(kind => note_on(sight, kind).best_price().map(price => "${price}") else "–")
-  tab = open_diary(diary, draw_phone_width(edit rng))
+  tab = open_diary(diary, draw_phone_width(edit rng), has_touch: seed % 2 == 0)
   at_each_width(tab, edit rng, () => {
     expect cells_under(tab, "Thing") == Kind.all.map(kind => "{kind.label}")
     expect cells_under(tab, "At best") == prices
@@ -74,14 +76,15 @@ test "the notebook has each name, mark and price in sight, under its heading" {
 
 test "the museum's table has each figure in sight, under its heading" {
   set_time_limit(120s)
-  var rng = random.new(each(1..=game_count))
+  seed = each(1..=game_count)
+  var rng = random.new(seed)
   diary = draw_diary(edit rng, turn_count)
   game = diary.replay()
   burials = game.picks.filter(pick => pick.seat == :you and pick.fate == :buried)
   joys = burials.map(pick => joy_of(pick.kind, game.deal.craze(season_of(pick.turn))))
   prices = burials.map(pick => final_price(game, pick.kind) else panic("it was buried"))
   gains = List.filled_by(burials.size, i => prices[i] - joys[i])
-  tab = open_diary(diary, draw_phone_width(edit rng))
+  tab = open_diary(diary, draw_phone_width(edit rng), has_touch: seed % 2 == 0)
   tab.click("Wait fifty years")
   tab.reload()
   at_each_width(tab, edit rng, () => {
