@@ -25,6 +25,10 @@ It's written in Stet, whose pages are experimental. It has only been tried in Ch
 - The rivals all estimate prices in the same way, but differ in patience and in which kinds they grow fond of.
 - A tie is a shared win.
 
+## On a narrow screen
+
+From 340 pixels up, the notebook and the museum's table show every figure whole and under its own heading, with no sideways scrolling. A name or a heading takes a second line where it has to, and the notebook keeps a mark for every copy. At 600 pixels or less, the museum's table leaves out the season, along with its heading.
+
 ## What's proved
 
 These hold for every deal and every way of playing. The claims are in site/src/rules/, and cover calls that return. That the code never panics is only tested.
@@ -44,6 +48,7 @@ These hold for every deal and every way of playing. The claims are in site/src/r
 - Which season a turn falls in, and which craze goes with it. The claims above take both as given.
 - The museum credits each survivor to its owner, and its running totals end at the proved ones.
 - All that the page draws, including that it shows no secret early. Page tests read back the cards, the chart, the street, the notebook and the museum against one game's record. They also try reloads, two tabs, damaged saves, double clicks, the keys and narrow screens.
+- Each figure in the two tables is in sight and under its heading. Tests measure where it's drawn, in a few random games, on a page that's opened at a phone's width and then resized and sorted.
 
 ## The code
 
