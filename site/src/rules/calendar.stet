@@ -31,11 +31,19 @@ pub table Season | label: Str | stride: Int {
 pub type Turn = Int where 0 <= it < turn_count
 pub type PackNumber = Int where 0 <= it < pack_count
 
-pub fn season_of(turn: Turn) -> Season { Season.all[turn / pack_size] }
+pub fn season_of(turn: Turn) -> Season {
+  claim (result == :spring) == (turn < 5)
+  claim (result == :summer) == (5 <= turn < 10)
+  claim (result == :fall) == (10 <= turn < 15)
+  claim (result == :winter) == (15 <= turn)
+
+  Season.all[turn / pack_size]
+}
 
 // Packs are numbered in the order they're opened: four in each season, from left to right.
 pub fn pack_held(turn: Turn, seat: Seat) -> PackNumber {
   claim result / seat_count == turn / pack_size
+  claim if turn % pack_size == 0 { result % seat_count == Int(seat) }
 
   houses_moved = turn % pack_size * season_of(turn).stride
   turn / pack_size * seat_count + (Int(seat) - houses_moved).floor_mod(seat_count)
@@ -43,6 +51,13 @@ pub fn pack_held(turn: Turn, seat: Seat) -> PackNumber {
 
 // The neighbor who gets what `seat` leaves in a pack.
 pub fn passes_to(seat: Seat, season: Season) -> Seat {
+  // Packs go one house to the right in spring and fall, and one to the left in summer and winter.
+  claim if season is :spring | :fall {
+    Int(result) == (Int(seat) + 1) % 4
+  } else {
+    Int(seat) == (Int(result) + 1) % 4
+  }
+
   Seat.all[(Int(seat) + season.stride) % seat_count]
 }
 

@@ -7,7 +7,7 @@ import ./things { Kind, all_things }
 // The same number always gives the same packs and crazes.
 pub type DealNumber = Int where 1 <= it <= 99_999
 
-pub type Deal { pub readonly packs: List<List<Kind>>, crazes: List<Kind> }
+pub type Deal { pub readonly packs: List<List<Kind>>, pub readonly crazes: List<Kind> }
   claim @packs.size == pack_count and every pack in @packs { pack.size == pack_size }
   claim every kind: Kind { copies_in(@packs, kind) == kind.copies }
   claim @crazes.size == Season.all.size

@@ -34,6 +34,10 @@ pub type Game {
   claim every number, pack in @packs { pack.size == things_left(number, @turns_played) }
   // Each copy is in one place: it's still in a pack, or it was enjoyed, or it was buried.
   claim every kind: Kind { accounted_for(@packs, @picks, kind) == kind.copies }
+  // A pack is just as it was dealt until its season's first pick.
+  claim every number, pack in @packs {
+    number / seat_count * pack_size < @turns_played or pack == @deal.packs[number]
+  }
 
 spec fn things_left(pack_number: Int, turns_played: Int) -> Int {
   min(max((pack_number / seat_count + 1) * pack_size - turns_played, 0), pack_size)
@@ -46,19 +50,40 @@ spec fn accounted_for(packs: [List<Kind>], picks: [Pick], kind: Kind) -> Int {
 }
 
 pub fn Game.new(take deal: Deal) -> Game {
+  claim identical(result.deal, deal) and result.packs == deal.packs
+  claim result.turns_played == 0 and result.picks.is_empty() and result.dig is none
+
   Game { packs: deal.packs, deal, picks: [], turns_played: 0, dig: none }
 }
 
-pub fn Game.is_over(self) -> Bool { @turns_played == turn_count }
+pub fn Game.is_over(self) -> Bool {
+  claim result == (@turns_played == 20)
+
+  @turns_played == turn_count
+}
 
 // The turn that's being played, or the last one once the game is over.
-pub fn Game.turn(self) -> Turn { min(@turns_played, turn_count - 1) }
+pub fn Game.turn(self) -> Turn {
+  claim result == if @is_over() { 19 } else { @turns_played }
 
-pub fn Game.craze(self) -> Kind { @deal.craze(season_of(@turn())) }
+  min(@turns_played, turn_count - 1)
+}
+
+pub fn Game.craze(self) -> Kind {
+  claim result == @deal.crazes[@turn() / 5]
+
+  @deal.craze(season_of(@turn()))
+}
 
 // The pack that a neighbor has to pick from now.
 pub fn Game.hand(self, seat: Seat) -> [Kind] {
   claim result.is_empty() == @is_over()
+  claim if not @is_over() { result == @packs[pack_held(@turns_played, seat)] }
+
+  // Each season begins with the deal's next four packs, from left to right.
+  claim if @turns_played is 0 | 5 | 10 | 15 {
+    result == @deal.packs[@turns_played / 5 * 4 + Int(seat)]
+  }
 
   if @is_over() { [] } else { @packs[pack_held(@turns_played, seat)] }
 }

@@ -16,7 +16,7 @@ pub fn final_price(game: Game, kind: Kind) -> Int? {
 
 // A pick earns its joy or its price, and never both. A dollar counts as a point.
 pub fn earnings(game: Game, pick: Pick) -> Int {
-  spec is_craze = pick.kind == game.deal.craze(season_of(pick.turn))
+  spec is_craze = pick.kind == game.deal.crazes[pick.turn / 5]
   claim if pick.fate == :enjoyed {
     result == pick.kind.joy + if is_craze { 50 } else { 0 }
   }
@@ -32,6 +32,12 @@ pub fn earnings(game: Game, pick: Pick) -> Int {
 
 // What a neighbor's picks earn by one of the two fates.
 pub fn points(game: Game, seat: Seat, fate: Fate) -> Int {
+  claim result == game.picks.sum(pick => if pick.seat == seat and pick.fate == fate {
+    earnings(game, pick)
+  } else {
+    0
+  })
+
   game.picks
     .filter(pick => pick.seat == seat and pick.fate == fate)
     .sum(pick => earnings(game, pick))

@@ -5,6 +5,7 @@ import ./sight { SeenPick, Sight }
 
 pub fn sight_of(game: Game, viewer: Seat) -> Sight {
   claim result.seat == viewer and result.hand == game.hand(viewer)
+  claim result.turn == game.turns_played and result.craze == game.deal.crazes[game.turn() / 5]
   claim result.picks.size == game.picks.size
   claim every i, pick in game.picks {
     seen = result.picks[i]

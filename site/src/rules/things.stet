@@ -32,6 +32,8 @@ pub Fate is Json
 pub const craze_bonus = 50
 
 pub fn joy_of(kind: Kind, craze: Kind) -> Int {
+  claim result == if kind == craze { kind.joy + 50 } else { kind.joy }
+
   kind.joy + if kind == craze { craze_bonus } else { 0 }
 }
 
