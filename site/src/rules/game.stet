@@ -38,6 +38,18 @@ pub type Game {
   claim every number, pack in @packs {
     number / seat_count * pack_size < @turns_played or pack == @deal.packs[number]
   }
+  // A dig is of a rival's capsule, and is dated no later than today, so it can't show the future.
+  claim if @dig is some(dig) {
+    dig.seat != :you and dig.turn <= @turns_played and dig.turn < turn_count
+  }
+  claim every method { goes_on_from(self, old self) }
+
+// Nothing is taken back: the later game has the same deal, and the earlier one's picks and dig.
+pub spec fn goes_on_from(later: Game, earlier: Game) -> Bool {
+  later.deal == earlier.deal
+    and later.picks.starts_with(earlier.picks)
+    and (earlier.dig is none or later.dig == earlier.dig)
+}
 
 spec fn things_left(pack_number: Int, turns_played: Int) -> Int {
   min(max((pack_number / seat_count + 1) * pack_size - turns_played, 0), pack_size)

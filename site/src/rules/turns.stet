@@ -1,6 +1,6 @@
 // Plays a turn against the three rivals.
 import ./calendar { Seat, seat_count }
-import ./game { Choice, Game, is_record_of }
+import ./game { Choice, Game, goes_on_from, is_record_of }
 import ./rivals
 import ./secrets { sight_of }
 
@@ -8,6 +8,8 @@ import ./secrets { sight_of }
 pub fn play_turn(edit game: Game, yours: Choice) -> Bool {
   claim result == (old game).hand(:you).has(yours.kind)
   claim if not result { identical(game, old game) }
+  claim goes_on_from(game, old game) and game.dig == old game.dig
+  claim game.turns_played == old game.turns_played + Int(result)
   claim if result {
     is_record_of(game.picks[old game.picks.size], yours, (old game).hand(:you))
   }
