@@ -26,7 +26,7 @@ pub fn play_turn(edit game: Game, yours: Choice) -> Bool {
   game.play([yours, rival_choice(game, :rosa), rival_choice(game, :otis), rival_choice(game, :mei)])
 }
 
-fn rival_choice(game: Game, seat: Seat) -> Choice { rivals.choose(sight_of(game, seat)) }
+pub fn rival_choice(game: Game, seat: Seat) -> Choice { rivals.choose(sight_of(game, seat)) }
 
 // Two games look alike to a rival if they agree on what's public, and on that rival's own packs
 // and picks. They may differ in all else: the other packs, the other capsules, and your dig.
