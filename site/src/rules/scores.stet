@@ -14,6 +14,17 @@ pub fn final_price(game: Game, kind: Kind) -> Int? {
   if survivors == 0 { none } else { price(game.count(kind, :enjoyed), survivors) }
 }
 
+// The same price for proofs, with 0 for a kind that nobody buried.
+pub spec fn worth(kind: Kind, game: Game) -> Int {
+  opaque
+
+  claim result >= 0
+
+  enjoyed = game.picks.count(pick => pick.kind == kind and pick.fate == :enjoyed)
+  buried = game.picks.count(pick => pick.kind == kind and pick.fate == :buried)
+  if buried == 0 { 0 } else { 50 * enjoyed / buried }
+}
+
 // A pick earns its joy or its price, and never both. A dollar counts as a point.
 pub fn earnings(game: Game, pick: Pick) -> Int {
   spec is_craze = pick.kind == game.deal.crazes[pick.turn / 5]
@@ -37,6 +48,14 @@ pub fn points(game: Game, seat: Seat, fate: Fate) -> Int {
   } else {
     0
   })
+
+  claim if fate == :buried {
+    result == game.picks.sum(pick => if pick.seat == seat and pick.fate == :buried {
+      worth(pick.kind, game)
+    } else {
+      0
+    })
+  }
 
   game.picks
     .filter(pick => pick.seat == seat and pick.fate == fate)
