@@ -38,6 +38,7 @@ pub type Game {
   claim every number, pack in @packs {
     number / seat_count * pack_size < @turns_played or pack == @deal.packs[number]
   }
+  claim is_true_record(@picks, @packs, @deal.packs)
   // A dig is of a rival's capsule, and is dated no later than today, so it can't show the future.
   claim if @dig is some(dig) {
     dig.seat != :you and dig.turn <= @turns_played and dig.turn < turn_count
@@ -49,6 +50,37 @@ pub spec fn goes_on_from(later: Game, earlier: Game) -> Bool {
   later.deal == earlier.deal
     and later.picks.starts_with(earlier.picks)
     and (earlier.dig is none or later.dig == earlier.dig)
+}
+
+// Each pack holds what it was dealt, less what has been picked from it. That's so today, and it
+// was so of the pack in each pick's record.
+pub spec fn is_true_record(picks: [Pick], packs: [List<Kind>], dealt: [List<Kind>]) -> Bool {
+  opaque
+
+  packs.size == pack_count
+    and dealt.size == pack_count
+    and (every number, pack in packs { is_left_of(pack, dealt[number], picks, number) })
+    and every i, pick in picks {
+      is_left_of(pick.pack, dealt[source_of(pick)], picks[..i], source_of(pick))
+        and pick.pack.has(pick.kind)
+    }
+}
+
+pub spec fn is_left_of(pack: [Kind], dealt: [Kind], picks: [Pick], number: Int) -> Bool {
+  pack.size == dealt.size - picks.count(pick => source_of(pick) == number) and every kind: Kind {
+    pack.count(thing => thing == kind)
+      == dealt.count(thing => thing == kind)
+        - picks.count(pick => source_of(pick) == number and pick.kind == kind)
+  }
+}
+
+// The number of the pack that a pick was made from.
+pub spec fn source_of(pick: Pick) -> Int {
+  opaque
+
+  claim 0 <= result < pack_count
+
+  pack_held(pick.turn, pick.seat)
 }
 
 spec fn things_left(pack_number: Int, turns_played: Int) -> Int {
@@ -131,6 +163,7 @@ pub fn Game.play(edit self, choices: [Choice]) -> Bool {
   for done, seat in Seat.all {
     invariant @packs.size == pack_count and @picks.size == old @picks.size + done
     invariant every kind: Kind { accounted_for(@packs, @picks, kind) == kind.copies }
+    invariant is_true_record(@picks, @packs, @deal.packs)
     invariant every i, pick in old @picks { @picks[i] == pick }
     invariant every number, pack in @packs {
       number / seat_count == turn / pack_size or pack == (old @packs)[number]
@@ -149,7 +182,9 @@ pub fn Game.play(edit self, choices: [Choice]) -> Bool {
       }
     }
 
+    spec (packs, picks) = (@packs, @picks)
     take_pick(edit @packs, edit @picks, turn, seat, choices[done])
+    proof a_pick_keeps_the_record_true(picks, packs, @picks[picks.size], @packs, @deal.packs)
   }
 
   @turns_played += 1
@@ -182,6 +217,24 @@ fn take_pick(
   edit pack = packs[pack_held(turn, seat)]
   picks.push(Pick { turn, seat, pack, kind: choice.kind, fate: choice.fate })
   _ = pack.remove(pack.find(choice.kind) else panic("the choice was checked"))
+}
+
+proof fn a_pick_keeps_the_record_true(
+  picks: [Pick],
+  packs: [List<Kind>],
+  pick: Pick,
+  packs_after: [List<Kind>],
+  dealt: [List<Kind>],
+) {
+  spec held = pack_held(pick.turn, pick.seat)
+
+  require is_true_record(picks, packs, dealt)
+    and packs.size == pack_count
+    and packs_after.size == pack_count
+  require pick.pack == packs[held] and is_permutation(packs_after[held] + [pick.kind], packs[held])
+  require every number, pack in packs_after { number == held or pack == packs[number] }
+
+  claim is_true_record(picks + [pick], packs_after, dealt)
 }
 
 pub fn Game.can_dig(self, seat: Seat) -> Bool {
