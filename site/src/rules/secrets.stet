@@ -4,19 +4,7 @@ import ./game { Game, Pick }
 import ./sight { SeenPick, Sight }
 
 pub fn sight_of(game: Game, viewer: Seat) -> Sight {
-  claim result.seat == viewer and result.hand == game.hand(viewer)
-  claim result.turn == game.turns_played and result.craze == game.deal.crazes[game.turn() / 5]
-  claim result.picks.size == game.picks.size
-  claim every i, pick in game.picks {
-    seen = result.picks[i]
-    is_shown =
-      pick.fate == :enjoyed or pick.seat == viewer or (viewer == :you and was_dug(game, pick))
-    seen.seat == pick.seat
-      and seen.fate == pick.fate
-      and seen.turn == pick.turn
-      and seen.kind == (if is_shown { some(pick.kind) } else { none })
-      and seen.pack == (if pick.seat == viewer { some(pick.pack) } else { none })
-  }
+  claim result.seat == viewer and is_sight_of(result, game)
 
   Sight {
     seat: viewer,
@@ -25,6 +13,28 @@ pub fn sight_of(game: Game, viewer: Seat) -> Sight {
     craze: game.craze(),
     picks: game.picks.map(pick => as_seen(game, pick, viewer)),
   }
+}
+
+pub spec fn is_sight_of(sight: Sight, game: Game) -> Bool {
+  sight.hand == game.hand(sight.seat)
+    and sight.turn == game.turns_played
+    and sight.craze == game.deal.crazes[game.turn() / 5]
+    and sight.picks == game.picks.map(pick => as_shown(game, pick, sight.seat))
+}
+
+pub spec fn as_shown(game: Game, pick: Pick, viewer: Seat) -> SeenPick {
+  SeenPick {
+    turn: pick.turn,
+    seat: pick.seat,
+    fate: pick.fate,
+    kind: if is_secret(game, pick, viewer) { none } else { some(pick.kind) },
+    pack: if pick.seat == viewer { some(pick.pack) } else { none },
+  }
+}
+
+// Someone else's burial is a secret, unless it's you who's looking and you dug it up.
+pub spec fn is_secret(game: Game, pick: Pick, viewer: Seat) -> Bool {
+  pick.fate == :buried and pick.seat != viewer and not (viewer == :you and was_dug(game, pick))
 }
 
 // A dig shows what was in the capsule at the time, and nothing that's buried later.
