@@ -1,6 +1,11 @@
 // A neighbor's notebook, which accounts for every copy of each kind as far as they can.
-import ./pools { pools_of }
+import ./calendar { Seat }
+import ./deal { copies_in }
+import ./game { Game, goes_on_from, nothing_is_left_over }
+import ./pools { are_true, no_room_for, pools_of, secret_copies }
 import ./price { price }
+import ./scores { earnings }
+import ./secrets { is_sight_of, sight_of }
 import ./sight { Sight }
 import ./things { Kind }
 
@@ -14,14 +19,44 @@ pub data Note {
 }
 
 pub fn note_on(sight: Sight, kind: Kind) -> Note {
+  claim result.kind == kind
+  claim every game: Game {
+    if is_sight_of(sight, game) { is_true_note(result, game, sight.seat) }
+  }
+
   picks = sight.picks.filter(pick => pick.kind == kind)
   dug_up = picks.count(pick => pick.fate == :buried and pick.seat != sight.seat)
-  Note {
+  pools = pools_of(sight)
+  note = Note {
     kind,
     enjoyed: picks.count(pick => pick.fate == :enjoyed),
     own: picks.count(pick => pick.fate == :buried and pick.seat == sight.seat),
-    elsewhere: dug_up + pools_of(sight).sum(pool => pool.surely_buried(kind)),
+    elsewhere: dug_up + pools.sum(pool => pool.surely_buried(kind)),
   }
+
+  prove note.elsewhere == dug_up + pools.sum(pool => no_room_for(kind, pool))
+  prove every game: Game {
+    if is_sight_of(sight, game) { is_true_note(note, game, sight.seat) }
+  } by {
+    prove are_true(pools, kind, sight, game)
+    what_is_named_is_true(sight, game, kind)
+  }
+
+  note
+}
+
+// A note has the exact counts of what was enjoyed and of what its writer buried. Of the others'
+// burials, it has every one that was dug up and none that didn't happen, and at the end it has all.
+spec fn is_true_note(note: Note, game: Game, writer: Seat) -> Bool {
+  own = game.picks.count(
+    pick => pick.kind == note.kind and pick.fate == :buried and pick.seat == writer
+  )
+  by_others = game.count(note.kind, :buried) - own
+  dug_up = by_others - secret_copies(note.kind, game, writer)
+  note.enjoyed == game.count(note.kind, :enjoyed)
+    and note.own == own
+    and 0 <= dug_up <= note.elsewhere <= by_others
+    and if game.is_over() { note.elsewhere == by_others }
 }
 
 pub fn Note.buried(self) -> Int { @own + @elsewhere }
@@ -33,10 +68,93 @@ pub fn Note.unknown(self) -> Int { @kind.copies - @enjoyed - @buried() }
 pub fn Note.fewest_survivors(self) -> Int { @buried() + 1 }
 pub fn Note.most_survivors(self) -> Int { @kind.copies - @enjoyed }
 
+pub fn Note.allows(self, survivors: Int) -> Bool {
+  @fewest_survivors() <= survivors <= @most_survivors()
+}
+
+// The Bury button's range starts at the price if every unknown copy ends up buried.
+pub fn Note.lowest_price(self) -> Int {
+  claim result == 50 * @enjoyed / (@kind.copies - @enjoyed)
+
+  price_with(@kind, @most_survivors())
+}
+
+// It ends at the price if just one of them does.
+pub fn Note.highest_price(self) -> Int {
+  spec buried = @own + @elsewhere + 1
+  claim result == 50 * (@kind.copies - buried) / buried
+
+  price_with(@kind, @fewest_survivors())
+}
+
 // Whatever isn't buried is enjoyed by the end of the year, so one count settles the price.
 pub fn price_with(kind: Kind, survivors: Int) -> Int { price(kind.copies - survivors, survivors) }
 
 // The most that burying another copy could fetch, or none if there's no copy left to bury.
 pub fn Note.best_price(self) -> Int? {
-  if @unknown() == 0 { none } else { price_with(@kind, @fewest_survivors()) }
+  if @unknown() == 0 { none } else { @highest_price() }
+}
+
+// Each copy is either noted or unknown. The unknown ones are those in packs, and some secrets.
+pub proof fn every_copy_has_a_mark(game: Game, writer: Seat, kind: Kind) {
+  spec in_packs = copies_in(game.packs, kind)
+  claim if note_on(sight_of(game, writer), kind) returns note {
+    note.buried() <= game.count(kind, :buried)
+      and in_packs <= note.unknown() <= in_packs + secret_copies(kind, game, writer)
+  }
+
+  prove in_packs + game.count(kind, :enjoyed) + game.count(kind, :buried) == kind.copies
+  prove if note_on(sight_of(game, writer), kind) returns note { is_true_note(note, game, writer) }
+}
+
+// However the year goes on, a thing that's buried from now on sells within the range that your
+// notes give today. Its price is on the chart, on a bar that isn't ruled out.
+pub proof fn a_burial_sells_within_its_range(today: Game, end: Game, at: Int) {
+  require goes_on_from(end, today) and end.is_over() and today.picks.size <= at < end.picks.size
+
+  spec burial = end.picks[at]
+
+  require burial.fate == :buried
+
+  spec survivors = end.count(burial.kind, :buried)
+  claim if note_on(sight_of(today, :you), burial.kind) returns note {
+    note.lowest_price() <= earnings(end, burial) <= note.highest_price()
+      and note.best_price() == note.highest_price()
+      and note.allows(survivors)
+      and price_with(burial.kind, survivors) == earnings(end, burial)
+  }
+
+  nothing_is_left_over(end, burial.kind)
+  every_copy_has_a_mark(today, :you, burial.kind)
+  prove end.picks == today.picks + end.picks[today.picks.size..]
+  prove survivors > today.count(burial.kind, :buried)
+  prove end.count(burial.kind, :enjoyed) >= today.count(burial.kind, :enjoyed)
+  prove every fewer in 1..=survivors {
+    price_with(burial.kind, fewer) >= price_with(burial.kind, survivors)
+  } by {
+    more_survivors_never_cost_more(burial.kind, fewer, survivors)
+  }
+
+  prove every more in survivors..=burial.kind.copies {
+    price_with(burial.kind, more) <= price_with(burial.kind, survivors)
+  } by {
+    more_survivors_never_cost_more(burial.kind, survivors, more)
+  }
+}
+
+proof fn more_survivors_never_cost_more(kind: Kind, fewer: Int, more: Int) {
+  require 1 <= fewer <= more <= kind.copies
+  claim price_with(kind, fewer) >= price_with(kind, more)
+}
+
+proof fn what_is_named_is_true(sight: Sight, game: Game, kind: Kind) {
+  require is_sight_of(sight, game)
+
+  spec named = sight.picks.filter(pick => pick.kind == kind)
+  spec own =
+    game.picks.count(pick => pick.kind == kind and pick.fate == :buried and pick.seat == sight.seat)
+  claim named.count(pick => pick.fate == :enjoyed) == game.count(kind, :enjoyed)
+  claim named.count(pick => pick.fate == :buried and pick.seat == sight.seat) == own
+  claim named.count(pick => pick.fate == :buried and pick.seat != sight.seat)
+    == game.count(kind, :buried) - own - secret_copies(kind, game, sight.seat)
 }

@@ -86,6 +86,7 @@ test "when your pack comes back, what has gone and wasn't enjoyed is noted as bu
 test "the best price counts the copy that you'd be burying" {
   note = Note { kind: :lunch_box, enjoyed: 3, own: 1, elsewhere: 1 }
   expect (note.unknown(), note.fewest_survivors(), note.most_survivors()) == (4, 3, 6)
+  expect (note.lowest_price(), note.highest_price()) == (25, 100)
   expect note.best_price() == 100
   expect Note { ..note, enjoyed: 7 }.best_price() is none
 }

@@ -41,8 +41,7 @@ fn decide(fate: Fate) {
 }
 
 fn price_range(note: Note) -> Text {
-  lowest = price_with(note.kind, note.most_survivors())
-  highest = price_with(note.kind, note.fewest_survivors())
+  (lowest, highest) = (note.lowest_price(), note.highest_price())
   if lowest == highest { "${highest}" } else { "${lowest} to ${highest}" }
 }
 
@@ -60,7 +59,7 @@ view PriceLadder(note: Note) {
       <ol>
         for survivors in 1..=@kind.copies {
           price = price_with(@kind, survivors)
-          is_possible = note.fewest_survivors() <= survivors <= note.most_survivors()
+          is_possible = note.allows(survivors)
           <li class.ruled-out={not is_possible}>
             <span class="price">"${price}"</span>
             <span class="bar" style.--share={F64(price) / F64(@tallest)}></span>
