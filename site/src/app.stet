@@ -50,7 +50,7 @@ view Page() {
         <Year/>
       }
       :time_lapse => <TimeLapse year={ceremony.year}/>
-      :museum => <Museum/>
+      :museum => if session.opened_game is some(game) { <Museum game={game}/> }
     }
     if @popup == :how_to_play { <HowToPlay on.close={@popup = none}/> }
     if @popup == :new_game { <NewGame on.close={@popup = none}/> }

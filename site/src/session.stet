@@ -5,9 +5,9 @@ import storage
 import ./rules/calendar { Seat }
 import ./rules/deal { DealNumber }
 import ./rules/diary { Diary, Move }
-import ./rules/game { Choice }
+import ./rules/game { Choice, Game }
+import ./rules/outlook { outlook_of }
 import ./rules/scores { total }
-import ./rules/secrets { sight_of }
 import ./rules/things { Fate, Kind }
 
 data Saved { diary: Diary? = none, is_museum_open: Bool = false, best_total: Int = 0 }
@@ -20,13 +20,19 @@ pub var selected: Int? = none
 
 pub live has_started = @saved.value.diary is not none
 pub live best_total = @saved.value.best_total
-pub live diary = @saved.value.diary else Diary { deal: 1 }
-pub live game = @diary.replay()
+
+// These two hold every secret, so they stay private to this file.
+live diary = @saved.value.diary else Diary { deal: 1 }
+live game = @diary.replay()
+
+pub live deal_number = @diary.deal
 pub live is_under_way = @game.turns_played > 0 and not @is_museum_open
 pub live is_museum_open = @saved.value.is_museum_open and @game.is_over()
 
-// Until the museum opens, packs, capsules and notes are drawn from this, so they give nothing away.
-pub live sight = sight_of(@game, :you)
+// A view gets only the outlook until the museum opens, so it has no secret to give away.
+pub live outlook = outlook_of(@game)
+pub live sight = @outlook.sight
+pub live opened_game: Game? = if @is_museum_open { @game } else { none }
 
 pub live selected_kind: Kind? = if @selected is some(position) {
   @sight.hand.get(position)

@@ -1,7 +1,7 @@
 // What the museum puts on show.
 import ./calendar { Seat }
 import ./game { Game, Pick }
-import ./scores { final_price, points, total, worth }
+import ./scores { due_to, final_price, points, total, worth }
 import ./things { Kind }
 
 // One glass case. `lenders` has an entry for each survivor, so a neighbor may be in it twice.
@@ -98,6 +98,8 @@ pub proof fn the_cases_pay_the_scores(game: Game, seat: Seat) {
   the_shares_add_up(game, seat, cases.map(exhibit => exhibit.kind))
   prove paid_to(seat, cases) == cases.sum(exhibit => share_of(seat, exhibit.kind, game))
   prove paid_to(seat, cases) == game.picks.sum(pick => part_of(pick, seat, pick.kind, game))
+  prove game.picks.sum(pick => part_of(pick, seat, pick.kind, game))
+    == due_to(seat, :buried, game.picks, game)
 }
 
 proof fn the_shares_add_up(game: Game, seat: Seat, kinds: [Kind]) {

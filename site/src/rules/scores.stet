@@ -25,6 +25,16 @@ pub spec fn worth(kind: Kind, game: Game) -> Int {
   if buried == 0 { 0 } else { 50 * enjoyed / buried }
 }
 
+// What `earnings` gives, in a form that can't panic.
+pub spec fn due_for(pick: Pick, game: Game) -> Int {
+  if pick.fate == :buried { return worth(pick.kind, game) }
+  pick.kind.joy + if pick.kind == game.deal.crazes[pick.turn / 5] { 50 } else { 0 }
+}
+
+pub spec fn due_to(seat: Seat, fate: Fate, picks: [Pick], game: Game) -> Int {
+  picks.sum(pick => if pick.seat == seat and pick.fate == fate { due_for(pick, game) } else { 0 })
+}
+
 // A pick earns its joy or its price, and never both. A dollar counts as a point.
 pub fn earnings(game: Game, pick: Pick) -> Int {
   spec is_craze = pick.kind == game.deal.crazes[pick.turn / 5]
@@ -33,6 +43,7 @@ pub fn earnings(game: Game, pick: Pick) -> Int {
   }
 
   claim if pick.fate == :buried and game.picks.has(pick) { final_price(game, pick.kind) == result }
+  claim result == due_for(pick, game)
   claim result >= 0
 
   match pick.fate {
@@ -43,19 +54,7 @@ pub fn earnings(game: Game, pick: Pick) -> Int {
 
 // What a neighbor's picks earn by one of the two fates.
 pub fn points(game: Game, seat: Seat, fate: Fate) -> Int {
-  claim result == game.picks.sum(pick => if pick.seat == seat and pick.fate == fate {
-    earnings(game, pick)
-  } else {
-    0
-  })
-
-  claim if fate == :buried {
-    result == game.picks.sum(pick => if pick.seat == seat and pick.fate == :buried {
-      worth(pick.kind, game)
-    } else {
-      0
-    })
-  }
+  claim result == due_to(seat, fate, game.picks, game)
 
   game.picks
     .filter(pick => pick.seat == seat and pick.fate == fate)

@@ -7,7 +7,6 @@ import ../rules/calendar { season_of }
 import ../rules/game { Game, Pick }
 import ../rules/scores { earnings }
 import ../rules/things { Kind }
-import ../session
 
 data Line { turn: Int, name: Text, kind: Kind, season: Text, passed_up: Int, price: Int, gain: Int }
 Line is fields.Fields
@@ -26,9 +25,9 @@ fn line_for(game: Game, pick: Pick) -> Line {
   }
 }
 
-pub view Appraisal() {
-  live burials = session.game.picks.filter(pick => pick.seat == :you and pick.fate == :buried)
-  live lines = @burials.map(pick => line_for(session.game, pick))
+pub view Appraisal(game: Game) {
+  live burials = game.picks.filter(pick => pick.seat == :you and pick.fate == :buried)
+  live lines = @burials.map(pick => line_for(game, pick))
   live columns = [
     data_table.column("name", "Thing"),
     data_table.column("season", "Buried in", sortable: false),

@@ -37,7 +37,7 @@ pub view Decision() {
 
 fn decide(fate: Fate) {
   session.decide(fate)
-  if not session.game.is_over() { Window.focus("card-0") }
+  if not session.outlook.is_over { Window.focus("card-0") }
 }
 
 fn price_range(note: Note) -> Text {

@@ -8,18 +8,18 @@ import ../rules/calendar { Seat }
 import ../session
 
 pub view DigsLeft() {
-  if not session.game.is_over() {
+  if not session.outlook.is_over {
     <p class="digs-left">
-      if session.game.dig is none { "1 dig left" } else { "No digs left" }
+      if session.outlook.dug is none { "1 dig left" } else { "No digs left" }
     </p>
   }
 }
 
 pub view DigButton(seat: Seat) {
   var is_open = false
-  live was_dug = session.game.dig?.seat == seat
+  live was_dug = session.outlook.dug == seat
 
-  if session.game.can_dig(seat) {
+  if session.outlook.can_dig(seat) {
     <button class="plain dig" aria-label="Dig up {seat.label}’s capsule" on.click={@is_open = true}>
       <Icon name={icons.shovel}/>"Dig up"
     </button>
@@ -49,7 +49,11 @@ view Question(seat: Seat, on.close) {
   </p>
   <footer>
     <button autofocus on.click={on.close()}>"Not yet"</button>
-    <button class="primary" disabled={not session.game.can_dig(seat)} on.click={session.dig(seat)}>
+    <button
+      class="primary"
+      disabled={not session.outlook.can_dig(seat)}
+      on.click={session.dig(seat)}
+    >
       "Start digging"
     </button>
   </footer>

@@ -2,14 +2,15 @@
 import ../ceremony
 import ../rules/calendar { Seat, year_buried, year_opened }
 import ../rules/exhibits { exhibits }
+import ../rules/game { Game }
 import ../rules/scores { winners }
 import ../session
 import ./appraisal { Appraisal }
 import ./display_case { DisplayCase }
 import ./standings { Standings }
 
-pub view Museum() {
-  live cases = exhibits(session.game)
+pub view Museum(game: Game) {
+  live cases = exhibits(game)
   live is_final = ceremony.veiled_cases == 0
   live unveiled_count = @cases.size - ceremony.veiled_cases
 
@@ -18,28 +19,28 @@ pub view Museum() {
       <hgroup>
         <p class="eyebrow">"The Town Museum, {year_opened} · Everyday Life in {year_buried}"</p>
         <h1 aria-live="polite">
-          if @is_final { {verdict(winners(session.game))} } else { "The capsules are open…" }
+          if @is_final { {verdict(winners(game))} } else { "The capsules are open…" }
         </h1>
       </hgroup>
       <div class="actions">
         if @is_final {
           <p class="record">
-            "Deal {session.diary.deal} · your best total is {session.best_total.with_commas()}"
+            "Deal {session.deal_number} · your best total is {session.best_total.with_commas()}"
           </p>
-          <button on.click={session.start(session.diary.deal)}>"Replay this deal"</button>
+          <button on.click={session.start(session.deal_number)}>"Replay this deal"</button>
           <button class="primary" on.click={session.start_at_random()}>"Play again"</button>
         } else {
           <button autofocus on.click={ceremony.unveil_everything()}>"Unveil everything"</button>
         }
       </div>
     </header>
-    <Standings unveiled={@cases[..@unveiled_count]} is_final={@is_final}/>
+    <Standings game={game} unveiled={@cases[..@unveiled_count]} is_final={@is_final}/>
     <ol class="gallery" aria-label="Display cases">
       for i, exhibit in @cases {
         <DisplayCase exhibit={exhibit} is_unveiled={i < @unveiled_count}/>
       }
     </ol>
-    if @is_final { <Appraisal/> }
+    if @is_final { <Appraisal game={game}/> }
   </main>
 }
 

@@ -26,7 +26,7 @@ pub view NewGame(on.close) {
       <h2>"New game"</h2>
       if session.is_under_way {
         <p class="giving-up">
-          "This gives up the game that you’re playing, which is deal {session.diary.deal}."
+          "This gives up the game that you’re playing, which is deal {session.deal_number}."
         </p>
       }
       <label>

@@ -5,7 +5,7 @@ import ../rules/things { Kind, craze_bonus, joy_of }
 import ../session
 
 pub view Pack() {
-  live turn = session.game.turn()
+  live turn = session.outlook.turn
   live next_door = passes_to(:you, season_of(@turn))
 
   <section class="pack" aria-label="Your pack">
@@ -30,7 +30,7 @@ pub view Pack() {
 }
 
 view Craze() {
-  live season = season_of(session.game.turn())
+  live season = season_of(session.outlook.turn)
   live kind = session.sight.craze
 
   <p class="craze">

@@ -4,17 +4,17 @@ import icons { Icon }
 import ../art/people { Portrait }
 import ../rules/calendar { Seat }
 import ../rules/exhibits { Exhibit, paid_to }
+import ../rules/game { Game }
 import ../rules/scores { points, total, winners }
-import ../session
 
-pub view Standings(unveiled: [Exhibit], is_final: Bool) {
-  live longest = Seat.all.map(seat => total(session.game, seat)).max() else 0
+pub view Standings(game: Game, unveiled: [Exhibit], is_final: Bool) {
+  live longest = Seat.all.map(seat => total(game, seat)).max() else 0
 
   <ul class="standings" aria-label="Totals">
     for seat in Seat.all {
-      enjoyed = points(session.game, seat, :enjoyed)
+      enjoyed = points(game, seat, :enjoyed)
       paid = paid_to(seat, unveiled)
-      has_won = is_final and winners(session.game).has(seat)
+      has_won = is_final and winners(game).has(seat)
       <li class="seat-{seat.name}" class.winner={has_won}>
         <Portrait seat={seat} is_old={true}/>
         <p class="who">

@@ -2,9 +2,8 @@
 import ../art/house { House }
 import ../art/thing_picture { ThingPicture }
 import ../rules/calendar { Seat, season_of }
-import ../rules/scores { points }
 import ../rules/sight { SeenPick, Sight }
-import ../rules/things { Kind, joy_of }
+import ../rules/things { Kind }
 import ../session
 import ./dig { DigButton, DigsLeft }
 import ./scenery { Scenery }
@@ -17,8 +16,10 @@ pub table motto(seat: Seat) -> Str {
 }
 
 pub view Street() {
-  <Scenery season={season_of(session.game.turn())} aria-label="The street">
-    for seat in Seat.all { <Yard seat={seat}/> }
+  <Scenery season={season_of(session.outlook.turn)} aria-label="The street">
+    for neighbor in session.outlook.neighbors {
+      <Yard seat={neighbor.seat} points={neighbor.points} latest_joy={neighbor.latest_joy}/>
+    }
   </Scenery>
   <p class="sr-only news" role="status">{last_turn_in_words(session.sight)}</p>
 }
@@ -34,19 +35,19 @@ fn last_turn_in_words(sight: Sight) -> Text {
     .join(" ")
 }
 
-view Yard(seat: Seat) {
+view Yard(seat: Seat, points: Int, latest_joy: Int?) {
   <article class="yard seat-{seat.name}" aria-label={seat.label}>
     <div class="above" data-tip={motto(seat)}>
       <House seat={seat}/>
       if session.sight.picks.last_where(pick => pick.seat == seat) is some(pick) {
-        <Bubble pick={pick} key={pick.turn}/>
+        <Bubble pick={pick} joy={latest_joy} key={pick.turn}/>
       }
     </div>
     <div class="below">
       <h2>
         <span>{seat.label}</span>
         <span class="points">
-          {points(session.game, seat, :enjoyed).with_commas()}<small>" pts"</small>
+          {points.with_commas()}<small>" pts"</small>
         </span>
       </h2>
       <Capsule things={session.sight.capsule(seat)}/>
@@ -55,12 +56,12 @@ view Yard(seat: Seat) {
   </article>
 }
 
-view Bubble(pick: SeenPick) {
+view Bubble(pick: SeenPick, joy: Int?) {
   <p class="bubble {pick.fate.name}" style.--order={Int(pick.seat)}>
-    if pick.fate == :enjoyed and pick.kind is some(kind) {
+    if joy is some(points) and pick.kind is some(kind) {
       <ThingPicture kind={kind}/>
       <span class="sr-only">"{kind.label} enjoyed for "</span>
-      <b>"+{joy_of(kind, session.game.deal.craze(season_of(pick.turn)))}"</b>
+      <b>"+{points}"</b>
     } else {
       <Parcel/>
       <b>"Buried"</b>

@@ -11,8 +11,8 @@ pub view TopBar(children: view()) {
 }
 
 view Calendar() {
-  live played = session.game.turns_played
-  live turn = session.game.turn()
+  live played = session.sight.turn
+  live turn = session.outlook.turn
 
   <div class="calendar">
     <p class="date" role="status">

@@ -7,17 +7,17 @@ import ./pack { Pack }
 import ./street { Street }
 
 pub view Year() {
-  <main class="year" class.over={session.game.is_over()}>
+  <main class="year" class.over={session.outlook.is_over}>
     <div class="table">
       <Street/>
-      if session.game.is_over() {
+      if session.outlook.is_over {
         <YearEnd/>
       } else {
         <Pack/>
         <Decision/>
       }
     </div>
-    if not session.game.is_over() { <Notebook/> }
+    if not session.outlook.is_over { <Notebook/> }
   </main>
 }
 
