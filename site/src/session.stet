@@ -63,10 +63,12 @@ pub fn decide(fate: Fate) {
 
 pub fn dig(seat: Seat) { make_move(:dig(seat)) }
 
+// If another tab has begun a new game, that one's museum stays shut.
 pub fn open_museum() {
+  on_screen = @diary
   yours = total(@game, :you)
   @saved.change(it => {
-    it.is_museum_open = true
+    if it.diary == on_screen { it.is_museum_open = true }
     it.best_total = max(it.best_total, yours)
   })
 }
