@@ -15,6 +15,8 @@ pub Diary is Json
 
 // A move that the rules refuse has no effect.
 pub fn Diary.replay(self) -> Game {
+  claim never panics
+  claim terminates
   claim result.deal == Deal(@deal)
   claim if @moves.is_empty() { result == Game(Deal(@deal)) }
   claim game_after(@deal, @moves) == result
@@ -32,6 +34,8 @@ pub fn Diary.replay(self) -> Game {
 // Writes a move down, if the rules allow it.
 pub fn Diary.add(edit self, move: Move) {
   spec before = (old self).replay()
+  claim never panics
+  claim terminates
   claim @deal == old @deal
   claim @moves == if is_allowed(before, move) { old @moves + [move] } else { old @moves }
   claim if @replay() returns after { is_outcome(after, before, move) }

@@ -9,6 +9,7 @@ pub data Exhibit { key kind: Kind, enjoyed: Int, lenders: List<Seat>, price: Int
 
 // A case for each kind, from those with no survivors up to the dearest.
 pub fn exhibits(game: Game) -> List<Exhibit> {
+  claim never panics
   claim is_permutation(result, Kind.all.map(kind => exhibit_of(game, kind)))
   claim is_permutation(result.map(exhibit => exhibit.kind), Kind.all)
   claim every exhibit in result { is_true_of(exhibit, game) }

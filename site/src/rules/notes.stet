@@ -5,7 +5,7 @@ import ./game { Game, goes_on_from, nothing_is_left_over }
 import ./pools { are_true, no_room_for, pools_of, secret_copies }
 import ./price { price }
 import ./scores { earnings }
-import ./secrets { is_sight_of, sight_of }
+import ./secrets { is_real, is_sight_of, sight_of }
 import ./sight { Sight }
 import ./things { Kind }
 
@@ -19,6 +19,8 @@ pub data Note {
 }
 
 pub fn note_on(sight: Sight, kind: Kind) -> Note {
+  proved require is_real(sight)
+  claim never panics
   claim result.kind == kind
   claim every game: Game {
     if is_sight_of(sight, game) { is_true_note(result, game, sight.seat) }
@@ -27,11 +29,23 @@ pub fn note_on(sight: Sight, kind: Kind) -> Note {
   picks = sight.picks.filter(pick => pick.kind == kind)
   dug_up = picks.count(pick => pick.fate == :buried and pick.seat != sight.seat)
   pools = pools_of(sight)
+  prove every pool in pools {
+    -2000 <= pool.buried <= 80 and 0 <= no_room_for(kind, pool) <= 80
+  }
+
+  var deduced = 0
+  for done, pool in pools {
+    invariant deduced == pools[..done].sum(other => no_room_for(kind, other))
+      and 0 <= deduced <= 80 * done
+
+    deduced += pool.surely_buried(kind)
+  }
+
   note = Note {
     kind,
     enjoyed: picks.count(pick => pick.fate == :enjoyed),
     own: picks.count(pick => pick.fate == :buried and pick.seat == sight.seat),
-    elsewhere: dug_up + pools.sum(pool => pool.surely_buried(kind)),
+    elsewhere: dug_up + deduced,
   }
 
   prove note.elsewhere == dug_up + pools.sum(pool => no_room_for(kind, pool))

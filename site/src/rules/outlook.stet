@@ -1,14 +1,23 @@
 // All that the page may know of a game until the museum opens.
 import ./calendar { Seat, Turn, seat_count }
 import ./game { Game }
+import ./notes { Note, note_on }
 import ./scores { due_for, due_to, earnings, points }
 import ./secrets { as_shown, is_sight_of, sight_of }
 import ./sight { Sight }
+import ./things { Kind }
 
 // `latest_joy` is the points for the neighbor's latest pick, if they enjoyed it.
 pub data Neighbor { key seat: Seat, points: Int, latest_joy: Int?, can_be_dug_up: Bool }
 
-pub data Outlook { sight: Sight, turn: Turn, is_over: Bool, dug: Seat?, neighbors: List<Neighbor> }
+pub data Outlook {
+  sight: Sight,
+  turn: Turn,
+  is_over: Bool,
+  dug: Seat?,
+  neighbors: List<Neighbor>,
+  notes: List<Note>,
+}
 
 pub fn outlook_of(game: Game) -> Outlook {
   claim result.sight.seat == :you and is_sight_of(result.sight, game)
@@ -16,15 +25,22 @@ pub fn outlook_of(game: Game) -> Outlook {
   claim result.dug == game.dig?.seat
   claim result.neighbors.size == 4
   claim every seat: Seat { result.neighbors[Int(seat)] == neighbor_in(game, seat) }
+  claim result.notes.size == Kind.all.size
+  claim every kind: Kind { result.notes[Int(kind)] == note_on(result.sight, kind) }
+  claim never panics
 
+  sight = sight_of(game, :you)
   Outlook {
-    sight: sight_of(game, :you),
+    notes: Kind.all.map(kind => note_on(sight, kind)),
+    sight,
     turn: game.turn(),
     is_over: game.is_over(),
     dug: game.dig?.seat,
     neighbors: Seat.all.map(seat => neighbor_in(game, seat)),
   }
 }
+
+pub fn Outlook.note_on(self, kind: Kind) -> Note { @notes[Int(kind)] }
 
 pub fn Outlook.can_dig(self, seat: Seat) -> Bool { @neighbors[Int(seat)].can_be_dug_up }
 

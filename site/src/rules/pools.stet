@@ -2,7 +2,7 @@
 import ./calendar { Seat, pack_held }
 import ./deal { copies_in }
 import ./game { Game, Pick, is_left_of, is_true_record, source_of }
-import ./secrets { as_shown, is_secret, is_sight_of }
+import ./secrets { as_shown, is_real, is_secret, is_sight_of }
 import ./sight { SeenPick, Sight }
 import ./things { Kind }
 
@@ -23,14 +23,31 @@ pub fn Pool.surely_buried(self, kind: Kind) -> Int {
 
 // Everything that this neighbor can't see is in exactly one of these.
 pub fn pools_of(sight: Sight) -> List<Pool> {
+  proved require is_real(sight)
+  claim never panics
+  claim every kind: Kind {
+    sight.picks.count(pick => pick.kind == kind)
+        + copies_of(kind, sight.hand)
+        + result.sum(pool => copies_of(kind, pool.things))
+      == kind.copies
+  }
+
+  claim result.size <= 17 and every pool in result { -2000 <= pool.buried <= 80 }
   claim every game: Game {
     every kind: Kind {
       if is_sight_of(sight, game) { are_true(result, kind, sight, game) }
     }
   }
 
+  prove every game: Game {
+    if is_sight_of(sight, game) { can_be_followed(sight) }
+  } by {
+    a_real_sight_can_be_followed(sight, game)
+  }
+
   by_pack = passed_pools(sight)
   passed = by_pack.values()
+  proof pigeonhole_in_range(by_pack.keys(), number => number, 0, 16)
   unseen = unseen_pool(sight, passed)
   prove every game: Game {
     every kind: Kind {
@@ -38,6 +55,15 @@ pub fn pools_of(sight: Sight) -> List<Pool> {
     }
   } by {
     the_pools_are_true(by_pack, unseen, kind, sight, game)
+  }
+
+  prove every game: Game {
+    every kind: Kind {
+      if is_sight_of(sight, game) { never_seen(kind, sight, passed) >= 0 }
+    }
+  } by {
+    the_passed_pools_add_up(by_pack, kind, sight, game)
+    every_copy_is_somewhere(kind, sight, game)
   }
 
   passed + [unseen]
@@ -68,14 +94,17 @@ pub spec fn copies_of(kind: Kind, things: [Kind]) -> Int { things.count(thing =>
 
 // A pool for each pack that this neighbor has held and passed on, by the pack's number.
 fn passed_pools(sight: Sight) -> Map<Int, Pool> {
-  claim every number, _ in result { 0 <= number < 16 }
+  proved require can_be_followed(sight)
+  claim never panics
+  claim every number, pool in result { 0 <= number < 16 and 0 <= pool.buried <= 80 }
   claim every number, pool in result {
     every kind: Kind { is_passed_pool(pool, sight, number, kind) }
   }
 
   var pools = Map<Int, Pool>()
   for done, pick in sight.picks {
-    invariant every number, _ in pools { 0 <= number < 16 }
+    invariant pools.size <= done
+    invariant every number, pool in pools { 0 <= number < 16 and 0 <= pool.buried <= done }
     invariant every number: Int {
       every kind: Kind {
         tally_after(sight.picks[..done], number, kind)
@@ -84,6 +113,11 @@ fn passed_pools(sight: Sight) -> Map<Int, Pool> {
     }
 
     number = pack_held(pick.turn, pick.seat)
+    prove seen_source(pick) == number and sight.picks[..done + 1] == sight.picks[..done] + [pick]
+    prove every kind: Kind {
+      if tally_after(sight.picks[..done + 1], number, kind) is some(tally) { tally.copies >= 0 }
+    }
+
     if pick.pack is some(pack) and not pools.has(number) {
       pools[number] = Pool { things: pack, buried: 0 }
     }
@@ -101,6 +135,11 @@ fn passed_pools(sight: Sight) -> Map<Int, Pool> {
 
 // The things that this neighbor has never set eyes on, given the pools of those that they have.
 fn unseen_pool(sight: Sight, passed: [Pool]) -> Pool {
+  proved require passed.size <= 16
+    and sight.picks.size <= 80
+    and every pool in passed { 0 <= pool.buried <= 80 }
+  claim never panics
+  claim -2000 <= result.buried <= 80
   claim every kind: Kind {
     copies_of(kind, result.things) == max(0, never_seen(kind, sight, passed))
   }
@@ -132,10 +171,14 @@ fn unseen_pool(sight: Sight, passed: [Pool]) -> Pool {
 }
 
 fn Pool.record(edit self, pick: SeenPick) {
+  proved require if pick.kind is some(kind) { copies_of(kind, @things) > 0 }
+
   if pick.kind is some(kind) { @remove(kind) } else { @buried += 1 }
 }
 
 fn Pool.remove_all(edit self, things: [Kind]) {
+  proved require every kind: Kind { copies_of(kind, things) <= copies_of(kind, @things) }
+  claim never panics
   claim @buried == old @buried and @things.size == old @things.size - things.size
   claim every kind: Kind {
     copies_of(kind, @things) == copies_of(kind, old @things) - copies_of(kind, things)
@@ -145,6 +188,8 @@ fn Pool.remove_all(edit self, things: [Kind]) {
 }
 
 fn Pool.remove(edit self, kind: Kind) {
+  proved require copies_of(kind, @things) > 0
+  claim never panics
   claim @buried == old @buried and @things.size == old @things.size - 1
   claim every other: Kind {
     copies_of(other, @things) == copies_of(other, old @things) - Int(other == kind)

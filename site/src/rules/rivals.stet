@@ -4,7 +4,8 @@ import random
 import ./calendar { Seat }
 import ./game { Choice }
 import ./notes { price_with }
-import ./pools { Pool, pools_of }
+import ./pools { Pool, copies_of, pools_of }
+import ./secrets { is_real, no_pack_has_more_than_five }
 import ./sight { Sight }
 import ./things { Kind, joy_of }
 
@@ -23,6 +24,8 @@ data Option { choice: Choice, appeal: F64 }
 
 pub fn choose(sight: Sight) -> Choice {
   require not sight.hand.is_empty()
+  proved require is_real(sight)
+  claim never panics
   claim sight.hand.has(result.kind)
 
   var best = best_use_of(sight, sight.hand[0])
@@ -35,6 +38,8 @@ pub fn choose(sight: Sight) -> Choice {
 }
 
 fn best_use_of(sight: Sight, kind: Kind) -> Option {
+  proved require is_real(sight) and sight.hand.has(kind)
+  claim never panics
   claim result.choice.kind == kind
 
   now = F64(joy_of(kind, sight.craze))
@@ -48,9 +53,18 @@ fn best_use_of(sight: Sight, kind: Kind) -> Option {
 // Rivals who all weighed things alike would bury the same numbers in every game. So each grows
 // fond of different kinds, which are drawn by lot from the first pack that they open.
 fn fondness(sight: Sight, kind: Kind) -> F64 {
+  proved require is_real(sight)
+  claim never panics
+
   first_pack = sight.picks.filter_map(pick => pick.pack).first() else sight.hand
   var seed = Int(sight.seat)
-  for thing in first_pack { seed = seed * Kind.all.size + Int(thing) }
+  proof no_pack_has_more_than_five(sight)
+  prove first_pack.size <= 5
+  for done, thing in first_pack {
+    invariant 0 <= seed < 4 << (4 * done)
+
+    seed = seed * Kind.all.size + Int(thing)
+  }
 
   var rng = random.stream(seed, Int(kind))
   (least, most) = patience(sight.seat)
@@ -60,6 +74,9 @@ fn fondness(sight: Sight, kind: Kind) -> F64 {
 // The dollars that burying one copy should add to a capsule. That's less than its price if the
 // capsule already has some, since those get cheaper.
 fn gain_from_burying(sight: Sight, kind: Kind) -> F64 {
+  proved require is_real(sight) and sight.hand.has(kind)
+  claim never panics
+
   known = sight.picks.count(pick => pick.kind == kind and pick.fate == :buried)
   own = sight.capsule(sight.seat).count(thing => thing == kind)
   odds = odds_of_each_count(burial_chances(sight, kind))
@@ -69,8 +86,16 @@ fn gain_from_burying(sight: Sight, kind: Kind) -> F64 {
 
 // The chance of ending up buried, for each copy whose fate is open, but for the one to be picked.
 fn burial_chances(sight: Sight, kind: Kind) -> List<F64> {
+  proved require is_real(sight) and sight.hand.has(kind)
+  claim never panics
+  claim sight.picks.count(pick => pick.kind == kind) + 1 + result.size == kind.copies
+
   var chances = List.filled(sight.hand.count(thing => thing == kind) - 1, usual_burial_chance)
-  for pool in pools_of(sight) {
+  pools = pools_of(sight)
+  for done, pool in pools {
+    invariant chances.size
+      == copies_of(kind, sight.hand) - 1 + pools[..done].sum(other => copies_of(kind, other.things))
+
     if pool.count(kind) > 0 { chances.grow_by(pool.count(kind), burial_chance(pool)) }
   }
 
@@ -84,6 +109,8 @@ fn burial_chance(pool: Pool) -> F64 {
 
 // Item n of the result is the chance that exactly n of these independent events happen.
 fn odds_of_each_count(chances: [F64]) -> List<F64> {
+  claim result.size == chances.size + 1
+
   var odds: List<F64> = [1.0]
   for chance in chances {
     odds.push(0.0)

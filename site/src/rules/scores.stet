@@ -54,6 +54,7 @@ pub fn earnings(game: Game, pick: Pick) -> Int {
 
 // What a neighbor's picks earn by one of the two fates.
 pub fn points(game: Game, seat: Seat, fate: Fate) -> Int {
+  claim never panics
   claim result == due_to(seat, fate, game.picks, game)
 
   game.picks
@@ -62,6 +63,7 @@ pub fn points(game: Game, seat: Seat, fate: Fate) -> Int {
 }
 
 pub fn total(game: Game, seat: Seat) -> Int {
+  claim never panics
   claim result == game.picks.sum(pick => if pick.seat == seat { earnings(game, pick) } else { 0 })
 
   points(game, seat, :enjoyed) + points(game, seat, :buried)
@@ -69,6 +71,7 @@ pub fn total(game: Game, seat: Seat) -> Int {
 
 // Everyone who has the highest total, so a tie is shared.
 pub fn winners(game: Game) -> List<Seat> {
+  claim never panics
   claim every seat: Seat {
     result.has(seat) == every other: Seat { total(game, seat) >= total(game, other) }
   }

@@ -1,10 +1,12 @@
 // Decides what each neighbor gets to see of a game.
 import ./calendar { Seat }
-import ./game { Game, Pick }
+import ./game { Game, Pick, is_true_record }
 import ./sight { SeenPick, Sight }
 
 pub fn sight_of(game: Game, viewer: Seat) -> Sight {
   claim result.seat == viewer and is_sight_of(result, game)
+  claim is_real(result)
+  claim never panics
 
   Sight {
     seat: viewer,
@@ -20,6 +22,25 @@ pub spec fn is_sight_of(sight: Sight, game: Game) -> Bool {
     and sight.turn == game.turns_played
     and sight.craze == game.deal.crazes[game.turn() / 5]
     and sight.picks == game.picks.map(pick => as_shown(game, pick, sight.seat))
+}
+
+// A made-up Sight may not add up, so code that reasons from one asks for this.
+pub spec fn is_real(sight: Sight) -> Bool {
+  any game: Game { is_sight_of(sight, game) }
+}
+
+pub proof fn no_pack_has_more_than_five(sight: Sight) {
+  require is_real(sight)
+  claim sight.hand.size <= 5
+  claim every pick in sight.picks {
+    if pick.pack is some(pack) { pack.size <= 5 }
+  }
+
+  prove every game: Game {
+    every pick in game.picks { pick.pack.size <= 5 }
+  } by {
+    prove is_true_record(game.picks, game.packs, game.deal.packs)
+  }
 }
 
 pub spec fn as_shown(game: Game, pick: Pick, viewer: Seat) -> SeenPick {

@@ -2,14 +2,14 @@
 import icons { Icon }
 
 import ../rules/calendar { year_opened }
-import ../rules/notes { Note, note_on, price_with }
+import ../rules/notes { Note, price_with }
 import ../rules/things { Fate, joy_of }
 import ../session
 
 pub view Decision() {
   <section class="decision" aria-label="Enjoy or bury">
     if session.selected_kind is some(kind) {
-      note = note_on(session.sight, kind)
+      note = session.outlook.note_on(kind)
       <button class="plain choice enjoy" aria-keyshortcuts="E" on.click={decide(:enjoyed)}>
         <kbd aria-hidden="true">"E"</kbd>
         <span class="verb"><Icon name={icons.sun}/>"Enjoy it now"</span>

@@ -3,7 +3,7 @@ import fields
 import extra/data_table
 
 import ../art/thing_picture { ThingPicture }
-import ../rules/notes { Note, note_on }
+import ../rules/notes { Note }
 import ../rules/things { Kind }
 import ../session
 import ./formula { Formula }
@@ -28,7 +28,7 @@ fn count_of(note: Note, mark: Mark) -> Int {
 }
 
 pub view Notebook() {
-  live notes = Kind.all.map(kind => note_on(session.sight, kind))
+  live notes = session.outlook.notes
   live lines =
     @notes.map(note => Line { name: note.kind.label, kind: note.kind, best: note.best_price() })
 

@@ -317,3 +317,53 @@ proof fn the_pools_are_true(
       - sight.hand.size
       - passed.sum(pool => pool.things.size - pool.buried)
 }
+
+// No pick takes a thing from a pool that hasn't got one, and a pack that comes back has nothing
+// new.
+spec fn can_be_followed(sight: Sight) -> Bool {
+  sight.picks.size <= 80
+    and (every pick in sight.picks { 0 <= pick.turn < 20 })
+    and (sight.hand.is_empty() or 0 <= sight.turn < 20)
+    and every number in 0..16 {
+      every kind: Kind { has_enough(sight, number, kind) }
+    }
+}
+
+spec fn has_enough(sight: Sight, number: Int, kind: Kind) -> Bool {
+  (every done in 0..=sight.picks.size {
+    if tally_after(sight.picks[..done], number, kind) is some(tally) { tally.copies >= 0 }
+  })
+    and if is_in_hand(number, sight) and tally_after(sight.picks, number, kind) is some(tally) {
+      tally.copies >= copies_of(kind, sight.hand)
+    }
+}
+
+proof fn a_real_sight_can_be_followed(sight: Sight, game: Game) {
+  require is_sight_of(sight, game)
+  claim can_be_followed(sight)
+
+  prove every number in 0..16 {
+    every kind: Kind { has_enough(sight, number, kind) }
+  } by {
+    a_real_sight_has_enough(sight, game, number, kind)
+  }
+}
+
+proof fn a_real_sight_has_enough(sight: Sight, game: Game, number: Int, kind: Kind) {
+  require is_sight_of(sight, game) and 0 <= number < 16
+  claim has_enough(sight, number, kind)
+
+  prove is_left_of(game.packs[number], game.deal.packs[number], game.picks, number)
+
+  a_tally_is_true(sight, game, number, kind, game.picks.size)
+  prove every done in 0..=sight.picks.size {
+    if tally_after(sight.picks[..done], number, kind) is some(tally) { tally.copies >= 0 }
+  } by {
+    a_tally_is_true(sight, game, number, kind, done)
+    count_join(
+      game.picks[..done],
+      game.picks[done..],
+      pick => source_of(pick) == number and pick.kind == kind,
+    )
+  }
+}
