@@ -97,8 +97,6 @@ pub proof fn the_cases_pay_the_scores(game: Game, seat: Seat) {
 
   the_cases_pay_for_their_kinds(game, seat, cases)
   the_shares_add_up(game, seat, cases.map(exhibit => exhibit.kind))
-  prove paid_to(seat, cases) == cases.sum(exhibit => share_of(seat, exhibit.kind, game))
-  prove paid_to(seat, cases) == game.picks.sum(pick => part_of(pick, seat, pick.kind, game))
   prove game.picks.sum(pick => part_of(pick, seat, pick.kind, game))
     == due_to(seat, :buried, game.picks, game)
 }
@@ -108,7 +106,6 @@ proof fn the_shares_add_up(game: Game, seat: Seat, kinds: [Kind]) {
   claim kinds.sum(kind => share_of(seat, kind, game))
     == game.picks.sum(pick => part_of(pick, seat, pick.kind, game))
 
-  permutation_sum(kinds, Kind.all, kind => share_of(seat, kind, game))
   sum_by_rows_or_columns(
     Kind.all,
     game.picks,

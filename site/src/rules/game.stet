@@ -163,8 +163,10 @@ pub fn Game.play(edit self, choices: [Choice]) -> Bool {
   for done, seat in Seat.all {
     invariant @packs.size == pack_count and @picks.size == old @picks.size + done
     invariant every kind: Kind { accounted_for(@packs, @picks, kind) == kind.copies }
-    invariant is_true_record(@picks, @packs, @deal.packs)
+
+    // The earlier picks stay as they were, and the record stays true as it grows.
     invariant every i, pick in old @picks { @picks[i] == pick }
+    invariant is_true_record(@picks, @packs, @deal.packs)
     invariant every number, pack in @packs {
       number / seat_count == turn / pack_size or pack == (old @packs)[number]
     }

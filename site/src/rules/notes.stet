@@ -118,7 +118,6 @@ pub proof fn every_copy_has_a_mark(game: Game, writer: Seat, kind: Kind) {
   }
 
   prove in_packs + game.count(kind, :enjoyed) + game.count(kind, :buried) == kind.copies
-  prove if note_on(sight_of(game, writer), kind) returns note { is_true_note(note, game, writer) }
 }
 
 // However the year goes on, a thing that's buried from now on sells within the range that your
@@ -145,20 +144,11 @@ pub proof fn a_burial_sells_within_its_range(today: Game, end: Game, at: Int) {
   prove end.count(burial.kind, :enjoyed) >= today.count(burial.kind, :enjoyed)
   prove every fewer in 1..=survivors {
     price_with(burial.kind, fewer) >= price_with(burial.kind, survivors)
-  } by {
-    more_survivors_never_cost_more(burial.kind, fewer, survivors)
   }
 
   prove every more in survivors..=burial.kind.copies {
     price_with(burial.kind, more) <= price_with(burial.kind, survivors)
-  } by {
-    more_survivors_never_cost_more(burial.kind, survivors, more)
   }
-}
-
-proof fn more_survivors_never_cost_more(kind: Kind, fewer: Int, more: Int) {
-  require 1 <= fewer <= more <= kind.copies
-  claim price_with(kind, fewer) >= price_with(kind, more)
 }
 
 proof fn what_is_named_is_true(sight: Sight, game: Game, kind: Kind) {

@@ -32,6 +32,7 @@ pub fn pools_of(sight: Sight) -> List<Pool> {
       == kind.copies
   }
 
+  // These loose bounds are only here to show that no sum overflows.
   claim result.size <= 17 and every pool in result { -2000 <= pool.buried <= 80 }
   claim every game: Game {
     every kind: Kind {
@@ -51,19 +52,12 @@ pub fn pools_of(sight: Sight) -> List<Pool> {
   unseen = unseen_pool(sight, passed)
   prove every game: Game {
     every kind: Kind {
-      if is_sight_of(sight, game) { are_true(passed + [unseen], kind, sight, game) }
+      if is_sight_of(sight, game) {
+        are_true(passed + [unseen], kind, sight, game) and never_seen(kind, sight, passed) >= 0
+      }
     }
   } by {
     the_pools_are_true(by_pack, unseen, kind, sight, game)
-  }
-
-  prove every game: Game {
-    every kind: Kind {
-      if is_sight_of(sight, game) { never_seen(kind, sight, passed) >= 0 }
-    }
-  } by {
-    the_passed_pools_add_up(by_pack, kind, sight, game)
-    every_copy_is_somewhere(kind, sight, game)
   }
 
   passed + [unseen]

@@ -59,7 +59,6 @@ fn fondness(sight: Sight, kind: Kind) -> F64 {
   first_pack = sight.picks.filter_map(pick => pick.pack).first() else sight.hand
   var seed = Int(sight.seat)
   proof no_pack_has_more_than_five(sight)
-  prove first_pack.size <= 5
   for done, thing in first_pack {
     invariant 0 <= seed < 4 << (4 * done)
 

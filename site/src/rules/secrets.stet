@@ -35,12 +35,6 @@ pub proof fn no_pack_has_more_than_five(sight: Sight) {
   claim every pick in sight.picks {
     if pick.pack is some(pack) { pack.size <= 5 }
   }
-
-  prove every game: Game {
-    every pick in game.picks { pick.pack.size <= 5 }
-  } by {
-    prove is_true_record(game.picks, game.packs, game.deal.packs)
-  }
 }
 
 pub spec fn as_shown(game: Game, pick: Pick, viewer: Seat) -> SeenPick {

@@ -1,4 +1,6 @@
-// Why the pools are true.
+// Why the pools are true. A passed pool holds what's left of its pack and the secrets that were
+// taken from it since, so any copies that don't fit in the pack are among those secrets. The unseen
+// pool is what remains of the town, and the same goes for it and the packs that were never held.
 part of pools
 
 // All that the proof needs of a pool, for one kind.
@@ -76,16 +78,12 @@ proof fn a_tally_is_true(sight: Sight, game: Game, number: Int, kind: Kind, done
   if done > 0 {
     a_tally_is_true(sight, game, number, kind, done - 1)
     pick = game.picks[done - 1]
-    prove sight.picks[done - 1] == as_shown(game, pick, sight.seat)
-    prove seen_source(sight.picks[done - 1]) == source_of(pick)
     prove is_left_of(
       pick.pack,
       game.deal.packs[source_of(pick)],
       game.picks[..done - 1],
       source_of(pick),
     )
-    prove sight.picks[..done][..done - 1] == sight.picks[..done - 1]
-    prove picks == game.picks[..done - 1] + [pick]
   }
 }
 
@@ -108,7 +106,6 @@ proof fn a_passed_pool_is_true(pool: Pool, sight: Sight, game: Game, number: Int
   claim is_true_pool(pool, sight, game, number, kind)
 
   a_tally_is_true(sight, game, number, kind, game.picks.size)
-  prove is_left_of(game.packs[number], game.deal.packs[number], game.picks, number)
 }
 
 // The packs that a neighbor has held are some of the sixteen.
@@ -202,18 +199,19 @@ proof fn the_passed_pools_add_up(by_pack: Map<Int, Pool>, kind: Kind, sight: Sig
     number => out_of_sight(number, sight, game).size
       - copies_of(kind, out_of_sight(number, sight, game)),
   )
-  h = entries.sum(entry => secrets_from(entry.key, kind, game.picks, game, sight.seat))
-  r = entries.sum(entry => copies_of(kind, out_of_sight(entry.key, sight, game)))
-  o = entries.sum(
+  taken_in_secret =
+    entries.sum(entry => secrets_from(entry.key, kind, game.picks, game, sight.seat))
+  copies_left = entries.sum(entry => copies_of(kind, out_of_sight(entry.key, sight, game)))
+  others_left = entries.sum(
     entry => out_of_sight(entry.key, sight, game).size
       - copies_of(kind, out_of_sight(entry.key, sight, game))
   )
-  prove h <= secrets
-  prove r <= in_packs
-  prove o <= all_in_packs - in_packs
-  prove copies <= h + r
-  prove surely <= h
-  prove surely + room - copies <= o
+  prove taken_in_secret <= secrets
+  prove copies_left <= in_packs
+  prove others_left <= all_in_packs - in_packs
+  prove copies <= taken_in_secret + copies_left
+  prove surely <= taken_in_secret
+  prove surely + room - copies <= others_left
 }
 
 proof fn kinds_add_up(things: [Kind]) {
@@ -223,12 +221,6 @@ proof fn kinds_add_up(things: [Kind]) {
 proof fn pools_add_up(pools: [Pool]) {
   claim Kind.all.sum(kind => pools.sum(pool => copies_of(kind, pool.things)))
     == pools.sum(pool => pool.things.size)
-
-  prove every pool in pools {
-    Kind.all.sum(kind => copies_of(kind, pool.things)) == pool.things.size
-  } by {
-    kinds_add_up(pool.things)
-  }
 
   sum_by_rows_or_columns(
     Kind.all,
@@ -252,8 +244,6 @@ proof fn eighty_things(game: Game) {
     game.packs[..n].sum(pack => pack.size)
       == 4 * max(n / 4 * 5 - game.turns_played, 0)
         + n % 4 * min(max(n / 4 * 5 + 5 - game.turns_played, 0), 5)
-  } by {
-    cases n
   }
 }
 
@@ -301,6 +291,7 @@ proof fn the_pools_are_true(
     == sight.picks.count(pick => pick.kind is none) - passed.sum(pool => pool.buried)
 
   claim if is_sight_of(sight, game) { are_true(passed + [unseen], kind, sight, game) }
+  claim if is_sight_of(sight, game) { never_seen(kind, sight, passed) >= 0 }
 
   if not is_sight_of(sight, game) { return }
   prove every other: Kind { never_seen(other, sight, passed) >= 0 } by {
@@ -360,10 +351,5 @@ proof fn a_real_sight_has_enough(sight: Sight, game: Game, number: Int, kind: Ki
     if tally_after(sight.picks[..done], number, kind) is some(tally) { tally.copies >= 0 }
   } by {
     a_tally_is_true(sight, game, number, kind, done)
-    count_join(
-      game.picks[..done],
-      game.picks[done..],
-      pick => source_of(pick) == number and pick.kind == kind,
-    )
   }
 }
