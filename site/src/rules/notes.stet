@@ -83,6 +83,8 @@ pub fn Note.fewest_survivors(self) -> Int { @buried() + 1 }
 pub fn Note.most_survivors(self) -> Int { @kind.copies - @enjoyed }
 
 pub fn Note.allows(self, survivors: Int) -> Bool {
+  claim result == (@own + @elsewhere < survivors <= @kind.copies - @enjoyed)
+
   @fewest_survivors() <= survivors <= @most_survivors()
 }
 
@@ -106,6 +108,8 @@ pub fn price_with(kind: Kind, survivors: Int) -> Int { price(kind.copies - survi
 
 // The most that burying another copy could fetch, or none if there's no copy left to bury.
 pub fn Note.best_price(self) -> Int? {
+  claim (result is none) == (@enjoyed + @own + @elsewhere == @kind.copies)
+
   if @unknown() == 0 { none } else { @highest_price() }
 }
 

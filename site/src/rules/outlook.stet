@@ -45,6 +45,9 @@ pub fn Outlook.note_on(self, kind: Kind) -> Note { @notes[Int(kind)] }
 pub fn Outlook.can_dig(self, seat: Seat) -> Bool { @neighbors[Int(seat)].can_be_dug_up }
 
 fn neighbor_in(game: Game, seat: Seat) -> Neighbor {
+  claim result.seat == seat and result.points == due_to(seat, :enjoyed, game.picks, game)
+  claim result.latest_joy == latest_joy(game, seat) and result.can_be_dug_up == game.can_dig(seat)
+
   Neighbor {
     seat,
     points: points(game, seat, :enjoyed),
