@@ -31,30 +31,39 @@ From 340 pixels up, the notebook and the museum's table show every figure whole 
 
 ## What's proved
 
-These hold for every deal and every way of playing. The claims are in site/src/rules/, and cover calls that return. That the code never panics is only tested.
+These hold for every deal and every way of playing. The claims are in site/src/rules/. They're about the values that the page is given, and not about what it draws.
 
 - **Every pick is enjoyed or buried, once.** Each neighbor makes one pick a turn, from the pack that they hold, and the rest of that pack goes next door. No pick is changed later. Every copy is always in a pack, enjoyed or buried, and none is left in a pack at the end. (game.stet, calendar.stet)
+- **A game follows its deal.** Each five turns are a season, which begins with the deal's next four packs and has the deal's craze for that season. A pack always holds what it was dealt, less what has been picked from it. Packs go right in spring and fall, and left in summer and winter. (game.stet, calendar.stet)
+- **A save replays as the game that you played.** It starts from its deal, and each allowed move plays one turn or makes the dig. Any other move does nothing, and isn't written down. Later moves never change an earlier pick, or win the dig back. That holds for a save that was edited by hand, too. (diary.stet)
 - **A price comes from the exact counts, by the formula above.** For the counts that a game can have, one more enjoyed always raises it, and one more buried always lowers it unless it's already $0. (price.stet, scores.stet)
-- **A pick earns its joy or its price, and never both,** or less than nothing. A total is the sum of a neighbor's picks, and the winners are those with the highest. (scores.stet)
+- **A pick earns its joy or its price, and never both,** or less than nothing. Its joy has the bonus just if it's the craze of the season in which it was picked. A total is the sum of a neighbor's picks, and the winners are those with the highest. (scores.stet)
 - **Rivals don't cheat.** In two games that agree on the public actions, the season's craze and a rival's own packs and picks, that rival makes the same choice. The other packs, the other capsules, your dig and your pick on the same turn make no difference. (turns.stet)
 - **Burials are secret.** The record that a neighbor is given names what was enjoyed, what they buried themselves and, for you, what you dug up. It names no other burial. (secrets.stet)
+- **The year's screen is given no secret.** It's drawn from an outlook, which has your pack, the street and the notebook. That's the same in any two games that agree on the public actions, the crazes so far, your own packs and picks, and your dig and what it found. (outlook.stet)
+- **The notebook is true.** It has the exact counts of what was enjoyed and what you buried. Of the rivals' burials, it has all that you dug up, and never more of a kind than there are. Working out every one is only promised at the end of the year. (notes.stet, pools.stet)
+- **A thing sells within the Bury button's range,** however the year goes on. Its price is on a bar that wasn't ruled out, and is no more than the notebook's "At best". The range can be wider than a sharp player could work out. (notes.stet)
 - **There's one dig,** of a rival's capsule, before the year ends. It moves nothing. (game.stet)
-- **The museum has one case for each kind,** in order of price, and the counts on a case give its price. (exhibits.stet)
+- **The museum has one case for each kind,** in order of price. A case has its kind's exact counts, which give its price, and names each neighbor once for each copy that they buried. As cases are unveiled, a neighbor is paid for their survivors of just those kinds, and after the last their sum is the total that decides the winner. (exhibits.stet)
+- **No save or move makes the rules panic.** That covers replaying and adding a move, which also always end, and the rivals' choices, the outlook, the totals, the winners and the museum's cases. The claims on other functions, such as the range and the running payments, cover the calls that return.
 
 ## What's only tested
 
-- The notebook never says anything false, and a thing always sells within the range that the Bury button gave. Both are compared with the truth in generated games. The range can be wider than a sharp player could work out.
+- That the page passes your click to the rules, saves the result, and hands the views the whole game only once the museum is open. That's session.stet. It keeps the game private, so a view that asks for it sooner doesn't compile. The deal's number is no secret, so someone who replays it can work out the rest.
+- All that the page draws, and that it never panics. Six seeded games, each with a dig, are played through the page. Every turn's pack, street and notebook, each burial's range, and the museum's totals after each case are compared with the game's full record. One more game is read back against answers that were worked out by hand, including the chart and "Was it worth keeping?". Other tests try reloads, two tabs, damaged saves, double clicks, the keys and narrow screens.
 - The rivals' estimates are sensible. Over forty deals, weighing each pick wins at least half, and never burying or always burying wins at most four.
-- Which season a turn falls in, and which craze goes with it. The claims above take both as given.
-- The museum credits each survivor to its owner, and its running totals end at the proved ones.
-- All that the page draws, including that it shows no secret early. Page tests read back the cards, the chart, the street, the notebook and the museum against one game's record. They also try reloads, two tabs, damaged saves, double clicks, the keys and narrow screens.
+- That different numbers give different deals, and that a deal's four crazes differ. Nothing checks that the shuffle is fair.
+- That the notebook works out a burial as soon as your pack comes back without it.
 - Each figure in the two tables is in sight and under its heading. Tests measure where it's drawn, in a few random games, on a page that's opened at a phone's width and then resized and sorted.
+
+A save is checked at run time, as it's read. One that isn't a deal's number and a list of moves is set aside, and the page starts from its first screen.
 
 ## The code
 
 | In site/src | |
 |-|-|
 | rules/ | The game, with no vars or views. Start at game.stet |
+| rules/proofs/ | The one long proof, which shows that the notebook's reasoning is sound |
 | session.stet, ceremony.stet, keys.stet | The saved game, the pacing of the ending, and the shortcuts |
 | app.stet, views/ | The screens, each part with its own style sheet |
 | art/ | The SVG drawings |
