@@ -49,7 +49,7 @@ These hold for every deal and every way of playing. The claims are in site/src/r
 
 ## What's only tested
 
-- That the page passes your click to the rules, saves the result, and hands the views the whole game only once the museum is open. That's session.stet. It keeps the game private, so a view that asks for it sooner doesn't compile. The deal's number is no secret, so someone who replays it can work out the rest.
+- That the page passes your click to the rules, saves the result, and hands the views the whole game only once the museum is open. That's session.stet. It keeps the game private, so a view can't reach past it. The deal's number is no secret, so someone who replays it can work out the rest.
 - All that the page draws, and that it never panics. Six seeded games, each with a dig, are played through the page. Every turn's pack, street and notebook, each burial's range, and the museum's totals after each case are compared with the game's full record. One more game is read back against answers that were worked out by hand, including the chart and "Was it worth keeping?". Other tests try reloads, two tabs, damaged saves, double clicks, the keys and narrow screens.
 - The rivals' estimates are sensible. Over forty deals, weighing each pick wins at least half, and never burying or always burying wins at most four.
 - That different numbers give different deals, and that a deal's four crazes differ. Nothing checks that the shuffle is fair.
