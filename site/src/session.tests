@@ -1,5 +1,5 @@
 // A tab may act before it has heard of another tab's save.
-import test_tabs { BrowserTab, css }
+import test_tabs { BrowserTab, css, open_tab }
 
 import ./page_helpers { open_deal_7, play_turns }
 
@@ -35,4 +35,45 @@ test "waiting fifty years doesn't open the museum on a game that another tab has
   tab.click("Wait fifty years")
   expect saved_in(tab)
     == Saved { diary: Diary { deal: 8 }, is_museum_open: false, best_total: 1797 }
+}
+
+fn under_way_elsewhere() -> Saved {
+  Saved {
+    diary: Diary { deal: 7, moves: [:pick(Choice { kind: :robot, fate: :enjoyed })] },
+    best_total: 1797,
+  }
+}
+
+test "the museum's buttons don't erase a game that another tab has begun" {
+  button = each("Play again", "Replay this deal")
+  tab = open_deal_7(turns: 20)
+  tab.click("Wait fifty years")
+  tab.reload()
+  save_unheard(tab, under_way_elsewhere())
+  tab.click(button)
+  expect saved_in(tab) == under_way_elsewhere()
+  expect tab.texts(css(".date")) == ["Spring 1977 · pick 2 of 20"]
+}
+
+test "the first screen doesn't erase a game that another tab has begun" {
+  tab = open_tab("/")
+  save_unheard(tab, under_way_elsewhere())
+  tab.click("Open the first pack")
+  expect saved_in(tab) == under_way_elsewhere()
+  expect tab.texts(css(".date")) == ["Spring 1977 · pick 2 of 20"]
+}
+
+test "a new deal gives up another tab's game only once you've been warned" {
+  tab = open_deal_7()
+  tab.click("New game")
+  tab.type(css("dialog input"), "8")
+  save_unheard(tab, under_way_elsewhere())
+  expect tab.count(css(".giving-up")) == 0
+  tab.click("Deal")
+  expect saved_in(tab) == under_way_elsewhere()
+  expect tab.has_text(css(".giving-up"), "which is deal 7.")
+
+  tab.click("Deal")
+  expect saved_in(tab) == Saved { diary: Diary { deal: 8 }, best_total: 1797 }
+  expect tab.count(css("dialog")) == 0
 }
