@@ -1,19 +1,16 @@
 // The game that's being played in this browser.
-import json { Json }
 import storage
 
 import ./rules/calendar { Seat }
 import ./rules/deal { DealNumber }
-import ./rules/diary { Diary, Move }
+import ./rules/diary { Diary }
 import ./rules/game { Choice, Game }
 import ./rules/outlook { outlook_of }
+import ./rules/save { Request, Saved }
 import ./rules/scores { total }
 import ./rules/things { Fate, Kind }
 
-data Saved { diary: Diary? = none, is_museum_open: Bool = false, best_total: Int = 0 }
-Saved is Json
-
-live saved = storage.slot("worth-keeping", Saved {}, on.outside_change: @selected = none)
+live saved = storage.slot("worth-keeping", Saved(), on.outside_change: @selected = none)
 
 // Where in your pack the thing is that you're thinking about.
 pub var selected: Int? = none
@@ -42,10 +39,7 @@ pub live selected_kind: Kind? = if @selected is some(position) {
 
 pub fn start(deal: DealNumber) {
   @selected = none
-  @saved.change(it => {
-    it.diary = Diary { deal }
-    it.is_museum_open = false
-  })
+  _ = send(:start(deal))
 }
 
 pub fn start_at_random() { start(1 + Random.below(99_999)) }
@@ -58,23 +52,16 @@ pub fn select(position: Int) {
 pub fn decide(fate: Fate) {
   kind = @selected_kind else return
   @selected = none
-  make_move(:pick(Choice { kind, fate }))
+  _ = send(:make(:pick(Choice { kind, fate })))
 }
 
-pub fn dig(seat: Seat) { make_move(:dig(seat)) }
+pub fn dig(seat: Seat) { _ = send(:make(:dig(seat))) }
 
-// If another tab has begun a new game, that one's museum stays shut.
-pub fn open_museum() {
-  on_screen = @diary
-  yours = total(@game, :you)
-  @saved.change(it => {
-    if it.diary == on_screen { it.is_museum_open = true }
-    it.best_total = max(it.best_total, yours)
-  })
-}
+pub fn open_museum() { _ = send(:open_museum(total(@game, :you))) }
 
-// The move is dropped if another tab has played on, since it was meant for a turn that has gone.
-fn make_move(move: Move) {
-  on_screen = @diary
-  @saved.change(it => if edit it.diary is some(newest) and newest == on_screen { newest.add(move) })
+// Returns false if another tab has changed the game since this one drew it. This tab then catches
+// up.
+fn send(request: Request) -> Bool {
+  on_screen = @saved.value.diary
+  @saved.change(it => it.carry_out(request, on_screen))
 }

@@ -1,21 +1,26 @@
 // A tab may act before it has heard of another tab's save.
+import json { Json }
 import test_tabs { BrowserTab, css, open_tab }
 
 import ./page_helpers { open_deal_7, play_turns }
 
 with test_tabs
 
-fn save_unheard(tab: BrowserTab, saved: Saved) {
+// What's in the browser's storage. Unlike a Saved, a test can make one with anything in it.
+data Stored { diary: Diary? = none, is_museum_open: Bool = false, best_total: Int = 0 }
+Stored is Json
+
+fn save_unheard(tab: BrowserTab, saved: Stored) {
   tab.store(:local, "worth-keeping", json.encode(saved), is_heard: false)
 }
 
-fn saved_in(tab: BrowserTab) -> Saved? {
-  json.try_decode<Saved>(try tab.stored(:local, "worth-keeping"))
+fn saved_in(tab: BrowserTab) -> Stored? {
+  json.try_decode<Stored>(try tab.stored(:local, "worth-keeping"))
 }
 
 test "a pick that was meant for a turn that has gone isn't spent on the next" {
   // There's a ticket stub in both your first pack and your second.
-  elsewhere = Saved {
+  elsewhere = Stored {
     diary: Diary { deal: 7, moves: [:pick(Choice { kind: :robot, fate: :enjoyed })] },
   }
 
@@ -31,14 +36,14 @@ test "a pick that was meant for a turn that has gone isn't spent on the next" {
 
 test "waiting fifty years doesn't open the museum on a game that another tab has just begun" {
   tab = open_deal_7(turns: 20)
-  save_unheard(tab, Saved { diary: Diary { deal: 8 } })
+  save_unheard(tab, Stored { diary: Diary { deal: 8 } })
   tab.click("Wait fifty years")
   expect saved_in(tab)
-    == Saved { diary: Diary { deal: 8 }, is_museum_open: false, best_total: 1797 }
+    == Stored { diary: Diary { deal: 8 }, is_museum_open: false, best_total: 1797 }
 }
 
-fn under_way_elsewhere() -> Saved {
-  Saved {
+fn under_way_elsewhere() -> Stored {
+  Stored {
     diary: Diary { deal: 7, moves: [:pick(Choice { kind: :robot, fate: :enjoyed })] },
     best_total: 1797,
   }
@@ -74,6 +79,6 @@ test "a new deal gives up another tab's game only once you've been warned" {
   expect tab.has_text(css(".giving-up"), "which is deal 7.")
 
   tab.click("Deal")
-  expect saved_in(tab) == Saved { diary: Diary { deal: 8 }, best_total: 1797 }
+  expect saved_in(tab) == Stored { diary: Diary { deal: 8 }, best_total: 1797 }
   expect tab.count(css("dialog")) == 0
 }

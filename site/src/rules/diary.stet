@@ -54,7 +54,7 @@ fn make_move(edit game: Game, move: Move) -> Bool {
   }
 }
 
-spec fn is_allowed(game: Game, move: Move) -> Bool {
+pub spec fn is_allowed(game: Game, move: Move) -> Bool {
   match move {
     :pick(choice) => game.hand(:you).has(choice.kind)
     :dig(seat) => game.can_dig(seat)

@@ -1,0 +1,67 @@
+// What the browser keeps, and every way in which a press can change it.
+import json { Json }
+
+import ./deal { DealNumber }
+import ./diary { Diary, Move, is_allowed }
+
+// Other files can't write these fields, so each change goes through `carry_out`.
+pub type Saved {
+  pub readonly diary: Diary? = none,
+  pub readonly is_museum_open: Bool = false,
+  pub readonly best_total: Int = 0,
+}
+
+pub Saved is Json
+
+pub fn Saved.new() -> Saved { Saved {} }
+
+pub type Request = start(DealNumber) | make(Move) | open_museum(total: Int)
+
+// `on_screen` is the game that the tab was showing, which another tab may have played on from, or
+// replaced. Returns whether the request was carried out.
+pub fn Saved.carry_out(edit self, request: Request, on_screen: Diary?) -> Bool {
+  // No press erases, plays or ends a game that the player wasn't looking at.
+  claim old @diary == on_screen or (@diary == old @diary and @is_museum_open == old @is_museum_open)
+  claim result == (old @diary == on_screen)
+  claim if result { is_done(request, self, old self) }
+
+  // A game that you finished counts toward your best total in either case, and nothing lowers that.
+  claim @best_total == match request {
+    :open_museum(total) => max(old @best_total, total)
+    else => old @best_total
+  }
+
+  is_current = @diary == on_screen
+  match request {
+    :start(deal) => {
+      @diary = Diary { deal }
+      @is_museum_open = false
+      return true
+    }
+    :make(move) => if is_current and edit @diary is some(diary) { diary.add(move) }
+    :open_museum(total) => {
+      if is_current { @is_museum_open = true }
+      @best_total = max(@best_total, total)
+    }
+  }
+
+  is_current
+}
+
+spec fn is_done(request: Request, after: Saved, before: Saved) -> Bool {
+  match request {
+    :start(deal) => after.diary == Diary { deal } and not after.is_museum_open
+    :make(move) => after.is_museum_open == before.is_museum_open
+      and (after.diary is none) == (before.diary is none)
+      and if before.diary is some(earlier) and after.diary is some(later) {
+        is_added(move, later, earlier)
+      }
+    :open_museum(_) => after.diary == before.diary and after.is_museum_open
+  }
+}
+
+spec fn is_added(move: Move, later: Diary, earlier: Diary) -> Bool {
+  later.deal == earlier.deal
+    and later.moves
+      == if is_allowed(earlier.replay(), move) { earlier.moves + [move] } else { earlier.moves }
+}
