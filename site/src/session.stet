@@ -37,12 +37,13 @@ pub live selected_kind: Kind? = if @selected is some(position) {
   none
 }
 
-pub fn start(deal: DealNumber) {
+// These return false if another tab has changed the game, which then shows in place of a new one.
+pub fn start(deal: DealNumber) -> Bool {
   @selected = none
-  _ = send(:start(deal))
+  send(:start(deal))
 }
 
-pub fn start_at_random() { start(1 + Random.below(99_999)) }
+pub fn start_at_random() -> Bool { start(1 + Random.below(99_999)) }
 
 pub fn select(position: Int) {
   if position < @sight.hand.size { @selected = position }
@@ -59,8 +60,7 @@ pub fn dig(seat: Seat) { _ = send(:make(:dig(seat))) }
 
 pub fn open_museum() { _ = send(:open_museum(total(@game, :you))) }
 
-// Returns false if another tab has changed the game since this one drew it. This tab then catches
-// up.
+// `change` works on the newest save, which this tab may not have heard of.
 fn send(request: Request) -> Bool {
   on_screen = @saved.value.diary
   @saved.change(it => it.carry_out(request, on_screen))

@@ -31,21 +31,18 @@ pub fn Saved.carry_out(edit self, request: Request, on_screen: Diary?) -> Bool {
     else => old @best_total
   }
 
-  is_current = @diary == on_screen
+  if request is :open_museum(total) { @best_total = max(@best_total, total) }
+  if @diary != on_screen { return false }
   match request {
     :start(deal) => {
       @diary = Diary { deal }
       @is_museum_open = false
-      return true
     }
-    :make(move) => if is_current and edit @diary is some(diary) { diary.add(move) }
-    :open_museum(total) => {
-      if is_current { @is_museum_open = true }
-      @best_total = max(@best_total, total)
-    }
+    :make(move) => if edit @diary is some(diary) { diary.add(move) }
+    :open_museum(_) => @is_museum_open = true
   }
 
-  is_current
+  true
 }
 
 spec fn is_done(request: Request, after: Saved, before: Saved) -> Bool {

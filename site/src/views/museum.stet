@@ -27,8 +27,8 @@ pub view Museum(game: Game) {
           <p class="record">
             "Deal {session.deal_number} · your best total is {session.best_total.with_commas()}"
           </p>
-          <button on.click={session.start(session.deal_number)}>"Replay this deal"</button>
-          <button class="primary" on.click={session.start_at_random()}>"Play again"</button>
+          <button on.click={_ = session.start(session.deal_number)}>"Replay this deal"</button>
+          <button class="primary" on.click={_ = session.start_at_random()}>"Play again"</button>
         } else {
           <button autofocus on.click={ceremony.unveil_everything()}>"Unveil everything"</button>
         }

@@ -9,7 +9,7 @@ pub view NewGame(on.close) {
   var is_refused = false
 
   fn start() {
-    if @typed.is_blank() {
+    has_started = if @typed.is_blank() {
       session.start_at_random()
     } else if @typed.trim().to_int() is some(number) and DealNumber.of(number) is some(deal) {
       session.start(deal)
@@ -18,7 +18,8 @@ pub view NewGame(on.close) {
       return
     }
 
-    on.close()
+    // If another tab has played on, the dialog stays, and warns of the game that's there now.
+    if has_started { on.close() }
   }
 
   <dialog.Dialog aria-label="New game" on.close={on.close()}>

@@ -1,6 +1,6 @@
 import test_tabs { css, open_tab, role }
 
-import ../page_helpers { names_in_pack, open_deal_7 }
+import ../page_helpers { names_in_pack, open_deal_7, open_saved, play_turns }
 
 with test_tabs
 
@@ -34,4 +34,16 @@ test "a new game starts clean, with nothing picked up" {
   tab.click("Deal")
   expect tab.texts(css(".date")) == ["Spring 1977 · pick 1 of 20"]
   expect tab.count(css(".capsule li")) == 0 and tab.count(css(".enjoy")) == 0
+}
+
+test "a game can be started over a damaged save, and again when nothing can be saved" {
+  tab = open_saved(`{"diary":{"deal":0}}`)
+  tab.click("Open the first pack")
+  tab.set_storage_full(true)
+  play_turns(tab, 0, 1)
+  tab.click("New game")
+  tab.type(css("dialog input"), "7")
+  tab.click("Deal")
+  expect tab.count(css("dialog")) == 0
+  expect names_in_pack(tab) == ["Tin robot", "Ticket stub", "Yo-yo", "Orange soda", "Baseball card"]
 }

@@ -25,7 +25,7 @@ pub view Welcome(on.choose_deal) {
       <PriceToy/>
     </div>
     <div class="start">
-      <button class="primary big" on.click={session.start_at_random()}>
+      <button class="primary big" on.click={_ = session.start_at_random()}>
         "Open the first pack"
       </button>
       <button class="link" on.click={on.choose_deal()}>"Play a friend’s deal"</button>
