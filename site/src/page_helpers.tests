@@ -33,13 +33,17 @@ const burial_turns = [1, 5, 6, 10, 15]
 
 // Opens the page on that game, as it was saved after `turns` turns.
 pub fn open_deal_7(turns: Int = 0, width: Int = 1280) -> BrowserTab {
+  open_diary(deal_7_after(turns), width)
+}
+
+pub fn deal_7_after(turns: Int) -> Diary {
   var diary = Diary { deal: 7 }
   for turn in 0..turns {
     fate: Fate = if burial_turns.has(turn) { :buried } else { :enjoyed }
     diary.add(:pick(Choice { kind: diary.replay().hand(:you)[0], fate }))
   }
 
-  open_diary(diary, width)
+  diary
 }
 
 pub fn open_diary(diary: Diary, width: Int, has_touch: Bool = false) -> BrowserTab {

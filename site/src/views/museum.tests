@@ -1,6 +1,6 @@
 import test_tabs { BrowserTab, css, wait }
 
-import ../page_helpers { open_deal_7 }
+import ../page_helpers { deal_7_after, open_deal_7, open_diary }
 
 with test_tabs
 
@@ -102,4 +102,12 @@ test "a double click on Unveil doesn't go on to start another game" {
   tab = open_museum()
   tab.double_click("Unveil everything")
   expect tab.count(css(".case h3")) == 12
+}
+
+test "on a phone, a tap that's just too late for Unveil doesn't land on Replay" {
+  tab = open_diary(deal_7_after(20), 390, has_touch: true)
+  wait_fifty_years(tab)
+  aimed_at = tab.bounding_box("Unveil everything")
+  wait(10s)
+  expect not tab.bounding_box("Replay this deal").overlaps(aimed_at)
 }
