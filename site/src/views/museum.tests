@@ -1,6 +1,8 @@
-import test_tabs { BrowserTab, css, wait }
+import test_tabs { BoundingBox, BrowserTab, css, wait }
 
 import ../page_helpers { deal_7_after, open_deal_7, open_diary }
+import ../rules/diary { Diary }
+import ../rules/turns { rival_choice }
 
 with test_tabs
 
@@ -110,4 +112,48 @@ test "on a phone, a tap that's just too late for Unveil doesn't land on Replay" 
   aimed_at = tab.bounding_box("Unveil everything")
   wait(10s)
   expect not tab.bounding_box("Replay this deal").overlaps(aimed_at)
+}
+
+// The last case is unveiled by a timer, so a press that's meant for Unveil may come after it's
+// gone.
+test "no button turns up within a fingertip of where Unveil was" {
+  set_time_limit(120s)
+  has_touch = each(false, true)
+
+  // A win has a longer headline than a loss, which moves what's beside and below it.
+  is_won = each(false, true)
+  tab = open_diary(
+    if is_won { well_played() } else { deal_7_after(20) },
+    1280,
+    has_touch: has_touch,
+  )
+  wait_fifty_years(tab)
+  widths = [340, 390, 480, 560, 600, 601, 700, 820, 900, 1000, 1100, 1280, 1920]
+  aimed_at = widths.map(width => {
+    tab.resize(width, 1000)
+    within_a_fingertip(tab.bounding_box("Unveil everything"))
+  })
+
+  wait(10s)
+  expect tab.has_text(css("h1"), "You win!") == is_won
+  for i, width in widths {
+    tab.resize(width, 1000)
+    expect tab.bounding_boxes(css("button")).all(button => not button.overlaps(aimed_at[i]))
+  }
+}
+
+fn well_played() -> Diary {
+  var diary = Diary { deal: 7 }
+  for _ in 0..20 { diary.add(:pick(rival_choice(diary.replay(), :you))) }
+  diary
+}
+
+// A browser gives a tap to a button that it only just missed.
+fn within_a_fingertip(box: BoundingBox) -> BoundingBox {
+  BoundingBox {
+    x: box.x - 12.0,
+    y: box.y - 12.0,
+    width: box.width + 24.0,
+    height: box.height + 24.0,
+  }
 }
