@@ -1,6 +1,6 @@
 .museum { display: grid; grid-template-columns: minmax(0, 1fr); gap: 0.6rem; max-width: 88rem; margin: 0 auto; padding: 1rem 1.25rem 3rem; color: var(--cream) }
 
-header { display: flex; flex-wrap: wrap; align-items: end; gap: 0.6rem 1.5rem }
+header { display: flex; flex-wrap: wrap; align-items: end; gap: 0.8rem 1.5rem }
 
 /* This keeps “Play again” from turning up under a pointer that was aiming for “Unveil everything”. */
 .final { justify-content: space-between }
@@ -24,6 +24,8 @@ h1 { color: var(--cream); font-size: clamp(1.5rem, 4vw, 2.2rem) }
 @media (max-width: 600px) {
   .museum { padding-inline: 0.6rem }
   .eyebrow { font-size: 0.7rem; letter-spacing: 0.05em }
-  .record { width: 100% }
   .gallery { grid-template-columns: repeat(2, minmax(0, 1fr)); column-gap: 0.5rem }
+
+  /* Here the record takes the place of “Unveil everything”, and keeps the buttons clear of it. */
+  .record { display: flex; align-items: center; width: 100%; min-height: 3.25rem }
 }
