@@ -157,3 +157,19 @@ fn within_a_fingertip(box: BoundingBox) -> BoundingBox {
     height: box.height + 24.0,
   }
 }
+
+test "a case that's still veiled doesn't show that nothing survived" {
+  // No roller skate was buried, and theirs is the first case.
+  tab = open_museum()
+  expect tab.count(css(".lost")) == 0
+  wait(900ms)
+  expect tab.texts(css(".lost h3")) == ["Roller skate"]
+}
+
+test "the bars don't give away the winning total" {
+  // Rosa leads with 2,210 until the cases are unveiled, and you have 1,140. Mei will win with
+  // 2,780.
+  tab = open_museum()
+  expect tab.attribute(css(".seat-rosa .bar .enjoyed"), "style")?.contains("100%") == true
+  expect tab.attribute(css(".seat-you .bar .enjoyed"), "style")?.contains("51%") == true
+}
