@@ -163,6 +163,7 @@ fn expect_museum(tab: BrowserTab, game: Game) {
     expect tab.texts(css(".total")) == totals.map(total => total.with_commas())
     winners = Seat.all.filter(seat => unveiled == 12 and totals[Int(seat)] == totals.max())
     expect tab.texts(css(".winner .who span")) == winners.map(seat => "{seat.label}")
+    expect_no_spoilers(tab, game, totals)
   }
 
   for i, name in tab.texts(css(".case h3")) {
@@ -171,4 +172,18 @@ fn expect_museum(tab: BrowserTab, game: Game) {
     expect tab.texts(css(".case .price"))[i]
       == if is_lost { "None survive" } else { "${price_of(game, kind)}" }
   }
+}
+
+// The bars are drawn from the totals so far, and the veiled cases can't be told apart.
+fn expect_no_spoilers(tab: BrowserTab, game: Game, totals: [Int]) {
+  highest = totals.max() else panic("there are four totals")
+  for seat in Seat.all {
+    joy = joy_so_far(game, seat)
+    for (part, points) in [("enjoyed", joy), ("paid", totals[Int(seat)] - joy)] {
+      style = tab.attribute(css(".seat-{seat.name} .bar .{part}"), "style")
+      expect style == "width: {points * 100 / highest}%;"
+    }
+  }
+
+  expect tab.count(css(".case:not(.unveiled):is(.lost, :has(.thing, .label))")) == 0
 }
