@@ -20,14 +20,17 @@ table caption(kind: Kind) -> Str {
   :teddy       => "Answered to “Mister Buttons.”"
 }
 
-pub view DisplayCase(exhibit: Exhibit, is_unveiled: Bool) {
-  <li class="case" class.unveiled={is_unveiled} class.lost={exhibit.price is none}>
+// A case isn't given its exhibit until it's unveiled, so it has nothing to give away.
+pub view DisplayCase(unveiled: Exhibit?) {
+  live is_lost = unveiled is some(exhibit) and exhibit.price is none
+
+  <li class="case" class.unveiled={unveiled is not none} class.lost={@is_lost}>
     <div class="glass">
-      if is_unveiled { <ThingPicture kind={exhibit.kind}/> }
+      if unveiled is some(exhibit) { <ThingPicture kind={exhibit.kind}/> }
       <Drape/>
     </div>
     <div class="plinth">
-      if is_unveiled { <Label exhibit={exhibit}/> }
+      if unveiled is some(exhibit) { <Label exhibit={exhibit}/> }
     </div>
   </li>
 }

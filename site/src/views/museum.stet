@@ -12,7 +12,7 @@ import ./standings { Standings }
 pub view Museum(game: Game) {
   live cases = exhibits(game)
   live is_final = ceremony.veiled_cases == 0
-  live unveiled_count = @cases.size - ceremony.veiled_cases
+  live unveiled = @cases[..@cases.size - ceremony.veiled_cases]
 
   <main class="museum">
     <header class.final={@is_final}>
@@ -34,11 +34,9 @@ pub view Museum(game: Game) {
         }
       </div>
     </header>
-    <Standings game={game} unveiled={@cases[..@unveiled_count]} is_final={@is_final}/>
+    <Standings game={game} unveiled={@unveiled} is_final={@is_final}/>
     <ol class="gallery" aria-label="Display cases">
-      for i, exhibit in @cases {
-        <DisplayCase exhibit={exhibit} is_unveiled={i < @unveiled_count}/>
-      }
+      for i in 0..@cases.size { <DisplayCase unveiled={@unveiled.get(i)}/> }
     </ol>
     if @is_final { <Appraisal game={game}/> }
   </main>

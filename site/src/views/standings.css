@@ -22,8 +22,9 @@ li :global(.portrait) { grid-row: span 3; width: 3.4rem; border-radius: 50%; bac
 .parts { color: #c3d4cf; font-size: 0.8rem }
 
 .bar { display: flex; height: 8px; overflow: hidden; border-radius: 4px; background: #0005 }
+.bar i { transition: width 0.5s }
 .enjoyed { background: var(--yellow) }
-.paid { background: #4fcabd; transition: width 0.5s }
+.paid { background: #4fcabd }
 
 @media (max-width: 1000px) {
   .standings { grid-template-columns: repeat(2, minmax(0, 1fr)); gap: 0.35rem }

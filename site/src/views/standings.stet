@@ -5,10 +5,11 @@ import ../art/people { Portrait }
 import ../rules/calendar { Seat }
 import ../rules/exhibits { Exhibit, paid_to }
 import ../rules/game { Game }
-import ../rules/scores { points, total, winners }
+import ../rules/scores { points, winners }
 
 pub view Standings(game: Game, unveiled: [Exhibit], is_final: Bool) {
-  live longest = Seat.all.map(seat => total(game, seat)).max() else 0
+  // The highest total so far, since the final one would give away the ending.
+  live longest = Seat.all.map(seat => points(game, seat, :enjoyed) + paid_to(seat, unveiled)).max() else 0
 
   <ul class="standings" aria-label="Totals">
     for seat in Seat.all {
