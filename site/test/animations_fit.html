@@ -1,0 +1,54 @@
+<!doctype html>
+<body>
+<script type="module">
+const faults = []
+let frame
+
+async function find(selector) {
+  for (let tries = 0; tries < 3000; tries++) {
+    await new Promise(done => setTimeout(done, 10))
+    const element = frame.contentDocument?.querySelector(selector)
+    if (element) return element
+  }
+  throw new Error(`${selector} never appeared`)
+}
+
+async function open(width) {
+  frame?.remove()
+  localStorage.setItem("worth-keeping", JSON.stringify({ diary: { deal: 7 } }))
+  frame = Object.assign(document.createElement("iframe"), { src: "/", width, height: 700 })
+  document.body.append(frame)
+  await find("#card-0")
+}
+
+// Holds all of the animations at a few points along their way, and measures the page at each.
+function measure(moment) {
+  const page = frame.contentDocument.documentElement
+  const animations = frame.contentDocument.getAnimations()
+  let spill = 0
+  for (const share of [0, 0.3, 0.6, 1]) {
+    for (const animation of animations) {
+      const { delay, duration } = animation.effect.getComputedTiming()
+      animation.currentTime = delay + share * duration
+    }
+    spill = Math.max(spill, page.scrollWidth - page.clientWidth)
+  }
+  if (spill > 0) faults.push(`At ${frame.width} pixels, ${moment} makes the page ${spill} too wide.`)
+}
+
+async function pick(turn) {
+  (await find("#card-0")).click();
+  (await find(turn % 2 ? ".bury" : ".enjoy")).click()
+  await find(".prompt, .year-end")
+}
+
+try {
+  await open(390)
+  for (let turn = 1; turn <= 5; turn++) await pick(turn)
+  measure("the first pack of summer")
+} catch (error) {
+  faults.push(`${error}`)
+}
+
+await fetch("/report", { method: "POST", body: faults.join("\n") || "ok" })
+</script>
