@@ -42,10 +42,34 @@ async function pick(turn) {
   await find(".prompt, .year-end")
 }
 
+async function dig() {
+  (await find(".seat-otis .dig")).click();
+  (await find("dialog .primary")).click()
+  await find(".finds")
+  measure("the dig");
+  (await find("dialog .primary")).click()
+}
+
+async function see_the_ending() {
+  (await find(".year-end button")).click()
+  await find(".time-lapse")
+  measure("the time lapse");
+  (await find(".museum .actions button")).click()
+  await find(".record")
+  measure("the museum")
+}
+
 try {
-  await open(390)
-  for (let turn = 1; turn <= 5; turn++) await pick(turn)
-  measure("the first pack of summer")
+  for (const width of [340, 390, 768, 1280]) {
+    await open(width)
+    measure("the first pack")
+    for (let turn = 1; turn <= 20; turn++) {
+      await pick(turn)
+      measure(`pick ${turn}`)
+      if (turn == 10) await dig()
+    }
+    await see_the_ending()
+  }
 } catch (error) {
   faults.push(`${error}`)
 }
