@@ -154,7 +154,7 @@ test "no screen is wider than a small phone, a tablet or a laptop" {
 fn fits_every_width(tab: BrowserTab) -> Bool {
   for width in [340, 768, 1280] {
     tab.resize(width, 800)
-    if tab.overflows_horizontally(css("html")) { return false }
+    if tab.overflows_horizontally(css("html, .pack")) { return false }
   }
 
   true

@@ -1,3 +1,6 @@
+/* What's still sliding in mustn't widen the page. The padding leaves room for a card's sticker. */
+.pack { margin-inline: -0.6rem; padding-inline: 0.6rem; overflow-x: clip }
+
 header { display: flex; flex-wrap: wrap; align-items: center; gap: 0.1rem 0.75rem; margin-bottom: 0.7rem }
 h2 { font-size: 1.3rem }
 .passing { color: var(--faded-ink) }
