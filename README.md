@@ -10,10 +10,17 @@ Click a thing and then **Enjoy it now** or **Bury it**, or press 1 to 5 and then
 
 It's written in Stet, whose pages are experimental. It has only been tried in Chromium.
 
-    stet run --watch    # serves it at http://127.0.0.1:8080, and needs Node 22.15 or later
-    stet prove          # proves the claims
-    stet test           # runs the tests, most of the page's in Chromium
-    stet release        # writes the site to site/dist
+    stet run --watch     # serves it at http://127.0.0.1:8080, and needs Node 22.15 or later
+    stet prove           # proves the claims
+    stet test            # runs the tests, most of the page's in Chromium
+    stet test --scripts  # also checks the built site's animations, and needs Python 3.10 or later
+    stet release         # writes the site to site/dist
+
+## Questions for the owner
+
+- **Should a replayed deal count toward your best total?** It does. The same moves get the same answers from the rivals, so someone who replays a deal knows the packs and the capsules, and has a fresh dig. The other way is to count only a deal's first game.
+- **What should become of a game that's under way when the rules change?** It's replayed under the new ones with no warning, and a pick that's no longer in its pack is skipped. The other way is to save a version, and set older games aside.
+- **Should a damaged save keep your best total?** The whole save is set aside, with no message, so that starts again from 0 too.
 
 ## Where the brief was silent
 
@@ -24,6 +31,8 @@ It's written in Stet, whose pages are experimental. It has only been tried in Ch
 - Only you can dig. It's free, it shows what's in the capsule at that moment, and it can't be spent on an empty one.
 - The rivals all estimate prices in the same way, but differ in patience and in which kinds they grow fond of.
 - A tie is a shared win.
+- All of a browser's tabs share one game. If a tab has fallen behind, a pick, a dig or a new game there is dropped, and the tab catches up.
+- While the museum's cases are unveiled, the standings' bars are scaled to the highest total so far.
 
 ## On a narrow screen
 
@@ -36,24 +45,26 @@ These hold for every deal and every way of playing. The claims are in site/src/r
 - **Every pick is enjoyed or buried, once.** Each neighbor makes one pick a turn, from the pack that they hold, and the rest of that pack goes next door. No pick is changed later. Every copy is always in a pack, enjoyed or buried, and none is left in a pack at the end. (game.stet, calendar.stet)
 - **A game follows its deal.** Each five turns are a season, which begins with the deal's next four packs and has the deal's craze for that season. A pack always holds what it was dealt, less what has been picked from it. Packs go right in spring and fall, and left in summer and winter. (game.stet, calendar.stet)
 - **A save replays as the game that you played.** It starts from its deal, and each allowed move plays one turn or makes the dig. Any other move does nothing, and isn't written down. Later moves never change an earlier pick, or win the dig back. That holds for a save that was edited by hand, too. (diary.stet)
+- **No press changes a game that you weren't looking at.** A new game, a move or the museum's opening is carried out just if the saved game is still the one on your screen. No press lowers your best total. (save.stet)
 - **A price comes from the exact counts, by the formula above.** For the counts that a game can have, one more enjoyed always raises it, and one more buried always lowers it unless it's already $0. (price.stet, scores.stet)
 - **A pick earns its joy or its price, and never both,** or less than nothing. Its joy has the bonus just if it's the craze of the season in which it was picked. A total is the sum of a neighbor's picks, and the winners are those with the highest. (scores.stet)
 - **Rivals don't cheat.** In two games that agree on the public actions, the season's craze and a rival's own packs and picks, that rival makes the same choice. The other packs, the other capsules, your dig and your pick on the same turn make no difference. (turns.stet)
 - **Burials are secret.** The record that a neighbor is given names what was enjoyed, what they buried themselves and, for you, what you dug up. It names no other burial. (secrets.stet)
 - **The year's screen is given no secret.** It's drawn from an outlook, which has your pack, the street and the notebook. That's the same in any two games that agree on the public actions, the crazes so far, your own packs and picks, and your dig and what it found. (outlook.stet)
-- **The notebook is true.** It has the exact counts of what was enjoyed and what you buried. Of the rivals' burials, it has all that you dug up, and never more of a kind than there are. Working out every one is only promised at the end of the year. (notes.stet, pools.stet)
-- **A thing sells within the Bury button's range,** however the year goes on. Its price is on a bar that wasn't ruled out, and is no more than the notebook's "At best". The range can be wider than a sharp player could work out. (notes.stet)
+- **The notebook is true.** It has the exact counts of what was enjoyed and what you buried. Of the rivals' burials, it has all that you dug up, and never more of a kind than there are. That it works out any others while you can still use them is only tested. (notes.stet, pools.stet)
+- **A thing sells within the Bury button's range,** however the year goes on. Its price is on a bar that wasn't ruled out, and is no more than the notebook's "At best". The range allows for anything that the rivals could do, however unlikely. (notes.stet)
 - **There's one dig,** of a rival's capsule, before the year ends. It moves nothing. (game.stet)
 - **The museum has one case for each kind,** in order of price. A case has its kind's exact counts, which give its price, and names each neighbor once for each copy that they buried. As cases are unveiled, a neighbor is paid for their survivors of just those kinds, and after the last their sum is the total that decides the winner. (exhibits.stet)
 - **No save or move makes the rules panic.** That covers replaying and adding a move, which also always end, and the rivals' choices, the outlook, the totals, the winners and the museum's cases. The claims on other functions, such as the range and the running payments, cover the calls that return.
 
 ## What's only tested
 
-- That the page passes your click to the rules, saves the result, and hands the views the whole game only once the museum is open. That's session.stet. It keeps the game private, so a view can't reach past it. The deal's number is no secret, so someone who replays it can work out the rest.
-- All that the page draws, and that it never panics. Six seeded games, each with a dig, are played through the page. Every turn's pack, street and notebook, each burial's range, and the museum's totals after each case are compared with the game's full record. One more game is read back against answers that were worked out by hand, including the chart and "Was it worth keeping?". Other tests try reloads, two tabs, damaged saves, double clicks, the keys and narrow screens.
+- That the page passes your click, the game on your screen and your final total to the rules, saves the result, and hands the views the whole game only once the museum is open. That's session.stet. It keeps the game private, so a view can't reach past it. The deal's number is no secret, so someone who replays it can work out the rest.
+- All that the page draws, and that it never panics. Six seeded games, each with a dig, are played through the page. Every turn's pack, street and notebook, each burial's range, and the museum's totals and bars after each case are compared with the game's full record. One more game is read back against answers that were worked out by hand, including the chart and "Was it worth keeping?". Other tests try reloads, two tabs, damaged saves, double clicks, the keys and narrow screens.
 - The rivals' estimates are sensible. Over forty deals, weighing each pick wins at least half, and never burying or always burying wins at most four.
-- That different numbers give different deals, and that a deal's four crazes differ. Nothing checks that the shuffle is fair.
+- That different numbers give different deals, that a deal's four crazes differ, and that over 4,000 deals no kind favors a place or a season.
 - That the notebook works out a burial as soon as your pack comes back without it.
+- That no animation makes the page scroll sideways, and that no button turns up where "Unveil everything" has just been.
 - Each figure in the two tables is in sight and under its heading. Tests measure where it's drawn, in a few random games, on a page that's opened at a phone's width and then resized and sorted.
 
 A save is checked at run time, as it's read. One that isn't a deal's number and a list of moves is set aside, and the page starts from its first screen.
@@ -68,6 +79,6 @@ A save is checked at run time, as it's read. One that isn't a deal's number and 
 | app.stet, views/ | The screens, each part with its own style sheet |
 | art/ | The SVG drawings |
 
-A save holds only the deal's number and your moves, and the rest is replayed. So a change to the things, the shuffle or the rivals also changes games that are under way.
+A save holds only the deal's number and your moves, and the rest is replayed. So a change to the things, the shuffle or the rivals also changes games that are under way. A test of sixty recorded games is there to notice that.
 
 The page uses Stet's look, data_table, dialog, tooltips, shortcuts and icons. It leaves out toasts, since each notice has a place of its own on the page, and the shortcuts' palette and help sheet, since each key is printed on its button. The dig asks its question in a plain Dialog and not by `dialog.confirm`, because the same dialog goes on to show what was found.
