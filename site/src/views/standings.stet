@@ -9,7 +9,8 @@ import ../rules/scores { points, winners }
 
 pub view Standings(game: Game, unveiled: [Exhibit], is_final: Bool) {
   // The highest total so far, since the final one would give away the ending.
-  live longest = Seat.all.map(seat => points(game, seat, :enjoyed) + paid_to(seat, unveiled)).max() else 0
+  live longest =
+    Seat.all.map(seat => points(game, seat, :enjoyed) + paid_to(seat, unveiled)).max() else 0
 
   <ul class="standings" aria-label="Totals">
     for seat in Seat.all {
