@@ -24,7 +24,7 @@ live game = @diary.replay()
 
 pub live deal_number = @diary.deal
 pub live is_under_way = @game.turns_played > 0 and not @is_museum_open
-pub live is_museum_open = @saved.value.is_museum_open and @game.is_over()
+pub live is_museum_open = @saved.value.is_in_museum()
 
 // A view gets only the outlook until the museum opens, so it has no secret to give away.
 pub live outlook = outlook_of(@game)

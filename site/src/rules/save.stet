@@ -15,6 +15,11 @@ pub Saved is Json
 
 pub fn Saved.new() -> Saved { Saved {} }
 
+// The mark alone isn't enough, since a save may have it on a game that's unfinished.
+pub fn Saved.is_in_museum(self) -> Bool {
+  @is_museum_open and @diary is some(diary) and diary.replay().is_over()
+}
+
 pub type Request = start(DealNumber) | make(Move) | open_museum(total: Int)
 
 // `on_screen` is the game that the tab was showing, which another tab may have played on from, or
@@ -24,6 +29,11 @@ pub fn Saved.carry_out(edit self, request: Request, on_screen: Diary?) -> Bool {
   claim old @diary == on_screen or (@diary == old @diary and @is_museum_open == old @is_museum_open)
   claim result == (old @diary == on_screen)
   claim if result { is_done(request, self, old self) }
+
+  // Whatever the save held, the only way into a game's museum is the press that counts its total.
+  claim if @is_in_museum() {
+    @diary == old @diary and (request is :open_museum(_) or (old self).is_in_museum())
+  }
 
   // A game that you finished counts toward your best total in either case, and nothing lowers that.
   claim @best_total == match request {
