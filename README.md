@@ -45,7 +45,7 @@ These hold for every deal and every way of playing. The claims are in site/src/r
 - **Every pick is enjoyed or buried, once.** Each neighbor makes one pick a turn, from the pack that they hold, and the rest of that pack goes next door. No pick is changed later. Every copy is always in a pack, enjoyed or buried, and none is left in a pack at the end. (game.stet, calendar.stet)
 - **A game follows its deal.** Each five turns are a season, which begins with the deal's next four packs and has the deal's craze for that season. A pack always holds what it was dealt, less what has been picked from it. Packs go right in spring and fall, and left in summer and winter. (game.stet, calendar.stet)
 - **A save replays as the game that you played.** It starts from its deal, and each allowed move plays one turn or makes the dig. Any other move does nothing, and isn't written down. Later moves never change an earlier pick, or win the dig back. That holds for a save that was edited by hand, too. (diary.stet)
-- **No press changes a game that you weren't looking at.** A new game, a move or the museum's opening is carried out just if the saved game is still the one on your screen. No press lowers your best total. (save.stet)
+- **No press changes a game that you weren't looking at.** A new game, a move or the museum's opening is carried out just if the saved game is still the one on your screen. No press lowers your best total. Whatever a save holds, no move leads into the museum, and only its opening does. (save.stet)
 - **A price comes from the exact counts, by the formula above.** For the counts that a game can have, one more enjoyed always raises it, and one more buried always lowers it unless it's already $0. (price.stet, scores.stet)
 - **A pick earns its joy or its price, and never both,** or less than nothing. Its joy has the bonus just if it's the craze of the season in which it was picked. A total is the sum of a neighbor's picks, and the winners are those with the highest. (scores.stet)
 - **Rivals don't cheat.** In two games that agree on the public actions, the season's craze and a rival's own packs and picks, that rival makes the same choice. The other packs, the other capsules, your dig and your pick on the same turn make no difference. (turns.stet)

@@ -48,7 +48,11 @@ pub fn Saved.carry_out(edit self, request: Request, on_screen: Diary?) -> Bool {
       @diary = Diary { deal }
       @is_museum_open = false
     }
-    :make(move) => if edit @diary is some(diary) { diary.add(move) }
+    :make(move) => {
+      // A mark that came too early is dropped, or the last pick would skip the ending.
+      @is_museum_open = @is_in_museum()
+      if edit @diary is some(diary) { diary.add(move) }
+    }
     :open_museum(_) => @is_museum_open = true
   }
 
@@ -58,7 +62,7 @@ pub fn Saved.carry_out(edit self, request: Request, on_screen: Diary?) -> Bool {
 spec fn is_done(request: Request, after: Saved, before: Saved) -> Bool {
   match request {
     :start(deal) => after.diary == Diary { deal } and not after.is_museum_open
-    :make(move) => after.is_museum_open == before.is_museum_open
+    :make(move) => after.is_museum_open == before.is_in_museum()
       and (after.diary is none) == (before.diary is none)
       and if before.diary is some(earlier) and after.diary is some(later) {
         is_added(move, later, earlier)
