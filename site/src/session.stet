@@ -6,11 +6,11 @@ import ./rules/deal { DealNumber }
 import ./rules/diary { Diary }
 import ./rules/game { Choice, Game }
 import ./rules/outlook { outlook_of }
-import ./rules/save { Request, Saved }
+import ./rules/save { Request, Saved, read_save }
 import ./rules/scores { total }
 import ./rules/things { Fate, Kind }
 
-live saved = storage.slot("worth-keeping", Saved(), on.outside_change: @selected = none)
+live saved = storage.slot("worth-keeping", Saved(), from_text: read_save, on.outside_change: @selected = none)
 
 // Where in your pack the thing is that you're thinking about.
 pub var selected: Int? = none

@@ -15,6 +15,13 @@ pub Saved is Json
 
 pub fn Saved.new() -> Saved { Saved {} }
 
+pub fn read_save(text: Str) -> Saved? {
+  // A save that's sound as a whole is read just as it stands.
+  claim if json.try_decode<Saved>(text) is some(whole) { result == whole }
+
+  json.try_decode<Saved>(text)
+}
+
 // The mark alone isn't enough, since a save may have it on a game that's unfinished.
 pub fn Saved.is_in_museum(self) -> Bool {
   @is_museum_open and @diary is some(diary) and diary.replay().is_over()
