@@ -20,7 +20,13 @@ It's written in Stet, whose pages are experimental. It has only been tried in Ch
 
 - **Should a replayed deal count toward your best total?** It does. The same moves get the same answers from the rivals, so someone who replays a deal knows the packs and the capsules, and has a fresh dig. The other way is to count only a deal's first game.
 - **What should become of a game that's under way when the rules change?** It's replayed under the new ones with no warning, and a pick that's no longer in its pack is skipped. The other way is to save a version, and set older games aside.
-- **Should a damaged save keep your best total?** The whole save is set aside, with no message, so that starts again from 0 too.
+
+## A damaged save
+
+- The game and the best total are each kept if they can be read, whatever is wrong with the other. One that can't be read starts afresh.
+- Where the game or the whole save can't be read, the first screen says "Your saved game couldn’t be read." until a new game begins. A first visit has no such message.
+- The first screen shows a best total that's above 0.
+- An unfinished game that's marked as having an open museum ends like any other.
 
 ## Where the brief was silent
 
@@ -64,10 +70,9 @@ These hold for every deal and every way of playing. The claims are in site/src/r
 - The rivals' estimates are sensible. Over forty deals, weighing each pick wins at least half, and never burying or always burying wins at most four.
 - That different numbers give different deals, that a deal's four crazes differ, and that over 4,000 deals no kind favors a place or a season.
 - That the notebook works out a burial as soon as your pack comes back without it.
+- That each part of a damaged save is kept if it can be read, and that a lost game is noticed. A test draws saves, and damages any of their fields in seven ways.
 - That no animation makes the page scroll sideways, and that no button turns up where "Unveil everything" has just been.
 - Each figure in the two tables is in sight and under its heading. Tests measure where it's drawn, in a few random games, on a page that's opened at a phone's width and then resized and sorted.
-
-A save is checked at run time, as it's read. One that isn't a deal's number and a list of moves is set aside, and the page starts from its first screen.
 
 ## The code
 

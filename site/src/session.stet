@@ -10,13 +10,15 @@ import ./rules/save { Request, Saved, read_save }
 import ./rules/scores { total }
 import ./rules/things { Fate, Kind }
 
-live saved = storage.slot("worth-keeping", Saved(), from_text: read_save, on.outside_change: @selected = none)
+live saved =
+  storage.slot("worth-keeping", Saved(), from_text: read_save, on.outside_change: @selected = none)
 
 // Where in your pack the thing is that you're thinking about.
 pub var selected: Int? = none
 
 pub live has_started = @saved.value.diary is not none
 pub live best_total = @saved.value.best_total
+pub live is_game_lost = @saved.value.is_game_lost
 
 // These two hold every secret, so they stay private to this file.
 live diary = @saved.value.diary else Diary { deal: 1 }

@@ -82,3 +82,12 @@ test "a new deal gives up another tab's game only once you've been warned" {
   expect saved_in(tab) == Stored { diary: Diary { deal: 8 }, best_total: 1797 }
   expect tab.count(css("dialog")) == 0
 }
+
+test "a lost game is still reported after a tab that hadn't heard of it saves its total" {
+  tab = open_deal_7(turns: 20)
+  tab.store(:local, "worth-keeping", "not json", is_heard: false)
+  tab.click("Wait fifty years")
+  tab.reload()
+  expect tab.is_visible("Your saved game couldn’t be read.")
+  expect tab.is_visible("Your best total is 1,797.")
+}

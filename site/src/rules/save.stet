@@ -9,17 +9,37 @@ pub type Saved {
   pub readonly diary: Diary? = none,
   pub readonly is_museum_open: Bool = false,
   pub readonly best_total: Int = 0,
+  // The game couldn't be read. This is saved too, since a stale tab may write over the damage.
+  pub readonly is_game_lost: Bool = false,
 }
 
 pub Saved is Json
 
 pub fn Saved.new() -> Saved { Saved {} }
 
+// This never gives none, which the browser's slot would show as a first visit.
 pub fn read_save(text: Str) -> Saved? {
   // A save that's sound as a whole is read just as it stands.
   claim if json.try_decode<Saved>(text) is some(whole) { result == whole }
 
-  json.try_decode<Saved>(text)
+  json.try_decode<Saved>(text) else salvage(text)
+}
+
+// Each of these reads one field of a Saved, and skips the rest.
+data GamePart is Json { diary: Diary? = none }
+data MuseumPart is Json { is_museum_open: Bool = false }
+data BestPart is Json { best_total: Int = 0 }
+data LossPart is Json { is_game_lost: Bool = false }
+
+// Keeps each field of a damaged save that can be read, and starts the others afresh.
+fn salvage(text: Str) -> Saved {
+  game = json.try_decode<GamePart>(text)
+  Saved {
+    diary: game?.diary,
+    is_museum_open: json.try_decode<MuseumPart>(text)?.is_museum_open else false,
+    best_total: json.try_decode<BestPart>(text)?.best_total else 0,
+    is_game_lost: game is none or (json.try_decode<LossPart>(text)?.is_game_lost else false),
+  }
 }
 
 // The mark alone isn't enough, since a save may have it on a game that's unfinished.
@@ -48,12 +68,16 @@ pub fn Saved.carry_out(edit self, request: Request, on_screen: Diary?) -> Bool {
     else => old @best_total
   }
 
+  // A lost game is reported until a new one begins.
+  claim @is_game_lost == (old @is_game_lost and not (result and request is :start(_)))
+
   if request is :open_museum(total) { @best_total = max(@best_total, total) }
   if @diary != on_screen { return false }
   match request {
     :start(deal) => {
       @diary = Diary { deal }
       @is_museum_open = false
+      @is_game_lost = false
     }
     :make(move) => {
       // A mark that came too early is dropped, or the last pick would skip the ending.

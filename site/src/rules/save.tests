@@ -21,15 +21,19 @@ test "each part of a save is kept if it can be read, whatever is wrong with the 
   to_game: Damage?,
   to_museum: Damage?,
   to_best: Damage?,
+  to_report: Damage?,
 ) {
   fields = [
     field("diary", saved.diary, to_game),
     field("is_museum_open", saved.is_museum_open, to_museum),
     field("best_total", saved.best_total, to_best),
+    field("is_game_lost", saved.is_game_lost, to_report),
   ]
 
   found = read_save("\{{fields.filter_map(it => it).join(",")}}") else Saved()
   expect found.diary == if to_game is none { saved.diary } else { none }
   expect found.is_museum_open == (to_museum is none and saved.is_museum_open)
   expect found.best_total == if to_best is none { saved.best_total } else { 0 }
+  expect found.is_game_lost
+    == (to_game is some(damage) and damage != :missing or to_report is none and saved.is_game_lost)
 }

@@ -13,6 +13,12 @@ pub view Welcome(on.choose_deal) {
     <hgroup>
       <h1>"Worth Keeping for Later"</h1>
       <p>"It’s {year_buried}. Four neighbors have a pile of ordinary things, and one shovel."</p>
+      if session.is_game_lost {
+        <p class="lost-game" role="alert">"Your saved game couldn’t be read."</p>
+      }
+      if session.best_total > 0 {
+        <p class="best-total">"Your best total is {session.best_total.with_commas()}."</p>
+      }
     </hgroup>
     <Scenery season={:spring} aria-hidden="true">
       for seat in Seat.all { <House seat={seat}/> }
