@@ -16,17 +16,25 @@ It's written in Stet, whose pages are experimental. It has only been tried in Ch
     stet test --scripts  # also checks the built site's animations, and needs Python 3.10 or later
     stet release         # writes the site to site/dist
 
-## Questions for the owner
+## Your best total
 
-- **Should a replayed deal count toward your best total?** It does. The same moves get the same answers from the rivals, so someone who replays a deal knows the packs and the capsules, and has a fresh dig. The other way is to count only a deal's first game.
-- **What should become of a game that's under way when the rules change?** It's replayed under the new ones with no warning, and a pick that's no longer in its pack is skipped. The other way is to save a version, and set older games aside.
+- Opening the museum on a deal's first game makes your best total the higher of what it was and that game's total. A replay never changes it, since the player knows the packs and the capsules.
+- A best total that can be read is never lowered or lost.
+- A deal has been played once you've made a pick in it in this browser, even if you then gave the game up. Only looking at the first pack isn't playing it. Every played deal is remembered.
+- A game is a replay if its deal had been played when the game began, whether it came by **Replay this deal**, by a typed number or by chance. A reload or a second tab never changes that. In a tab that has fallen behind, the game on that screen decides whether its total counts.
+- A replay is played, scored and won just as any game is. During the year and in the finished museum it says "A replay doesn’t count toward your best total."
+- A save from before replays were told apart keeps its best total and its game. That game is no replay, and its deal has been played if it has a pick.
 
 ## A damaged save
 
-- The game and the best total are each kept if they can be read, whatever is wrong with the other. One that can't be read starts afresh.
+- The game, the best total and the memory of played deals are each kept if they can be read, whatever is wrong with the others. One that can't be read starts afresh.
 - Where the game or the whole save can't be read, the first screen says "Your saved game couldn’t be read." until a new game begins. A first visit has no such message.
 - The first screen shows a best total that's above 0.
 - An unfinished game that's marked as having an open museum ends like any other.
+
+## When the rules change
+
+**A saved game is finished under the rules that it began with,** and every game that opens today must still open with the same picks, prices and totals. A game is saved as its deal's number and your moves, and the rest is replayed. So a change to the things, the shuffle, the prices or the rivals has to keep the old rules for games that began under them. No rule has changed yet, so a save names no version. The test of sixty recorded games in rules/diary.tests is there to notice such a change.
 
 ## Where the brief was silent
 
@@ -83,7 +91,5 @@ These hold for every deal and every way of playing. The claims are in site/src/r
 | session.stet, ceremony.stet, keys.stet | The saved game, the pacing of the ending, and the shortcuts |
 | app.stet, views/ | The screens, each part with its own style sheet |
 | art/ | The SVG drawings |
-
-A save holds only the deal's number and your moves, and the rest is replayed. So a change to the things, the shuffle or the rivals also changes games that are under way. A test of sixty recorded games is there to notice that.
 
 The page uses Stet's look, data_table, dialog, tooltips, shortcuts and icons. It leaves out toasts, since each notice has a place of its own on the page, and the shortcuts' palette and help sheet, since each key is printed on its button. The dig asks its question in a plain Dialog and not by `dialog.confirm`, because the same dialog goes on to show what was found.

@@ -3,7 +3,7 @@ import ./things { Fate }
 
 // A save has only your moves, so a change to the things, the shuffle or the rivals rewrites games
 // that are under way. These sums were recorded from the game as people have it, and not worked out.
-// If you mean to change them, decide first what becomes of the old saves.
+// They mustn't change, since a saved game is finished under the rules that it began with.
 test "sixty saved games still end as they did" {
   set_time_limit(120s)
   var sums = List.filled(Seat.all.size, 0)
