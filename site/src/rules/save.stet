@@ -9,6 +9,7 @@ pub type Saved {
   pub readonly diary: Diary? = none,
   pub readonly is_museum_open: Bool = false,
   pub readonly best_total: Int = 0,
+  pub readonly played_deals: List<DealNumber> = [],
   // The game couldn't be read. This is saved too, since a stale tab may write over the damage.
   pub readonly is_game_lost: Bool = false,
 }
@@ -29,6 +30,7 @@ pub fn read_save(text: Str) -> Saved? {
 data GamePart is Json { diary: Diary? = none }
 data MuseumPart is Json { is_museum_open: Bool = false }
 data BestPart is Json { best_total: Int = 0 }
+data PlayedPart is Json { played_deals: List<DealNumber> = [] }
 data LossPart is Json { is_game_lost: Bool = false }
 
 // Keeps each field of a damaged save that can be read, and starts the others afresh.
@@ -38,6 +40,7 @@ fn salvage(text: Str) -> Saved {
     diary: game?.diary,
     is_museum_open: json.try_decode<MuseumPart>(text)?.is_museum_open else false,
     best_total: json.try_decode<BestPart>(text)?.best_total else 0,
+    played_deals: json.try_decode<PlayedPart>(text)?.played_deals else [],
     is_game_lost: game is none or (json.try_decode<LossPart>(text)?.is_game_lost else false),
   }
 }
@@ -68,6 +71,18 @@ pub fn Saved.carry_out(edit self, request: Request, on_screen: Diary?) -> Bool {
     else => old @best_total
   }
 
+  // A deal becomes played by a pick in it and in no other way, and it's never forgotten.
+  claim every deal: DealNumber {
+    has_played(self, deal) == (has_played(old self, deal) or has_pick_in(@diary, deal))
+  }
+
+  // The list has it from that pick on, so that it outlasts any damage to the game.
+  claim every deal: DealNumber {
+    if old @played_deals.has(deal) or (@diary != old @diary and has_played(self, deal)) {
+      @played_deals.has(deal)
+    }
+  }
+
   // A lost game is reported until a new one begins.
   claim @is_game_lost == (old @is_game_lost and not (result and request is :start(_)))
 
@@ -75,6 +90,7 @@ pub fn Saved.carry_out(edit self, request: Request, on_screen: Diary?) -> Bool {
   if @diary != on_screen { return false }
   match request {
     :start(deal) => {
+      @remember_deal()
       @diary = Diary { deal }
       @is_museum_open = false
       @is_game_lost = false
@@ -83,11 +99,29 @@ pub fn Saved.carry_out(edit self, request: Request, on_screen: Diary?) -> Bool {
       // A mark that came too early is dropped, or the last pick would skip the ending.
       @is_museum_open = @is_in_museum()
       if edit @diary is some(diary) { diary.add(move) }
+      @remember_deal()
     }
     :open_museum(_) => @is_museum_open = true
   }
 
   true
+}
+
+// Lists the game's deal as played, if it has a pick.
+fn Saved.remember_deal(edit self) {
+  diary = @diary else return
+  if not @played_deals.has(diary.deal) and diary.replay().turns_played > 0 {
+    @played_deals.push(diary.deal)
+  }
+}
+
+// An older save has no list, and a damaged one may have lost it, so its game counts too.
+spec fn has_played(saved: Saved, deal: DealNumber) -> Bool {
+  saved.played_deals.has(deal) or has_pick_in(saved.diary, deal)
+}
+
+spec fn has_pick_in(game: Diary?, deal: DealNumber) -> Bool {
+  game is some(diary) and diary.deal == deal and not diary.replay().picks.is_empty()
 }
 
 spec fn is_done(request: Request, after: Saved, before: Saved) -> Bool {
