@@ -84,3 +84,88 @@ test "a sound game is kept when the best total can't be read" {
   play_turns(tab, 13, 20)
   expect_ending(tab, "1,797", "1,797")
 }
+
+// Buries all of deal 7 for 1,065, and presses “Replay this deal”.
+fn begin_a_replay() -> BrowserTab {
+  tab = open_tab("/")
+  start_deal(tab, 7)
+  play_all(tab, "b")
+  expect_ending(tab, "1,065", "1,065")
+  tab.click("Replay this deal")
+  tab
+}
+
+test "a replay is scored as usual and doesn't count, even after a reload, but the next deal does" {
+  set_time_limit(120s)
+  tab = begin_a_replay()
+  play_turns(tab, 0, 10)
+  tab.reload()
+  play_turns(tab, 10, 20)
+  expect_ending(tab, "1,797", "1,065")
+  expect tab.texts(css(".total")) == ["1,797", "2,360", "2,581", "2,780"]
+
+  // The museum can only deal at random, so its way to a typed number is through another game.
+  tab.click("Play again")
+  start_deal(tab, 8)
+  play_all(tab, "e")
+  expect_ending(tab, "1,620", "1,620")
+}
+
+test "a deal that was given up after one pick is a replay when its number is typed" {
+  set_time_limit(120s)
+  tab = open_tab("/")
+  start_deal(tab, 7)
+  play_turns(tab, 0, 1)
+  start_deal(tab, 8)
+  play_all(tab, "e")
+  expect_ending(tab, "1,620", "1,620")
+  tab.click("Play again")
+  start_deal(tab, 7)
+  play_turns(tab, 0, 20)
+  expect_ending(tab, "1,797", "1,620")
+}
+
+test "neither a look at the first pack nor a second tab makes a game a replay" {
+  set_time_limit(120s)
+  tab = open_tab("/")
+  start_deal(tab, 7)
+  start_deal(tab, 7)
+  play_turns(tab, 0, 10)
+  other = open_tab("/")
+  play_turns(other, 10, 20)
+  expect_ending(other, "1,797", "1,797")
+}
+
+// Deal 7 after 13 picks, as it was saved before replays were told apart.
+fn open_older_save() -> BrowserTab {
+  text = `{"diary":{"deal":7,"moves":?},"is_museum_open":false,"best_total":1000}`
+  open_saved(text.replace("?", json.encode(deal_7_after(13).moves)))
+}
+
+test "an older save's game is no replay" {
+  set_time_limit(120s)
+  tab = open_older_save()
+  play_turns(tab, 13, 20)
+  expect_ending(tab, "1,797", "1,797")
+}
+
+test "an older save's deal has been played" {
+  set_time_limit(120s)
+  tab = open_older_save()
+  start_deal(tab, 7)
+  play_turns(tab, 0, 20)
+  expect_ending(tab, "1,797", "1,000")
+}
+
+test "a replay doesn't count in a tab that has fallen behind another tab's first game" {
+  set_time_limit(120s)
+  tab = begin_a_replay()
+  play_turns(tab, 0, 20)
+  elsewhere = `{"diary":{"deal":8},"best_total":1065,"played_deals":[7]}`
+  tab.store(:local, "worth-keeping", elsewhere, is_heard: false)
+  tab.click("Wait fifty years")
+  expect tab.texts(css(".date")) == ["Spring 1977 · pick 1 of 20"]
+  expect tab.stored(:local, "worth-keeping")?.contains(`"best_total":1065,`) == true
+  play_all(tab, "e")
+  expect_ending(tab, "1,620", "1,620")
+}

@@ -2,7 +2,7 @@
 import json { Json }
 import test_tabs { BrowserTab, css, open_tab }
 
-import ./page_helpers { open_deal_7, play_turns }
+import ./page_helpers { deal_7_after, open_deal_7, play_turns }
 
 with test_tabs
 
@@ -40,6 +40,14 @@ test "waiting fifty years doesn't open the museum on a game that another tab has
   tab.click("Wait fifty years")
   expect saved_in(tab)
     == Stored { diary: Diary { deal: 8 }, is_museum_open: false, best_total: 1797 }
+}
+
+test "a first game counts in a tab that has fallen behind a replay, even one with the same picks" {
+  replay = Diary { ..deal_7_after(each(0, 20)), is_replay: true }
+  tab = open_deal_7(turns: 20)
+  save_unheard(tab, Stored { diary: replay })
+  tab.click("Wait fifty years")
+  expect saved_in(tab) == Stored { diary: replay, is_museum_open: false, best_total: 1797 }
 }
 
 fn under_way_elsewhere() -> Stored {

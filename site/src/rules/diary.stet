@@ -10,7 +10,8 @@ import ./turns { play_turn, rival_choice }
 pub type Move = pick(Choice) | dig(Seat)
 pub Move is Json
 
-pub data Diary { deal: DealNumber, moves: List<Move> = [] }
+// `is_replay` says that the deal had already been played when this game began.
+pub data Diary { deal: DealNumber, moves: List<Move> = [], is_replay: Bool = false }
 pub Diary is Json
 
 // A move that the rules refuse has no effect.
@@ -36,7 +37,7 @@ pub fn Diary.add(edit self, move: Move) {
   spec before = (old self).replay()
   claim never panics
   claim terminates
-  claim @deal == old @deal
+  claim @deal == old @deal and @is_replay == old @is_replay
   claim @moves == if is_allowed(before, move) { old @moves + [move] } else { old @moves }
   claim if @replay() returns after { is_outcome(after, before, move) }
 

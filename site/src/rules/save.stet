@@ -65,10 +65,20 @@ pub fn Saved.carry_out(edit self, request: Request, on_screen: Diary?) -> Bool {
     @diary == old @diary and (request is :open_museum(_) or (old self).is_in_museum())
   }
 
-  // A game that you finished counts toward your best total in either case, and nothing lowers that.
+  // The game on your screen counts toward your best total in either case, unless it's a replay.
   claim @best_total == match request {
-    :open_museum(total) => max(old @best_total, total)
+    :open_museum(total) if on_screen?.is_replay == false => max(old @best_total, total)
     else => old @best_total
+  }
+
+  claim @best_total >= old @best_total
+
+  // On a deal that you've played, the only game that counts is one that was already under way.
+  claim if @diary is some(now) and not now.is_replay and has_played(old self, now.deal) {
+    old @diary is some(earlier)
+      and not earlier.is_replay
+      and earlier.deal == now.deal
+      and now.moves.starts_with(earlier.moves)
   }
 
   // A deal becomes played by a pick in it and in no other way, and it's never forgotten.
@@ -77,21 +87,23 @@ pub fn Saved.carry_out(edit self, request: Request, on_screen: Diary?) -> Bool {
   }
 
   // The list has it from that pick on, so that it outlasts any damage to the game.
-  claim every deal: DealNumber {
-    if old @played_deals.has(deal) or (@diary != old @diary and has_played(self, deal)) {
-      @played_deals.has(deal)
-    }
+  claim @played_deals.starts_with(old @played_deals)
+  claim if result and request is :make(_) and @diary is some(now) and has_pick_in(now, now.deal) {
+    @played_deals.has(now.deal)
   }
 
   // A lost game is reported until a new one begins.
   claim @is_game_lost == (old @is_game_lost and not (result and request is :start(_)))
 
-  if request is :open_museum(total) { @best_total = max(@best_total, total) }
+  if request is :open_museum(total) and on_screen is some(finished) and not finished.is_replay {
+    @best_total = max(@best_total, total)
+  }
+
   if @diary != on_screen { return false }
   match request {
     :start(deal) => {
       @remember_deal()
-      @diary = Diary { deal }
+      @diary = Diary { deal, is_replay: @played_deals.has(deal) }
       @is_museum_open = false
       @is_game_lost = false
     }
@@ -126,7 +138,8 @@ spec fn has_pick_in(game: Diary?, deal: DealNumber) -> Bool {
 
 spec fn is_done(request: Request, after: Saved, before: Saved) -> Bool {
   match request {
-    :start(deal) => after.diary == Diary { deal } and not after.is_museum_open
+    :start(deal) => after.diary == Diary { deal, is_replay: has_played(before, deal) }
+      and not after.is_museum_open
     :make(move) => after.is_museum_open == before.is_in_museum()
       and (after.diary is none) == (before.diary is none)
       and if before.diary is some(earlier) and after.diary is some(later) {
@@ -138,6 +151,7 @@ spec fn is_done(request: Request, after: Saved, before: Saved) -> Bool {
 
 spec fn is_added(move: Move, later: Diary, earlier: Diary) -> Bool {
   later.deal == earlier.deal
+    and later.is_replay == earlier.is_replay
     and later.moves
       == if is_allowed(earlier.replay(), move) { earlier.moves + [move] } else { earlier.moves }
 }

@@ -81,7 +81,7 @@ test "your capsule is appraised against the points that you passed up" {
   expect tab.texts(css(".gain")) == ["+6", "+35", "+30", "+30", "+6"]
 }
 
-test "a replay deals the same packs, and a worse game leaves your best total alone" {
+test "a replay deals the same packs, and leaves your best total alone" {
   set_time_limit(120s)
   tab = open_museum()
   tab.click("Unveil everything")
