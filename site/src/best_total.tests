@@ -2,11 +2,13 @@
 import json
 import test_tabs { BrowserTab, css, open_tab, role, wait }
 
-import ./page_helpers { deal_7_after, open_saved, play_turns }
+import ./page_helpers { deal_7_after, open_diary, open_saved, play_turns }
+import ./rules/diary { Diary }
 
 with test_tabs
 
 const lost_game = "Your saved game couldn’t be read."
+const replay_note = "A replay doesn’t count toward your best total."
 
 fn start_deal(tab: BrowserTab, deal: Int) {
   tab.click(if tab.count(css(".welcome")) == 1 { "Play a friend’s deal" } else { "New game" })
@@ -99,16 +101,22 @@ test "a replay is scored as usual and doesn't count, even after a reload, but th
   set_time_limit(120s)
   tab = begin_a_replay()
   play_turns(tab, 0, 10)
+  expect tab.is_visible(replay_note)
   tab.reload()
+  expect tab.is_visible(replay_note)
   play_turns(tab, 10, 20)
+  expect tab.is_visible(replay_note)
   expect_ending(tab, "1,797", "1,065")
+  expect tab.is_visible(replay_note)
   expect tab.texts(css(".total")) == ["1,797", "2,360", "2,581", "2,780"]
 
   // The museum can only deal at random, so its way to a typed number is through another game.
   tab.click("Play again")
   start_deal(tab, 8)
+  expect not tab.is_visible(replay_note)
   play_all(tab, "e")
   expect_ending(tab, "1,620", "1,620")
+  expect not tab.is_visible(replay_note)
 }
 
 test "a deal that was given up after one pick is a replay when its number is typed" {
@@ -121,6 +129,7 @@ test "a deal that was given up after one pick is a replay when its number is typ
   expect_ending(tab, "1,620", "1,620")
   tab.click("Play again")
   start_deal(tab, 7)
+  expect tab.is_visible(replay_note)
   play_turns(tab, 0, 20)
   expect_ending(tab, "1,797", "1,620")
 }
@@ -133,6 +142,7 @@ test "neither a look at the first pack nor a second tab makes a game a replay" {
   play_turns(tab, 0, 10)
   other = open_tab("/")
   play_turns(other, 10, 20)
+  expect not tab.is_visible(replay_note) and not other.is_visible(replay_note)
   expect_ending(other, "1,797", "1,797")
 }
 
@@ -165,7 +175,50 @@ test "a replay doesn't count in a tab that has fallen behind another tab's first
   tab.store(:local, "worth-keeping", elsewhere, is_heard: false)
   tab.click("Wait fifty years")
   expect tab.texts(css(".date")) == ["Spring 1977 · pick 1 of 20"]
+  expect not tab.is_visible(replay_note)
   expect tab.stored(:local, "worth-keeping")?.contains(`"best_total":1065,`) == true
   play_all(tab, "e")
   expect_ending(tab, "1,620", "1,620")
+}
+
+test "once every deal has been played, one that comes by chance is a replay" {
+  set_time_limit(120s)
+  tab = open_saved(json.fill(`{"played_deals":?}`, List.filled_by(99_999, i => i + 1)))
+  tab.click("Open the first pack")
+  play_turns(tab, 0, 1)
+  expect tab.is_visible(replay_note)
+}
+
+// Spoils one field of what the page saved.
+fn damage(tab: BrowserTab, name: Str) {
+  saved = tab.stored(:local, "worth-keeping") else panic("nothing was saved")
+  expect saved.contains("\"{name}\":")
+  tab.store(:local, "worth-keeping", saved.replace("\"{name}\":", "\"{name}\":0.5,\"was\":"))
+  tab.reload()
+}
+
+test "a lost game's deal has still been played, and a replay is still one if that memory is lost" {
+  tab = open_tab("/")
+  start_deal(tab, 7)
+  play_turns(tab, 0, 1)
+  damage(tab, "diary")
+  expect tab.is_visible(lost_game)
+  start_deal(tab, 7)
+  expect tab.is_visible(replay_note)
+  damage(tab, "played_deals")
+  expect tab.is_visible(replay_note)
+}
+
+test "the line about replays fits from 340 pixels up, and is one line that's clear of the rest" {
+  set_time_limit(120s)
+  turns = each(0, 20)
+  tab = open_diary(Diary { ..deal_7_after(turns), is_replay: true }, 1280)
+  if turns == 20 { expect_ending(tab, "1,797", "0") }
+  for width in [340, 390, 601, 768, 1000, 1001, 1280] {
+    tab.resize(width, 800)
+    note = tab.bounding_box(css(".replay-note"))
+    expect note.x >= 0.0 and note.x + note.width <= F64(width) and note.height < 20.0
+    expect not tab.overflows_horizontally(css("html, .replay-note"))
+    expect tab.bounding_boxes(css("h1, button, .calendar")).all(other => not other.overlaps(note))
+  }
 }

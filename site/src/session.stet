@@ -25,6 +25,7 @@ live diary = @saved.value.diary else Diary { deal: 1 }
 live game = @diary.replay()
 
 pub live deal_number = @diary.deal
+pub live is_replay = @diary.is_replay
 pub live is_under_way = @game.turns_played > 0 and not @is_museum_open
 pub live is_museum_open = @saved.value.is_in_museum()
 

@@ -7,6 +7,7 @@ import ../rules/scores { winners }
 import ../session
 import ./appraisal { Appraisal }
 import ./display_case { DisplayCase }
+import ./replay_note { ReplayNote }
 import ./standings { Standings }
 
 pub view Museum(game: Game) {
@@ -34,6 +35,7 @@ pub view Museum(game: Game) {
         }
       </div>
     </header>
+    if @is_final { <ReplayNote/> }
     <Standings game={game} unveiled={@unveiled} is_final={@is_final}/>
     <ol class="gallery" aria-label="Display cases">
       for i in 0..@cases.size { <DisplayCase unveiled={@unveiled.get(i)}/> }

@@ -17,7 +17,8 @@ i { width: 7px; height: 14px; border-radius: 3px; background: var(--rule) }
 
 @media (max-width: 1000px) {
   .top-bar { column-gap: 0.5rem }
-  .calendar { order: 1; justify-content: space-between; width: 100% }
+  .progress { display: grid; gap: 0.2rem; order: 1; width: 100% }
+  .calendar { justify-content: space-between }
 }
 
 @media (max-width: 600px) {

@@ -1,11 +1,12 @@
 // The title, how far the year has got, and the buttons that are always at hand.
 import ../rules/calendar { Season, pack_size, season_of, turn_count, year_buried }
 import ../session
+import ./replay_note { ReplayNote }
 
 pub view TopBar(children: view()) {
   <header class="top-bar">
     <h1>"Worth Keeping for Later"</h1>
-    <Calendar/>
+    <div class="progress"><Calendar/><ReplayNote/></div>
     <nav>children()</nav>
   </header>
 }
