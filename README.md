@@ -30,7 +30,8 @@ It's written in Stet, whose pages are experimental. It has only been tried in Ch
 - The game, the best total and the memory of played deals are each kept if they can be read, whatever is wrong with the others. One that can't be read starts afresh.
 - Where the game or the whole save can't be read, the first screen says "Your saved game couldn’t be read." until a new game begins. A first visit has no such message.
 - The first screen shows a best total that's above 0.
-- An unfinished game that's marked as having an open museum ends like any other.
+- An unfinished game that's marked as having an open museum ends like any other. A finished one stays in its museum, and its total isn't counted again, even if the best total has started afresh.
+- Whether a game is a replay is saved with the game, so it outlasts the memory of played deals. If that memory starts afresh, the game's own deal still counts as played if it has a pick.
 
 ## When the rules change
 
@@ -45,7 +46,7 @@ It's written in Stet, whose pages are experimental. It has only been tried in Ch
 - Only you can dig. It's free, it shows what's in the capsule at that moment, and it can't be spent on an empty one.
 - The rivals all estimate prices in the same way, but differ in patience and in which kinds they grow fond of.
 - A tie is a shared win.
-- All of a browser's tabs share one game. If a tab has fallen behind, a pick, a dig or a new game there is dropped, and the tab catches up.
+- All of a browser's tabs share one game. If a tab has fallen behind, a pick, a dig or a new game there is dropped, and the tab catches up. A browser has no lock on its storage, so if two tabs save within a few milliseconds, one save may be lost.
 - While the museum's cases are unveiled, the standings' bars are scaled to the highest total so far.
 
 ## On a narrow screen
@@ -59,7 +60,9 @@ These hold for every deal and every way of playing. The claims are in site/src/r
 - **Every pick is enjoyed or buried, once.** Each neighbor makes one pick a turn, from the pack that they hold, and the rest of that pack goes next door. No pick is changed later. Every copy is always in a pack, enjoyed or buried, and none is left in a pack at the end. (game.stet, calendar.stet)
 - **A game follows its deal.** Each five turns are a season, which begins with the deal's next four packs and has the deal's craze for that season. A pack always holds what it was dealt, less what has been picked from it. Packs go right in spring and fall, and left in summer and winter. (game.stet, calendar.stet)
 - **A save replays as the game that you played.** It starts from its deal, and each allowed move plays one turn or makes the dig. Any other move does nothing, and isn't written down. Later moves never change an earlier pick, or win the dig back. That holds for a save that was edited by hand, too. (diary.stet)
-- **No press changes a game that you weren't looking at.** A new game, a move or the museum's opening is carried out just if the saved game is still the one on your screen. No press lowers your best total. Whatever a save holds, no move leads into the museum, and only its opening does. (save.stet)
+- **No press changes a game that you weren't looking at.** A new game, a move or the museum's opening is carried out just if the saved game is still the one on your screen. Whatever a save holds, no move leads into the museum, and only its opening does. (save.stet)
+- **Only a deal's first game counts.** A deal becomes played just by a pick in it, and no press forgets one. A new game is a replay just if its deal has been played, and no move changes that. Opening the museum raises your best total to the total that the page passes, if that's higher and the game on your screen is no replay. No other press changes it, and none lowers it. (save.stet)
+- **A sound save is read as it stands,** and a lost game is reported until a new one begins. Reading a damaged save is only tested. (save.stet)
 - **A price comes from the exact counts, by the formula above.** For the counts that a game can have, one more enjoyed always raises it, and one more buried always lowers it unless it's already $0. (price.stet, scores.stet)
 - **A pick earns its joy or its price, and never both,** or less than nothing. Its joy has the bonus just if it's the craze of the season in which it was picked. A total is the sum of a neighbor's picks, and the winners are those with the highest. (scores.stet)
 - **Rivals don't cheat.** In two games that agree on the public actions, the season's craze and a rival's own packs and picks, that rival makes the same choice. The other packs, the other capsules, your dig and your pick on the same turn make no difference. (turns.stet)
@@ -79,6 +82,7 @@ These hold for every deal and every way of playing. The claims are in site/src/r
 - That different numbers give different deals, that a deal's four crazes differ, and that over 4,000 deals no kind favors a place or a season.
 - That the notebook works out a burial as soon as your pack comes back without it.
 - That each part of a damaged save is kept if it can be read, and that a lost game is noticed. A test draws saves, and damages any of their fields in seven ways.
+- That a save from before replays were told apart still opens, that a reload or a second tab leaves a replay as it is, and that the line about replays shows and fits. The page is also tried with all 99,999 deals played.
 - That no animation makes the page scroll sideways, and that no button turns up where "Unveil everything" has just been.
 - Each figure in the two tables is in sight and under its heading. Tests measure where it's drawn, in a few random games, on a page that's opened at a phone's width and then resized and sorted.
 
