@@ -1,6 +1,6 @@
 # Worth Keeping for Later
 
-A drafting game for one player against three neighbors. It's 1977, and packs of ordinary things are going around the street. Take one from each pack, and either enjoy it for points now or bury it in secret. In 2027 a museum buys whatever survived:
+A drafting game for four neighbors: you against the computer, or up to four friends at one screen. It's 1977, and packs of ordinary things are going around the street. Take one from each pack, and either enjoy it for points now or bury it in secret. In 2027 a museum buys whatever survived:
 
     price = $50 × copies enjoyed ÷ copies buried, rounded down
 
@@ -16,9 +16,27 @@ It's written in Stet, whose pages are experimental. It has only been tried in Ch
     stet test --scripts  # also checks the built site's animations, and needs Python 3.10 or later
     stet release         # writes the site to site/dist
 
+## Friends at one screen
+
+**Play with friends** and **New game** open a dialog that makes each of Rosa, Otis and Mei a person or the computer. The first seat is always a person, and with no other it's a game for one, which has no names and no covers. The dialog, **Replay this deal** and **Play again** keep the last game's seats and names.
+
+- **Names.** Once trimmed, a person's name has 1 to 12 characters, and no two seats' names match, ignoring case. That includes the computer's seats, which keep their own names. A letter with its accents is one character, and so is an emoji. A long name may be shortened on the screen, but never hides a figure.
+- **Turns.** People choose from left to right on odd picks, and from right to left on even ones, so whoever chose last keeps the screen. The computer's rivals choose just as they do in a game for one, and never dig.
+- **The cover.** "Pass to Otis" comes first, whenever the person changes, and after any reload, new tab or catching up. It shows only what's public, and no double click, held key or shortcut gets past it. Behind it are that person's own pack, capsule and notebook.
+- **Choices.** A choice is final, and saved at once. A pick's four choices take effect together, when the last person has chosen. Until then nobody learns anything of another's choice. After the last pick, the screen shows only what's public.
+- **Digs.** Each person has one, of any other neighbor's capsule, while it's theirs to choose. It finds only burials from finished picks, and can't be spent on a capsule that has none. Nobody else learns of it.
+
+Two rules always hold. Until the museum opens, what a person is shown depends only on public actions and their own packs, choices and dig. And the same choices give the same rivals' picks, prices and totals, whichever seats are people.
+
+## The museum
+
+- Each case is kept in sight as it's unveiled, together with the standings.
+- Each person has a "Was it worth keeping?". A burial's Gain is what it added to its owner's total, supposing that their later copies of that kind had been enjoyed, and all other picks were the same. The gains add up to the prices less the points passed up, and a row whose Gain isn't its Price less its Passed up says why.
+
 ## Your best total
 
-- Opening the museum on a deal's first game makes your best total the higher of what it was and that game's total. A replay never changes it, since the player knows the packs and the capsules.
+- A game with friends never changes it. It says "A game with friends doesn’t count toward your best total." in place of a replay's line, and its deal has been played from anyone's first choice.
+- Opening the museum on a deal's first game, if that's a game for one, makes your best total the higher of what it was and that game's total. A replay never changes it, since the player knows the packs and the capsules.
 - A best total that can be read is never lowered or lost.
 - A deal has been played once you've made a pick in it in this browser, even if you then gave the game up. Only looking at the first pack isn't playing it. Every played deal is remembered.
 - A game is a replay if its deal had been played when the game began, whether it came by **Replay this deal**, by a typed number or by chance. A reload or a second tab never changes that. In a tab that has fallen behind, the game on that screen decides whether its total counts.
@@ -28,6 +46,7 @@ It's written in Stet, whose pages are experimental. It has only been tried in Ch
 ## A damaged save
 
 - The game, the best total and the memory of played deals are each kept if they can be read, whatever is wrong with the others. One that can't be read starts afresh.
+- A game whose seats or names can't be read, or break the rules above, can't be read itself. A save from before there were seats is a game for one.
 - Where the game or the whole save can't be read, the first screen says "Your saved game couldn’t be read." until a new game begins. A first visit has no such message.
 - The first screen shows a best total that's above 0.
 - An unfinished game that's marked as having an open museum ends like any other. A finished one stays in its museum, and its total isn't counted again, even if the best total has started afresh.
@@ -35,7 +54,7 @@ It's written in Stet, whose pages are experimental. It has only been tried in Ch
 
 ## When the rules change
 
-**A saved game is finished under the rules that it began with,** and every game that opens today must still open with the same picks, prices and totals. A game is saved as its deal's number and your moves, and the rest is replayed. So a change to the things, the shuffle, the prices or the rivals has to keep the old rules for games that began under them. No rule has changed yet, so a save names no version. The test of sixty recorded games in rules/diary.tests is there to notice such a change.
+**A saved game is finished under the rules that it began with,** and every game that opens today must still open with the same picks, prices and totals. A game is saved as its deal's number, its seats and the people's moves, and the rest is replayed. So a change to the things, the shuffle, the prices or the rivals has to keep the old rules for games that began under them. No rule has changed yet, so a save names no version. The test of sixty recorded games in rules/diary.tests is there to notice such a change.
 
 ## Where the brief was silent
 
@@ -43,7 +62,7 @@ It's written in Stet, whose pages are experimental. It has only been tried in Ch
 - "The more people enjoyed them" counts each copy that's enjoyed, even if one person enjoys several. A kind that nobody enjoyed is worth $0.
 - Each season has a craze, which is worth 50 more points to enjoy. Its price isn't changed.
 - Everyone sees that a burial happened, but not what was buried. A capsule has no limit.
-- Only you can dig. It's free, it shows what's in the capsule at that moment, and it can't be spent on an empty one.
+- Only a person can dig. It's free, it shows what's in the capsule at that moment, and it can't be spent on an empty one.
 - The rivals all estimate prices in the same way, but differ in patience and in which kinds they grow fond of.
 - A tie is a shared win.
 - All of a browser's tabs share one game. If a tab has fallen behind, a pick, a dig or a new game there is dropped, and the tab catches up. A browser has no lock on its storage, so if two tabs save within a few milliseconds, one save may be lost.
