@@ -6,12 +6,14 @@ import test_tabs { BrowserTab, css }
 import ./page_helpers { open_deal_7, open_diary }
 import ./rules/calendar { season_of, turn_count }
 import ./rules/diary { Diary }
+import ./rules/gains { gain_from }
 import ./rules/game { Choice }
 import ./rules/notes { note_on }
 import ./rules/scores { final_price }
 import ./rules/secrets { sight_of }
 import ./rules/things { Fate, Kind, joy_of }
 import ./table_helpers { cells_under, expect_table_in_sight }
+import ./views/appraisal { reason_for }
 
 with test_tabs
 
@@ -83,12 +85,18 @@ test "the museum's table has each figure in sight, under its heading" {
   burials = game.picks.filter(pick => pick.seat == :you and pick.fate == :buried)
   joys = burials.map(pick => joy_of(pick.kind, game.deal.craze(season_of(pick.turn))))
   prices = burials.map(pick => final_price(game, pick.kind) else panic("it was buried"))
-  gains = List.filled_by(burials.size, i => prices[i] - joys[i])
+  gains = burials.map(pick => gain_from(game, pick).points())
+  things = List.filled_by(burials.size, i => {
+    reason = reason_for(gain_from(game, burials[i]), prices[i])
+    expect (reason is none) == (gains[i] == prices[i] - joys[i])
+    if reason is some(why) { "{burials[i].kind.label} {why}" } else { "{burials[i].kind.label}" }
+  })
+
   tab = open_diary(diary, draw_phone_width(edit rng), has_touch: seed % 2 == 0)
   tab.click("Wait fifty years")
   tab.reload()
   at_each_width(tab, edit rng, () => {
-    expect cells_under(tab, "Thing") == burials.map(pick => "{pick.kind.label}")
+    expect cells_under(tab, "Thing") == things
     expect cells_under(tab, "Passed up") == joys.map(joy => "{joy}")
     expect cells_under(tab, "Price") == prices.map(price => "${price}")
     expect cells_under(tab, "Gain")

@@ -8,6 +8,7 @@ h2 { font-size: 1.5rem }
 
 .name { display: flex; align-items: center; gap: 0.5rem; line-height: 1; white-space: normal }
 .name :global(.thing) { flex: none; width: 2rem }
+.reason { display: block; color: var(--faded-ink); font-size: 0.8rem; line-height: 1.2; white-space: normal }
 .gain { color: var(--teal) }
 .loss { color: #b3341f }
 

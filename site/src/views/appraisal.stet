@@ -4,25 +4,45 @@ import extra/data_table
 
 import ../art/thing_picture { ThingPicture }
 import ../rules/calendar { season_of }
+import ../rules/gains { Gain, gain_from }
 import ../rules/game { Game, Pick }
 import ../rules/scores { earnings }
 import ../rules/things { Kind }
 
-data Line { turn: Int, name: Text, kind: Kind, season: Text, passed_up: Int, price: Int, gain: Int }
+data Line {
+  turn: Int,
+  name: Text,
+  kind: Kind,
+  season: Text,
+  passed_up: Int,
+  price: Int,
+  gain: Int,
+  reason: Text?,
+}
+
 Line is fields.Fields
 
 fn line_for(game: Game, pick: Pick) -> Line {
   price = earnings(game, pick)
-  passed_up = earnings(game, Pick { ..pick, fate: :enjoyed })
+  gain = gain_from(game, pick)
   Line {
     turn: pick.turn,
     name: pick.kind.label,
     kind: pick.kind,
     season: season_of(pick.turn).label,
-    passed_up,
+    passed_up: gain.passed_up,
     price,
-    gain: price - passed_up,
+    gain: gain.points(),
+    reason: reason_for(gain, price),
   }
+}
+
+// Says why a gain isn't just the price less the points passed up.
+pub fn reason_for(gain: Gain, price: Int) -> Text? {
+  if gain.points() == price - gain.passed_up { return none }
+  if gain.spoiled == 0 { return "Worth ${gain.price_then} before later copies" }
+  if gain.price_then == price { return "Took ${gain.spoiled} off earlier copies" }
+  "Worth ${gain.price_then} before later copies, and took ${gain.spoiled} off earlier ones"
 }
 
 pub view Appraisal(game: Game) {
@@ -44,7 +64,10 @@ pub view Appraisal(game: Game) {
       <data_table.Table table={@table} label="Your capsule" cards={false}>
         view cell(line, field) {
           match field {
-            "name" => <span class="name"><ThingPicture kind={line.kind}/>{line.name}</span>
+            "name" => {
+              <span class="name"><ThingPicture kind={line.kind}/>{line.name}</span>
+              if line.reason is some(reason) { <small class="reason">{reason}</small> }
+            }
             "price" => "${line.price}"
             "gain" => <b class="gain" class.loss={line.gain < 0}>{with_sign(line.gain)}</b>
             else => "{@table.cell_text(line, field)}"

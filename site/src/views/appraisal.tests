@@ -14,11 +14,16 @@ fn go_to_the_end(tab: BrowserTab) {
 }
 
 fn expect_deal_7_figures(tab: BrowserTab) {
-  expect cells_under(tab, "Thing")
-    == ["Ticket stub", "Orange soda", "Mixtape", "Mixtape", "Ticket stub"]
+  expect cells_under(tab, "Thing") == [
+    "Ticket stub Worth $200 before later copies",
+    "Orange soda",
+    "Mixtape Worth $350 before later copies",
+    "Mixtape Took $200 off earlier copies",
+    "Ticket stub Took $84 off earlier copies",
+  ]
   expect cells_under(tab, "Passed up") == ["110", "90", "120", "120", "110"]
   expect cells_under(tab, "Price") == ["$116", "$125", "$150", "$150", "$116"]
-  expect cells_under(tab, "Gain") == ["+6", "+35", "+30", "+30", "+6"]
+  expect cells_under(tab, "Gain") == ["+90", "+35", "+230", "−170", "−78"]
   expect_table_in_sight(tab)
 }
 
@@ -48,7 +53,16 @@ test "a capsule of twenty things fits a phone, with its losses and its largest g
   go_to_the_end(tab)
   expect cells_under(tab, "Thing").size == 20
   expect figures_of(tab, "Snapshot") == [("60", "$200", "+140")]
-  expect figures_of(tab, "Souvenir plate") == List.filled(4, ("30", "$0", "−30"))
+
+  // A rival buried the fifth plate. With each of yours, the price went to $75, $33, $12 and $0.
+  expect figures_of(tab, "Souvenir plate")
+    == [("30", "$0", "+45"), ("30", "$0", "−39"), ("30", "$0", "−60"), ("30", "$0", "−66")]
+  expect tab.texts(css("td:has([data-kind=plate]) .reason")) == [
+    "Worth $75 before later copies",
+    "Worth $33 before later copies, and took $42 off earlier ones",
+    "Worth $12 before later copies, and took $42 off earlier ones",
+    "Took $36 off earlier copies",
+  ]
   expect_table_in_sight(tab)
 }
 
@@ -59,7 +73,7 @@ fn figures_of(tab: BrowserTab, thing: Str) -> List<(Text, Text, Text)> {
   gains = cells_under(tab, "Gain")
   var rows = List<(Text, Text, Text)>()
   for i, name in cells_under(tab, "Thing") {
-    if name == thing { rows.push((passed_up[i], prices[i], gains[i])) }
+    if name.starts_with(thing) { rows.push((passed_up[i], prices[i], gains[i])) }
   }
 
   rows

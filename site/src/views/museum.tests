@@ -78,7 +78,7 @@ test "your capsule is appraised against the points that you passed up" {
     == ["You passed up 550 points to bury 5 things, and the museum paid $657."]
   expect tab.texts(css(".appraisal tbody td"))[5..10]
     == ["Orange soda", "Summer", "90", "$125", "+35"]
-  expect tab.texts(css(".gain")) == ["+6", "+35", "+30", "+30", "+6"]
+  expect tab.texts(css(".gain")) == ["+90", "+35", "+230", "−170", "−78"]
 }
 
 test "a replay deals the same packs, and leaves your best total alone" {
@@ -95,7 +95,8 @@ test "a replay deals the same packs, and leaves your best total alone" {
 
   wait_fifty_years(tab)
   tab.click("Unveil everything")
-  expect tab.texts(css(".appraisal tbody td"))[..3] == ["Baseball card", "Spring", "130"]
+  expect tab.texts(css(".appraisal tbody td"))[..3]
+    == ["Baseball card Worth $83 before later copies", "Spring", "130"]
   expect tab.count(css(".gain")) == 20 and tab.has_text(css(".loss"), "−")
   expect tab.texts(css(".record")) == ["Deal 7 · your best total is 1,797"]
 }
