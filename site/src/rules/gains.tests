@@ -2,7 +2,7 @@ import ./calendar { Seat }
 import ./deal { DealNumber }
 import ./game { Choice }
 import ./helpers { Whim, positions }
-import ./scores { points, total }
+import ./scores { earnings, points, total }
 
 // Plays the game again with the same picks, except that the owner enjoys each copy of the burial's
 // kind from turn `from` on. This returns the owner's total.
