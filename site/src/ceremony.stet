@@ -1,4 +1,5 @@
-// Paces the ending: the years go by, and then the museum's cases are unveiled one at a time.
+// Paces the ending: the years go by, and then the museum's cases are unveiled one at a time,
+// with the page following them.
 import ./rules/calendar { year_buried, year_opened }
 import ./rules/things { Kind }
 import ./session
@@ -21,6 +22,7 @@ pub action begin() {
   while @veiled_cases > 0 {
     await sleep(800ms)
     @veiled_cases -= 1
+    Window.scroll_into_view("case-{Kind.all.size - 1 - @veiled_cases}")
   }
 }
 

@@ -41,3 +41,9 @@ h3 { font-size: 1.1rem }
 @keyframes appear {
   from { opacity: 0 }
 }
+
+/* A phone on its side only has room for a low case. */
+@media (max-height: 480px) {
+  .glass { height: 4rem }
+  .glass > :global(.thing) { width: 3.4rem }
+}

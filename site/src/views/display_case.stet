@@ -21,10 +21,10 @@ table caption(kind: Kind) -> Str {
 }
 
 // A case isn't given its exhibit until it's unveiled, so it has nothing to give away.
-pub view DisplayCase(unveiled: Exhibit?) {
+pub view DisplayCase(position: Int, unveiled: Exhibit?) {
   live is_lost = unveiled is some(exhibit) and exhibit.price is none
 
-  <li class="case" class.unveiled={unveiled is not none} class.lost={@is_lost}>
+  <li class="case" id="case-{position}" class.unveiled={unveiled is not none} class.lost={@is_lost}>
     <div class="glass">
       if unveiled is some(exhibit) { <ThingPicture kind={exhibit.kind}/> }
       <Drape/>

@@ -1,5 +1,8 @@
 .museum { display: grid; grid-template-columns: minmax(0, 1fr); gap: 0.6rem; max-width: 88rem; margin: 0 auto; padding: 1rem 1.25rem 3rem; color: var(--cream) }
 
+/* A case that's scrolled into view stays clear of the standings, which stick to the top. */
+:global(:root):has(.museum) { scroll-padding-block: 11rem 0.6rem }
+
 header { display: flex; flex-wrap: wrap; align-items: end; gap: 0.8rem 1.5rem }
 
 /* This keeps “Play again” from turning up under a pointer that was aiming for “Unveil everything”. */
@@ -26,6 +29,17 @@ h1 { color: var(--cream); font-size: clamp(1.5rem, 4vw, 2.2rem) }
   .eyebrow { font-size: 0.7rem; letter-spacing: 0.05em }
   .gallery { grid-template-columns: repeat(2, minmax(0, 1fr)); column-gap: 0.5rem }
 
-  /* Here the record takes the place of “Unveil everything”, and keeps the buttons clear of it. */
+  /* On a low screen, the record takes the place of “Unveil everything”, and keeps the buttons clear of it. */
   .record { display: flex; align-items: center; width: 100%; min-height: 3.25rem }
+}
+
+/* As the page follows the cases down, “Unveil everything” stays at the foot of a phone's screen. */
+@media (max-width: 600px) and (min-height: 481px) {
+  :global(:root):has(.museum) { scroll-padding-bottom: 4rem }
+  .museum { padding-bottom: 4rem }
+  .unveil { position: fixed; bottom: 0.6rem; left: 50%; z-index: 1; translate: -50%; box-shadow: 0 2px 10px #000 }
+}
+
+@media (max-height: 480px) and (min-width: 560px) {
+  :global(:root):has(.museum) { scroll-padding-top: 5.5rem }
 }

@@ -31,14 +31,16 @@ pub view Museum(game: Game) {
           <button on.click={_ = session.start(session.deal_number)}>"Replay this deal"</button>
           <button class="primary" on.click={_ = session.start_at_random()}>"Play again"</button>
         } else {
-          <button autofocus on.click={ceremony.unveil_everything()}>"Unveil everything"</button>
+          <button class="unveil" autofocus on.click={ceremony.unveil_everything()}>
+            "Unveil everything"
+          </button>
         }
       </div>
     </header>
     if @is_final { <ReplayNote/> }
     <Standings game={game} unveiled={@unveiled} is_final={@is_final}/>
     <ol class="gallery" aria-label="Display cases">
-      for i in 0..@cases.size { <DisplayCase unveiled={@unveiled.get(i)}/> }
+      for i in 0..@cases.size { <DisplayCase position={i} unveiled={@unveiled.get(i)}/> }
     </ol>
     if @is_final { <Appraisal game={game}/> }
   </main>

@@ -1,4 +1,4 @@
-import test_tabs { BoundingBox, BrowserTab, css, wait }
+import test_tabs { BoundingBox, BrowserTab, becomes_true, css, wait }
 
 import ../page_helpers { deal_7_after, open_deal_7, open_diary }
 import ../rules/diary { Diary }
@@ -173,4 +173,34 @@ test "the bars don't give away the winning total" {
   tab = open_museum()
   expect tab.attribute(css(".seat-rosa .bar .enjoyed"), "style")?.contains("100%") == true
   expect tab.attribute(css(".seat-you .bar .enjoyed"), "style")?.contains("51%") == true
+}
+
+test "each case is in sight as it's unveiled, together with the standings" {
+  set_time_limit(120s)
+  (width, height) =
+    each((390, 800), (340, 568), (340, 480), (568, 320), (800, 360), (768, 1024), (1280, 600))
+  tab = open_diary(deal_7_after(20), width, has_touch: width < 1000)
+  tab.resize(width, height)
+  wait_fifty_years(tab)
+  for unveiled in 1..=12 {
+    expect becomes_true(1s, () => tab.count(css(".case h3")) == unveiled)
+    standings = tab.bounding_box(css(".standings"))
+    case = tab.bounding_box(css(".case:nth-child({unveiled})"))
+    expect 0.0 <= standings.y and standings.y + standings.height <= case.y
+    expect case.y + case.height <= F64(height)
+    if unveiled < 12 {
+      expect not tab.bounding_box("Unveil everything").overlaps(case)
+    }
+  }
+
+  expect tab.texts(css(".case:last-child :is(h3, .price)")) == ["Comic book", "$400"]
+  expect tab.texts(css(".standings .total")) == ["1,797", "2,360", "2,581", "2,780"]
+}
+
+test "on a phone, Unveil stays within reach as the page follows the cases" {
+  tab = open_diary(deal_7_after(20), 390, has_touch: true)
+  wait_fifty_years(tab)
+  at_first = tab.bounding_box("Unveil everything")
+  wait(8s)
+  expect tab.bounding_box(css("h1")).y < 0.0 and tab.bounding_box("Unveil everything") == at_first
 }

@@ -36,3 +36,9 @@ li :global(.portrait) { grid-row: span 3; width: 3.4rem; border-radius: 50%; bac
   .who, .total { font-size: 1rem }
   .parts { grid-column: 1 / -1; font-size: 0.7rem }
 }
+
+@media (max-height: 480px) and (min-width: 560px) {
+  .standings { grid-template-columns: repeat(4, minmax(0, 1fr)) }
+  li { grid-template-columns: minmax(0, 1fr); padding-block: 0.2rem }
+  li :global(.portrait) { display: none }
+}
