@@ -29,7 +29,7 @@ test "each turn shows just what you may know, and the museum then bears it out" 
   dig_turn = seed / 3 * 10 + rng.below(6)
   tab = open_diary(diary, 1280)
   for turn in 0..20 {
-    if turn >= dig_turn and diary.replay().can_dig(rival) {
+    if turn >= dig_turn and diary.replay().can_dig(:you, rival) {
       diary.add(:dig(rival))
       dig_up(tab, diary.replay(), rival)
     }
@@ -46,7 +46,7 @@ test "each turn shows just what you may know, and the museum then bears it out" 
   }
 
   game = diary.replay()
-  expect game.dig is not none and not offers.is_empty()
+  expect game.dig_by(:you) is not none and not offers.is_empty()
   expect_year(tab, game)
   tab.click("Wait fifty years")
   wait(3500ms)
@@ -57,7 +57,7 @@ test "each turn shows just what you may know, and the museum then bears it out" 
 }
 
 fn is_known(game: Game, pick: Pick) -> Bool {
-  was_dug_up = game.dig is some(dig) and dig.seat == pick.seat and pick.turn < dig.turn
+  was_dug_up = game.dig_by(:you) is some(dig) and dig.seat == pick.seat and pick.turn < dig.turn
   pick.fate == :enjoyed or pick.seat == :you or was_dug_up
 }
 

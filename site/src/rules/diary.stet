@@ -51,14 +51,14 @@ fn make_move(edit game: Game, move: Move) -> Bool {
 
   match move {
     :pick(choice) => play_turn(edit game, choice)
-    :dig(seat) => game.dig_up(seat)
+    :dig(seat) => game.dig_up(:you, seat)
   }
 }
 
 pub spec fn is_allowed(game: Game, move: Move) -> Bool {
   match move {
     :pick(choice) => game.hand(:you).has(choice.kind)
-    :dig(seat) => game.can_dig(seat)
+    :dig(seat) => game.can_dig(:you, seat)
   }
 }
 
@@ -69,12 +69,12 @@ spec fn is_outcome(after: Game, before: Game, move: Move) -> Bool {
   if not is_allowed(before, move) { return after == before }
   goes_on_from(after, before) and match move {
     :pick(yours) => after.turns_played == before.turns_played + 1
-      and after.dig == before.dig
+      and after.digs == before.digs
       and every seat: Seat {
         choice = if seat == :you { yours } else { rival_choice(before, seat) }
         is_record_of(after.picks[before.picks.size + Int(seat)], choice, before.hand(seat))
       }
-    :dig(seat) => after.dig == Dig { seat, turn: before.turns_played }
+    :dig(seat) => after.dig_by(:you) == Dig { seat, turn: before.turns_played }
       and after.picks == before.picks
       and after.packs == before.packs
   }
@@ -129,5 +129,5 @@ test "any moves at all can be replayed, and only those that count are written do
 
   game = diary.replay()
   expect tidy.replay() == game
-  expect tidy.moves.size == game.turns_played + Int(game.dig is not none)
+  expect tidy.moves.size == game.turns_played + Int(game.dig_by(:you) is not none)
 }

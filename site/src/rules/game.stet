@@ -13,7 +13,7 @@ pub Choice is Json
 // `pack` is what the neighbor was holding, including the thing that they took.
 pub data Pick { turn: Turn, seat: Seat, pack: List<Kind>, kind: Kind, fate: Fate }
 
-// Your one look inside a rival's capsule, and the turn on which you took it.
+// One neighbor's one look inside the capsule of `seat`, and the turn on which they took it.
 pub data Dig { seat: Seat, turn: Int }
 
 pub fn Dig.uncovers(self, pick: Pick) -> Bool { pick.seat == @seat and pick.turn < @turn }
@@ -23,7 +23,7 @@ pub type Game {
   pub readonly packs: List<List<Kind>>,
   pub readonly picks: List<Pick>,
   pub readonly turns_played: Int,
-  pub readonly dig: Dig?,
+  pub readonly digs: List<Dig?>,
 }
   claim 0 <= @turns_played <= turn_count and @packs.size == pack_count
   // Each neighbor has made exactly one pick on each turn.
@@ -39,17 +39,19 @@ pub type Game {
     number / seat_count * pack_size < @turns_played or pack == @deal.packs[number]
   }
   claim is_true_record(@picks, @packs, @deal.packs)
-  // A dig is of a rival's capsule, and is dated no later than today, so it can't show the future.
-  claim if @dig is some(dig) {
-    dig.seat != :you and dig.turn <= @turns_played and dig.turn < turn_count
+  // A dig is of another's capsule, and is dated no later than today, so it can't show the future.
+  claim @digs.size == seat_count and every digger: Seat {
+    if @digs[Int(digger)] is some(dig) {
+      dig.seat != digger and dig.turn <= @turns_played and dig.turn < turn_count
+    }
   }
   claim every method { goes_on_from(self, old self) }
 
-// Nothing is taken back: the later game has the same deal, and the earlier one's picks and dig.
+// Nothing is taken back: the later game has the same deal, and the earlier one's picks and digs.
 pub spec fn goes_on_from(later: Game, earlier: Game) -> Bool {
-  later.deal == earlier.deal
-    and later.picks.starts_with(earlier.picks)
-    and (earlier.dig is none or later.dig == earlier.dig)
+  later.deal == earlier.deal and later.picks.starts_with(earlier.picks) and every seat: Seat {
+    earlier.dig_by(seat) is none or later.dig_by(seat) == earlier.dig_by(seat)
+  }
 }
 
 // Each pack holds what it was dealt, less what has been picked from it. That's so today, and it
@@ -95,9 +97,10 @@ spec fn accounted_for(packs: [List<Kind>], picks: [Pick], kind: Kind) -> Int {
 
 pub fn Game.new(take deal: Deal) -> Game {
   claim identical(result.deal, deal) and result.packs == deal.packs
-  claim result.turns_played == 0 and result.picks.is_empty() and result.dig is none
+  claim result.turns_played == 0 and result.picks.is_empty()
+  claim every seat: Seat { result.dig_by(seat) is none }
 
-  Game { packs: deal.packs, deal, picks: [], turns_played: 0, dig: none }
+  Game { packs: deal.packs, deal, picks: [], turns_played: 0, digs: [none, none, none, none] }
 }
 
 pub fn Game.is_over(self) -> Bool {
@@ -143,7 +146,7 @@ pub fn Game.play(edit self, choices: [Choice]) -> Bool {
   require choices.size == seat_count
   claim result == every seat: Seat { (old self).hand(seat).has(choices[Int(seat)].kind) }
   claim if not result { identical(self, old self) }
-  claim identical(@deal, old @deal) and @dig == old @dig
+  claim identical(@deal, old @deal) and @digs == old @digs
   claim every i, pick in old @picks { @picks[i] == pick }
   claim if result {
     @turns_played == old @turns_played + 1 and every seat: Seat {
@@ -239,23 +242,33 @@ proof fn a_pick_keeps_the_record_true(
   claim is_true_record(picks + [pick], packs_after, dealt)
 }
 
-pub fn Game.can_dig(self, seat: Seat) -> Bool {
+pub fn Game.dig_by(self, digger: Seat) -> Dig? { @digs[Int(digger)] }
+
+pub fn Game.can_dig(self, digger: Seat, seat: Seat) -> Bool {
   has_buried = @picks.any(pick => pick.seat == seat and pick.fate == :buried)
-  @dig is none and seat != :you and has_buried and not @is_over()
+  @dig_by(digger) is none and seat != digger and has_buried and not @is_over()
 }
 
 // Returns false if the dig isn't allowed. It's only a look, so everything stays buried.
-pub fn Game.dig_up(edit self, seat: Seat) -> Bool {
+pub fn Game.dig_up(edit self, digger: Seat, seat: Seat) -> Bool {
   claim result
-    == (old @dig is none
-      and seat != :you
+    == ((old self).dig_by(digger) is none
+      and seat != digger
       and old @turns_played < turn_count
       and any pick in old @picks { pick.seat == seat and pick.fate == :buried })
-  claim @dig == if result { some(Dig { seat, turn: @turns_played }) } else { old @dig }
-  claim identical(self, Game { ..old self, dig: @dig })
+  claim every other: Seat {
+    @dig_by(other)
+      == if result and other == digger {
+        some(Dig { seat, turn: @turns_played })
+      } else {
+        (old self).dig_by(other)
+      }
+  }
 
-  if not @can_dig(seat) { return false }
-  @dig = Dig { seat, turn: @turns_played }
+  claim identical(self, Game { ..old self, digs: @digs })
+
+  if not @can_dig(digger, seat) { return false }
+  @digs[Int(digger)] = Dig { seat, turn: @turns_played }
   true
 }
 

@@ -12,7 +12,7 @@ pub fn choice_for(game: Game, seat: Seat, whim: Whim) -> Choice {
 }
 
 // Each position of a game in which all four follow the whims in turn, from the deal to the end.
-// You dig up the first capsule that you can, from `dig_turn` on.
+// Each digs up the first capsule that they can, from `dig_turn` on.
 pub fn positions(number: DealNumber, whims: [Whim], dig_turn: Int) -> List<Game> {
   var game = Game(Deal(number))
   var games: List<Game> = [game]
@@ -21,7 +21,9 @@ pub fn positions(number: DealNumber, whims: [Whim], dig_turn: Int) -> List<Game>
     next = seat_whims(cycle, game.picks.size)
     expect game.play(Seat.all.map(seat => choice_for(game, seat, next[Int(seat)])))
     if game.turns_played >= dig_turn {
-      for seat in Seat.all { _ = game.dig_up(seat) }
+      for digger in Seat.all {
+        for seat in Seat.all { _ = game.dig_up(digger, seat) }
+      }
     }
 
     games.push(game)

@@ -22,7 +22,7 @@ pub data Outlook {
 pub fn outlook_of(game: Game) -> Outlook {
   claim result.sight.seat == :you and is_sight_of(result.sight, game)
   claim result.turn == game.turn() and result.is_over == game.is_over()
-  claim result.dug == game.dig?.seat
+  claim result.dug == game.dig_by(:you)?.seat
   claim result.neighbors.size == 4
   claim every seat: Seat { result.neighbors[Int(seat)] == neighbor_in(game, seat) }
   claim result.notes.size == Kind.all.size
@@ -35,7 +35,7 @@ pub fn outlook_of(game: Game) -> Outlook {
     sight,
     turn: game.turn(),
     is_over: game.is_over(),
-    dug: game.dig?.seat,
+    dug: game.dig_by(:you)?.seat,
     neighbors: Seat.all.map(seat => neighbor_in(game, seat)),
   }
 }
@@ -46,13 +46,14 @@ pub fn Outlook.can_dig(self, seat: Seat) -> Bool { @neighbors[Int(seat)].can_be_
 
 fn neighbor_in(game: Game, seat: Seat) -> Neighbor {
   claim result.seat == seat and result.points == due_to(seat, :enjoyed, game.picks, game)
-  claim result.latest_joy == latest_joy(game, seat) and result.can_be_dug_up == game.can_dig(seat)
+  claim result.latest_joy == latest_joy(game, seat)
+    and result.can_be_dug_up == game.can_dig(:you, seat)
 
   Neighbor {
     seat,
     points: points(game, seat, :enjoyed),
     latest_joy: latest_joy(game, seat),
-    can_be_dug_up: game.can_dig(seat),
+    can_be_dug_up: game.can_dig(:you, seat),
   }
 }
 
@@ -73,12 +74,12 @@ fn latest_joy(game: Game, seat: Seat) -> Int? {
 // you dug up. They may differ in the other packs, the other burials and the crazes to come.
 spec fn look_alike_to_you(a: Game, b: Game) -> Bool {
   a.turns_played == b.turns_played
-    and a.dig == b.dig
+    and a.dig_by(:you) == b.dig_by(:you)
     and a.hand(:you) == b.hand(:you)
     and (every season in 0..=a.turn() / 5 { a.deal.crazes[season] == b.deal.crazes[season] })
     and every i in 0..a.turns_played * seat_count {
       (one, other) = (a.picks[i], b.picks[i])
-      was_dug_up = a.dig is some(dig) and dig.seat == one.seat and one.turn < dig.turn
+      was_dug_up = a.dig_by(:you) is some(dig) and dig.seat == one.seat and one.turn < dig.turn
       one.fate == other.fate
         and (if one.fate == :enjoyed or was_dug_up { one.kind == other.kind })
         and (if one.seat == :you { one == other })
@@ -113,5 +114,5 @@ proof fn neighbors_look_alike(a: Game, b: Game, seat: Seat) {
     due_to(seat, :enjoyed, a.picks[..n], a) == due_to(seat, :enjoyed, b.picks[..n], b)
   }
 
-  prove a.can_dig(seat) == b.can_dig(seat)
+  prove a.can_dig(:you, seat) == b.can_dig(:you, seat)
 }

@@ -17,6 +17,6 @@ test "two games that differ in a secret have the same outlook, until you dig tha
   expect one.picks != other.picks and outlook_of(one) == outlook_of(other)
 
   seat = each(Seat.rosa, Seat.otis)
-  expect one.dig_up(seat) and other.dig_up(seat)
+  expect one.dig_up(:you, seat) and other.dig_up(:you, seat)
   expect (outlook_of(one) == outlook_of(other)) == (seat == :rosa)
 }

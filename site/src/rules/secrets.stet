@@ -47,19 +47,19 @@ pub spec fn as_shown(game: Game, pick: Pick, viewer: Seat) -> SeenPick {
   }
 }
 
-// Someone else's burial is a secret, unless it's you who's looking and you dug it up.
+// Someone else's burial is a secret, unless the viewer dug it up.
 pub spec fn is_secret(game: Game, pick: Pick, viewer: Seat) -> Bool {
-  pick.fate == :buried and pick.seat != viewer and not (viewer == :you and was_dug(game, pick))
+  pick.fate == :buried and pick.seat != viewer and not was_dug(game, pick, viewer)
 }
 
 // A dig shows what was in the capsule at the time, and nothing that's buried later.
-spec fn was_dug(game: Game, pick: Pick) -> Bool {
-  game.dig is some(dig) and dig.seat == pick.seat and pick.turn < dig.turn
+spec fn was_dug(game: Game, pick: Pick, digger: Seat) -> Bool {
+  game.dig_by(digger) is some(dig) and dig.seat == pick.seat and pick.turn < dig.turn
 }
 
 fn as_seen(game: Game, pick: Pick, viewer: Seat) -> SeenPick {
   is_own = pick.seat == viewer
-  is_dug_up = viewer == :you and game.dig is some(dig) and dig.uncovers(pick)
+  is_dug_up = game.dig_by(viewer) is some(dig) and dig.uncovers(pick)
   SeenPick {
     turn: pick.turn,
     seat: pick.seat,

@@ -20,7 +20,7 @@ test "a burial is a secret from everyone else" {
 test "a dig shows you one capsule as it was then, and shows the rivals nothing" {
   var game = Game(Deal(7))
   kind = all_bury(edit game)
-  expect game.dig_up(:otis)
+  expect game.dig_up(:you, :otis)
   _ = all_bury(edit game)
   expect sight_of(game, :you).capsule(:otis) == [some(kind), none]
   expect sight_of(game, :you).capsule(:mei) == [none, none]
@@ -29,9 +29,20 @@ test "a dig shows you one capsule as it was then, and shows the rivals nothing" 
 
 test "there's one dig, and it can't be wasted on an empty capsule or your own" {
   var game = Game(Deal(7))
-  expect not game.dig_up(:otis)
+  expect not game.dig_up(:you, :otis)
   _ = all_bury(edit game)
-  expect not game.dig_up(:you)
-  expect game.dig_up(:otis)
-  expect not game.dig_up(:mei) and not game.dig_up(:otis)
+  expect not game.dig_up(:you, :you)
+  expect game.dig_up(:you, :otis)
+  expect not game.dig_up(:you, :mei) and not game.dig_up(:you, :otis)
+}
+
+test "each neighbor has a dig of their own, which shows nobody else anything" {
+  var game = Game(Deal(7))
+  kind = all_bury(edit game)
+  before = sight_of(game, :you)
+  expect game.dig_up(:rosa, :otis) and game.dig_up(:mei, :you)
+  expect sight_of(game, :rosa).capsule(:otis) == [some(kind)]
+  expect sight_of(game, :mei).capsule(:otis) == [none] and sight_of(game, :you) == before
+  expect not game.dig_up(:rosa, :mei) and not game.dig_up(:otis, :otis)
+  expect game.dig_up(:you, :otis)
 }

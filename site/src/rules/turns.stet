@@ -8,7 +8,7 @@ import ./secrets { sight_of }
 pub fn play_turn(edit game: Game, yours: Choice) -> Bool {
   claim result == (old game).hand(:you).has(yours.kind)
   claim if not result { identical(game, old game) }
-  claim goes_on_from(game, old game) and game.dig == old game.dig
+  claim goes_on_from(game, old game) and game.digs == old game.digs
   claim game.turns_played == old game.turns_played + Int(result)
   claim if result {
     is_record_of(game.picks[old game.picks.size], yours, (old game).hand(:you))
@@ -29,7 +29,8 @@ pub fn play_turn(edit game: Game, yours: Choice) -> Bool {
 pub fn rival_choice(game: Game, seat: Seat) -> Choice { rivals.choose(sight_of(game, seat)) }
 
 // Two games look alike to a rival if they agree on what's public, and on that rival's own packs
-// and picks. They may differ in all else: the other packs, the other capsules, and your dig.
+// and picks. They may differ in all else: the other packs, the other capsules, and anyone else's
+// dig.
 spec fn look_alike(a: Game, b: Game, seat: Seat) -> Bool {
   a.turns_played == b.turns_played
     and a.craze() == b.craze()
@@ -43,7 +44,8 @@ spec fn look_alike(a: Game, b: Game, seat: Seat) -> Bool {
 }
 
 pub proof fn rivals_never_cheat(a: Game, b: Game, seat: Seat) {
-  require seat != :you and not a.is_over() and look_alike(a, b, seat)
+  require a.dig_by(seat) is none and b.dig_by(seat) is none
+  require not a.is_over() and look_alike(a, b, seat)
   claim identical(sight_of(a, seat), sight_of(b, seat))
   claim if rival_choice(a, seat) returns choice { rival_choice(b, seat) == choice }
 }

@@ -35,7 +35,7 @@ test "the rivals play on to the end, whatever you do and whenever you dig" (
 ) {
   var plain = Game(Deal(number)), nosy = Game(Deal(number))
   for turn, whim in whims {
-    if turn == Int(dig_turn) % 20 { _ = nosy.dig_up(:otis) }
+    if turn == Int(dig_turn) % 20 { _ = nosy.dig_up(:you, :otis) }
     choice = choice_for(plain, :you, whim)
     expect play_turn(edit plain, choice) and play_turn(edit nosy, choice)
   }
