@@ -1,0 +1,63 @@
+// Which seats are people, and what everyone is called.
+import json { Json }
+import unicode
+
+import ./calendar { Seat, seat_count }
+
+pub const longest_name = 12
+
+// Each seat's name from left to right, with none for the computer. A save with any others can't be
+// read.
+pub type Names = List<Text?> where are_friends(it) and fault_in(it) is none
+
+pub type Seating = for_one | with_friends(Names)
+pub Seating is Json
+
+pub type NameFault = blank(Seat) | too_long(Seat) | taken(Seat)
+
+// The first seat is a person, and so is at least one other.
+fn are_friends(names: [Text?]) -> Bool {
+  names.size == seat_count and names[0] is not none and names[1..].any(name => name is not none)
+}
+
+// What's wrong with the leftmost name that can't be used, if there is one.
+pub fn fault_in(names: [Text?]) -> NameFault? {
+  require names.size == seat_count
+
+  for seat in Seat.all {
+    name = names[Int(seat)] else continue
+    length = unicode.grapheme_count(unicode.trim(name))
+    if length == 0 { return :blank(seat) }
+    if length > longest_name { return :too_long(seat) }
+    for other in Seat.all {
+      is_same = unicode.name_key(names[Int(other)] else other.label) == unicode.name_key(name)
+      if is_same and other != seat { return :taken(seat) }
+    }
+  }
+
+  none
+}
+
+// `names` is what was typed for each person. With just one of them, it isn't used.
+pub fn seating_for(names: [Text?]) -> Seating fails NameFault {
+  require names.size == seat_count and names[0] is not none
+
+  if not are_friends(names) { return :for_one }
+  trimmed = names.map(name => name.map(typed => "{unicode.trim(typed)}"))
+  if fault_in(trimmed) is some(fault) { fail fault }
+  :with_friends(trimmed)
+}
+
+pub fn Seating.is_person(self, seat: Seat) -> Bool {
+  match self {
+    :for_one => seat == :you
+    :with_friends(names) => names[Int(seat)] is not none
+  }
+}
+
+// From left to right.
+pub fn Seating.people(self) -> List<Seat> { Seat.all.filter(seat => @is_person(seat)) }
+
+pub fn Seating.name_of(self, seat: Seat) -> Text {
+  if self is :with_friends(names) and names[Int(seat)] is some(name) { name } else { seat.label }
+}
