@@ -50,7 +50,7 @@ fn make_move(edit game: Game, move: Move) -> Bool {
   claim is_outcome(game, old game, move)
 
   match move {
-    :pick(choice) => play_turn(edit game, choice)
+    :pick(choice) => play_turn(edit game, [choice, none, none, none])
     :dig(seat) => game.dig_up(:you, seat)
   }
 }

@@ -1,29 +1,33 @@
-// Plays a turn against the three rivals.
+// Plays a turn, in which the computer chooses for each seat that isn't a person.
 import ./calendar { Seat, seat_count }
 import ./game { Choice, Game, goes_on_from, is_record_of }
 import ./rivals
 import ./secrets { sight_of }
 
-// Returns false, and changes nothing, unless you're holding the thing that you chose.
-pub fn play_turn(edit game: Game, yours: Choice) -> Bool {
-  claim result == (old game).hand(:you).has(yours.kind)
+// `choices` has each person's choice from left to right, and none for the computer. Returns false,
+// and changes nothing, unless every person is holding the thing that they chose.
+pub fn play_turn(edit game: Game, choices: [Choice?]) -> Bool {
+  require choices.size == seat_count
+  claim result
+    == (not (old game).is_over() and every seat: Seat {
+      if choices[Int(seat)] is some(choice) { (old game).hand(seat).has(choice.kind) }
+    })
+
   claim if not result { identical(game, old game) }
   claim goes_on_from(game, old game) and game.digs == old game.digs
   claim game.turns_played == old game.turns_played + Int(result)
-  claim if result {
-    is_record_of(game.picks[old game.picks.size], yours, (old game).hand(:you))
-  }
 
-  // The rivals choose from what they saw before this turn, so your choice can't sway theirs.
+  // The rivals choose from what they saw before this turn, so no person's choice can sway theirs.
   claim if result {
     every seat: Seat {
       pick = game.picks[old game.picks.size + Int(seat)]
-      seat == :you or is_record_of(pick, rival_choice(old game, seat), (old game).hand(seat))
+      choice = choices[Int(seat)] else rival_choice(old game, seat)
+      is_record_of(pick, choice, (old game).hand(seat))
     }
   }
 
   if game.is_over() { return false }
-  game.play([yours, rival_choice(game, :rosa), rival_choice(game, :otis), rival_choice(game, :mei)])
+  game.play(Seat.all.map(seat => choices[Int(seat)] else rival_choice(game, seat)))
 }
 
 pub fn rival_choice(game: Game, seat: Seat) -> Choice { rivals.choose(sight_of(game, seat)) }

@@ -5,7 +5,10 @@ import ./things { joy_of }
 
 fn play_out(number: DealNumber, decide: fn(Game) -> Choice) -> Game {
   var game = Game(Deal(number))
-  while not game.is_over() { expect play_turn(edit game, decide(game)) }
+  while not game.is_over() {
+    expect play_turn(edit game, [decide(game), none, none, none])
+  }
+
   game
 }
 
@@ -36,8 +39,8 @@ test "the rivals play on to the end, whatever you do and whenever you dig" (
   var plain = Game(Deal(number)), nosy = Game(Deal(number))
   for turn, whim in whims {
     if turn == Int(dig_turn) % 20 { _ = nosy.dig_up(:you, :otis) }
-    choice = choice_for(plain, :you, whim)
-    expect play_turn(edit plain, choice) and play_turn(edit nosy, choice)
+    choices: List<Choice?> = [choice_for(plain, :you, whim), none, none, none]
+    expect play_turn(edit plain, choices) and play_turn(edit nosy, choices)
   }
 
   expect plain.is_over() and nosy.picks == plain.picks
