@@ -40,7 +40,7 @@ pub fn deal_7_after(turns: Int) -> Diary {
   var diary = Diary { deal: 7 }
   for turn in 0..turns {
     fate: Fate = if burial_turns.has(turn) { :buried } else { :enjoyed }
-    diary.add(:pick(Choice { kind: diary.replay().hand(:you)[0], fate }))
+    diary.add(:pick(Choice { kind: diary.replay().game.hand(:you)[0], fate }))
   }
 
   diary

@@ -29,12 +29,12 @@ test "each turn shows just what you may know, and the museum then bears it out" 
   dig_turn = seed / 3 * 10 + rng.below(6)
   tab = open_diary(diary, 1280)
   for turn in 0..20 {
-    if turn >= dig_turn and diary.replay().can_dig(:you, rival) {
+    if turn >= dig_turn and diary.replay().game.can_dig(:you, rival) {
       diary.add(:dig(rival))
-      dig_up(tab, diary.replay(), rival)
+      dig_up(tab, diary.replay().game, rival)
     }
 
-    game = diary.replay()
+    game = diary.replay().game
     position = rng.below(game.hand(:you).size)
     choice = Choice { kind: game.hand(:you)[position], fate: Fate.all[rng.below(2)] }
     tab.press("{position + 1}")
@@ -45,7 +45,7 @@ test "each turn shows just what you may know, and the museum then bears it out" 
     diary.add(:pick(choice))
   }
 
-  game = diary.replay()
+  game = diary.replay().game
   expect game.dig_by(:you) is not none and not offers.is_empty()
   expect_year(tab, game)
   tab.click("Wait fifty years")

@@ -22,7 +22,7 @@ pub live is_game_lost = @saved.value.is_game_lost
 
 // These two hold every secret, so they stay private to this file.
 live diary = @saved.value.diary else Diary { deal: 1 }
-live game = @diary.replay()
+live game = @diary.replay().game
 
 pub live deal_number = @diary.deal
 pub live is_replay = @diary.is_replay
@@ -43,7 +43,7 @@ pub live selected_kind: Kind? = if @selected is some(position) {
 // These return false if another tab has changed the game, which then shows in place of a new one.
 pub fn start(deal: DealNumber) -> Bool {
   @selected = none
-  send(:start(deal))
+  send(:start(deal, :for_one))
 }
 
 pub fn start_at_random() -> Bool { start(1 + Random.below(99_999)) }

@@ -26,7 +26,7 @@ const edge_widths = [340, 600, 601, 768, 769, 1120, 1121, 1699, 1700]
 fn draw_diary(edit rng: random.Rng, turns: Int) -> Diary {
   var diary = Diary { deal: 1 + rng.below(99_999) }
   for _ in 0..turns {
-    hand = diary.replay().hand(:you)
+    hand = diary.replay().game.hand(:you)
     diary.add(:pick(Choice { kind: hand[rng.below(hand.size)], fate: Fate.all[rng.below(2)] }))
   }
 
@@ -64,7 +64,7 @@ test "the notebook has each name, mark and price in sight, under its heading" {
   var rng = random.new(seed)
   turns = rng.below(turn_count)
   diary = draw_diary(edit rng, turns)
-  sight = sight_of(diary.replay(), :you)
+  sight = sight_of(diary.replay().game, :you)
   prices = Kind.all.map(kind => note_on(sight, kind).best_price().map(price => "${price}") else "–")
   tab = open_diary(diary, draw_phone_width(edit rng), has_touch: seed % 2 == 0)
   at_each_width(tab, edit rng, () => {
@@ -81,7 +81,7 @@ test "the museum's table has each figure in sight, under its heading" {
   seed = each(1..=game_count)
   var rng = random.new(seed)
   diary = draw_diary(edit rng, turn_count)
-  game = diary.replay()
+  game = diary.replay().game
   burials = game.picks.filter(pick => pick.seat == :you and pick.fate == :buried)
   joys = burials.map(pick => joy_of(pick.kind, game.deal.craze(season_of(pick.turn))))
   prices = burials.map(pick => final_price(game, pick.kind) else panic("it was buried"))

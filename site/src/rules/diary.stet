@@ -1,35 +1,43 @@
-// A game as it's saved: the deal's number and your own moves. Replaying those gives back the rest,
-// so no saved text can make a game that breaks the rules.
+// A game as it's saved: the deal's number, the seats and the people's moves. Replaying those gives
+// back the rest, so no saved text can make a game that breaks the rules.
 import json { Json }
 
 import ./calendar { Seat }
 import ./deal { Deal, DealNumber }
-import ./game { Choice, Dig, Game, goes_on_from, is_record_of }
-import ./turns { play_turn, rival_choice }
+import ./draft { Draft, has_chosen, has_dug }
+import ./game { Choice, Game, goes_on_from }
+import ./seating { Seating }
 
+// A move is made by the person whose turn it is.
 pub type Move = pick(Choice) | dig(Seat)
 pub Move is Json
 
 // `is_replay` says that the deal had already been played when this game began.
-pub data Diary { deal: DealNumber, moves: List<Move> = [], is_replay: Bool = false }
+pub data Diary {
+  deal: DealNumber,
+  moves: List<Move> = [],
+  is_replay: Bool = false,
+  seating: Seating = :for_one,
+}
+
 pub Diary is Json
 
 // A move that the rules refuse has no effect.
-pub fn Diary.replay(self) -> Game {
+pub fn Diary.replay(self) -> Draft {
   claim never panics
   claim terminates
-  claim result.deal == Deal(@deal)
-  claim if @moves.is_empty() { result == Game(Deal(@deal)) }
-  claim game_after(@deal, @moves) == result
+  claim result.game.deal == Deal(@deal) and result.people == @seating.people()
+  claim if @moves.is_empty() { result.game == Game(Deal(@deal)) and not result.has_begun() }
+  claim draft_after(@deal, @seating, @moves) == result
 
-  var game = Game(Deal(@deal))
+  var draft = Draft(Deal(@deal), @seating.people())
   for done, move in @moves {
-    invariant game_after(@deal, @moves[..done]) == game
+    invariant draft_after(@deal, @seating, @moves[..done]) == draft
 
-    _ = make_move(edit game, move)
+    _ = make_move(edit draft, move)
   }
 
-  game
+  draft
 }
 
 // Writes a move down, if the rules allow it.
@@ -37,97 +45,98 @@ pub fn Diary.add(edit self, move: Move) {
   spec before = (old self).replay()
   claim never panics
   claim terminates
-  claim @deal == old @deal and @is_replay == old @is_replay
+  claim @deal == old @deal and @is_replay == old @is_replay and @seating == old @seating
   claim @moves == if is_allowed(before, move) { old @moves + [move] } else { old @moves }
   claim if @replay() returns after { is_outcome(after, before, move) }
 
-  var game = @replay()
-  if make_move(edit game, move) { @moves.push(move) }
+  var draft = @replay()
+  if make_move(edit draft, move) { @moves.push(move) }
 }
 
-fn make_move(edit game: Game, move: Move) -> Bool {
-  claim result == is_allowed(old game, move)
-  claim is_outcome(game, old game, move)
+fn make_move(edit draft: Draft, move: Move) -> Bool {
+  claim result == is_allowed(old draft, move)
+  claim is_outcome(draft, old draft, move)
 
   match move {
-    :pick(choice) => play_turn(edit game, [choice, none, none, none])
-    :dig(seat) => game.dig_up(:you, seat)
+    :pick(choice) => draft.choose(choice)
+    :dig(seat) => draft.dig_up(seat)
   }
 }
 
-pub spec fn is_allowed(game: Game, move: Move) -> Bool {
+pub spec fn is_allowed(draft: Draft, move: Move) -> Bool {
   match move {
-    :pick(choice) => game.hand(:you).has(choice.kind)
-    :dig(seat) => game.can_dig(:you, seat)
+    :pick(choice) => draft.can_choose(choice)
+    :dig(seat) => draft.can_dig(seat)
   }
 }
 
-// What one move of yours does to a game. A pick plays one turn, and a dig only records the dig.
-spec fn is_outcome(after: Game, before: Game, move: Move) -> Bool {
+// What one move does to a game.
+spec fn is_outcome(after: Draft, before: Draft, move: Move) -> Bool {
   opaque
 
   if not is_allowed(before, move) { return after == before }
-  goes_on_from(after, before) and match move {
-    :pick(yours) => after.turns_played == before.turns_played + 1
-      and after.digs == before.digs
-      and every seat: Seat {
-        choice = if seat == :you { yours } else { rival_choice(before, seat) }
-        is_record_of(after.picks[before.picks.size + Int(seat)], choice, before.hand(seat))
-      }
-    :dig(seat) => after.dig_by(:you) == Dig { seat, turn: before.turns_played }
-      and after.picks == before.picks
-      and after.packs == before.packs
+  match move {
+    :pick(choice) => has_chosen(after, before, choice)
+    :dig(seat) => has_dug(after, before, seat)
   }
 }
 
 // This holds for any saved moves, and not just for those that `add` wrote down.
 pub proof fn each_move_is_replayed(shorter: Diary, move: Move, longer: Diary) {
-  require longer.deal == shorter.deal and longer.moves == shorter.moves + [move]
+  require longer.deal == shorter.deal and longer.seating == shorter.seating
+  require longer.moves == shorter.moves + [move]
   claim if shorter.replay() returns before and longer.replay() returns after {
     is_outcome(after, before, move)
   }
 }
 
-// No later moves change a pick that you've already seen, or win your dig back.
+// No later moves change a pick, or a choice that's waiting for the others, or win a dig back.
 pub proof fn the_past_never_changes(earlier: Diary, later: Diary) {
-  require later.deal == earlier.deal and later.moves.starts_with(earlier.moves)
+  require later.deal == earlier.deal and later.seating == earlier.seating
+  require later.moves.starts_with(earlier.moves)
   claim if earlier.replay() returns before and later.replay() returns after {
-    goes_on_from(after, before)
+    takes_nothing_back(after, before)
   }
 
-  more_moves_go_on(later.deal, later.moves, earlier.moves.size)
+  more_moves_go_on(later.deal, later.seating, later.moves, earlier.moves.size)
 }
 
-proof fn more_moves_go_on(deal: DealNumber, moves: [Move], done: Int) {
+spec fn takes_nothing_back(after: Draft, before: Draft) -> Bool {
+  goes_on_from(after.game, before.game) and every seat: Seat {
+    if before.choices[Int(seat)] is some(choice) {
+      if after.game.turns_played == before.game.turns_played {
+        after.choices[Int(seat)] == choice
+      } else {
+        pick = after.game.picks[before.game.picks.size + Int(seat)]
+        pick.kind == choice.kind and pick.fate == choice.fate
+      }
+    }
+  }
+}
+
+proof fn more_moves_go_on(deal: DealNumber, seating: Seating, moves: [Move], done: Int) {
   require 0 <= done <= moves.size
-  claim if game_after(deal, moves) is some(after) {
-    game_after(deal, moves[..done]) is some(before) and goes_on_from(after, before)
+  claim if draft_after(deal, seating, moves) is some(after) {
+    draft_after(deal, seating, moves[..done]) is some(before) and takes_nothing_back(after, before)
   }
 
-  if done < moves.size { more_moves_go_on(deal, moves[..moves.size - 1], done) }
+  if done < moves.size {
+    more_moves_go_on(deal, seating, moves[..moves.size - 1], done)
+  }
 }
 
 // These three say what a replay gives in terms of a shorter one. None is for a call that panics.
-spec fn game_after(deal: DealNumber, moves: [Move]) -> Game? {
-  last = moves.last() else return new_game(deal)
-  with_move(try game_after(deal, moves[..moves.size - 1]), last)
+spec fn draft_after(deal: DealNumber, seating: Seating, moves: [Move]) -> Draft? {
+  last = moves.last() else return new_draft(deal, seating)
+  with_move(try draft_after(deal, seating, moves[..moves.size - 1]), last)
 }
 
-fn new_game(deal: DealNumber) -> Game? { Game(Deal(deal)) }
+fn new_draft(deal: DealNumber, seating: Seating) -> Draft? { Draft(Deal(deal), seating.people()) }
 
-fn with_move(game: Game, move: Move) -> Game? {
-  claim result is some(after) and is_outcome(after, game, move)
+fn with_move(draft: Draft, move: Move) -> Draft? {
+  claim result is some(after) and is_outcome(after, draft, move)
 
-  var next = copy game
+  var next = copy draft
   _ = make_move(edit next, move)
   next
-}
-
-test "any moves at all can be replayed, and only those that count are written down" (diary: Diary) {
-  var tidy = Diary { deal: diary.deal }
-  for move in diary.moves { tidy.add(move) }
-
-  game = diary.replay()
-  expect tidy.replay() == game
-  expect tidy.moves.size == game.turns_played + Int(game.dig_by(:you) is not none)
 }

@@ -3,6 +3,7 @@ import json { Json }
 
 import ./deal { DealNumber }
 import ./diary { Diary, Move, is_allowed }
+import ./seating { Seating }
 
 // Other files can't write these fields, so each change goes through `carry_out`.
 pub type Saved {
@@ -47,10 +48,10 @@ fn salvage(text: Str) -> Saved {
 
 // The mark alone isn't enough, since a save may have it on a game that's unfinished.
 pub fn Saved.is_in_museum(self) -> Bool {
-  @is_museum_open and @diary is some(diary) and diary.replay().is_over()
+  @is_museum_open and @diary is some(diary) and diary.replay().game.is_over()
 }
 
-pub type Request = start(DealNumber) | make(Move) | open_museum(total: Int)
+pub type Request = start(DealNumber, Seating) | make(Move) | open_museum(total: Int)
 
 // `on_screen` is the game that the tab was showing, which another tab may have played on from, or
 // replaced. Returns whether the request was carried out.
@@ -65,9 +66,12 @@ pub fn Saved.carry_out(edit self, request: Request, on_screen: Diary?) -> Bool {
     @diary == old @diary and (request is :open_museum(_) or (old self).is_in_museum())
   }
 
-  // The game on your screen counts toward your best total in either case, unless it's a replay.
+  // The game on your screen counts toward your best total in either case, unless it's a replay
+  // or a game with friends.
   claim @best_total == match request {
-    :open_museum(total) if on_screen?.is_replay == false => max(old @best_total, total)
+    :open_museum(total)
+      if on_screen?.is_replay == false and on_screen?.seating == Seating.for_one =>
+        max(old @best_total, total)
     else => old @best_total
   }
 
@@ -81,29 +85,32 @@ pub fn Saved.carry_out(edit self, request: Request, on_screen: Diary?) -> Bool {
       and now.moves.starts_with(earlier.moves)
   }
 
-  // A deal becomes played by a pick in it and in no other way, and it's never forgotten.
+  // A deal becomes played by anyone's choice in it and in no other way, and it's never forgotten.
   claim every deal: DealNumber {
-    has_played(self, deal) == (has_played(old self, deal) or has_pick_in(@diary, deal))
+    has_played(self, deal) == (has_played(old self, deal) or has_choice_in(@diary, deal))
   }
 
-  // The list has it from that pick on, so that it outlasts any damage to the game.
+  // The list has it from that choice on, so that it outlasts any damage to the game.
   claim @played_deals.starts_with(old @played_deals)
-  claim if result and request is :make(_) and @diary is some(now) and has_pick_in(now, now.deal) {
+  claim if result and request is :make(_) and @diary is some(now) and has_choice_in(now, now.deal) {
     @played_deals.has(now.deal)
   }
 
   // A lost game is reported until a new one begins.
-  claim @is_game_lost == (old @is_game_lost and not (result and request is :start(_)))
+  claim @is_game_lost == (old @is_game_lost and not (result and request is :start(_, _)))
 
-  if request is :open_museum(total) and on_screen is some(finished) and not finished.is_replay {
+  if request is :open_museum(total)
+      and on_screen is some(finished)
+      and not finished.is_replay
+      and finished.seating == :for_one {
     @best_total = max(@best_total, total)
   }
 
   if @diary != on_screen { return false }
   match request {
-    :start(deal) => {
+    :start(deal, seating) => {
       @remember_deal()
-      @diary = Diary { deal, is_replay: @played_deals.has(deal) }
+      @diary = Diary { deal, is_replay: @played_deals.has(deal), seating }
       @is_museum_open = false
       @is_game_lost = false
     }
@@ -119,26 +126,27 @@ pub fn Saved.carry_out(edit self, request: Request, on_screen: Diary?) -> Bool {
   true
 }
 
-// Lists the game's deal as played, if it has a pick.
+// Lists the game's deal as played, if anyone has chosen anything in it.
 fn Saved.remember_deal(edit self) {
   diary = @diary else return
-  if not @played_deals.has(diary.deal) and diary.replay().turns_played > 0 {
+  if not @played_deals.has(diary.deal) and diary.replay().has_begun() {
     @played_deals.push(diary.deal)
   }
 }
 
 // An older save has no list, and a damaged one may have lost it, so its game counts too.
 spec fn has_played(saved: Saved, deal: DealNumber) -> Bool {
-  saved.played_deals.has(deal) or has_pick_in(saved.diary, deal)
+  saved.played_deals.has(deal) or has_choice_in(saved.diary, deal)
 }
 
-spec fn has_pick_in(game: Diary?, deal: DealNumber) -> Bool {
-  game is some(diary) and diary.deal == deal and not diary.replay().picks.is_empty()
+spec fn has_choice_in(game: Diary?, deal: DealNumber) -> Bool {
+  game is some(diary) and diary.deal == deal and diary.replay().has_begun()
 }
 
 spec fn is_done(request: Request, after: Saved, before: Saved) -> Bool {
   match request {
-    :start(deal) => after.diary == Diary { deal, is_replay: has_played(before, deal) }
+    :start(deal, seating) => after.diary
+        == Diary { deal, is_replay: has_played(before, deal), seating }
       and not after.is_museum_open
     :make(move) => after.is_museum_open == before.is_in_museum()
       and (after.diary is none) == (before.diary is none)
@@ -152,6 +160,7 @@ spec fn is_done(request: Request, after: Saved, before: Saved) -> Bool {
 spec fn is_added(move: Move, later: Diary, earlier: Diary) -> Bool {
   later.deal == earlier.deal
     and later.is_replay == earlier.is_replay
+    and later.seating == earlier.seating
     and later.moves
       == if is_allowed(earlier.replay(), move) { earlier.moves + [move] } else { earlier.moves }
 }

@@ -46,7 +46,7 @@ test "a laptop has the seasons too, and the figures keep their headings as it's 
 test "a capsule of twenty things fits a phone, with its losses and its largest gains" {
   var diary = Diary { deal: 31 }
   for _ in 0..20 {
-    diary.add(:pick(Choice { kind: diary.replay().hand(:you)[0], fate: :buried }))
+    diary.add(:pick(Choice { kind: diary.replay().game.hand(:you)[0], fate: :buried }))
   }
 
   tab = open_diary(diary, 360)

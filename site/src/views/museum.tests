@@ -145,7 +145,7 @@ test "no button turns up within a fingertip of where Unveil was" {
 
 fn well_played() -> Diary {
   var diary = Diary { deal: 7 }
-  for _ in 0..20 { diary.add(:pick(rival_choice(diary.replay(), :you))) }
+  for _ in 0..20 { diary.add(:pick(rival_choice(diary.replay().game, :you))) }
   diary
 }
 
