@@ -30,8 +30,10 @@ live screen: Screen = if not session.has_started {
   :museum
 }
 
+live cover = session.outlook.cover
+
 task start_each_screen_at_its_top {
-  restart on @screen
+  restart on @screen, @cover
 
   Window.scroll_to("page")
 }
@@ -54,7 +56,8 @@ view Page() {
     }
     if @popup == :how_to_play { <HowToPlay on.close={@popup = none}/> }
     if @popup == :new_game { <NewGame on.close={@popup = none}/> }
-    <tooltips.Tooltips placement={floating.Placement { side: :top, align: :center }}/>
+    // The key closes a tooltip that would go on showing a secret over the cover.
+    <tooltips.Tooltips placement={floating.Placement { side: :top, align: :center }} key={session.outlook.desk?.sight.seat}/>
   </div>
 }
 

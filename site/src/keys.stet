@@ -20,6 +20,9 @@ var listener = shortcuts.Listener()
 
 pub fn press(event: KeyEvent) {
   if not session.has_started { return }
+
+  // A key that one person is still holding mustn't choose for the next.
+  if event.repeat and session.has_friends { return }
   key = @listener.press(event, commands) else return
   match key {
     :pick_up(position) => session.select(position)

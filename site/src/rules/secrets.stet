@@ -68,3 +68,22 @@ fn as_seen(game: Game, pick: Pick, viewer: Seat) -> SeenPick {
     pack: if is_own { pick.pack } else { none },
   }
 }
+
+// The picks as everyone sees them, with no pack and no buried thing.
+pub fn public_picks(game: Game) -> List<SeenPick> {
+  claim result.size == game.picks.size
+  claim every i, seen in result {
+    pick = game.picks[i]
+    (seen.turn, seen.seat, seen.fate) == (pick.turn, pick.seat, pick.fate)
+      and seen.pack is none
+      and if pick.fate == :buried { seen.kind is none } else { seen.kind == pick.kind }
+  }
+
+  game.picks.map(pick => SeenPick {
+    turn: pick.turn,
+    seat: pick.seat,
+    fate: pick.fate,
+    kind: if pick.fate == :enjoyed { pick.kind } else { none },
+    pack: none,
+  })
+}

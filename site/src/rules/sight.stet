@@ -9,6 +9,8 @@ pub data SeenPick { turn: Int, seat: Seat, fate: Fate, kind: Kind?, pack: List<K
 pub data Sight { seat: Seat, turn: Int, hand: List<Kind>, craze: Kind, picks: List<SeenPick> }
 
 // What's in a neighbor's capsule, oldest first, with none for each thing that's a secret.
-pub fn Sight.capsule(self, seat: Seat) -> List<Kind?> {
-  @picks.filter(pick => pick.seat == seat and pick.fate == :buried).map(pick => pick.kind)
+pub fn capsule_in(picks: [SeenPick], seat: Seat) -> List<Kind?> {
+  picks.filter(pick => pick.seat == seat and pick.fate == :buried).map(pick => pick.kind)
 }
+
+pub fn Sight.capsule(self, seat: Seat) -> List<Kind?> { capsule_in(@picks, seat) }

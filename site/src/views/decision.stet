@@ -3,20 +3,22 @@ import icons { Icon }
 
 import ../rules/calendar { year_opened }
 import ../rules/notes { Note, price_with }
+import ../rules/outlook { Desk }
 import ../rules/things { Fate, joy_of }
 import ../session
 
-pub view Decision() {
+pub view Decision(desk: Desk) {
   <section class="decision" aria-label="Enjoy or bury">
     if session.selected_kind is some(kind) {
-      note = session.outlook.note_on(kind)
+      note = desk.note_on(kind)
+      joy = joy_of(kind, desk.sight.craze)
       <button class="plain choice enjoy" aria-keyshortcuts="E" on.click={decide(:enjoyed)}>
         <kbd aria-hidden="true">"E"</kbd>
         <span class="verb"><Icon name={icons.sun}/>"Enjoy it now"</span>
-        <strong>"+{joy_of(kind, session.sight.craze)}"</strong>
+        <strong>"+{joy}"</strong>
         <small>"points, and everyone sees"</small>
       </button>
-      <PriceLadder note={note}/>
+      <PriceLadder note={note} joy={joy}/>
       <button class="plain choice bury" aria-keyshortcuts="B" on.click={decide(:buried)}>
         <kbd aria-hidden="true">"B"</kbd>
         <span class="verb"><Icon name={icons.shovel}/>"Bury it"</span>
@@ -37,7 +39,7 @@ pub view Decision() {
 
 fn decide(fate: Fate) {
   session.decide(fate)
-  if not session.outlook.is_over { Window.focus("card-0") }
+  if not session.outlook.is_over and session.outlook.cover is none { Window.focus("card-0") }
 }
 
 fn price_range(note: Note) -> Text {
@@ -46,10 +48,9 @@ fn price_range(note: Note) -> Text {
 }
 
 // A bar for each number of survivors. Those that your notes rule out are faded.
-view PriceLadder(note: Note) {
+view PriceLadder(note: Note, joy: Int) {
   live kind = note.kind
-  live joy = joy_of(@kind, session.sight.craze)
-  live tallest = max(price_with(@kind, 1), @joy)
+  live tallest = max(price_with(@kind, 1), joy)
 
   <figure class="ladder">
     <figcaption>
@@ -68,8 +69,8 @@ view PriceLadder(note: Note) {
           </li>
         }
       </ol>
-      <span class="joy-line" style.--share={F64(@joy) / F64(@tallest)}></span>
-      <span class="joy-key">"enjoying it: +{@joy}"</span>
+      <span class="joy-line" style.--share={F64(joy) / F64(@tallest)}></span>
+      <span class="joy-key">"enjoying it: +{joy}"</span>
     </div>
   </figure>
 }

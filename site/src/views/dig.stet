@@ -5,21 +5,22 @@ import widgets/dialog
 import ../art/people { Portrait }
 import ../art/thing_picture { ThingPicture }
 import ../rules/calendar { Seat }
+import ../rules/outlook { Desk }
 import ../session
 
-pub view DigsLeft() {
+pub view DigsLeft(desk: Desk) {
   if not session.outlook.is_over {
     <p class="digs-left">
-      if session.outlook.dug is none { "1 dig left" } else { "No digs left" }
+      if desk.dug is none { "1 dig left" } else { "No digs left" }
     </p>
   }
 }
 
-pub view DigButton(seat: Seat) {
+pub view DigButton(desk: Desk, seat: Seat) {
   var is_open = false
-  live was_dug = session.outlook.dug == seat
+  live was_dug = desk.dug == seat
 
-  if session.outlook.can_dig(seat) {
+  if desk.diggable.has(seat) {
     <button class="plain dig" aria-label="Dig up {seat.label}’s capsule" on.click={@is_open = true}>
       <Icon name={icons.shovel}/>"Dig up"
     </button>
@@ -33,14 +34,14 @@ pub view DigButton(seat: Seat) {
       if @was_dug {
         <Finds seat={seat} on.close={@is_open = false}/>
       } else {
-        <Question seat={seat} on.close={@is_open = false}/>
+        <Question seat={seat} can_dig={desk.diggable.has(seat)} on.close={@is_open = false}/>
       }
     </dialog.Dialog>
   }
 }
 
-view Question(seat: Seat, on.close) {
-  live size = session.sight.capsule(seat).size
+view Question(seat: Seat, can_dig: Bool, on.close) {
+  live size = session.outlook.capsule(seat).size
 
   <h2>"Dig up {seat.label}’s capsule?"</h2>
   <p>
@@ -49,18 +50,14 @@ view Question(seat: Seat, on.close) {
   </p>
   <footer>
     <button autofocus on.click={on.close()}>"Not yet"</button>
-    <button
-      class="primary"
-      disabled={not session.outlook.can_dig(seat)}
-      on.click={session.dig(seat)}
-    >
+    <button class="primary" disabled={not can_dig} on.click={session.dig(seat)}>
       "Start digging"
     </button>
   </footer>
 }
 
 view Finds(seat: Seat, on.close) {
-  live finds = session.sight.capsule(seat).filter_map(thing => thing)
+  live finds = session.outlook.capsule(seat).filter_map(thing => thing)
 
   <h2>"Inside {seat.label}’s capsule"</h2>
   <ul class="finds">

@@ -4,6 +4,7 @@ import extra/data_table
 
 import ../art/thing_picture { ThingPicture }
 import ../rules/notes { Note }
+import ../rules/outlook { Desk }
 import ../rules/things { Kind }
 import ../session
 import ./formula { Formula }
@@ -27,8 +28,8 @@ fn count_of(note: Note, mark: Mark) -> Int {
   }
 }
 
-pub view Notebook() {
-  live notes = session.outlook.notes
+pub view Notebook(desk: Desk) {
+  live notes = desk.notes
   live lines =
     @notes.map(note => Line { name: note.kind.label, kind: note.kind, best: note.best_price() })
 
@@ -45,7 +46,7 @@ pub view Notebook() {
     <data_table.Table table={@table} label="What you know about each thing" cards={false}>
       view cell(line, field) {
         match field {
-          "name" => <Name kind={line.kind}/>
+          "name" => <Name kind={line.kind} is_held={desk.sight.hand.has(line.kind)}/>
           "marks" => <Marks note={@notes[Int(line.kind)]}/>
           else => <span class="best">
             if line.best is some(price) { "${price}" } else { "–" }
@@ -63,12 +64,8 @@ pub view Notebook() {
   </aside>
 }
 
-view Name(kind: Kind) {
-  <span
-    class="name"
-    class.held={session.sight.hand.has(kind)}
-    class.chosen={session.selected_kind == kind}
-  >
+view Name(kind: Kind, is_held: Bool) {
+  <span class="name" class.held={is_held} class.chosen={session.selected_kind == kind}>
     <ThingPicture kind={kind}/>{kind.label}
   </span>
 }

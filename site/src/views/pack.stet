@@ -1,46 +1,46 @@
 // The pack in your hands.
 import ../art/thing_picture { ThingPicture }
 import ../rules/calendar { pack_size, passes_to, season_of }
+import ../rules/sight { Sight }
 import ../rules/things { Kind, craze_bonus, joy_of }
 import ../session
 
-pub view Pack() {
+pub view Pack(sight: Sight) {
   live turn = session.outlook.turn
-  live next_door = passes_to(:you, season_of(@turn))
+  live next_door = passes_to(sight.seat, season_of(@turn))
 
   <section class="pack" aria-label="Your pack">
     <header>
       <h2>"Take one thing"</h2>
       <p class="passing">
-        if session.sight.hand.size == 1 {
+        if sight.hand.size == 1 {
           "It’s the last in the pack."
         } else {
           "The rest go to {@next_door.label}."
         }
         if @turn % pack_size == 0 { " One will come back to you." }
       </p>
-      <Craze key={season_of(@turn)}/>
+      <Craze kind={sight.craze} key={season_of(@turn)}/>
     </header>
-    <div class="cards" class.from-right={@next_door == :mei} key={@turn}>
-      for position, kind in session.sight.hand key position {
-        <Card kind={kind} position={position}/>
+    <div class="cards" class.from-right={season_of(@turn).stride != 1} key={@turn}>
+      for position, kind in sight.hand key position {
+        <Card kind={kind} craze={sight.craze} position={position}/>
       }
     </div>
   </section>
 }
 
-view Craze() {
+view Craze(kind: Kind) {
   live season = season_of(session.outlook.turn)
-  live kind = session.sight.craze
 
   <p class="craze">
-    <ThingPicture kind={@kind}/>
-    "{@season.label} craze: {@kind.plural}, +{craze_bonus}"
+    <ThingPicture kind={kind}/>
+    "{@season.label} craze: {kind.plural}, +{craze_bonus}"
   </p>
 }
 
-view Card(kind: Kind, position: Int) {
-  live joy = joy_of(kind, session.sight.craze)
+view Card(kind: Kind, craze: Kind, position: Int) {
+  live joy = joy_of(kind, craze)
 
   <button
     class="plain thing-card"
@@ -54,6 +54,6 @@ view Card(kind: Kind, position: Int) {
     <ThingPicture kind={kind}/>
     <strong>{kind.label}</strong>
     <span class="facts"><b class="joy">"+{@joy}"</b><span>"{kind.copies} in town"</span></span>
-    if kind == session.sight.craze { <span class="sticker">"Craze!"</span> }
+    if kind == craze { <span class="sticker">"Craze!"</span> }
   </button>
 }

@@ -2,7 +2,8 @@
 import ../art/house { House }
 import ../art/thing_picture { ThingPicture }
 import ../rules/calendar { Seat, season_of }
-import ../rules/sight { SeenPick, Sight }
+import ../rules/outlook { Outlook }
+import ../rules/sight { SeenPick }
 import ../rules/things { Kind }
 import ../session
 import ./dig { DigButton, DigsLeft }
@@ -21,13 +22,13 @@ pub view Street() {
       <Yard seat={neighbor.seat} points={neighbor.points} latest_joy={neighbor.latest_joy}/>
     }
   </Scenery>
-  <p class="sr-only news" role="status">{last_turn_in_words(session.sight)}</p>
+  <p class="sr-only news" role="status">{last_turn_in_words(session.outlook)}</p>
 }
 
 // This is what the speech bubbles say, for someone who can't see them.
-fn last_turn_in_words(sight: Sight) -> Text {
-  sight.picks
-    .filter(pick => pick.turn == sight.turn - 1)
+fn last_turn_in_words(outlook: Outlook) -> Text {
+  outlook.picks
+    .filter(pick => pick.turn == outlook.turns_played - 1)
     .map(pick => {
       thing = if pick.kind is some(kind) { "the {kind.label.lower_ascii()}" } else { "something" }
       "{pick.seat.label} {pick.fate.name} {thing}."
@@ -39,7 +40,7 @@ view Yard(seat: Seat, points: Int, latest_joy: Int?) {
   <article class="yard seat-{seat.name}" aria-label={seat.label}>
     <div class="above" data-tip={motto(seat)}>
       <House seat={seat}/>
-      if session.sight.picks.last_where(pick => pick.seat == seat) is some(pick) {
+      if session.outlook.picks.last_where(pick => pick.seat == seat) is some(pick) {
         <Bubble pick={pick} joy={latest_joy} key={pick.turn}/>
       }
     </div>
@@ -50,8 +51,14 @@ view Yard(seat: Seat, points: Int, latest_joy: Int?) {
           {points.with_commas()}<small>" pts"</small>
         </span>
       </h2>
-      <Capsule things={session.sight.capsule(seat)}/>
-      if seat == :you { <DigsLeft/> } else { <DigButton seat={seat}/> }
+      <Capsule things={session.outlook.capsule(seat)}/>
+      if session.outlook.desk is some(desk) {
+        if seat == desk.sight.seat {
+          <DigsLeft desk={desk}/>
+        } else {
+          <DigButton desk={desk} seat={seat}/>
+        }
+      }
     </div>
   </article>
 }

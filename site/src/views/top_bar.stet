@@ -12,7 +12,7 @@ pub view TopBar(children: view()) {
 }
 
 view Calendar() {
-  live played = session.sight.turn
+  live played = session.outlook.turns_played
   live turn = session.outlook.turn
 
   <div class="calendar">

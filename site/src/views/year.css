@@ -11,6 +11,7 @@
 .table { display: grid; grid-template-columns: minmax(0, 1fr); gap: 0.9rem }
 
 .year.over { grid-template-columns: minmax(0, 1fr); max-width: 68rem; padding-top: 1rem }
+.year.covered { grid-template-columns: minmax(0, 1fr); max-width: 56rem }
 .year-end { display: grid; justify-items: center; gap: 0.8rem; padding: 3rem 1rem; text-align: center }
 .year-end h2 { font-size: 2rem }
 .year-end p { max-width: 30rem; color: var(--faded-ink); font-size: 1.1rem }

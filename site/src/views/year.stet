@@ -1,28 +1,37 @@
 // The screen on which the year is played.
 import ../ceremony
 import ../session
+import ./cover { Cover }
 import ./decision { Decision }
 import ./notebook { Notebook }
 import ./pack { Pack }
 import ./street { Street }
 
 pub view Year() {
-  <main class="year" class.over={session.outlook.is_over}>
+  <main
+    class="year"
+    class.over={session.outlook.is_over}
+    class.covered={session.outlook.cover is not none}
+  >
     <div class="table">
       <Street/>
       if session.outlook.is_over {
         <YearEnd/>
-      } else {
-        <Pack/>
-        <Decision/>
+      } else if session.outlook.cover is some(seat) {
+        <Cover seat={seat} key={seat}/>
+      } else if session.outlook.desk is some(desk) {
+        <Pack sight={desk.sight}/>
+        <Decision desk={desk}/>
       }
     </div>
-    if not session.outlook.is_over { <Notebook/> }
+    if not session.outlook.is_over and session.outlook.desk is some(desk) {
+      <Notebook desk={desk}/>
+    }
   </main>
 }
 
 view YearEnd() {
-  live buried = session.sight.picks.count(pick => pick.fate == :buried)
+  live buried = session.outlook.picks.count(pick => pick.fate == :buried)
 
   <section class="year-end">
     <h2>"The lids go on."</h2>

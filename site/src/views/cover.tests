@@ -1,0 +1,139 @@
+import json
+import test_tabs { BrowserTab, css, open_tab, role, wait }
+
+import ../friends_helpers {
+  choose, deal_7_with, expect_only_what_is_public, lift, open_pair, pair, pair_totals, play_on,
+  see_the_end,
+}
+import ../page_helpers { names_in_pack, open_diary }
+
+with test_tabs
+
+fn is_covered_for(tab: BrowserTab, name: Str) -> Bool {
+  tab.texts(css(".cover h2")) == ["Pass to {name}"] and tab.count(css(".pack")) == 0
+}
+
+test "a double click, and then the shortcuts, stop at the cover" {
+  tab = open_pair()
+  lift(tab, "Sam")
+  tab.click(css("#card-0"))
+  tab.double_click(css(".enjoy"))
+  wait(1s)
+  saved = tab.stored(:local, "worth-keeping")
+  for key in ["1", "e", "enter", "space"] { tab.press(key) }
+  expect is_covered_for(tab, "Otis") and tab.stored(:local, "worth-keeping") == saved
+  lift(tab, "Otis")
+  expect names_in_pack(tab)
+    == ["Baseball card", "Orange soda", "Ticket stub", "Baseball card", "Comic book"]
+  expect tab.count(css(".enjoy")) == 0
+}
+
+test "a cover's button takes no press until a double tap would be over" {
+  tab = open_pair()
+  lift(tab, "Sam")
+  choose(tab, :enjoyed)
+  wait(400ms)
+  expect tab.is_disabled("I’m Otis")
+  wait(100ms)
+  expect tab.is_enabled("I’m Otis")
+}
+
+test "a key that's held doesn't lift the cover, or choose for the next person" {
+  key = each("enter", "e")
+  tab = open_pair()
+  lift(tab, "Sam")
+  tab.press("1")
+  tab.focus(css(".enjoy"))
+  tab.key_down(key)
+  wait(1s)
+  tab.key_repeat(key)
+  tab.focus("I’m Otis")
+  tab.key_repeat(key)
+  expect is_covered_for(tab, "Otis")
+  lift(tab, "Otis")
+  tab.click(css("#card-1"))
+  tab.key_repeat(key)
+  expect tab.texts(css(".date")) == ["Spring 1977 · pick 1 of 20"]
+}
+
+test "the keyboard can lift the cover, and is then on the pack" {
+  tab = open_pair()
+  wait(500ms)
+  expect tab.is_focused(css(".cover h2"))
+  tab.press("tab")
+  tab.press("enter")
+  expect tab.is_focused(css("#card-0"))
+}
+
+test "a tooltip on a secret doesn't outlast its owner's turn" {
+  secret = each(".seat-you .capsule li", "#marks-ticket_stub")
+
+  // At this width the street stays where it is, so the pointer is still on the capsule.
+  tab = open_diary(deal_7_with(pair(), 4), 900)
+  tab.resize(900, 1600)
+  lift(tab, "Sam")
+  tab.press("1")
+  tab.hover(css(secret))
+  wait(1s)
+  expect tab.is_visible(role(:tooltip))
+  if each(false, true) {
+    tab.press("e")
+  } else {
+    tab.store(:local, "worth-keeping", json.fill(`{"diary":?}`, deal_7_with(pair(), 5)))
+  }
+
+  expect is_covered_for(tab, "Otis")
+  expect tab.texts(role(:tooltip)).all(tip => tip == "A secret")
+}
+
+test "a reload, a second tab and a tab that catches up are all covered" {
+  set_time_limit(120s)
+  tab = open_pair(choices: 12)
+  lift(tab, "Sam")
+  choose(tab, :buried)
+  lift(tab, "Otis")
+  tab.reload()
+  other = open_tab("/")
+  expect is_covered_for(tab, "Otis") and is_covered_for(other, "Otis")
+
+  // The first tab hears of this choice, and covers the screen though it's still Otis's turn.
+  lift(tab, "Otis")
+  lift(other, "Otis")
+  choose(other, :enjoyed)
+  expect is_covered_for(tab, "Otis") and other.count(css(".cover")) == 0
+  expect tab.texts(css(".date")) == ["Summer 1977 · pick 8 of 20"]
+}
+
+test "a choice in a tab that has fallen behind is dropped, and it catches up to a cover" {
+  set_time_limit(120s)
+  tab = open_pair(choices: 13)
+  lift(tab, "Otis")
+  elsewhere = json.fill(`{"diary":?}`, deal_7_with(pair(), 14))
+  tab.store(:local, "worth-keeping", elsewhere, is_heard: false)
+  choose(tab, :buried)
+  expect is_covered_for(tab, "Otis")
+  expect tab.texts(css(".date")) == ["Summer 1977 · pick 8 of 20"]
+  _ = play_on(tab, pair(), 14)
+  expect see_the_end(tab) == pair_totals
+}
+
+test "catching up closes a dig, and puts its finds away" {
+  tab = open_pair(choices: 13)
+  lift(tab, "Otis")
+  tab.click(css(".seat-mei .dig"))
+  tab.click("Start digging")
+  tab.store(:local, "worth-keeping", json.fill(`{"diary":?}`, deal_7_with(pair(), 15)))
+  expect_only_what_is_public(tab)
+  lift(tab, "Sam")
+  expect tab.count(css("dialog")) == 0
+}
+
+test "friends go on taking turns when nothing can be saved" {
+  tab = open_pair()
+  tab.set_storage_full(true)
+  lift(tab, "Sam")
+  choose(tab, :enjoyed)
+  lift(tab, "Otis")
+  choose(tab, :buried)
+  expect tab.texts(css(".date")) == ["Spring 1977 · pick 2 of 20"] and names_in_pack(tab).size == 4
+}
