@@ -57,7 +57,10 @@ view Page() {
     if @popup == :how_to_play { <HowToPlay on.close={@popup = none}/> }
     if @popup == :new_game { <NewGame on.close={@popup = none}/> }
     // The key closes a tooltip that would go on showing a secret over the cover.
-    <tooltips.Tooltips placement={floating.Placement { side: :top, align: :center }} key={session.outlook.desk?.sight.seat}/>
+    <tooltips.Tooltips
+      placement={floating.Placement { side: :top, align: :center }}
+      key={session.outlook.desk?.sight.seat}
+    />
   </div>
 }
 

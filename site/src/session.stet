@@ -41,6 +41,8 @@ pub live opened_game: Game? = if @is_museum_open { @draft.game } else { none }
 
 pub live selected_kind: Kind? = if @selected is some(position) { kind_at(position) } else { none }
 
+pub fn name_of(seat: Seat) -> Text { @seating.name_of(seat) }
+
 fn kind_at(position: Int) -> Kind? { (try @outlook.desk).sight.hand.get(position) }
 
 // These return false if another tab has changed the game, which then shows in place of a new one.

@@ -1,5 +1,7 @@
 .appraisal { display: grid; grid-template-columns: minmax(0, 1fr); gap: 0.4rem; width: min(100%, 44rem); margin: 1.5rem auto 0; padding: 1.2rem clamp(0.7rem, 3vw, 1.5rem); border-radius: 14px; background: var(--cream); color: var(--ink) }
 h2 { font-size: 1.5rem }
+.owner { display: flex; align-items: center; gap: 0.5rem; font-size: 1.2rem; overflow-wrap: anywhere }
+.owner :global(.portrait) { flex: none; width: 2rem; border-radius: 50%; background: var(--seat) }
 .summary { color: var(--faded-ink) }
 
 .appraisal :global(th) { background: var(--cream) }

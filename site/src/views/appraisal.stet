@@ -1,13 +1,15 @@
-// Looks back at each thing that you buried, and whether the wait paid.
+// Looks back at each thing that a person buried, and whether the wait paid.
 import fields
 import extra/data_table
 
+import ../art/people { Portrait }
 import ../art/thing_picture { ThingPicture }
-import ../rules/calendar { season_of }
+import ../rules/calendar { Seat, season_of }
 import ../rules/gains { Gain, gain_from }
 import ../rules/game { Game, Pick }
 import ../rules/scores { earnings }
 import ../rules/things { Kind }
+import ../session
 
 data Line {
   turn: Int,
@@ -45,8 +47,9 @@ pub fn reason_for(gain: Gain, price: Int) -> Text? {
   "Worth ${gain.price_then} before later copies, and took ${gain.spoiled} off earlier ones"
 }
 
-pub view Appraisal(game: Game) {
-  live burials = game.picks.filter(pick => pick.seat == :you and pick.fate == :buried)
+pub view Appraisal(game: Game, seat: Seat) {
+  live name = session.name_of(seat)
+  live burials = game.picks.filter(pick => pick.seat == seat and pick.fate == :buried)
   live lines = @burials.map(pick => line_for(game, pick))
   live columns = [
     data_table.column("name", "Thing"),
@@ -57,11 +60,18 @@ pub view Appraisal(game: Game) {
   ]
   live table = data_table.table(@lines, line => "{line.turn}", @columns, is_paged: false)
 
-  <section class="appraisal">
+  <section class="appraisal seat-{seat.name}">
+    if session.has_friends {
+      <h2 class="owner"><Portrait seat={seat} is_old={true}/>{@name}</h2>
+    }
     <h2>"Was it worth keeping?"</h2>
-    <p class="summary">{summary(@lines)}</p>
+    <p class="summary">{summary(@name, @lines)}</p>
     if not @lines.is_empty() {
-      <data_table.Table table={@table} label="Your capsule" cards={false}>
+      <data_table.Table
+        table={@table}
+        label={if session.has_friends { "{@name}’s capsule" } else { "Your capsule" }}
+        cards={false}
+      >
         view cell(line, field) {
           match field {
             "name" => {
@@ -78,15 +88,15 @@ pub view Appraisal(game: Game) {
   </section>
 }
 
-fn summary(lines: [Line]) -> Text {
-  if lines.is_empty() { return "You buried nothing, and had a lovely year." }
+fn summary(name: Str, lines: [Line]) -> Text {
+  if lines.is_empty() { return "{name} buried nothing, and had a lovely year." }
   passed_up = lines.sum(line => line.passed_up).with_commas()
   paid = lines.sum(line => line.price).with_commas()
-  "You passed up {passed_up} points to bury {lines.size.with_noun("thing", "things")}, and the museum paid ${paid}."
+  "{name} passed up {passed_up} points to bury {lines.size.with_noun("thing", "things")}, and the museum paid ${paid}."
 }
 
 fn with_sign(number: Int) -> Text {
   if number < 0 { "−{-number}" } else { "+{number}" }
 }
 
-expect summary([]) == "You buried nothing, and had a lovely year."
+expect summary("You", []) == "You buried nothing, and had a lovely year."

@@ -8,7 +8,7 @@ const double_tap_time = 500ms
 
 pub view Cover(seat: Seat) {
   var is_ready = false
-  live name = session.seating.name_of(seat)
+  live name = session.name_of(seat)
 
   task get_ready {
     await sleep(double_tap_time)

@@ -19,7 +19,7 @@
 
 .dig-site { text-align: center }
 .dig-site :global(.portrait) { display: block; width: 5rem; margin: 0 auto }
-h2 { padding: 0; font-size: 1.5rem }
+h2 { padding: 0; font-size: 1.5rem; overflow-wrap: anywhere }
 p { margin-top: 0.6rem }
 footer { display: flex; justify-content: center; gap: 0.5rem; margin-top: 1rem }
 

@@ -21,7 +21,11 @@ pub view DigButton(desk: Desk, seat: Seat) {
   live was_dug = desk.dug == seat
 
   if desk.diggable.has(seat) {
-    <button class="plain dig" aria-label="Dig up {seat.label}’s capsule" on.click={@is_open = true}>
+    <button
+      class="plain dig"
+      aria-label="Dig up {session.name_of(seat)}’s capsule"
+      on.click={@is_open = true}
+    >
       <Icon name={icons.shovel}/>"Dig up"
     </button>
   } else if @was_dug {
@@ -29,7 +33,11 @@ pub view DigButton(desk: Desk, seat: Seat) {
   }
 
   if @is_open {
-    <dialog.Dialog class="dig-site" aria-label="{seat.label}’s capsule" on.close={@is_open = false}>
+    <dialog.Dialog
+      class="dig-site"
+      aria-label="{session.name_of(seat)}’s capsule"
+      on.close={@is_open = false}
+    >
       <Portrait seat={seat}/>
       if @was_dug {
         <Finds seat={seat} on.close={@is_open = false}/>
@@ -43,10 +51,10 @@ pub view DigButton(desk: Desk, seat: Seat) {
 view Question(seat: Seat, can_dig: Bool, on.close) {
   live size = session.outlook.capsule(seat).size
 
-  <h2>"Dig up {seat.label}’s capsule?"</h2>
+  <h2>"Dig up {session.name_of(seat)}’s capsule?"</h2>
   <p>
     "You get one dig in the whole year. You’ll see the {@size.with_noun("thing", "things")} "
-    "in there now, but nothing that {seat.label} buries later."
+    "in there now, but nothing that {session.name_of(seat)} buries later."
   </p>
   <footer>
     <button autofocus on.click={on.close()}>"Not yet"</button>
@@ -59,13 +67,13 @@ view Question(seat: Seat, can_dig: Bool, on.close) {
 view Finds(seat: Seat, on.close) {
   live finds = session.outlook.capsule(seat).filter_map(thing => thing)
 
-  <h2>"Inside {seat.label}’s capsule"</h2>
+  <h2>"Inside {session.name_of(seat)}’s capsule"</h2>
   <ul class="finds">
     for i, kind in @finds key i {
       <li style.--order={i}><ThingPicture kind={kind}/>{kind.label}</li>
     }
   </ul>
-  <p>"It’s all in your notebook now, and {seat.label} will never know."</p>
+  <p>"It’s all in your notebook now, and {session.name_of(seat)} will never know."</p>
   <footer>
     <button class="primary" autofocus on.click={on.close()}>"Put it all back"</button>
   </footer>

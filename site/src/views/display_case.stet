@@ -3,6 +3,7 @@ import ../art/people { Portrait }
 import ../art/thing_picture { ThingPicture }
 import ../rules/exhibits { Exhibit }
 import ../rules/things { Kind }
+import ../session
 import ./formula { Formula }
 
 table caption(kind: Kind) -> Str {
@@ -46,8 +47,9 @@ view Label(exhibit: Exhibit) {
         <strong class="price">"${price}"</strong>
         <ul class="lenders" aria-label="Buried by">
           for i, seat in exhibit.lenders key i {
-            <li data-tip={seat.label}>
-              <Portrait seat={seat} is_old={true}/><span class="sr-only">{seat.label}</span>
+            <li data-tip={session.name_of(seat)}>
+              <Portrait seat={seat} is_old={true}/>
+              <span class="sr-only">{session.name_of(seat)}</span>
             </li>
           }
         </ul>

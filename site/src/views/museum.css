@@ -9,7 +9,7 @@ header { display: flex; flex-wrap: wrap; align-items: end; gap: 0.8rem 1.5rem }
 .final { justify-content: space-between }
 
 .eyebrow { color: var(--brass); font-size: 0.8rem; letter-spacing: 0.12em; text-transform: uppercase }
-h1 { color: var(--cream); font-size: clamp(1.5rem, 4vw, 2.2rem) }
+h1 { color: var(--cream); font-size: clamp(1.5rem, 4vw, 2.2rem); overflow-wrap: anywhere }
 .actions { display: flex; flex-wrap: wrap; align-items: center; gap: 0.5rem }
 .actions button:not(.primary) { background: var(--cream); color: var(--ink) }
 .record { margin-right: 0.4rem; color: #c3d4cf; font-size: 0.9rem }

@@ -4,6 +4,7 @@ import ../rules/calendar { Seat, year_buried, year_opened }
 import ../rules/exhibits { exhibits }
 import ../rules/game { Game }
 import ../rules/scores { winners }
+import ../rules/seating { Seating }
 import ../session
 import ./appraisal { Appraisal }
 import ./display_case { DisplayCase }
@@ -20,7 +21,11 @@ pub view Museum(game: Game) {
       <hgroup>
         <p class="eyebrow">"The Town Museum, {year_opened} · Everyday Life in {year_buried}"</p>
         <h1 aria-live="polite">
-          if @is_final { {verdict(winners(game))} } else { "The capsules are open…" }
+          if @is_final {
+            {verdict(winners(game), session.seating)}
+          } else {
+            "The capsules are open…"
+          }
         </h1>
       </hgroup>
       <div class="actions">
@@ -42,17 +47,18 @@ pub view Museum(game: Game) {
     <ol class="gallery" aria-label="Display cases">
       for i in 0..@cases.size { <DisplayCase position={i} unveiled={@unveiled.get(i)}/> }
     </ol>
-    if @is_final { <Appraisal game={game}/> }
+    if @is_final {
+      for seat in session.seating.people() { <Appraisal game={game} seat={seat}/> }
+    }
   </main>
 }
 
-fn verdict(seats: [Seat]) -> Text {
-  match seats {
-    [:you] => "You knew what was worth keeping. You win!"
-    [rival] => "{rival.label} wins, fifty years on."
-    else => "{seats.map(seat => seat.label).join(" and ")} share the win."
-  }
+fn verdict(seats: [Seat], seating: Seating) -> Text {
+  if seats == [:you] and seating == :for_one { return "You knew what was worth keeping. You win!" }
+  names = seats.map(seat => seating.name_of(seat))
+  if names is [winner] { return "{winner} wins, fifty years on." }
+  "{names[..names.size - 1].join(", ")} and {names[names.size - 1]} share the win."
 }
 
-expect verdict([:you]) == "You knew what was worth keeping. You win!"
-expect verdict([:you, :otis]) == "You and Otis share the win."
+expect verdict([:you], :for_one) == "You knew what was worth keeping. You win!"
+expect verdict([:you, :otis], :for_one) == "You and Otis share the win."

@@ -1,4 +1,5 @@
 // The pack in your hands.
+import ../art/people { Portrait }
 import ../art/thing_picture { ThingPicture }
 import ../rules/calendar { pack_size, passes_to, season_of }
 import ../rules/sight { Sight }
@@ -11,12 +12,17 @@ pub view Pack(sight: Sight) {
 
   <section class="pack" aria-label="Your pack">
     <header>
+      if session.has_friends {
+        <p class="chooser seat-{sight.seat.name}">
+          <Portrait seat={sight.seat}/>"{session.name_of(sight.seat)}’s turn"
+        </p>
+      }
       <h2>"Take one thing"</h2>
       <p class="passing">
         if sight.hand.size == 1 {
           "It’s the last in the pack."
         } else {
-          "The rest go to {@next_door.label}."
+          "The rest go to {session.name_of(@next_door)}."
         }
         if @turn % pack_size == 0 { " One will come back to you." }
       </p>

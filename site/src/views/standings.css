@@ -16,7 +16,8 @@ li { display: grid; grid-template-columns: auto minmax(0, 1fr); align-items: cen
 li :global(.portrait) { grid-row: span 3; width: 3.4rem; border-radius: 50%; background: var(--wall) }
 
 .who { display: flex; justify-content: space-between; align-items: baseline; font-family: var(--font-heading); font-size: 1.15rem; font-weight: 700; line-height: 1.2 }
-.who span { display: flex; align-items: center; gap: 0.3rem }
+.who span { display: flex; align-items: center; gap: 0.3rem; min-width: 0; margin-right: 0.3rem }
+.who bdi { overflow: hidden; text-overflow: ellipsis; white-space: nowrap }
 .winner .who { color: var(--brass) }
 .total { font-size: 1.4rem }
 .parts { color: #c3d4cf; font-size: 0.8rem }

@@ -6,6 +6,7 @@ import ../rules/calendar { Seat }
 import ../rules/exhibits { Exhibit, paid_to }
 import ../rules/game { Game }
 import ../rules/scores { points, winners }
+import ../session
 
 pub view Standings(game: Game, unveiled: [Exhibit], is_final: Bool) {
   // The highest total so far, since the final one would give away the ending.
@@ -21,7 +22,7 @@ pub view Standings(game: Game, unveiled: [Exhibit], is_final: Bool) {
         <Portrait seat={seat} is_old={true}/>
         <p class="who">
           <span>
-            {seat.label} if has_won { <Icon name={icons.crown}/> }
+            <bdi>{session.name_of(seat)}</bdi> if has_won { <Icon name={icons.crown}/> }
           </span>
           <strong class="total">{(enjoyed + paid).with_commas()}</strong>
         </p>

@@ -1,9 +1,9 @@
-.yard { position: relative; display: grid; grid-template-rows: auto 1fr }
+.yard { position: relative; display: grid; grid-template: auto 1fr / minmax(0, 1fr) }
 .above { position: relative }
 
 .below {
   display: grid;
-  grid-template-rows: auto 1fr minmax(1.7rem, auto);
+  grid-template: auto 1fr minmax(1.7rem, auto) / minmax(0, 1fr);
   gap: 0.3rem;
   padding: 0.3rem 0.7rem 0.4rem;
   border-top: 9px solid var(--grass);
@@ -17,6 +17,7 @@
 }
 
 h2 { display: flex; flex-wrap: wrap; justify-content: center; align-items: baseline; gap: 0 0.5em; font-size: 1.15rem }
+.name { overflow: hidden; text-overflow: ellipsis; white-space: nowrap }
 .points { color: var(--yellow) }
 .points small { color: inherit; font-family: var(--font-sans); font-size: 0.7em; font-weight: 400 }
 

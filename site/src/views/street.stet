@@ -16,6 +16,15 @@ pub table motto(seat: Seat) -> Str {
   :mei  => "Mei does the math, and waits for a bargain."
 }
 
+// A motto only describes how the computer plays that seat.
+fn tip_for(seat: Seat) -> Text {
+  if session.has_friends and session.seating.is_person(seat) {
+    "That’s {session.name_of(seat)}’s house."
+  } else {
+    motto(seat)
+  }
+}
+
 pub view Street() {
   <Scenery season={season_of(session.outlook.turn)} aria-label="The street">
     for neighbor in session.outlook.neighbors {
@@ -31,14 +40,14 @@ fn last_turn_in_words(outlook: Outlook) -> Text {
     .filter(pick => pick.turn == outlook.turns_played - 1)
     .map(pick => {
       thing = if pick.kind is some(kind) { "the {kind.label.lower_ascii()}" } else { "something" }
-      "{pick.seat.label} {pick.fate.name} {thing}."
+      "{session.name_of(pick.seat)} {pick.fate.name} {thing}."
     })
     .join(" ")
 }
 
 view Yard(seat: Seat, points: Int, latest_joy: Int?) {
-  <article class="yard seat-{seat.name}" aria-label={seat.label}>
-    <div class="above" data-tip={motto(seat)}>
+  <article class="yard seat-{seat.name}" aria-label={session.name_of(seat)}>
+    <div class="above" data-tip={tip_for(seat)}>
       <House seat={seat}/>
       if session.outlook.picks.last_where(pick => pick.seat == seat) is some(pick) {
         <Bubble pick={pick} joy={latest_joy} key={pick.turn}/>
@@ -46,7 +55,7 @@ view Yard(seat: Seat, points: Int, latest_joy: Int?) {
     </div>
     <div class="below">
       <h2>
-        <span>{seat.label}</span>
+        <span class="name">{session.name_of(seat)}</span>
         <span class="points">
           {points.with_commas()}<small>" pts"</small>
         </span>

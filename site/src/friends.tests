@@ -1,0 +1,131 @@
+// Whole games among friends, and what each person's screen does and doesn't tell them.
+import test_tabs { BrowserTab, css }
+
+import ./friends_helpers {
+  choose, deal_7_with, expect_only_what_is_public, four, lift, open_pair, pair, pair_totals,
+  play_on, see_the_end,
+}
+import ./page_helpers { names_in_pack, open_diary }
+import ./rules/diary { Diary }
+import ./rules/game { Choice }
+import ./rules/things { Fate }
+
+with test_tabs
+
+test "the pair's game has 21 covers, ends in public, and appraises each person's capsule" {
+  set_time_limit(120s)
+  tab = open_pair()
+  expect play_on(tab, pair(), 0)
+    == List<Text>.filled_by(21, i => if i % 2 == 0 { "Sam" } else { "Otis" })
+  for _ in 0..2 {
+    expect tab.is_visible("Wait fifty years") and tab.count(css(".cover")) == 0
+    expect_only_what_is_public(tab)
+    tab.reload()
+  }
+
+  expect see_the_end(tab) == pair_totals
+  expect tab.texts(css("h1")) == ["Mei wins, fifty years on."]
+  expect tab.texts(css(".who span")) == ["Sam", "Rosa", "Otis", "Mei"]
+  expect tab.texts(css(".appraisal h2"))
+    == ["Sam", "Was it worth keeping?", "Otis", "Was it worth keeping?"]
+  expect tab.texts(css(".appraisal.seat-you .gain")) == ["+90", "+210", "+30", "−104", "−78"]
+  expect tab.texts(css(".appraisal.seat-otis .gain")) == ["−47", "+6", "−5", "−37", "+90"]
+  expect tab.count(css(".lenders li", text: "Sam")) == 5 and not tab.screen().contains("You")
+}
+
+test "four people choose from left to right and back, with 61 covers" {
+  set_time_limit(120s)
+  tab = open_diary(deal_7_with(four(), 0), 1280)
+  covers = play_on(tab, four(), 0)
+  expect covers.size == 61
+  expect covers[..8] == ["Sam", "Rosa", "Otis", "Mei", "Otis", "Rosa", "Sam", "Rosa"]
+  expect see_the_end(tab) == ["2,662", "2,050", "2,374", "1,982"]
+  expect tab.texts(css("h1")) == ["Sam wins, fifty years on."]
+  expect tab.texts(css(".owner")) == ["Sam", "Rosa", "Otis", "Mei"]
+  expect tab.texts(css(".seat-rosa .summary")) == ["Rosa buried nothing, and had a lovely year."]
+}
+
+test "four people who bury everything share the win at 0" {
+  var diary = Diary { deal: 8, seating: four() }
+  while diary.replay().chooser() is some(seat) {
+    diary.add(:pick(Choice { kind: diary.replay().game.hand(seat)[0], fate: :buried }))
+  }
+
+  tab = open_diary(diary, 1280)
+  expect see_the_end(tab) == ["0", "0", "0", "0"] and tab.count(css(".winner")) == 4
+  expect tab.texts(css("h1")) == ["Sam, Rosa, Otis and Mei share the win."]
+}
+
+// Plays Sam's first choice, and returns what the cover and then Otis's screen show.
+fn seen_by_otis(tab: BrowserTab, sams_fate: Fate) -> (Text, Text) {
+  lift(tab, "Sam")
+  choose(tab, sams_fate)
+  cover = tab.screen()
+  lift(tab, "Otis")
+  (cover, tab.screen())
+}
+
+test "nothing shows of Sam's choice until Otis has made his" {
+  other = open_pair()
+  if_buried = seen_by_otis(other, :buried)
+  expect other.count(css(".dig")) == 0
+  other.close()
+
+  tab = open_pair()
+  expect seen_by_otis(tab, :enjoyed) == if_buried
+  expect tab.texts(css(".chooser")) == ["Otis’s turn"]
+  expect tab.texts(css(".yard h2")) == ["Sam 0 pts", "Rosa 0 pts", "Otis 0 pts", "Mei 0 pts"]
+  expect tab.texts(css(".passing")) == ["The rest go to Mei. One will come back to you."]
+  expect tab.name_of(css("#marks-robot")) == "5 unknown"
+
+  choose(tab, :buried)
+  expect tab.texts(css(".date, .chooser")) == ["Spring 1977 · pick 2 of 20", "Otis’s turn"]
+  expect tab.texts(css(".seat-you .points")) == ["120 pts"]
+  expect tab.has_text(css(".news"), "Sam enjoyed the tin robot.")
+  expect tab.texts(css(".seat-otis .capsule li")) == ["Baseball card"]
+}
+
+fn dig_up(tab: BrowserTab, name: Str) -> List<Text> {
+  tab.click("Dig up {name}’s capsule")
+  tab.click("Start digging")
+  finds = tab.texts(css(".finds li"))
+  tab.click("Put it all back")
+  finds
+}
+
+test "each person's dig finds only finished picks, and nobody else learns of it" {
+  set_time_limit(120s)
+  other = open_pair(choices: 15)
+  lift(other, "Sam")
+  if_not_dug = other.screen()
+  other.close()
+
+  // It's pick 7, on which Sam buries a mixtape.
+  tab = open_pair(choices: 12)
+  lift(tab, "Sam")
+  expect names_in_pack(tab)[0] == "Mixtape"
+  choose(tab, :buried)
+  lift(tab, "Otis")
+  expect dig_up(tab, "Sam") == ["Ticket stub", "Orange soda"]
+  expect tab.texts(css(".seat-otis .digs-left, .dig")) == ["What you saw", "No digs left"]
+  choose(tab, :enjoyed)
+  expect tab.texts(css(".seat-you .capsule li")) == ["Ticket stub", "Orange soda", "A secret"]
+  expect names_in_pack(tab)[0] == "Comic book"
+  choose(tab, :buried)
+  expect_only_what_is_public(tab)
+  lift(tab, "Sam")
+  expect tab.screen() == if_not_dug
+  expect dig_up(tab, "Otis") == ["Baseball card", "Ticket stub"]
+  _ = play_on(tab, pair(), 15)
+  expect see_the_end(tab) == pair_totals
+}
+
+test "a name shows as it was typed, wherever its seat is named" {
+  tab = open_diary(deal_7_with(:with_friends(["<b>Jo</b>", none, "Al", none]), 10), 1280)
+  lift(tab, "Al")
+  expect tab.texts(css(".yard .name")) == ["<b>Jo</b>", "Rosa", "Al", "Mei"]
+  expect tab.attribute(css(".seat-otis .above"), "data-tip") == "That’s Al’s house."
+  expect tab.has_text(css(".news"), "<b>Jo</b> enjoyed the yo-yo.")
+  tab.click("Dig up <b>Jo</b>’s capsule")
+  expect tab.texts(css("dialog h2")) == ["Dig up <b>Jo</b>’s capsule?"]
+}
