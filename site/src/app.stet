@@ -46,13 +46,15 @@ view Page() {
     on.keydown={keys.press(event)}
   >
     match @screen {
-      :welcome => <Welcome on.choose_deal={@popup = :new_game}/>
+      :welcome => <Welcome on.new_game={@popup = :new_game}/>
       :year => {
         <TopBar><Tools/></TopBar>
         <Year/>
       }
       :time_lapse => <TimeLapse year={ceremony.year}/>
-      :museum => if session.opened_game is some(game) { <Museum game={game}/> }
+      :museum => if session.opened_game is some(game) {
+        <Museum game={game} on.new_game={@popup = :new_game}/>
+      }
     }
     if @popup == :how_to_play { <HowToPlay on.close={@popup = none}/> }
     if @popup == :new_game { <NewGame on.close={@popup = none}/> }

@@ -2,6 +2,7 @@
 import json
 import test_tabs { BrowserTab, css, open_tab, role, wait }
 
+import ./friends_helpers { deal_7_with, pair }
 import ./page_helpers { deal_7_after, open_diary, open_saved, play_turns }
 import ./rules/diary { Diary }
 
@@ -68,6 +69,29 @@ test "a game that can't be read is reported, and the best total is kept" {
   expect_ending(tab, "1,620", "2,500")
 }
 
+test "a game whose seats or names are damaged is reported, and the best total is kept" {
+  sound = `["Sam",null,"Otis",null]`
+  saved = json.fill(`{"diary":?,"best_total":1000}`, deal_7_with(pair(), 13))
+  expect saved.contains(sound)
+  tab = open_saved(
+    saved.replace(sound, each("7", `["Sam",null,"Otis"]`, `["Sam",null,"sam",null]`))
+  )
+  expect tab.texts(role(:alert)) == [lost_game]
+  expect tab.texts(css(".best-total")) == ["Your best total is 1,000."]
+}
+
+test "a save from before there were seats is a game for one" {
+  set_time_limit(120s)
+  text = `{"diary":{"deal":7,"moves":?,"is_replay":false},"is_museum_open":false,"best_total":0,"played_deals":[7],"is_game_lost":false}`
+  tab = open_saved(text.replace("?", json.encode(deal_7_after(13).moves)))
+  expect tab.count(css(".cover, .chooser, .replay-note")) == 0
+  expect tab.texts(css(".yard .name")) == ["You", "Rosa", "Otis", "Mei"]
+  play_turns(tab, 13, 20)
+  expect_ending(tab, "1,797", "1,797")
+  expect tab.texts(css(".total")) == ["1,797", "2,360", "2,581", "2,780"]
+  expect tab.texts(css(".gain")) == ["+90", "+35", "+230", "−170", "−78"]
+}
+
 test "a save that can't be read at all is reported, with no best total" {
   tab = open_saved(each("not json", "", "null", "[]", `{"best_total":25`))
   expect tab.texts(role(:alert)) == [lost_game] and tab.count(css(".best-total")) == 0
@@ -110,7 +134,6 @@ test "a replay is scored as usual and doesn't count, even after a reload, but th
   expect tab.is_visible(replay_note)
   expect tab.texts(css(".total")) == ["1,797", "2,360", "2,581", "2,780"]
 
-  // The museum can only deal at random, so its way to a typed number is through another game.
   tab.click("Play again")
   start_deal(tab, 8)
   expect not tab.is_visible(replay_note)

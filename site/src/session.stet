@@ -46,12 +46,12 @@ pub fn name_of(seat: Seat) -> Text { @seating.name_of(seat) }
 fn kind_at(position: Int) -> Kind? { (try @outlook.desk).sight.hand.get(position) }
 
 // These return false if another tab has changed the game, which then shows in place of a new one.
-pub fn start(deal: DealNumber) -> Bool {
+pub fn start(deal: DealNumber, seats: Seating) -> Bool {
   let_go()
-  send(:start(deal, :for_one))
+  send(:start(deal, seats))
 }
 
-pub fn start_at_random() -> Bool { start(1 + Random.below(99_999)) }
+pub fn start_at_random(seats: Seating) -> Bool { start(1 + Random.below(99_999), seats) }
 
 pub fn lift_cover(seat: Seat) { @holder = seat }
 

@@ -22,15 +22,15 @@ h1 { color: var(--cream); font-size: clamp(1.5rem, 4vw, 2.2rem); overflow-wrap: 
 
 @media (max-width: 820px) {
   .gallery { grid-template-columns: repeat(3, minmax(0, 1fr)) }
+
+  /* Where “Unveil everything” is under the heading, the record takes its place and keeps the buttons clear of it. */
+  .record { display: flex; align-items: center; width: 100%; min-height: 3.25rem }
 }
 
 @media (max-width: 600px) {
   .museum { padding-inline: 0.6rem }
   .eyebrow { font-size: 0.7rem; letter-spacing: 0.05em }
   .gallery { grid-template-columns: repeat(2, minmax(0, 1fr)); column-gap: 0.5rem }
-
-  /* On a low screen, the record takes the place of “Unveil everything”, and keeps the buttons clear of it. */
-  .record { display: flex; align-items: center; width: 100%; min-height: 3.25rem }
 }
 
 /* As the page follows the cases down, “Unveil everything” stays at the foot of a phone's screen. */

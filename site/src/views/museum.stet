@@ -11,7 +11,7 @@ import ./display_case { DisplayCase }
 import ./replay_note { ReplayNote }
 import ./standings { Standings }
 
-pub view Museum(game: Game) {
+pub view Museum(game: Game, on.new_game) {
   live cases = exhibits(game)
   live is_final = ceremony.veiled_cases == 0
   live unveiled = @cases[..@cases.size - ceremony.veiled_cases]
@@ -33,8 +33,13 @@ pub view Museum(game: Game) {
           <p class="record">
             "Deal {session.deal_number} · your best total is {session.best_total.with_commas()}"
           </p>
-          <button on.click={_ = session.start(session.deal_number)}>"Replay this deal"</button>
-          <button class="primary" on.click={_ = session.start_at_random()}>"Play again"</button>
+          <button on.click={on.new_game()}>"New game"</button>
+          <button on.click={_ = session.start(session.deal_number, session.seating)}>
+            "Replay this deal"
+          </button>
+          <button class="primary" on.click={_ = session.start_at_random(session.seating)}>
+            "Play again"
+          </button>
         } else {
           <button class="unveil" autofocus on.click={ceremony.unveil_everything()}>
             "Unveil everything"

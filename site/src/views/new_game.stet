@@ -1,18 +1,45 @@
-// Starts a game, on a random deal or on one whose number a friend has passed on.
+// Seats a game and starts it, on a random deal or on one whose number a friend has passed on.
 import widgets/dialog
 
+import ../art/people { Portrait }
+import ../rules/calendar { Seat }
 import ../rules/deal { DealNumber }
+import ../rules/seating { NameFault, Seating, longest_name, seating_for }
 import ../session
+
+type Player = computer | person
+
+// One row of the dialog. It keeps its name while the computer has the seat.
+data Place { key seat: Seat, player: Player, name: Text }
+
+fn place_in(seating: Seating, seat: Seat) -> Place {
+  Place {
+    seat,
+    player: if seating.is_person(seat) { :person } else { :computer },
+    name: if seat == :you and seating == :for_one { "Sam" } else { seating.name_of(seat) },
+  }
+}
 
 pub view NewGame(on.close) {
   var typed = ""
   var is_refused = false
+  var places = Seat.all.map(seat => place_in(session.seating, seat))
+  var name_fault: NameFault? = none
+  live has_friends = @places.count(place => place.player == :person) > 1
 
   fn start() {
+    @is_refused = false
+    @name_fault = none
+    names = @places.map(place => if place.player == :person { some(place.name) } else { none })
+    seating = seating_for(names) catch fault {
+      @name_fault = fault
+      return
+    }
+
     has_started = if @typed.is_blank() {
-      session.start_at_random()
+      session.start_at_random(seating)
     } else if @typed.trim().to_int() is some(number) and DealNumber.of(number) is some(deal) {
-      session.start(deal)
+      session.start(deal, seating)
     } else {
       @is_refused = true
       return
@@ -43,10 +70,63 @@ pub view NewGame(on.close) {
       if @is_refused {
         <p class="danger" role="alert">"Enter a number from 1 to 99999, or nothing."</p>
       }
+      <fieldset>
+        <legend>"Who’s playing?"</legend>
+        for i, place in @places {
+          <SeatRow
+            place={edit @places[i]}
+            has_friends={@has_friends}
+            is_refused={@name_fault.map(fault => seat_of(fault)) == place.seat}
+          />
+        }
+      </fieldset>
+      if @name_fault is some(fault) { <p class="danger" role="alert">{in_words(fault)}</p> }
       <footer>
         <button type="button" on.click={on.close()}>"Cancel"</button>
         <button class="primary">"Deal"</button>
       </footer>
     </form>
   </dialog.Dialog>
+}
+
+// One person plays without a name.
+view SeatRow(edit place: Place, has_friends: Bool, is_refused: Bool) {
+  live seat = @place.seat
+  live title = if @seat == :you { "First seat" } else { "{@seat.label}’s seat" }
+
+  <div class="seat">
+    <Portrait seat={@seat}/>
+    if @seat == :you {
+      <span>"A person"</span>
+    } else {
+      <select aria-label={@title} value={edit @place.player}>
+        <option value="computer">"Computer"</option>
+        <option value="person">"A person"</option>
+      </select>
+    }
+    if has_friends and @place.player == :person {
+      <input
+        aria-label="{@title}: name"
+        autocomplete="off"
+        aria-invalid={is_refused}
+        value={edit @place.name}
+      />
+    } else {
+      <span>{@seat.label}</span>
+    }
+  </div>
+}
+
+fn in_words(fault: NameFault) -> Text {
+  match fault {
+    :blank(_) => "Each person needs a name."
+    :too_long(_) => "A name can have at most {longest_name} characters."
+    :taken(_) => "Two seats have the same name, counting the computer’s."
+  }
+}
+
+fn seat_of(fault: NameFault) -> Seat {
+  match fault {
+    :blank(seat) | :too_long(seat) | :taken(seat) => seat
+  }
 }

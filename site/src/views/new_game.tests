@@ -1,6 +1,8 @@
-import test_tabs { css, open_tab, role }
+import json
+import test_tabs { BrowserTab, css, open_tab, role }
 
-import ../page_helpers { names_in_pack, open_deal_7, open_saved, play_turns }
+import ../friends_helpers { choose, deal_7_with, lift, pair, pair_totals, see_the_end }
+import ../page_helpers { names_in_pack, open_deal_7, open_diary, open_saved, play_turns }
 
 with test_tabs
 
@@ -46,4 +48,110 @@ test "a game can be started over a damaged save, and again when nothing can be s
   tab.click("Deal")
   expect tab.count(css("dialog")) == 0
   expect names_in_pack(tab) == ["Tin robot", "Ticket stub", "Yo-yo", "Orange soda", "Baseball card"]
+}
+
+const first_name = "First seat: name"
+const friends_note = "A game with friends doesn’t count toward your best total."
+const replay_note = "A replay doesn’t count toward your best total."
+
+// Fills in the dialog for the pair's game, from the first screen.
+fn seat_the_pair(tab: BrowserTab) {
+  tab.click("Play with friends")
+  tab.type(css("dialog [inputmode]"), "7")
+  tab.type("Otis’s seat", "A person")
+}
+
+fn seats_in(tab: BrowserTab) -> List<Text> {
+  [Seat.rosa, Seat.otis, Seat.mei].map(seat => tab.value("{seat.label}’s seat"))
+}
+
+test "a second person brings the names, which start as the neighbors' own" {
+  tab = open_tab("/")
+  tab.click("Play with friends")
+  expect seats_in(tab) == ["computer", "computer", "computer"] and not tab.is_visible(first_name)
+  for name in ["Rosa", "Otis", "Mei"] {
+    tab.type("{name}’s seat", "A person")
+    expect tab.value("{name}’s seat: name") == name
+  }
+
+  expect tab.value(first_name) == "Sam"
+  tab.type("Otis’s seat: name", " <b>Jo</b> ")
+  tab.click("Deal")
+  lift(tab, "Sam")
+  expect tab.texts(css(".yard .name")) == ["Sam", "Rosa", "<b>Jo</b>", "Mei"]
+}
+
+test "a name that can't be used is refused with the reason, and nothing is dealt" {
+  tab = open_tab("/")
+  seat_the_pair(tab)
+  for (name, reason) in [
+    ("", "Each person needs a name."),
+    ("   ", "Each person needs a name."),
+    ("Abcdefghijklm", "A name can have at most 12 characters."),
+    (" mei ", "Two seats have the same name, counting the computer’s."),
+  ] {
+    tab.type(first_name, name)
+    tab.click("Deal")
+    expect tab.texts(role(:alert)) == [reason]
+      and tab.attribute(first_name, "aria-invalid") == "true"
+    expect tab.stored(:local, "worth-keeping") is none
+  }
+
+  tab.type(first_name, "WWWWWWWWWWWW")
+  tab.click("Deal")
+  lift(tab, "WWWWWWWWWWWW")
+}
+
+test "a friend's game given up after the first choice has been played, and is a replay for one" {
+  tab = open_tab("/")
+  seat_the_pair(tab)
+  tab.click("Deal")
+  lift(tab, "Sam")
+  choose(tab, :enjoyed)
+  tab.click("New game")
+  expect tab.has_text(css(".giving-up"), "which is deal 7.")
+  tab.type(css("dialog [inputmode]"), "7")
+
+  // A name that's no longer asked for can't be refused.
+  tab.type(first_name, "")
+  tab.type("Otis’s seat", "Computer")
+  tab.click("Deal")
+  expect tab.texts(css(".replay-note")) == [replay_note] and names_in_pack(tab).size == 5
+  expect tab.texts(css(".yard .name")) == ["You", "Rosa", "Otis", "Mei"]
+}
+
+test "a game with friends doesn't count, and each way out of its museum keeps its seats" {
+  set_time_limit(120s)
+  tab = open_saved(
+    json.fill(
+      `{"diary":?,"best_total":1000}`,
+      deal_7_with(:with_friends(["Sam", none, "Al", none]), 40),
+    )
+  )
+  expect tab.texts(css(".replay-note")) == [friends_note]
+  expect see_the_end(tab) == pair_totals
+  expect tab.texts(css(".record, .replay-note"))
+    == ["Deal 7 · your best total is 1,000", friends_note]
+
+  button = each("Replay this deal", "Play again", "New game")
+  tab.click(button)
+  if button == "New game" {
+    expect seats_in(tab) == ["computer", "person", "computer"] and tab.count(css(".giving-up")) == 0
+    tab.click("Deal")
+  }
+
+  lift(tab, "Sam")
+  expect tab.texts(css(".replay-note")) == [friends_note]
+  expect (tab.stored(:local, "worth-keeping")?.contains(`"deal":7,`) == true)
+    == (button == "Replay this deal")
+  choose(tab, :enjoyed)
+  lift(tab, "Al")
+}
+
+test "a new game is covered, even for the person who was just choosing" {
+  tab = open_diary(deal_7_with(pair(), 0), 1280)
+  lift(tab, "Sam")
+  tab.click("New game")
+  tab.click("Deal")
+  lift(tab, "Sam")
 }

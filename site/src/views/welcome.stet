@@ -8,7 +8,7 @@ import ./how_to_play { Basics }
 import ./price_toy { PriceToy }
 import ./scenery { Scenery }
 
-pub view Welcome(on.choose_deal) {
+pub view Welcome(on.new_game) {
   <main class="welcome">
     <hgroup>
       <h1>"Worth Keeping for Later"</h1>
@@ -31,10 +31,11 @@ pub view Welcome(on.choose_deal) {
       <PriceToy/>
     </div>
     <div class="start">
-      <button class="primary big" on.click={_ = session.start_at_random()}>
+      <button class="primary big" on.click={_ = session.start_at_random(:for_one)}>
         "Open the first pack"
       </button>
-      <button class="link" on.click={on.choose_deal()}>"Play a friend’s deal"</button>
+      <button on.click={on.new_game()}>"Play with friends"</button>
+      <button class="link" on.click={on.new_game()}>"Play a friend’s deal"</button>
     </div>
   </main>
 }
