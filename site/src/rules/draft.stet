@@ -3,6 +3,8 @@
 import ./calendar { Seat, seat_count }
 import ./deal { Deal }
 import ./game { Choice, Dig, Game, goes_on_from, is_record_of }
+import ./scores { final_price, total }
+import ./things { Kind }
 import ./turns { play_turn, rival_choice, rivals_never_cheat }
 
 pub type Draft {
@@ -152,4 +154,11 @@ pub proof fn rivals_ignore_the_seating(a: Draft, b: Draft, rival: Seat) {
   claim if rival_choice(a.game, rival) returns choice { rival_choice(b.game, rival) == choice }
 
   rivals_never_cheat(a.game, b.game, rival)
+}
+
+// The same picks have the same prices and totals, whichever seats are people.
+pub proof fn scores_ignore_the_seating(a: Draft, b: Draft, kind: Kind, seat: Seat) {
+  require a.game.deal == b.game.deal and a.game.picks == b.game.picks
+  claim final_price(a.game, kind) == final_price(b.game, kind)
+  claim total(a.game, seat) == total(b.game, seat)
 }

@@ -56,8 +56,30 @@ pub fn Seating.is_person(self, seat: Seat) -> Bool {
 }
 
 // From left to right.
-pub fn Seating.people(self) -> List<Seat> { Seat.all.filter(seat => @is_person(seat)) }
+pub fn Seating.people(self) -> List<Seat> {
+  claim result.has(:you) and (result == [:you]) == (self == :for_one)
+  claim if self is :with_friends(names) {
+    every seat: Seat { result.has(seat) == (names[Int(seat)] is not none) }
+  }
+
+  Seat.all.filter(seat => @is_person(seat))
+}
 
 pub fn Seating.name_of(self, seat: Seat) -> Text {
   if self is :with_friends(names) and names[Int(seat)] is some(name) { name } else { seat.label }
+}
+
+// Names pass just if each person's has 1 to 12 characters, and no other seat is called the same.
+pub proof fn the_rules_for_names(names: [Text?]) {
+  require names.size == seat_count
+  claim if fault_in(names) returns fault {
+    (fault is none) == every seat: Seat {
+      if names[Int(seat)] is some(name) {
+        1 <= unicode.grapheme_count(unicode.trim(name)) <= 12 and every other: Seat {
+          other == seat
+            or unicode.name_key(names[Int(other)] else other.label) != unicode.name_key(name)
+        }
+      }
+    }
+  }
 }
