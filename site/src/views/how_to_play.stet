@@ -44,9 +44,28 @@ pub view HowToPlay(on.close) {
         "Once a game, you may dig up one rival’s capsule for a look. Early on there’s little in it, and late on there’s little time to use what you learn."
       </li>
       <li>
-        "Your rivals know only the packs that they’ve held and what’s done in public. "
+        "The computer’s rivals never dig, and know only the packs that they’ve held and what’s done in public. "
         {[Seat.rosa, Seat.otis, Seat.mei].map(seat => motto(seat)).join(" ")}
       </li>
+      <li>
+        "In the museum, a burial’s gain is what it added to your total, if you’d enjoyed your later copies of that kind."
+      </li>
+    </ul>
+    <h3>"With friends"</h3>
+    <ul>
+      <li>
+        "Up to four people can share this screen. In “New game”, make each seat a person or the computer, and type your names."
+      </li>
+      <li>
+        "You choose from left to right on odd picks, and from right to left on even ones. When the cover says so, pass the screen on and look away."
+      </li>
+      <li>
+        "A choice is final, but nobody learns anything of it until everyone has chosen. Then all four take effect together."
+      </li>
+      <li>
+        "Each person has one dig, on their own turn. It finds only burials from finished picks, and nobody else learns of it."
+      </li>
+      <li>"A game with friends never changes your best total."</li>
     </ul>
   </dialog.Dialog>
 }
