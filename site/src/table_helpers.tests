@@ -16,7 +16,7 @@ pub fn cells_under(tab: BrowserTab, heading: Str) -> List<Text> {
 
 // Every heading and cell can be read whole, without scrolling the page or the table sideways.
 pub fn expect_table_in_sight(tab: BrowserTab) {
-  frame = tab.bounding_box(css(".data-table"))
+  frame = tab.bounding_boxes(css(".data-table"))[0]  // Several tables are one above another.
   expect tab.bounding_boxes(css("th span, td")).all(part => spans(frame, part))
   expect not tab.overflows_horizontally(css(".data-table"))
   expect not tab.overflows_horizontally(css("th span, td, td > *"))

@@ -13,12 +13,12 @@ async function find(selector) {
   throw new Error(`${selector} never appeared`)
 }
 
-async function open(width) {
+async function open(width, seating) {
   frame?.remove()
-  localStorage.setItem("worth-keeping", JSON.stringify({ diary: { deal: 7 } }))
+  localStorage.setItem("worth-keeping", JSON.stringify({ diary: { deal: 7, seating } }))
   frame = Object.assign(document.createElement("iframe"), { src: "/", width, height: 700 })
   document.body.append(frame)
-  await find("#card-0")
+  await find("#card-0, .cover")
 }
 
 // Holds all of the animations at a few points along their way, and measures the page at each.
@@ -39,7 +39,7 @@ function measure(moment) {
 async function pick(turn) {
   (await find("#card-0")).click();
   (await find(turn % 2 ? ".bury" : ".enjoy")).click()
-  await find(".prompt, .year-end")
+  await find(".prompt, .year-end, .cover")
 }
 
 async function dig() {
@@ -59,6 +59,18 @@ async function see_the_ending() {
   measure("the museum")
 }
 
+// Stet's page tests can't send a double click's second half by itself, so that's tried here too.
+async function lift_cover() {
+  const button = await find(".cover button:enabled")
+  measure("a cover")
+  button.dispatchEvent(new MouseEvent("click", { bubbles: true, detail: 2 }))
+  await new Promise(done => setTimeout(done, 50))
+  if (!button.isConnected) faults.push("The second click of a double click lifts a cover.")
+  button.click()
+  await find("#card-0")
+  measure("a lifted cover")
+}
+
 try {
   for (const width of [340, 390, 768, 1280]) {
     await open(width)
@@ -69,6 +81,13 @@ try {
       if (turn == 10) await dig()
     }
     await see_the_ending()
+  }
+
+  await open(340, { with_friends: ["WWWWWWWWWWWW", null, "Otis", null] })
+  for (let choice = 1; choice <= 12; choice++) {
+    if (frame.contentDocument.querySelector(".cover")) await lift_cover()
+    await pick(choice)
+    measure(`a friend's choice ${choice}`)
   }
 } catch (error) {
   faults.push(`${error}`)

@@ -2,7 +2,7 @@
 h2 { font-size: 1.5rem }
 .owner { display: flex; align-items: center; gap: 0.5rem; font-size: 1.2rem; overflow-wrap: anywhere }
 .owner :global(.portrait) { flex: none; width: 2rem; border-radius: 50%; background: var(--seat) }
-.summary { color: var(--faded-ink) }
+.summary { color: var(--faded-ink); overflow-wrap: anywhere }
 
 .appraisal :global(th) { background: var(--cream) }
 .appraisal :global(tr) { --row-background: var(--cream) }

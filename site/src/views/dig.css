@@ -17,9 +17,9 @@
 .done { border-style: dashed; font-weight: 400 }
 .digs-left { align-self: center; margin: 0; color: #dcc3a4; font-size: 0.85rem; text-align: center }
 
-.dig-site { text-align: center }
+.dig-site { text-align: center; overflow-wrap: anywhere }
 .dig-site :global(.portrait) { display: block; width: 5rem; margin: 0 auto }
-h2 { padding: 0; font-size: 1.5rem; overflow-wrap: anywhere }
+h2 { padding: 0; font-size: 1.5rem }
 p { margin-top: 0.6rem }
 footer { display: flex; justify-content: center; gap: 0.5rem; margin-top: 1rem }
 

@@ -10,7 +10,9 @@ hgroup p { margin-top: 0.3rem; color: var(--faded-ink); font-size: 1.15rem }
 .ground :global(.thing:nth-child(even)) { margin-top: 1.6cqw }
 
 .lesson { display: grid; grid-template-columns: 1fr 1.1fr; align-items: center; gap: 1.3rem 2.5rem }
-.start { display: grid; justify-items: center; gap: 0.7rem }
+.start { display: flex; flex-wrap: wrap; justify-content: center; gap: 0.7rem }
+.friends { background: var(--cream); color: var(--ink) }
+.start > div { width: 100%; text-align: center }
 
 @media (max-width: 760px) {
   .lesson { display: contents }

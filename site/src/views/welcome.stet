@@ -34,8 +34,8 @@ pub view Welcome(on.new_game) {
       <button class="primary big" on.click={_ = session.start_at_random(:for_one)}>
         "Open the first pack"
       </button>
-      <button on.click={on.new_game()}>"Play with friends"</button>
-      <button class="link" on.click={on.new_game()}>"Play a friend’s deal"</button>
+      <button class="big friends" on.click={on.new_game()}>"Play with friends"</button>
+      <div><button class="link" on.click={on.new_game()}>"Play a friend’s deal"</button></div>
     </div>
   </main>
 }
