@@ -124,9 +124,9 @@ pub proof fn every_copy_has_a_mark(game: Game, writer: Seat, kind: Kind) {
   prove in_packs + game.count(kind, :enjoyed) + game.count(kind, :buried) == kind.copies
 }
 
-// However the year goes on, a thing that's buried from now on sells within the range that your
-// notes give today. Its price is on the chart, on a bar that isn't ruled out.
-pub proof fn a_burial_sells_within_its_range(today: Game, end: Game, at: Int) {
+// However the year goes on, a thing that's buried from now on sells within the range that
+// anyone's notes give today. Its price is on the chart, on a bar that isn't ruled out.
+pub proof fn a_burial_sells_within_its_range(today: Game, end: Game, writer: Seat, at: Int) {
   require goes_on_from(end, today) and end.is_over() and today.picks.size <= at < end.picks.size
 
   spec burial = end.picks[at]
@@ -134,7 +134,7 @@ pub proof fn a_burial_sells_within_its_range(today: Game, end: Game, at: Int) {
   require burial.fate == :buried
 
   spec survivors = end.count(burial.kind, :buried)
-  claim if note_on(sight_of(today, :you), burial.kind) returns note {
+  claim if note_on(sight_of(today, writer), burial.kind) returns note {
     note.lowest_price() <= earnings(end, burial) <= note.highest_price()
       and note.best_price() == note.highest_price()
       and note.allows(survivors)
@@ -142,7 +142,7 @@ pub proof fn a_burial_sells_within_its_range(today: Game, end: Game, at: Int) {
   }
 
   nothing_is_left_over(end, burial.kind)
-  every_copy_has_a_mark(today, :you, burial.kind)
+  every_copy_has_a_mark(today, writer, burial.kind)
   prove end.picks == today.picks + end.picks[today.picks.size..]
   prove survivors > today.count(burial.kind, :buried)
   prove end.count(burial.kind, :enjoyed) >= today.count(burial.kind, :enjoyed)

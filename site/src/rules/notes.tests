@@ -55,10 +55,11 @@ test "what you bury always sells within the range that you were shown" (
   number: DealNumber,
   whims: List<Whim>,
   dig_turn: DigTurn,
+  seat: Seat,
 ) {
   games = positions(number, whims, dig_turn)
-  for pick in games[20].picks.filter(pick => pick.seat == :you and pick.fate == :buried) {
-    note = note_on(sight_of(games[pick.turn], :you), pick.kind)
+  for pick in games[20].picks.filter(pick => pick.seat == seat and pick.fate == :buried) {
+    note = note_on(sight_of(games[pick.turn], seat), pick.kind)
     lowest = price_with(pick.kind, note.most_survivors())
     highest = price_with(pick.kind, note.fewest_survivors())
     expect lowest <= earnings(games[20], pick) <= highest

@@ -84,6 +84,8 @@ proof fn one_kind_adds_up(game: Game, seat: Seat, kind: Kind) {
   claim game.picks.sum(pick => surplus_of(pick, seat, kind, game)) == 0
 
   the_surplus_so_far(game, seat, kind, game.picks.size)
+
+  // At the end no copy is still to come, so nothing is left to take off.
   prove price_less(0, kind, game) == worth(kind, game)
 }
 
