@@ -16,9 +16,15 @@ It's written in Stet, whose pages are experimental. It has only been tried in Ch
     stet test --scripts  # also checks the built site's animations, and needs Python 3.10 or later
     stet release         # writes the site to site/dist
 
+## The pack that comes back
+
+On picks 5, 10, 15 and 20, "While it went round" says what became of the other three things in your pack, with a line for each neighbor in the order in which they held it. The lines stay for the whole of that choice, and with friends each person gets their own.
+
+A line names a burial only where you could work it out from that pack, what was enjoyed and your own dig. If two or three neighbors buried different things from it, you can't tell who has which, so each of their lines lists them all, as in "Rosa buried the comic book or the yo-yo." The ticket asked for one thing in each line, but there that would break the rule below on what a person is shown.
+
 ## Friends at one screen
 
-**Play with friends** and **New game** open a dialog that makes each of Rosa, Otis and Mei a person or the computer. The first seat is always a person, and with no other it's a game for one, which has no names and no covers. The dialog, **Replay this deal** and **Play again** keep the last game's seats and names.
+**Play with friends** and **New game** open a dialog that makes each of Rosa, Otis and Mei a person or the computer. The first seat is always a person, and with no other it's a game for one, which has no names and no covers. The dialog, **Replay this deal** and **Play again** keep the last game's seats and names, except that **Play with friends** starts with Rosa's seat as a person.
 
 - **Names.** Once trimmed, a person's name has 1 to 12 characters, and no two seats' names match, ignoring case. That includes the computer's seats, which keep their own names. A letter with its accents is one character, and so is an emoji. No seat is labeled "You", unless someone types that as their name. A long name may be shortened on the screen, but never hides a figure.
 - **Turns.** People choose from left to right on odd picks, and from right to left on even ones, so whoever chose last keeps the screen. The computer's rivals choose just as they do in a game for one, and never dig.
@@ -31,6 +37,7 @@ Two rules always hold. Until the museum opens, what a person is shown depends on
 ## The museum
 
 - Each case is kept in sight as it's unveiled, together with the standings. The page scrolls to follow them, and on a phone **Unveil everything** stays at the foot of the screen.
+- From the last case on, the sentence that says who won stays at the top of the screen with the standings.
 - Each person has a "Was it worth keeping?". A burial's Gain is what it added to its owner's total, supposing that their later copies of that kind had been enjoyed, and all other picks were the same. The gains add up to the prices less the points passed up, and a row whose Gain isn't its Price less its Passed up says why.
 
 ## Your best total
@@ -61,7 +68,7 @@ Two rules always hold. Until the museum opens, what a person is shown depends on
 - There are 80 things of 12 kinds, and all are dealt, in packs of five over four seasons. Packs change direction each season.
 - "The more people enjoyed them" counts each copy that's enjoyed, even if one person enjoys several. A kind that nobody enjoyed is worth $0.
 - Each season has a craze, which is worth 50 more points to enjoy. Its price isn't changed.
-- Everyone sees that a burial happened, but not what was buried. A capsule has no limit.
+- Everyone sees that a burial happened, but not what was buried, though a pack that comes back can give that away. A capsule has no limit.
 - Only a person can dig. It's free, it shows what's in the capsule at that moment, and it can't be spent on an empty one.
 - The rivals all estimate prices in the same way, but differ in patience and in which kinds they grow fond of.
 - A tie is a shared win.
