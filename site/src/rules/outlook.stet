@@ -3,6 +3,7 @@ import ./calendar { Seat, Turn, seat_count }
 import ./draft { Draft }
 import ./game { Game }
 import ./notes { Note, note_on }
+import ./round_trip { Stop, round_trip }
 import ./scores { due_for, due_to, earnings, points }
 import ./secrets { as_shown, is_sight_of, public_picks, sight_of }
 import ./sight { SeenPick, Sight, capsule_in }
@@ -12,7 +13,13 @@ import ./things { Kind }
 pub data Neighbor { key seat: Seat, points: Int, latest_joy: Int? }
 
 // What's for one person's eyes only.
-pub data Desk { sight: Sight, dug: Seat?, diggable: List<Seat>, notes: List<Note> }
+pub data Desk {
+  sight: Sight,
+  dug: Seat?,
+  diggable: List<Seat>,
+  notes: List<Note>,
+  stops: List<Stop>,
+}
 
 // With no desk, all of this is public. `cover` is the person to whom the screen has to be passed.
 pub data Outlook {
@@ -72,11 +79,13 @@ fn desk_of(game: Game, viewer: Seat) -> Desk {
   claim result.diggable == Seat.all.filter(seat => game.can_dig(viewer, seat))
   claim result.notes.size == Kind.all.size
   claim every kind: Kind { result.notes[Int(kind)] == note_on(result.sight, kind) }
+  claim result.stops == round_trip(result.sight)
   claim never panics
 
   sight = sight_of(game, viewer)
   Desk {
     notes: Kind.all.map(kind => note_on(sight, kind)),
+    stops: round_trip(sight),
     sight,
     dug: game.dig_by(viewer)?.seat,
     diggable: Seat.all.filter(seat => game.can_dig(viewer, seat)),
