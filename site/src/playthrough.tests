@@ -101,14 +101,44 @@ fn expect_year(tab: BrowserTab, game: Game) {
     == latest.map(pick => if pick.fate == :buried { "Buried" } else { "+{joy_from(game, pick)}" })
   expect tab.texts(css(".news")).join("") == latest.map(pick => in_words(game, pick)).join(" ")
 
-  // Those are all the things that are pictured, apart from the craze and the notebook's rows.
+  // Those are all the things that are pictured, apart from the craze, the notebook's rows and
+  // what's gone from a pack that has come back.
   pictured =
     game.hand(:you).size + in_capsules.size - secrets + latest.count(pick => pick.fate == :enjoyed)
-  expect tab.count(css("[data-kind]")) == pictured + if game.is_over() { 0 } else { 1 + 12 }
+  gone = expect_round_trip(tab, game)
+  expect tab.count(css("[data-kind]")) == pictured + gone + if game.is_over() { 0 } else { 1 + 12 }
   if not game.is_over() {
     expect tab.attribute(css(".craze .thing"), "data-kind")
       == game.deal.crazes[game.turns_played / 5].name
   }
+}
+
+// Returns the number of things that the lines should picture.
+fn expect_round_trip(tab: BrowserTab, game: Game) -> Int {
+  holders: List<Seat> = match game.turns_played {
+    4 | 14 => [:rosa, :otis, :mei]
+    9 | 19 => [:mei, :otis, :rosa]
+    else => []
+  }
+
+  gone =
+    List.filled_by(holders.size, i => game.picks[(game.turns_played - 3 + i) * 4 + Int(holders[i])])
+  secrets = gone.filter(pick => not is_known(game, pick)).map(pick => pick.kind)
+  lines = tab.texts(css(".went-round li"))
+  expect lines.size == gone.size
+  var pictured = 0
+  for i, pick in gone {
+    if is_known(game, pick) or Set.of(secrets).size == 1 {
+      expect lines[i] == "{pick.seat.label} {pick.fate.name} the {pick.kind.label.lower_ascii()}."
+      pictured += 1
+    } else {
+      expect lines[i].starts_with("{pick.seat.label} buried ")
+      expect Kind.all.all(kind => lines[i].contains(kind.label.lower_ascii()) == secrets.has(kind))
+      pictured += secrets.size
+    }
+  }
+
+  pictured
 }
 
 fn in_words(game: Game, pick: Pick) -> Text {

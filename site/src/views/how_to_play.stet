@@ -39,6 +39,9 @@ pub view HowToPlay(on.close) {
       <li>
         "Every copy in town gets picked, so whatever isn’t enjoyed is buried. Prices are rounded down, and the highest total in {year_opened} wins."
       </li>
+      <li>
+        "A season’s first pack comes back to you for its last pick, and “While it went round” says what became of the rest. That can give a burial away, but if neighbors buried different things from it, only a dig can tell you who has which."
+      </li>
       <li>"Each season has a craze, which is worth {craze_bonus} more points to enjoy."</li>
       <li>
         "Once a game, you may dig up one rival’s capsule for a look. Early on there’s little in it, and late on there’s little time to use what you learn."

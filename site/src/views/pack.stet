@@ -2,11 +2,13 @@
 import ../art/people { Portrait }
 import ../art/thing_picture { ThingPicture }
 import ../rules/calendar { pack_size, passes_to, season_of }
+import ../rules/round_trip { Stop }
 import ../rules/sight { Sight }
 import ../rules/things { Kind, craze_bonus, joy_of }
 import ../session
+import ./went_round { WentRound }
 
-pub view Pack(sight: Sight) {
+pub view Pack(sight: Sight, stops: [Stop]) {
   live turn = session.outlook.turn
   live next_door = passes_to(sight.seat, season_of(@turn))
 
@@ -32,6 +34,7 @@ pub view Pack(sight: Sight) {
       for position, kind in sight.hand key position {
         <Card kind={kind} craze={sight.craze} position={position}/>
       }
+      if not stops.is_empty() { <WentRound stops={stops}/> }
     </div>
   </section>
 }

@@ -20,7 +20,7 @@ pub view Year() {
       } else if session.outlook.cover is some(seat) {
         <Cover seat={seat} key={seat}/>
       } else if session.outlook.desk is some(desk) {
-        <Pack sight={desk.sight}/>
+        <Pack sight={desk.sight} stops={desk.stops}/>
         <Decision desk={desk}/>
       }
     </div>
