@@ -16,7 +16,7 @@ import ./views/welcome { Welcome }
 import ./views/year { Year }
 
 type Screen = welcome | year | time_lapse | museum
-type Popup = how_to_play | new_game
+type Popup = how_to_play | new_game | with_friends
 
 var popup: Popup? = none
 
@@ -46,7 +46,10 @@ view Page() {
     on.keydown={keys.press(event)}
   >
     match @screen {
-      :welcome => <Welcome on.new_game={@popup = :new_game}/>
+      :welcome => <Welcome
+        on.new_game={@popup = :new_game}
+        on.with_friends={@popup = :with_friends}
+      />
       :year => {
         <TopBar><Tools/></TopBar>
         <Year/>
@@ -57,7 +60,9 @@ view Page() {
       }
     }
     if @popup == :how_to_play { <HowToPlay on.close={@popup = none}/> }
-    if @popup == :new_game { <NewGame on.close={@popup = none}/> }
+    if @popup is some(:new_game | :with_friends) {
+      <NewGame seats_a_friend={@popup == :with_friends} on.close={@popup = none}/>
+    }
     // The key closes a tooltip that would go on showing a secret over the cover.
     <tooltips.Tooltips
       placement={floating.Placement { side: :top, align: :center }}

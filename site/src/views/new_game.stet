@@ -12,18 +12,20 @@ type Player = computer | person
 // One row of the dialog. It keeps its name while the computer has the seat.
 data Place { key seat: Seat, player: Player, name: Text }
 
-fn place_in(seating: Seating, seat: Seat) -> Place {
+fn place_in(seating: Seating, seat: Seat, seats_a_friend: Bool) -> Place {
+  is_person = seating.is_person(seat) or (seats_a_friend and seat == :rosa)
   Place {
     seat,
-    player: if seating.is_person(seat) { :person } else { :computer },
+    player: if is_person { :person } else { :computer },
     name: if seat == :you and seating == :for_one { "Sam" } else { seating.name_of(seat) },
   }
 }
 
-pub view NewGame(on.close) {
+// With `seats_a_friend`, Rosa's seat starts as a person.
+pub view NewGame(seats_a_friend: Bool, on.close) {
   var typed = ""
   var is_refused = false
-  var places = Seat.all.map(seat => place_in(session.seating, seat))
+  var places = Seat.all.map(seat => place_in(session.seating, seat, seats_a_friend))
   var name_fault: NameFault? = none
   live has_friends = @places.count(place => place.player == :person) > 1
 

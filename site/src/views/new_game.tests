@@ -58,6 +58,7 @@ const replay_note = "A replay doesn’t count toward your best total."
 fn seat_the_pair(tab: BrowserTab) {
   tab.click("Play with friends")
   tab.type(css("dialog [inputmode]"), "7")
+  tab.type("Rosa’s seat", "Computer")
   tab.type("Otis’s seat", "A person")
 }
 
@@ -65,9 +66,34 @@ fn seats_in(tab: BrowserTab) -> List<Text> {
   [Seat.rosa, Seat.otis, Seat.mei].map(seat => tab.value("{seat.label}’s seat"))
 }
 
-test "a second person brings the names, which start as the neighbors' own" {
+test "Play with friends starts with Rosa as a person" {
   tab = open_tab("/")
   tab.click("Play with friends")
+  expect seats_in(tab) == ["person", "computer", "computer"]
+  tab.click("Deal")
+  lift(tab, "Sam")
+  choose(tab, :enjoyed)
+  lift(tab, "Rosa")
+  choose(tab, :enjoyed)
+  expect tab.texts(css(".date")) == ["Spring 1977 · pick 2 of 20"]
+}
+
+test "Play a friend's deal starts a game for one, even after a look at Play with friends" {
+  tab = open_tab("/")
+  if each(false, true) {
+    tab.click("Play with friends")
+    tab.click("Cancel")
+  }
+
+  tab.click("Play a friend’s deal")
+  tab.click("Deal")
+  expect tab.count(css(".cover")) == 0 and names_in_pack(tab).size == 5
+  expect tab.texts(css(".yard .name")) == ["You", "Rosa", "Otis", "Mei"]
+}
+
+test "a second person brings the names, which start as the neighbors' own" {
+  tab = open_tab("/")
+  tab.click("Play a friend’s deal")
   expect seats_in(tab) == ["computer", "computer", "computer"] and not tab.is_visible(first_name)
   for name in ["Rosa", "Otis", "Mei"] {
     tab.type("{name}’s seat", "A person")

@@ -8,7 +8,7 @@ import ./how_to_play { Basics }
 import ./price_toy { PriceToy }
 import ./scenery { Scenery }
 
-pub view Welcome(on.new_game) {
+pub view Welcome(on.new_game, on.with_friends) {
   <main class="welcome">
     <hgroup>
       <h1>"Worth Keeping for Later"</h1>
@@ -34,7 +34,7 @@ pub view Welcome(on.new_game) {
       <button class="primary big" on.click={_ = session.start_at_random(:for_one)}>
         "Open the first pack"
       </button>
-      <button class="big friends" on.click={on.new_game()}>"Play with friends"</button>
+      <button class="big friends" on.click={on.with_friends()}>"Play with friends"</button>
       <div><button class="link" on.click={on.new_game()}>"Play a friend’s deal"</button></div>
     </div>
   </main>
