@@ -46,4 +46,5 @@ h3 { font-size: 1.1rem }
 @media (max-height: 480px) {
   .glass { height: 4rem }
   .glass > :global(.thing) { width: 3.4rem }
+  .plinth { min-height: 8rem }
 }

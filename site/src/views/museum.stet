@@ -18,16 +18,7 @@ pub view Museum(game: Game, on.new_game) {
 
   <main class="museum">
     <header class.final={@is_final}>
-      <hgroup>
-        <p class="eyebrow">"The Town Museum, {year_opened} · Everyday Life in {year_buried}"</p>
-        <h1 aria-live="polite">
-          if @is_final {
-            {verdict(winners(game), session.seating)}
-          } else {
-            "The capsules are open…"
-          }
-        </h1>
-      </hgroup>
+      <p class="eyebrow">"The Town Museum, {year_opened} · Everyday Life in {year_buried}"</p>
       <div class="actions">
         if @is_final {
           <p class="record">
@@ -48,7 +39,12 @@ pub view Museum(game: Game, on.new_game) {
       </div>
     </header>
     if @is_final { <ReplayNote/> }
-    <Standings game={game} unveiled={@unveiled} is_final={@is_final}/>
+    <div class="scoreboard" class.decided={@is_final}>
+      <h1 aria-live="polite">
+        if @is_final { {verdict(winners(game), session.seating)} } else { "The capsules are open…" }
+      </h1>
+      <Standings game={game} unveiled={@unveiled} is_final={@is_final}/>
+    </div>
     <ol class="gallery" aria-label="Display cases">
       for i in 0..@cases.size { <DisplayCase position={i} unveiled={@unveiled.get(i)}/> }
     </ol>

@@ -2,6 +2,7 @@ import test_tabs { BoundingBox, BrowserTab, becomes_true, css, wait }
 
 import ../page_helpers { deal_7_after, open_deal_7, open_diary }
 import ../rules/diary { Diary }
+import ../rules/game { Choice }
 import ../rules/turns { rival_choice }
 
 with test_tabs
@@ -129,7 +130,7 @@ test "no button turns up within a fingertip of where Unveil was" {
     has_touch: has_touch,
   )
   wait_fifty_years(tab)
-  widths = [340, 390, 480, 560, 600, 601, 700, 820, 900, 1000, 1100, 1280, 1920]
+  widths = [340, 390, 480, 560, 600, 601, 700, 820, 900, 1000, 1050, 1100, 1280, 1920]
   aimed_at = widths.map(width => {
     tab.resize(width, 1000)
     within_a_fingertip(tab.bounding_box("Unveil everything"))
@@ -175,7 +176,7 @@ test "the bars don't give away the winning total" {
   expect tab.attribute(css(".seat-you .bar .enjoyed"), "style")?.contains("51%") == true
 }
 
-test "each case is in sight as it's unveiled, together with the standings" {
+test "each case is in sight as it's unveiled, together with the standings, and the last with the verdict" {
   set_time_limit(120s)
   (width, height) =
     each((390, 800), (340, 568), (340, 480), (568, 320), (800, 360), (768, 1024), (1280, 600))
@@ -193,8 +194,43 @@ test "each case is in sight as it's unveiled, together with the standings" {
     }
   }
 
+  expect_verdict_in_sight(tab, "Mei wins, fifty years on.")
   expect tab.texts(css(".case:last-child :is(h3, .price)")) == ["Comic book", "$400"]
   expect tab.texts(css(".standings .total")) == ["1,797", "2,360", "2,581", "2,780"]
+}
+
+fn expect_verdict_in_sight(tab: BrowserTab, sentence: Str) {
+  verdict = tab.bounding_box(css("h1", text: sentence))
+  expect 0.0 <= verdict.y
+    and verdict.y + verdict.height <= tab.bounding_box(css(".standings")).y + 0.5
+}
+
+test "a long verdict leaves the standings and the last case in sight on a phone" {
+  set_time_limit(120s)
+  names: List<Text> = ["W".repeat(12), "M".repeat(12), "美".repeat(12), "Mei"]
+  var diary = Diary { deal: 8, seating: :with_friends(names.map(name => some(name))) }
+  while diary.replay().chooser() is some(seat) {
+    diary.add(:pick(Choice { kind: diary.replay().game.hand(seat)[0], fate: :buried }))
+  }
+
+  (width, height) = each((390, 800), (340, 568))
+  tab = open_diary(diary, width, has_touch: true)
+  tab.resize(width, height)
+  wait_fifty_years(tab)
+  wait(10s)
+  expect_verdict_in_sight(tab, "{names[..3].join(", ")} and Mei share the win.")
+  standings = tab.bounding_box(css(".standings"))
+  case = tab.bounding_box(css(".case:last-child"))
+  expect standings.y + standings.height <= case.y and case.y + case.height <= F64(height)
+}
+
+test "the verdict is in sight after Unveil everything too, however far down the page has got" {
+  tab = open_diary(deal_7_after(20), 390, has_touch: true)
+  wait_fifty_years(tab)
+  wait(8s)
+  tab.click("Unveil everything")
+  expect tab.bounding_box(css(".eyebrow")).y < 0.0
+  expect_verdict_in_sight(tab, "Mei wins, fifty years on.")
 }
 
 test "on a phone, Unveil stays within reach as the page follows the cases" {
