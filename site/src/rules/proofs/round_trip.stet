@@ -86,7 +86,6 @@ proof fn a_stop_is_true(stop: Stop, i: Int, secrets: [Kind], game: Game, viewer:
   claim is_true_stop(stop, pick, game, viewer)
 
   if not is_secret(game, pick, viewer) { return }
-  prove every kind: Kind { secrets.has(kind) == (secrets_of(kind, game, viewer) > 0) }
   prove every other in gone_from(game, viewer) {
     if is_secret(game, other, viewer) { secrets.has(other.kind) }
   }
