@@ -20,7 +20,7 @@ It's written in Stet, whose pages are experimental. It has only been tried in Ch
 
 On picks 5, 10, 15 and 20, "While it went round" says what became of the other three things in your pack, with a line for each neighbor in the order in which they held it. The lines stay for the whole of that choice, and with friends each person gets their own.
 
-A line names a burial only where you could work it out from that pack, what was enjoyed and your own dig. If two or three neighbors buried different things from it, you can't tell who has which, so each of their lines lists them all, as in "Rosa buried the comic book or the yo-yo." The ticket asked for one thing in each line, but there that would break the rule below on what a person is shown.
+A line names a burial only where you could work it out from that pack, what was enjoyed and your own dig. If two or three neighbors buried different things from it, you can't tell who has which, so each of their lines lists them all, as in "Rosa buried the comic book or the yo-yo." The ticket asked for one thing in each line, but there that would break the rule below on what a person is shown. A dig made during the choice settles the lines at once.
 
 ## Friends at one screen
 
@@ -96,9 +96,10 @@ These hold for every deal and every way of playing. The claims are in site/src/r
 - **A pick earns its joy or its price, and never both,** or less than nothing. Its joy has the bonus just if it's the craze of the season in which it was picked. A total is the sum of a neighbor's picks, and the winners are those with the highest. (scores.stet)
 - **Rivals don't cheat.** In two games that agree on the public actions, the season's craze and a rival's own packs and picks, that rival makes the same choice. The other packs, the other capsules, people's digs and their choices on the same turn make no difference. (turns.stet)
 - **Burials are secret.** The record that a neighbor is given names what was enjoyed, what they buried themselves and what they dug up. It names no other burial. (secrets.stet)
-- **The year's screen is given no secret.** It's drawn from an outlook, which has the street and at most one person's pack and notebook. That's the same in any two games that agree on the public actions, the crazes so far, who has chosen on this turn, and that person's own packs, picks and dig, with what it found. (outlook.stet)
+- **The year's screen is given no secret.** It's drawn from an outlook, which has the street and at most one person's pack, notebook and "While it went round". That's the same in any two games that agree on the public actions, the crazes so far, who has chosen on this turn, and that person's own packs, picks and dig, with what it found. (outlook.stet)
 - **A cover is given only what's public,** and so is the year's end among friends. With friends, the outlook has a pack and a notebook just if the person whose turn it is was the last to lift a cover. Keeping track of who that was is only tested. (outlook.stet)
 - **The notebook is true.** It has the exact counts of what was enjoyed and what you buried. Of the rivals' burials, it has all that you dug up, and never more of a kind than there are. That it works out any others while you can still use them is only tested. (notes.stet, pools.stet)
+- **"While it went round" is true.** It has three lines on a season's last pick, and none on any other. They're the other neighbors' picks from your pack, in order, and account for all that has gone from it. Each names just what was taken, unless that's one of several different secrets, and then it has exactly those. They're part of the outlook, so they give away no more than it does. Putting them into words is only tested. (round_trip.stet, outlook.stet)
 - **A thing sells within the Bury button's range,** however the year goes on. Its price is on a bar that wasn't ruled out, and is no more than the notebook's "At best". The range allows for anything that the rivals could do, however unlikely. (notes.stet)
 - **Each person has one dig,** on their own turn, of another's capsule that has a burial from a finished pick. It moves nothing, and the computer never digs. (game.stet, draft.stet)
 - **The museum has one case for each kind,** in order of price. A case has its kind's exact counts, which give its price, and names each neighbor once for each copy that they buried. As cases are unveiled, a neighbor is paid for their survivors of just those kinds, and after the last their sum is the total that decides the winner. (exhibits.stet)
@@ -108,9 +109,10 @@ These hold for every deal and every way of playing. The claims are in site/src/r
 ## What's only tested
 
 - That the page passes your click, the game on your screen and your final total to the rules, saves the result, and hands the views the whole game only once the museum is open. That's session.stet. It keeps the game private, so a view can't reach past it. The deal's number is no secret, so someone who replays it can work out the rest.
-- All that the page draws, and that it never panics. Six seeded games, each with a dig, are played through the page. Every turn's pack, street and notebook, each burial's range, and the museum's totals and bars after each case are compared with the game's full record. One more game is read back against answers that were worked out by hand, including the chart and "Was it worth keeping?". Other tests try reloads, two tabs, damaged saves, double clicks, the keys and narrow screens.
+- All that the page draws, and that it never panics. Six seeded games, each with a dig, are played through the page. Every turn's pack, street, notebook and "While it went round", each burial's range, and the museum's totals and bars after each case are compared with the game's full record. One more game is read back against answers that were worked out by hand, including the chart and "Was it worth keeping?". Other tests try reloads, two tabs, damaged saves, double clicks, the keys and narrow screens.
 - Games with friends on the page. Two and four people play whole games, and each cover is checked for secrets. Other tests compare one person's screen across another's different choices and digs, and try double clicks, held keys, tooltips, reloads and two tabs against the cover. They also cover the dialog, damaged seats, and the longest names from 340 pixels up.
-- That each case is in sight as it's unveiled, on seven sizes of screen.
+- That each case is in sight as it's unveiled, on seven sizes of screen, and the verdict with the last.
+- That the lines of "While it went round" read the same whoever has which secret, follow a dig, and fit from 340 pixels up with the longest names.
 - The rivals' estimates are sensible. Over forty deals, weighing each pick wins at least half, and never burying or always burying wins at most four.
 - That different numbers give different deals, that a deal's four crazes differ, and that over 4,000 deals no kind favors a place or a season.
 - That the notebook works out a burial as soon as your pack comes back without it.
@@ -124,7 +126,7 @@ These hold for every deal and every way of playing. The claims are in site/src/r
 | In site/src | |
 |-|-|
 | rules/ | The game, with no vars or views. Start at game.stet, and then draft.stet, where people take turns |
-| rules/proofs/ | The two long proofs, which show that the notebook's reasoning and the gains are sound |
+| rules/proofs/ | The long proofs, which show that the notebook's reasoning, "While it went round" and the gains are sound |
 | session.stet, ceremony.stet, keys.stet | The saved game and who has the screen, the pacing of the ending, and the shortcuts |
 | app.stet, views/ | The screens, each part with its own style sheet |
 | art/ | The SVG drawings |
