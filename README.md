@@ -18,9 +18,7 @@ It's written in Stet, whose pages are experimental. It has only been tried in Ch
 
 ## The pack that comes back
 
-On picks 5, 10, 15 and 20, "While it went round" says what became of the other three things in your pack, with a line for each neighbor in the order in which they held it. The lines stay for the whole of that choice, and with friends each person gets their own.
-
-A line names a burial only where you could work it out from that pack, what was enjoyed and your own dig. If two or three neighbors buried different things from it, you can't tell who has which, so each of their lines lists them all, as in "Rosa buried the comic book or the yo-yo." The ticket asked for one thing in each line, but there that would break the rule below on what a person is shown. A dig made during the choice settles the lines at once.
+On picks 5, 10, 15 and 20, "While it went round" says what became of the other three things in your own pack, with a line for each neighbor in the order in which they held it. If neighbors buried different things from it, and your dig doesn't settle who has which, their lines list them all, as in "Rosa buried the comic book or the yo-yo", since naming one would break the rule below on what a person is shown.
 
 ## Friends at one screen
 
