@@ -79,7 +79,7 @@ From 340 pixels up, the notebook and the museum's table show every figure whole 
 
 ## What's proved
 
-These hold for every deal and every way of playing. The claims are in site/src/rules/. They're about the values that the page is given, and not about what it draws.
+These hold for every deal and every way of playing. The claims are in site/src/rules/. They're about the values that the page is given, and not about what it draws. The rules on saves cover one press at a time. Storing a save and getting it back are only tested, and two tabs that save at the same moment can lose a press.
 
 - **Every pick is enjoyed or buried, once.** Each neighbor makes one pick a turn, from the pack that they hold, and the rest of that pack goes next door. No pick is changed later. Every copy is always in a pack, enjoyed or buried, and none is left in a pack at the end. (game.stet, calendar.stet)
 - **A game follows its deal.** Each five turns are a season, which begins with the deal's next four packs and has the deal's craze for that season. A pack always holds what it was dealt, less what has been picked from it. Packs go right in spring and fall, and left in summer and winter. (game.stet, calendar.stet)
@@ -88,26 +88,26 @@ These hold for every deal and every way of playing. The claims are in site/src/r
 - **The seating doesn't sway the game.** Given the same deal, packs and picks so far, a computer's seat makes the same choice whichever of the others are people, and the same picks have the same prices and totals. That whole games then match is only tested. (draft.stet)
 - **Names keep their rules.** Names pass just if each person's has 1 to 12 characters once it's trimmed, and matches no other seat's, and a game with friends can only hold names that pass. Trimming, counting and ignoring case are left to Stet's unicode library. (seating.stet)
 - **No press changes a game that you weren't looking at.** A new game, a move or the museum's opening is carried out just if the saved game is still the one on your screen. Whatever a save holds, no move leads into the museum, and only its opening does. (save.stet)
-- **Only a deal's first game counts, and none with friends.** A deal becomes played just by someone's choice in it, and no press forgets one. A new game is a replay just if its deal has been played, and no move changes that. Opening the museum raises your best total to the total that the page passes, if that's higher and the game on your screen is a game for one and no replay. No other press changes it, and none lowers it. (save.stet)
+- **Only a deal's first game counts, and none with friends.** A deal becomes played just by someone's choice in it. No press forgets one, though a damaged save can. A new game is a replay just if its deal has been played, and no move changes that. Opening the museum raises your best total to the total that the page passes, if that's higher and the game on your screen is a game for one and no replay. No other press changes it, and none lowers it. (save.stet)
 - **A sound save is read as it stands,** and a lost game is reported until a new one begins. Reading a damaged save is only tested. (save.stet)
 - **A price comes from the exact counts, by the formula above.** For the counts that a game can have, one more enjoyed always raises it, and one more buried always lowers it unless it's already $0. (price.stet, scores.stet)
-- **A pick earns its joy or its price, and never both,** or less than nothing. Its joy has the bonus just if it's the craze of the season in which it was picked. A total is the sum of a neighbor's picks, and the winners are those with the highest. (scores.stet)
+- **A pick earns points if it's enjoyed, or its price if it's buried,** and never both. Neither is below 0. An enjoyed thing has the bonus just if it's the craze of the season in which it was picked. A total is the sum of a neighbor's picks, and the winners are those with the highest. (scores.stet)
 - **Rivals don't cheat.** In two games that agree on the public actions, the season's craze and a rival's own packs and picks, that rival makes the same choice. The other packs, the other capsules, people's digs and their choices on the same turn make no difference. (turns.stet)
 - **Burials are secret.** The record that a neighbor is given names what was enjoyed, what they buried themselves and what they dug up. It names no other burial. (secrets.stet)
-- **The year's screen is given no secret.** It's drawn from an outlook, which has the street and at most one person's pack, notebook and "While it went round". That's the same in any two games that agree on the public actions, the crazes so far, who has chosen on this turn, and that person's own packs, picks and dig, with what it found. (outlook.stet)
-- **A cover is given only what's public,** and so is the year's end among friends. With friends, the outlook has a pack and a notebook just if the person whose turn it is was the last to lift a cover. Keeping track of who that was is only tested. (outlook.stet)
+- **The year's screen is given no secret.** The rules give it the street, and at most one person's pack, notebook and "While it went round". All of that is the same in any two games that agree on the public actions, the crazes so far, who has chosen on this turn, and that person's own packs, picks and dig, with what it found. (outlook.stet)
+- **A cover is given only what's public,** and so is the year's end among friends. With friends, the screen is given a pack and a notebook just if the person whose turn it is was the last to lift a cover. Keeping track of who that was is only tested. (outlook.stet)
 - **The notebook is true.** It has the exact counts of what was enjoyed and what you buried. Of the rivals' burials, it has all that you dug up, and never more of a kind than there are. That it works out any others while you can still use them is only tested. (notes.stet, pools.stet)
-- **"While it went round" is true.** It has three lines on a season's last pick, and none on any other. They're the other neighbors' picks from your pack, in order, and account for all that has gone from it. Each names just what was taken, unless that's one of several different secrets, and then it has exactly those. They're part of the outlook, so they give away no more than it does. Putting them into words is only tested. (round_trip.stet, outlook.stet)
-- **A thing sells within the Bury button's range,** however the year goes on. Its price is on a bar that wasn't ruled out, and is no more than the notebook's "At best". The range allows for anything that the rivals could do, however unlikely. (notes.stet)
+- **"While it went round" is true.** It has three lines on a season's last pick, and none on any other. They're the other neighbors' picks from your pack, in order, and account for all that has gone from it. Each names the thing that was taken, unless neighbors buried different things that you haven't dug up. Then their lines list just those things. Putting the lines into words is only tested. (round_trip.stet)
+- **A thing that you bury sells within the Bury button's range,** however the year goes on. Its price is on a bar that the chart hadn't ruled out, and is no more than the notebook's "At best". The range allows for anything that the rivals could do, however unlikely. (notes.stet)
 - **Each person has one dig,** on their own turn, of another's capsule that has a burial from a finished pick. It moves nothing, and the computer never digs. (game.stet, draft.stet)
-- **The museum has one case for each kind,** in order of price. A case has its kind's exact counts, which give its price, and names each neighbor once for each copy that they buried. As cases are unveiled, a neighbor is paid for their survivors of just those kinds, and after the last their sum is the total that decides the winner. (exhibits.stet)
+- **The museum has one case for each kind,** in order of price. A case has its kind's exact counts, which give its price, and names each neighbor once for each copy that they buried. As cases are unveiled, a neighbor is paid for their survivors of just those kinds. After the last, those payments and their points for enjoying things add up to their total. (exhibits.stet)
 - **A gain is what the burial added** to its owner's total, supposing that their later copies of that kind had been enjoyed. A neighbor's gains add up to their prices less the points that they passed up. The words that explain a gain are only tested. (gains.stet)
-- **No save or move makes the rules panic.** That covers replaying and adding a move, which also always end, and the rivals' choices, the outlook, the totals, the winners and the museum's cases. The claims on other functions, such as the names, the range and the running payments, cover the calls that return.
+- **Playing and scoring a game never crash.** That covers replaying any saved moves and adding one, which also never hang, and working out the rivals' choices, what the year's screen is given, the totals, the winners, the gains and the museum's cases. It's only tested that the rest doesn't crash, which includes reading and updating a save, checking names, the Bury button's range and the running payments.
 
 ## What's only tested
 
 - That the page passes your click, the game on your screen and your final total to the rules, saves the result, and hands the views the whole game only once the museum is open. That's session.stet. It keeps the game private, so a view can't reach past it. The deal's number is no secret, so someone who replays it can work out the rest.
-- All that the page draws, and that it never panics. Six seeded games, each with a dig, are played through the page. Every turn's pack, street, notebook and "While it went round", each burial's range, and the museum's totals and bars after each case are compared with the game's full record. One more game is read back against answers that were worked out by hand, including the chart and "Was it worth keeping?". Other tests try reloads, two tabs, damaged saves, double clicks, the keys and narrow screens.
+- All that the page draws, and that it never crashes. Six seeded games, each with a dig, are played through the page. Every turn's pack, street, notebook and "While it went round", each burial's range, and the museum's totals and bars after each case are compared with the game's full record. One more game is read back against answers that were worked out by hand, including the chart and "Was it worth keeping?". Other tests try reloads, two tabs, damaged saves, double clicks, the keys and narrow screens.
 - Games with friends on the page. Two and four people play whole games, and each cover is checked for secrets. Other tests compare one person's screen across another's different choices and digs, and try double clicks, held keys, tooltips, reloads and two tabs against the cover. They also cover the dialog, damaged seats, and the longest names from 340 pixels up.
 - That each case is in sight as it's unveiled, on seven sizes of screen, and the verdict with the last.
 - That the lines of "While it went round" read the same whoever has which secret, follow a dig, and fit from 340 pixels up with the longest names.
