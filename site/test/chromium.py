@@ -1,0 +1,156 @@
+"""Drives the built site in Chromium, for the browser's settings that Stet's page tests can't change.
+
+The scripts beside this one import it. It talks to the browser by the DevTools protocol, on a pipe.
+"""
+import contextlib
+import functools
+import http.server
+import json
+import os
+import pathlib
+import signal
+import subprocess
+import sys
+import tempfile
+import threading
+
+
+class Tab:
+    def __init__(self, browser, address):
+        self.browser = browser
+        self.address = address
+        self.faults = []
+        self.session = None
+        target = self.call("Target.createTarget", url="about:blank")["targetId"]
+        self.session = self.call("Target.attachToTarget", targetId=target, flatten=True)["sessionId"]
+        self.call("Page.enable")
+        self.call("Page.addScriptToEvaluateOnNewDocument", source=pathlib.Path(__file__).with_name("measure.js").read_text())
+        self.call("Emulation.setEmulatedMedia", features=[{"name": "prefers-reduced-motion", "value": "reduce"}])
+        self.set_screen(1280)
+
+    def send(self, method, **params):
+        message = {"id": 1, "method": method, "params": params}
+        if self.session:
+            message["sessionId"] = self.session
+        self.browser.stdin.write(json.dumps(message).encode() + b"\0")
+        self.browser.stdin.flush()
+
+    def receive(self, is_wanted):
+        text = bytearray()
+        while waiting := self.browser.stdout.peek():
+            text += self.browser.stdout.read(waiting.find(b"\0") + 1 or len(waiting))
+            if text.endswith(b"\0"):
+                message = json.loads(text[:-1])
+                text.clear()
+                if "error" in message:
+                    raise RuntimeError(message["error"])
+                if is_wanted(message):
+                    return message
+        raise RuntimeError("Chromium has gone.")
+
+    def call(self, method, **params):
+        self.send(method, **params)
+        return self.receive(lambda message: "id" in message)["result"]
+
+    def run(self, function, *arguments):
+        """Calls a JavaScript function in the page, and returns its answer."""
+        expression = f"({function})(...{json.dumps(arguments)})"
+        reply = self.call("Runtime.evaluate", expression=expression, awaitPromise=True, returnByValue=True)
+        if "exceptionDetails" in reply:
+            raise RuntimeError(reply["result"].get("description"))
+        return reply["result"].get("value")
+
+    def expect(self, what, found, wanted):
+        if found != wanted:
+            self.faults.append(f"At {self.screen}, {what}: {found}, and not {wanted}")
+
+    def expect_in_sight(self, selector):
+        """Every word, mark and bar in it is whole and uncovered, and nothing scrolls sideways."""
+        self.expect(f"out of sight in {selector}", self.run("outOfSight", selector)[:3], [])
+
+    def set_screen(self, width, font_size=16, height=800, has_touch=False):
+        """The font size is the browser's own setting, in which 16 is usual and 24 is “Very large”.
+
+        Without a touch screen, a scroll bar takes some of the width.
+        """
+        self.screen = f"{width} by {height}{' with touch' if has_touch else ''}, font size {font_size}"
+        self.call("Emulation.setTouchEmulationEnabled", enabled=has_touch)
+        self.call("Emulation.setScrollbarsHidden", hidden=has_touch)
+        self.call("Emulation.setDeviceMetricsOverride", width=width, height=height, deviceScaleFactor=1, mobile=False)
+        self.call("Page.setFontSizes", fontSizes={"standard": font_size})
+        self.wait_until(f"matchMedia('(width: {width}px) and (height: {height / font_size}em)').matches")
+
+    def load(self):
+        self.send("Page.navigate", url=self.address)
+        self.receive(lambda message: message.get("method") == "Page.loadEventFired")
+        self.wait_for("main")
+
+    def wait_until(self, condition):
+        self.run("""async () => {
+          for (let tries = 0; !(%s); tries++) {
+            if (tries == 3000) throw new Error("It never came true that " + %s)
+            await new Promise(done => setTimeout(done, 10))
+          }
+        }""" % (condition, json.dumps(condition)))
+
+    def wait_for(self, selector):
+        self.wait_until(f"document.querySelector({json.dumps(selector)})")
+
+    def click(self, selector, shift=False):
+        self.wait_for(selector)
+        self.run("""async (selector, shiftKey) => {
+          document.querySelector(selector).dispatchEvent(new MouseEvent("click", { bubbles: true, shiftKey }))
+          await new Promise(requestAnimationFrame)
+        }""", selector, shift)
+
+    def texts(self, selector):
+        return self.run("selector => [...document.querySelectorAll(selector)].map(it => it.innerText)", selector)
+
+    def start(self, deal, seating="for_one"):
+        self.load()
+        saved = json.dumps({"diary": {"deal": deal, "seating": seating}})
+        self.run("saved => localStorage.setItem('worth-keeping', saved)", saved)
+        self.load()
+
+    def play(self, picks, burials=(2, 6, 7, 11, 16)):
+        """Takes the first thing on each of these picks, which are numbered from 1."""
+        for pick in picks:
+            self.click("#card-0")
+            self.click(".bury" if pick in burials else ".enjoy")
+
+    def see_the_museum(self):
+        self.click(".year-end button")
+        self.wait_for(".time-lapse")
+        self.load()  # A reload goes straight to the finished display.
+
+
+class Files(http.server.SimpleHTTPRequestHandler):
+    def log_message(self, *arguments):
+        pass
+
+
+@contextlib.contextmanager
+def open_tab():
+    """The script fails at the end if any of the tab's expectations did."""
+    server = http.server.ThreadingHTTPServer(("127.0.0.1", 0), functools.partial(Files, directory=os.environ["SITE"]))
+    threading.Thread(target=server.serve_forever, daemon=True).start()
+    with tempfile.TemporaryDirectory(ignore_cleanup_errors=True) as profile:
+        command = [os.environ.get("CHROME_PATH", "chromium"), "--headless", "--remote-debugging-pipe"]
+        command.append(f"--user-data-dir={profile}")
+        if os.geteuid() == 0:
+            command.append("--no-sandbox")  # Chromium won't start as root without this.
+
+        # Chromium listens on descriptor 3, and answers on 4.
+        browser = subprocess.Popen(
+            ["sh", "-c", 'exec "$@" 3<&0 4>&1 >/dev/null 2>&1', "sh", *command],
+            stdin=subprocess.PIPE, stdout=subprocess.PIPE, start_new_session=True,
+        )
+        try:
+            tab = Tab(browser, f"http://127.0.0.1:{server.server_port}/")
+            yield tab
+        finally:
+            os.killpg(browser.pid, signal.SIGKILL)
+            browser.wait()
+
+    if tab.faults:
+        sys.exit("\n".join(tab.faults[:20] + [f"That's {len(tab.faults)} faults in all."]))

@@ -1,0 +1,74 @@
+// Reads the page as a person does, by where things are drawn. chromium.py adds this to each page.
+
+const all = (selector, root = document) =>
+  [...root.querySelectorAll(selector)].filter(element => element.checkVisibility())
+
+const spans = (outer, inner) => outer.left - 0.5 <= inner.left && inner.right <= outer.right + 0.5
+
+const overlap = (a, b) =>
+  Math.min(a.right, b.right) - Math.max(a.left, b.left) > 0.5 &&
+  Math.min(a.bottom, b.bottom) - Math.max(a.top, b.top) > 0.5
+
+// Each word that shows. Its box leaves out the font's blank space above and below the letters.
+function words() {
+  const found = []
+  const nodes = document.createTreeWalker(document.body, NodeFilter.SHOW_TEXT)
+  for (let node; node = nodes.nextNode();) {
+    const element = node.parentElement
+    if (!element.checkVisibility() || element.closest(".sr-only")) continue
+    for (const word of node.data.matchAll(/[^\s-]+/g)) {
+      const range = new Range()
+      range.setStart(node, word.index)
+      range.setEnd(node, word.index + word[0].length)
+      const { x, y, width, height } = range.getBoundingClientRect()
+      const box = new DOMRect(x, y + height * 0.15, width, height * 0.7)
+      found.push({ name: word[0], element, box, isBroken: range.getClientRects().length > 1 })
+    }
+  }
+  return found
+}
+
+const shapes = () => all(".mark, .bar, .thing, .icon, .choice, .thing-card, .notebook").map(element =>
+  ({ name: `.${element.classList[0]}`, element, box: element.getBoundingClientRect(), isShape: true }))
+
+function isCutOff({ element, box }) {
+  for (let frame = element; frame; frame = frame.parentElement) {
+    const clips = frame == document.documentElement || getComputedStyle(frame).overflowX != "visible"
+    if (clips && !spans(frame.getBoundingClientRect(), box)) return true
+  }
+  return false
+}
+
+// What's wrong with the words and shapes inside the matches, in a sentence each.
+function outOfSight(selector) {
+  scrollTo(0, 0)
+  const faults = all(selector).length ? [] : ["it isn't there"]
+  for (const frame of all("html, .data-table")) {
+    if (frame.scrollWidth > frame.clientWidth) faults.push(`${frame.className || "the page"} scrolls sideways`)
+  }
+
+  const pieces = [...words(), ...shapes()]
+  const holds = (outer, inner) => outer.isShape && outer.element.contains(inner.element)
+  for (const piece of pieces.filter(piece => piece.element.closest(selector))) {
+    if (piece.isBroken) faults.push(`${piece.name} is broken in two`)
+    if (isCutOff(piece)) faults.push(`${piece.name} is cut off`)
+    for (const other of pieces) {
+      if (overlap(piece.box, other.box) && other != piece && !holds(other, piece) && !holds(piece, other)) {
+        faults.push(`${piece.name} overlaps ${other.name}`)
+      }
+    }
+  }
+  return faults
+}
+
+// The text of each cell that's drawn in this heading's column and stays in it, from the top down.
+function cellsUnder(heading) {
+  const column = all(`th[aria-label="${heading}"]`)[0]?.getBoundingClientRect()
+  const isUnder = cell => {
+    const box = cell.getBoundingClientRect()
+    return spans(column, box) && spans(box, column) && cell.scrollWidth <= cell.clientWidth
+  }
+  return column ? all("td").filter(isUnder).map(cell => cell.innerText.trim().replace(/\s+/g, " ")) : null
+}
+
+const textSize = selector => parseFloat(getComputedStyle(all(selector)[0]).fontSize)
