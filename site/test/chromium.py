@@ -14,6 +14,18 @@ import sys
 import tempfile
 import threading
 
+font_sizes = range(16, 25)
+
+# Just above each of these, a style sheet gives something more room than it had, and its neighbor less.
+edge_widths = [601, 701, 769, 1121, 1700]
+
+
+def draw_screens(rng):
+    """For each font size: the narrowest screen, an edge, any phone and any width at all."""
+    for font_size in font_sizes:
+        for width in [340, rng.choice(edge_widths), rng.randint(341, 600), rng.randint(601, 1400)]:
+            yield dict(width=width, font_size=font_size, height=rng.choice([700, 1000]), has_touch=rng.random() < 0.5)
+
 
 class Tab:
     def __init__(self, browser, address):

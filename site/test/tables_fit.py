@@ -1,8 +1,9 @@
 #!/usr/bin/env python3
 """Both tables are whole from 340 pixels wide, at the browser's font sizes from 16 to 24 pixels."""
 import itertools
+import random
 
-from chromium import open_tab
+from chromium import draw_screens, font_sizes, open_tab
 
 
 def check_deal_7(tab):
@@ -16,6 +17,7 @@ def check_deal_7(tab):
         tab.expect("the text is larger", tab.run("textSize", ".best") > usual_size, True)
         tab.expect_in_sight(".data-table")
 
+    check_text_grows(tab, [".best", "th span"])
     tab.play(range(1, 21))
     tab.see_the_museum()
     for font_size, width in itertools.product([20, 24], [340, 390, 601, 640]):
@@ -24,6 +26,61 @@ def check_deal_7(tab):
         tab.expect("Price", tab.run("cellsUnder", "Price"), ["$116", "$125", "$150", "$150", "$116"])
         tab.expect_in_sight(".data-table")
 
+    check_text_grows(tab, [".gain", "th span"])
+
+
+def check_on_any_screen(tab, rng, headings):
+    """The table reads as it does on a laptop, where tables.tests compares it with the rules."""
+    def read():
+        return [tab.run("cellsUnder", heading) for heading in headings], tab.run("() => all('.mark').length")
+
+    tab.set_screen(1280)
+    wanted = read()
+    seasons = tab.run("cellsUnder", "Buried in")
+    tab.expect("there are rows", all(wanted[0]), True)
+    for screen in draw_screens(rng):
+        tab.set_screen(**screen)
+        tab.expect("the columns", read(), wanted)
+        tab.expect_in_sight(".data-table")
+
+        # The season is there with its heading, or neither is.
+        tab.expect("the seasons are all there, or none", tab.run("cellsUnder", "Buried in") in (seasons, None), True)
+        tab.expect("cells without a heading", tab.run("() => all('td').length - all('th').length * all('tbody tr').length"), 0)
+
+
+def check_both_orders(tab, rng, headings):
+    check_on_any_screen(tab, rng, headings)
+
+    # A table is widest when it's sorted by every column, since each heading then has a number too.
+    for heading in headings:
+        if heading != "Copies":
+            tab.click(f"th[aria-label='{heading}'] button", shift=True)
+    tab.expect("the first heading", tab.texts("th")[0].split(), ["Thing", "1"])
+    check_on_any_screen(tab, rng, headings)
+
+
+def check_text_grows(tab, selectors):
+    """A table doesn't fit by ignoring the setting."""
+    for width in [340, 640, 1280]:
+        shares = set()
+        for font_size in font_sizes:
+            tab.set_screen(width, font_size)
+            shares.add(tuple(round(tab.run("textSize", selector) / font_size, 2) for selector in selectors))
+        tab.expect("the text's different shares of the font size", len(shares), 1)
+
+
+def check_drawn_game(tab, rng):
+    burials = rng.sample(range(1, 21), rng.randint(1, 20))
+    pause = rng.randint(1, 20)
+    tab.start(rng.randint(1, 99_999))
+    tab.play(range(1, pause), burials)
+    check_both_orders(tab, rng, ["Thing", "Copies", "At best"])
+    tab.play(range(pause, 21), burials)
+    tab.see_the_museum()
+    check_both_orders(tab, rng, ["Thing", "Passed up", "Price", "Gain"])
+
 
 with open_tab() as tab:
     check_deal_7(tab)
+    for seed in range(2):
+        check_drawn_game(tab, random.Random(seed))
