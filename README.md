@@ -13,7 +13,7 @@ It's written in Stet, whose pages are experimental. It has only been tried in Ch
     stet run --watch     # serves it at http://127.0.0.1:8080, and needs Node 22.15 or later
     stet prove           # proves the claims
     stet test            # runs the tests, most of the page's in Chromium
-    stet test --scripts  # also checks the built site's animations, and needs Python 3.10 or later
+    stet test --scripts  # also checks animations and the browser's settings, and needs Python 3.10 or later
     stet release         # writes the site to site/dist
 
 ## The pack that comes back
@@ -73,9 +73,11 @@ Two rules always hold. Until the museum opens, what a person is shown depends on
 - All of a browser's tabs share one game. If a tab has fallen behind, a choice, a dig or a new game there is dropped, and the tab catches up. A browser has no lock on its storage, so if two tabs save within a few milliseconds, one save may be lost.
 - While the museum's cases are unveiled, the standings' bars are scaled to the highest total so far.
 
-## On a narrow screen
+## On a narrow screen, or with larger text
 
-From 340 pixels up, the notebook and the museum's table show every figure whole and under its own heading, with no sideways scrolling. A name or a heading takes a second line where it has to, and the notebook keeps a mark for every copy. At 600 pixels or less, the museum's table leaves out the season, along with its heading.
+From 340 pixels wide, at the browser's font sizes from 16 to 24 pixels, every figure in the two tables is whole and uncovered, with no sideways scrolling. The text grows with that setting.
+
+- **The tables** keep each figure under its own heading, and the notebook keeps a mark for every copy. A name or a heading takes a second line where it has to, and where there's least room a row's name goes above its figures. The museum's table leaves out the season, along with its heading, at 600 pixels or less. That width grows with the font size, to 900 at 24.
 
 ## What's proved
 
@@ -117,7 +119,7 @@ These hold for every deal and every way of playing. The claims are in site/src/r
 - That each part of a damaged save is kept if it can be read, and that a lost game is noticed. A test draws saves, and damages any of their fields in seven ways.
 - That a save from before seats or replays still opens, that a reload or a second tab leaves a replay as it is, and that the line about replays shows and fits. The page is also tried with all 99,999 deals played.
 - That no animation makes the page scroll sideways, and that no button turns up where "Unveil everything" has just been.
-- Each figure in the two tables is in sight and under its heading. Tests measure where it's drawn, in a few random games, on a page that's opened at a phone's width and then resized and sorted.
+- Each figure in the two tables is in sight and under its heading. Tests measure where it's drawn, in a few random games, on a page that's opened at a phone's width and then resized and sorted. A script does the same on the built site, at each font size from 16 to 24 pixels.
 
 ## The code
 

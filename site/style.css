@@ -50,6 +50,16 @@ button > kbd { position: absolute; top: 0.4rem; left: 0.4rem; padding: 0 0.35rem
 
 /* A table fits its box, and wraps what it must. Left alone, it keeps 120px for each column and scrolls. */
 .page .data-table table { min-width: 0; table-layout: auto }
+.page .data-table { container: data-table / inline-size }
+
+/* Where large text leaves too little room, a row's name has a line to itself, above the other columns. */
+@container data-table (max-width: 18rem) {
+  .page .data-table tr { display: flex; flex-wrap: wrap }
+  .page .data-table tr > * { flex: var(--share-of-row, 1); align-content: center; min-width: 0; height: auto }
+  .page .data-table tr > :first-child { flex-basis: 100%; padding-bottom: 0; border-bottom: 0 }
+  .page .data-table :is(td, th:first-child) { box-shadow: none }
+  .page .data-table th button { flex-wrap: wrap; justify-content: flex-start; height: auto; min-height: 28px }
+}
 
 /* Every drawing shares one pen and one box of paints. */
 .drawing { stroke: var(--ink); stroke-width: 3; stroke-linecap: round; stroke-linejoin: round }

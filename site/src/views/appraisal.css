@@ -14,7 +14,7 @@ h2 { font-size: 1.5rem }
 .gain { color: var(--teal) }
 .loss { color: #b3341f }
 
-@media (max-width: 600px) {
+@media (max-width: 37.5em) {
   /* The second column is the season. This one rule hides both its heading and its cells. */
   .appraisal :global(tr > :nth-child(2)) { display: none }
   .appraisal :global(td), .appraisal :global(th) { padding-inline: 0.15rem }
@@ -22,4 +22,9 @@ h2 { font-size: 1.5rem }
   .appraisal :global(th span) { line-height: 1.2; white-space: normal }
   .name { gap: 0.3rem }
   .name :global(.thing) { width: 1.5rem }
+}
+
+@container data-table (max-width: 18rem) {
+  .appraisal :global(tr > :nth-child(3)) { --share-of-row: 1.3 }
+  .appraisal :global(th span) { flex: 1 1 min-content }
 }

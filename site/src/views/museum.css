@@ -21,7 +21,7 @@ h1 { color: var(--cream); font-size: clamp(1.5rem, 4vw, 2.2rem); line-height: 1.
 
 .gallery { display: grid; grid-template-columns: repeat(6, minmax(0, 1fr)); gap: 1.2rem 0.75rem; margin: 0; padding: 0.6rem 0 0; list-style: none }
 
-@media (max-width: 1200px) {
+@media (max-width: 75em) {
   .gallery { grid-template-columns: repeat(4, minmax(0, 1fr)) }
 }
 
@@ -30,7 +30,7 @@ h1 { color: var(--cream); font-size: clamp(1.5rem, 4vw, 2.2rem); line-height: 1.
   .record { display: flex; align-items: center; width: 100%; min-height: 3.25rem }
 }
 
-@media (max-width: 820px) {
+@media (max-width: 51.25em) {
   .gallery { grid-template-columns: repeat(3, minmax(0, 1fr)) }
 }
 
@@ -38,7 +38,14 @@ h1 { color: var(--cream); font-size: clamp(1.5rem, 4vw, 2.2rem); line-height: 1.
   .museum { padding-inline: 0.6rem }
   .eyebrow { font-size: 0.7rem; letter-spacing: 0.05em }
   .decided h1 { padding-top: 0.3rem; font-size: 1.25rem }
+}
+
+@media (max-width: 37.5em) {
   .gallery { grid-template-columns: repeat(2, minmax(0, 1fr)); column-gap: 0.5rem }
+}
+
+@media (max-width: 19em) {
+  .gallery { grid-template-columns: minmax(0, 1fr) }
 }
 
 /* As the page follows the cases down, “Unveil everything” stays at the foot of a phone's screen. */

@@ -23,10 +23,20 @@ h2 { font-size: 1.3rem }
 .legend li { display: flex; align-items: center; gap: 0.35rem; margin: 0 }
 .hint { color: var(--faded-ink); font-size: 0.8rem }
 
+/* This goes by the screen alone, so that a larger font size never makes the text smaller. */
 @media (max-width: 600px) {
+  .notebook :global(td), .notebook :global(th) { font-size: 0.8rem }
+}
+
+@media (max-width: 37.5em) {
   .notebook { padding-inline: 0.75rem }
-  .notebook :global(td), .notebook :global(th) { padding-inline: 0.15rem; font-size: 0.8rem }
+  .notebook :global(td), .notebook :global(th) { padding-inline: 0.15rem }
   .name { gap: 0.3rem }
   .name :global(.thing) { width: 1.5rem }
-  .mark { width: 10px; height: 10px }
+  .mark { width: 0.625rem; height: 0.625rem }
+}
+
+@container data-table (max-width: 18rem) {
+  .notebook :global(tr > :nth-child(2)) { --share-of-row: 1.5 }
+  .mark { width: max(10px, 0.5rem); height: max(10px, 0.5rem) }
 }
