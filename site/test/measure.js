@@ -72,3 +72,20 @@ function cellsUnder(heading) {
 }
 
 const textSize = selector => parseFloat(getComputedStyle(all(selector)[0]).fontSize)
+
+// The length of each of the chart's bars, and how far along them the dashed line is, whichever way
+// they run. A price or a count is a stray unless it's in line with its own bar.
+function readChart() {
+  const boxes = selector => all(`.ladder ${selector}`).map(element => element.getBoundingClientRect())
+  const bars = boxes(".bar"), [line] = boxes(".joy-line")
+  const isUpright = line.width > line.height
+  const isInLine = (label, bar) => isUpright
+    ? Math.abs(label.left + label.right - bar.left - bar.right) < 4
+    : Math.abs(label.top + label.bottom - bar.top - bar.bottom) < 4
+  const straysOf = selector => boxes(selector).filter((label, i) => !isInLine(label, bars[i])).length
+  return {
+    bars: bars.map(bar => isUpright ? bar.height : bar.width),
+    line: isUpright ? bars[0].bottom - line.bottom : line.left - bars[0].left,
+    strays: straysOf(".price") + straysOf(".survivors"),
+  }
+}
