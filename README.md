@@ -75,9 +75,10 @@ Two rules always hold. Until the museum opens, what a person is shown depends on
 
 ## On a narrow screen, or with larger text
 
-From 340 pixels wide, at the browser's font sizes from 16 to 24 pixels, every figure in the two tables is whole and uncovered, with no sideways scrolling. The text grows with that setting.
+From 340 pixels wide, at the browser's font sizes from 16 to 24 pixels, every figure in the two tables and the price chart is whole and uncovered, with no sideways scrolling. The text grows with that setting.
 
 - **The tables** keep each figure under its own heading, and the notebook keeps a mark for every copy. A name or a heading takes a second line where it has to, and where there's least room a row's name goes above its figures. The museum's table leaves out the season, along with its heading, at 600 pixels or less. That width grows with the font size, to 900 at 24.
+- **The price chart** goes below the two buttons where it has no room between them. Where ten prices wouldn't fit side by side, its bars lie down, with a line for each.
 
 ## What's proved
 
@@ -120,6 +121,7 @@ These hold for every deal and every way of playing. The claims are in site/src/r
 - That a save from before seats or replays still opens, that a reload or a second tab leaves a replay as it is, and that the line about replays shows and fits. The page is also tried with all 99,999 deals played.
 - That no animation makes the page scroll sideways, and that no button turns up where "Unveil everything" has just been.
 - Each figure in the two tables is in sight and under its heading. Tests measure where it's drawn, in a few random games, on a page that's opened at a phone's width and then resized and sorted. A script does the same on the built site, at each font size from 16 to 24 pixels.
+- Each kind's price chart is whole, to scale and clear of all else, on drawn screens at those font sizes.
 
 ## The code
 

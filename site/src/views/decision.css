@@ -1,4 +1,5 @@
-.decision { display: grid; grid-template-columns: 11.5rem 1fr 11.5rem; gap: 0.75rem 1rem; min-height: 9.2rem }
+/* The chart is never narrower than its prices are, side by side. */
+.decision { display: grid; grid-template-columns: minmax(0, 11.5rem) 1fr minmax(0, 11.5rem); gap: 0.75rem 1rem; min-height: 9.2rem }
 
 .prompt {
   grid-column: 1 / -1;
@@ -36,14 +37,14 @@
 .enjoy { background: var(--yellow); color: var(--ink) }
 .bury { background: var(--teal); color: #fff }
 
-.ladder { --bar-room: 4.8rem; --foot: 1.3rem; display: grid; align-content: space-between; min-width: 0; margin: 0 }
+.ladder { --bar-room: 4.8rem; --foot: 1.3rem; display: grid; align-content: space-between; margin: 0 }
 figcaption { color: var(--faded-ink); font-size: 0.85rem; text-align: center }
 .chart { position: relative }
 ol { display: flex; align-items: end; gap: 3px; height: calc(var(--bar-room) + var(--foot) + 1.2rem); margin: 0; padding: 0 }
-li { flex: 1; display: grid; min-width: 0; margin: 0; text-align: center }
+li { flex: 1; display: grid; margin: 0; text-align: center }
 .price { z-index: 1; justify-self: center; background: var(--paper); font-size: 0.8rem; font-weight: 700; line-height: 1.2 }
 .bar { height: calc(var(--share) * var(--bar-room)); border-radius: 4px 4px 0 0; background: var(--teal) }
-.survivors { height: var(--foot); border-top: 2px solid var(--ink); font-size: 0.8rem }
+.survivors { height: var(--foot); border: solid var(--ink); border-width: 2px 0 0; font-size: 0.8rem }
 .ruled-out { color: #9c8a72 }
 .ruled-out .price { font-weight: 400; text-decoration: line-through }
 .ruled-out .bar { background: var(--rule) }
@@ -52,7 +53,8 @@ li { flex: 1; display: grid; min-width: 0; margin: 0; text-align: center }
 .joy-line {
   position: absolute;
   inset: auto 0 calc(var(--foot) + var(--share) * var(--bar-room));
-  border-bottom: 2px dashed var(--orange);
+  border: dashed var(--orange);
+  border-width: 0 0 2px;
 }
 
 .joy-key { position: absolute; top: 0; right: 0; color: #9a4a0c; font-size: 0.8rem; font-weight: 700 }
@@ -65,7 +67,21 @@ li { flex: 1; display: grid; min-width: 0; margin: 0; text-align: center }
 }
 
 @media (max-width: 700px) {
+  .choice strong { font-size: 1.3rem }
+}
+
+@container play-area (max-width: 41.25rem) {
   .decision { grid-template-columns: 1fr 1fr; gap: 0.75rem 0.5rem; min-height: 5rem }
   .ladder { grid-column: 1 / -1; grid-row: 2 }
-  .choice strong { font-size: 1.3rem }
+}
+
+/* Where ten prices don't fit side by side, the bars lie down, with a line for each. */
+@container play-area (max-width: 17.5rem) {
+  .ladder { --foot: 1.6rem; --bar-room: calc(100cqw - var(--foot) - 2.6rem) }
+  ol { display: grid; height: auto; padding-top: 1.4rem }
+  li { display: flex; align-items: center }
+  .survivors { order: -1; width: var(--foot); height: auto; border-width: 0 2px 0 0 }
+  .bar { width: calc(var(--share) * var(--bar-room)); height: 1rem; border-radius: 0 4px 4px 0 }
+  .price { order: 1; margin-left: 0.25rem }
+  .joy-line { inset: 1.4rem auto 0 calc(var(--foot) + var(--share) * var(--bar-room)); border-width: 0 0 0 2px }
 }
