@@ -29,6 +29,48 @@ test "a bad number or a change of heart leaves the game as it was" {
   expect tab.texts(css(".date")) == ["Spring 1977 · pick 3 of 20"]
 }
 
+test "Enter on New game, however often, leaves a game that's under way as it was" {
+  (turns, date) = each((12, "Fall 1977 · pick 13 of 20"), (20, "Winter 1977 · all picked"))
+  tab = open_deal_7(turns: turns)
+  saved = tab.stored(:local, "worth-keeping")
+  if each(false, true) { tab.click("New game") } else { tab.press_in("New game", "enter") }
+  for _ in 0..6 {
+    tab.press("enter")
+    expect tab.has_text(css(".giving-up"), "which is deal 7.")
+  }
+
+  tab.reload()
+  expect tab.texts(css(".date")) == [date] and tab.stored(:local, "worth-keeping") == saved
+}
+
+test "Enter gives up a game on Deal, or after a number or anything else has been pressed" {
+  tab = open_deal_7(turns: 12)
+  tab.press_in("New game", "enter")
+  tab.press("enter")
+  step = each("a number", "a pasted number", "Deal", "a key", "a click")
+  match step {
+    "a number" => tab.press("8")
+    "a pasted number" => tab.paste(css("dialog input"), "8")
+    "Deal" => tab.focus("Deal")
+    "a key" => tab.press("backspace")
+    else => tab.click(css("dialog input"))
+  }
+
+  tab.press("enter")
+  expect tab.texts(css(".date")) == ["Spring 1977 · pick 1 of 20"] and tab.count(css("dialog")) == 0
+  expect (tab.stored(:local, "worth-keeping")?.contains(`"deal":8,`) == true)
+    == step.ends_with("number")
+}
+
+test "with no game to lose, Enter deals at once" {
+  is_first_visit = each(false, true)
+  tab = if is_first_visit { open_tab("/") } else { open_deal_7() }
+  tab.click(if is_first_visit { "Play a friend’s deal" } else { "New game" })
+  tab.press("enter")
+  expect tab.count(css("dialog, .cover")) == 0 and names_in_pack(tab).size == 5
+  expect tab.stored(:local, "worth-keeping")?.contains(`"deal":7,`) == false
+}
+
 test "a new game starts clean, with nothing picked up" {
   tab = open_deal_7(turns: 2)
   tab.click(css("#card-0"))
