@@ -1,0 +1,62 @@
+// Enter alone never gives up a game that's under way, wherever the focus is.
+import json
+import test_tabs { BrowserTab, css, open_tab }
+
+import ./friends_helpers { deal_7_with, pair }
+import ./page_helpers { deal_7_after, open_deal_7, open_diary }
+import ./rules/diary { Diary }
+import ./rules/save { Saved }
+
+with test_tabs
+
+// Enter may have played on, but every move that was made is still there.
+fn expect_kept(tab: BrowserTab, game: Diary) {
+  saved = json.decode<Saved>(tab.stored(:local, "worth-keeping") else "")
+  expect saved.diary is some(now) and now.deal == game.deal and now.moves.starts_with(game.moves)
+}
+
+test "from any control on the screen, Enter never gives up the game" {
+  set_time_limit(120s)
+  game = each(deal_7_after(12), deal_7_after(20), deal_7_with(pair(), 1))
+  tab = open_diary(game, 1280)
+  tab.set_frame_rate(4)
+  for tab_presses in 0..=tab.count(css("button, [tabindex='0']")) + 1 {
+    tab.store(:local, "worth-keeping", json.fill(`{"diary":?}`, game))
+    tab.reload()
+    for _ in 0..tab_presses { tab.press("tab") }
+    for _ in 0..4 { tab.press("enter") }
+    expect_kept(tab, game)
+  }
+}
+
+test "it makes no difference how the dialog was opened, or what was pressed before that" {
+  set_time_limit(120s)
+  tab = open_deal_7(turns: 12)
+  for opening in ["enter", "space", "shift+enter"] {
+    tab.click("New game")
+    tab.press("8")
+    tab.press("escape")
+
+    // Whatever opened it may still be held.
+    tab.focus("New game")
+    if opening == "shift+enter" { tab.key_down("shift") }
+    tab.press(if opening == "space" { "space" } else { "enter" })
+    if opening == "shift+enter" { tab.key_repeat("shift") }
+    tab.key_down("enter")
+    tab.key_repeat("enter")
+    tab.key_up("enter")
+    if opening == "shift+enter" { tab.key_up("shift") }
+    tab.press("enter")
+    expect_kept(tab, deal_7_after(12))
+    tab.click("Cancel")
+  }
+}
+
+test "Enter doesn't give up a game that another tab began after the dialog opened" {
+  tab = open_tab("/")
+  tab.click(each("Play a friend’s deal", "Play with friends"))
+  game = deal_7_after(1)
+  tab.store(:local, "worth-keeping", json.fill(`{"diary":?}`, game), is_heard: each(false, true))
+  for _ in 0..4 { tab.press("enter") }
+  expect_kept(tab, game)
+}
