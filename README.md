@@ -16,6 +16,10 @@ It's written in Stet, whose pages are experimental. It has only been tried in Ch
     stet test --scripts  # also checks animations and the browser's settings, and needs Python 3.10 or later
     stet release         # writes the site to site/dist
 
+## Giving up a game
+
+**Enter alone never gives up a game that's under way,** which it is from anyone's first choice until the museum opens. **New game** then shows a warning, and Enter does nothing there until something else has been pressed in the dialog. Pressing **Deal** gives the game up, and so does Enter after typing a number. With no game to lose, Enter deals at once.
+
 ## The pack that comes back
 
 On picks 5, 10, 15 and 20, "While it went round" says what became of the other three things in your own pack, with a line for each neighbor in the order in which they held it. If neighbors buried different things from it, and your dig doesn't settle who has which, their lines list them all, as in "Rosa buried the comic book or the yo-yo", since naming one would break the rule below on what a person is shown.
@@ -112,6 +116,7 @@ These hold for every deal and every way of playing. The claims are in site/src/r
 - That the page passes your click, the game on your screen and your final total to the rules, saves the result, and hands the views the whole game only once the museum is open. That's session.stet. It keeps the game private, so a view can't reach past it. The deal's number is no secret, so someone who replays it can work out the rest.
 - All that the page draws, and that it never crashes. Six seeded games, each with a dig, are played through the page. Every turn's pack, street, notebook and "While it went round", each burial's range, and the museum's totals and bars after each case are compared with the game's full record. One more game is read back against answers that were worked out by hand, including the chart and "Was it worth keeping?". Other tests try reloads, two tabs, damaged saves, double clicks, the keys and narrow screens.
 - Games with friends on the page. Two and four people play whole games, and each cover is checked for secrets. Other tests compare one person's screen across another's different choices and digs, and try double clicks, held keys, tooltips, reloads and two tabs against the cover. They also cover the dialog, damaged seats, and the longest names from 340 pixels up.
+- That Enter alone never gives up a game, from any control, with keys held, or when another tab began the game.
 - That each case is in sight as it's unveiled, on seven sizes of screen, and the verdict with the last.
 - That the lines of "While it went round" read the same whoever has which secret, follow a dig, and fit from 340 pixels up with the longest names.
 - The rivals' estimates are sensible. Over forty deals, weighing each pick wins at least half, and never burying or always burying wins at most four.

@@ -29,6 +29,18 @@ pub view NewGame(seats_a_friend: Bool, on.close) {
   var name_fault: NameFault? = none
   live has_friends = @places.count(place => place.player == :person) > 1
 
+  // Whether anything but Enter has been pressed since the dialog opened.
+  var is_touched = false
+
+  // The focus starts in a field, where a second Enter would deal before the warning had been read.
+  fn press(key: KeyEvent) {
+    if key.key != "Enter" {
+      if not key.repeat { @is_touched = true }
+    } else if session.is_under_way and key.in_text_field and not @is_touched {
+      key.prevent_default()
+    }
+  }
+
   fn start() {
     @is_refused = false
     @name_fault = none
@@ -52,7 +64,12 @@ pub view NewGame(seats_a_friend: Bool, on.close) {
   }
 
   <dialog.Dialog aria-label="New game" on.close={on.close()}>
-    <form on.submit={start()}>
+    <form
+      on.submit={start()}
+      on.keydown={press(event)}
+      on.input={@is_touched = true}
+      on.pointerdown={@is_touched = true}
+    >
       <h2>"New game"</h2>
       if session.is_under_way {
         <p class="giving-up">
