@@ -37,7 +37,7 @@ class Tab:
         self.session = self.call("Target.attachToTarget", targetId=target, flatten=True)["sessionId"]
         self.call("Page.enable")
         self.call("Page.addScriptToEvaluateOnNewDocument", source=pathlib.Path(__file__).with_name("measure.js").read_text())
-        self.call("Emulation.setEmulatedMedia", features=[{"name": "prefers-reduced-motion", "value": "reduce"}])
+        self.force_colors(None)
         self.set_screen(1280)
 
     def send(self, method, **params):
@@ -74,7 +74,8 @@ class Tab:
 
     def expect(self, what, found, wanted):
         if found != wanted:
-            self.faults.append(f"At {self.screen}, {what}: {found}, and not {wanted}")
+            colors = f", forced {self.theme}" if self.theme else ""
+            self.faults.append(f"At {self.screen}{colors}, {what}: {found}, and not {wanted}")
 
     def expect_in_sight(self, selector):
         """Every word, mark and bar in it is whole and uncovered, and nothing scrolls sideways."""
@@ -91,6 +92,21 @@ class Tab:
         self.call("Emulation.setDeviceMetricsOverride", width=width, height=height, deviceScaleFactor=1, mobile=False)
         self.call("Page.setFontSizes", fontSizes={"standard": font_size})
         self.wait_until(f"matchMedia('(width: {width}px) and (height: {height / font_size}em)').matches")
+
+    def force_colors(self, theme):
+        """The theme is "light", "dark" or None. Motion is always reduced, so nothing is measured on its way."""
+        self.theme = theme
+        features = {
+            "forced-colors": "active" if theme else "none",
+            "prefers-color-scheme": theme or "light",
+            "prefers-reduced-motion": "reduce",
+        }
+        self.call("Emulation.setEmulatedMedia", features=[{"name": n, "value": v} for n, v in features.items()])
+
+    def take_picture(self):
+        """The functions in measure.js that read pixels read them from this."""
+        self.run("() => scrollTo(0, 0)")
+        self.run("keepPicture", self.call("Page.captureScreenshot")["data"])
 
     def load(self):
         self.send("Page.navigate", url=self.address)

@@ -89,3 +89,46 @@ function readChart() {
     strays: straysOf(".price") + straysOf(".survivors"),
   }
 }
+
+let picture
+
+async function keepPicture(base64) {
+  const image = await createImageBitmap(new Blob([Uint8Array.from(atob(base64), letter => letter.charCodeAt(0))]))
+  picture = new OffscreenCanvas(image.width, image.height).getContext("2d", { willReadFrequently: true })
+  picture.drawImage(image, 0, 0)
+}
+
+// The luminance of each pixel in a box, as WCAG defines it. So two things never differ by hue alone.
+function shadesIn({ x, y, width, height }) {
+  const { data } = picture.getImageData(...[x, y, width, height].map(Math.round))
+  const linear = i => data[i] <= 10 ? data[i] / 3295 : ((data[i] / 255 + 0.055) / 1.055) ** 2.4
+  return Array.from({ length: data.length / 4 }, (_, pixel) =>
+    0.2126 * linear(4 * pixel) + 0.7152 * linear(4 * pixel + 1) + 0.0722 * linear(4 * pixel + 2))
+}
+
+const shadesOf = element => shadesIn(element.getBoundingClientRect())
+const contrast = (a, b) => (Math.max(a, b) + 0.05) / (Math.min(a, b) + 0.05)
+const share = (items, test) => items.filter(test).length / items.length
+
+// How much of each match stands out from the page, from 0 to 1.
+function inkIn(selector) {
+  const [page] = shadesIn(new DOMRect(1, 1, 1, 1))
+  return all(selector).map(element => share(shadesOf(element), shade => contrast(shade, page) >= 3))
+}
+
+// Reads each mark by the legend. One that looks like several of its entries gets all their names.
+function readMarks(selector) {
+  const legend = all(".legend li").map(entry => [entry.innerText, shadesOf(entry.firstElementChild)])
+  return all(`${selector} .mark`).map(shadesOf).map(mark => legend
+    .filter(([, sample]) => share(mark, (shade, i) => contrast(shade, sample[i]) >= 3) < 0.2)
+    .map(([label]) => label)
+    .join(" or "))
+}
+
+// The words inside the matches that don't stand out from what's behind them by 4.5 to 1.
+function faintWords(selector) {
+  return words()
+    .filter(({ name, element }) => element.closest(selector) && /\w\w/.test(name))
+    .filter(({ box }) => contrast(Math.min(...shadesIn(box)), Math.max(...shadesIn(box))) < 4.5)
+    .map(word => word.name)
+}

@@ -1,0 +1,41 @@
+#!/usr/bin/env python3
+"""The page can be read in high contrast, on a light theme and a dark one. This goes by its pixels."""
+from chromium import open_tab
+
+
+def each_theme(tab):
+    for theme in ["light", "dark"]:
+        tab.force_colors(theme)
+        tab.take_picture()
+        yield theme
+
+
+def check_deal_7(tab):
+    tab.set_screen(1280, height=1600)
+    tab.start(7)
+    tab.play(range(1, 13))
+    tab.click("#card-0")
+    for _ in each_theme(tab):
+        marks = ["enjoyed"] * 3 + ["in your capsule", "buried by a rival"] + ["unknown"] * 2
+        tab.expect("the soda's marks", tab.run("readMarks", "#marks-soda"), marks)
+        tab.expect("the thing that's picked up", tab.texts("[aria-pressed=true] strong"), ["Snapshot"])
+        tab.expect("its faint words", tab.run("faintWords", "[aria-pressed=true]"), [])
+        bars = tab.run("inkIn", ".ladder li:not(.ruled-out) .bar")
+        tab.expect("its solid bars", [ink > 0.7 for ink in bars], [True] * 4)
+
+    # The snapshot's only ruled-out price is $0, which has no bar. The soda has two with tall ones.
+    tab.play([13])
+    tab.click("#card-0")
+    for _ in each_theme(tab):
+        bars = tab.run("inkIn", ".ladder li:nth-child(-n + 4) .bar")
+        looks = ["solid" if ink > 0.7 else "hollow" if 0 < ink < 0.4 else "neither" for ink in bars]
+        tab.expect("the soda's bars", looks, ["hollow", "hollow", "solid", "solid"])
+
+    tab.play(range(14, 21))
+    tab.see_the_museum()
+    for _ in each_theme(tab):
+        tab.expect("the standings' bars", [ink > 0.3 for ink in tab.run("inkIn", ".standings .bar i")], [True] * 8)
+
+
+with open_tab() as tab:
+    check_deal_7(tab)
