@@ -1,5 +1,7 @@
 #!/usr/bin/env python3
 """The page can be read in high contrast, on a light theme and a dark one. This goes by its pixels."""
+import random
+
 from chromium import open_tab
 
 
@@ -11,7 +13,6 @@ def each_theme(tab):
 
 
 def check_deal_7(tab):
-    tab.set_screen(1280, height=1600)
     tab.start(7)
     tab.play(range(1, 13))
     tab.click("#card-0")
@@ -37,5 +38,38 @@ def check_deal_7(tab):
         tab.expect("the standings' bars", [ink > 0.3 for ink in tab.run("inkIn", ".standings .bar i")], [True] * 8)
 
 
+def check_screen(tab):
+    """No word is faint, and nothing that the page says in color is lost."""
+    tab.force_colors(None)
+    tab.run("notePatches")
+    marks = tab.run("() => all('.marks').map(marks => marks.ariaLabel)")
+    wanted = [part[part.index(" ") + 1:] for row in marks for part in row.split(", ") for _ in range(int(part.split()[0]))]
+    for _ in each_theme(tab):
+        tab.expect("faint words", tab.run("faintWords", "body"), [])
+        tab.expect("lost patches", tab.run("lostPatches"), [])
+        tab.expect("the marks are as the legend has them", tab.run("readMarks", ".marks") == wanted, True)
+
+
+def check_drawn_game(tab, rng):
+    burials = rng.sample(range(1, 21), 8)
+    pauses = rng.sample(range(4, 21), 2)
+    tab.start(rng.randint(1, 99_999))
+    for pick in range(1, 21):
+        if pick in pauses:
+            tab.click("#card-0")
+            check_screen(tab)
+        tab.play([pick], burials)
+    tab.see_the_museum()
+    check_screen(tab)
+
+
 with open_tab() as tab:
+    tab.set_screen(1280, height=1600)
+    tab.load()
+    check_screen(tab)
     check_deal_7(tab)
+
+    # The window is tall enough for the picture to have the whole page.
+    for seed, (width, font_size, height) in enumerate([(1280, 16, 1800), (340, 16, 3400), (340, 24, 9000)]):
+        tab.set_screen(width, font_size, height)
+        check_drawn_game(tab, random.Random(seed))

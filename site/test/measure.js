@@ -132,3 +132,35 @@ function faintWords(selector) {
     .filter(({ box }) => contrast(Math.min(...shadesIn(box)), Math.max(...shadesIn(box))) < 4.5)
     .map(word => word.name)
 }
+
+// Whatever says something by its background alone, which is what forced colors take away.
+// In the page's own colors, this notes them, each with its kind and its color.
+let patches
+function notePatches() {
+  patches = all("main :empty, header :empty")
+    .filter(element => element instanceof HTMLElement && !element.closest(".scenery"))
+    .map(element => ({ element, box: element.getBoundingClientRect(), color: getComputedStyle(element).backgroundColor }))
+    .filter(({ box, color }) => box.width >= 2 && box.height >= 2 && color != "rgba(0, 0, 0, 0)")
+  return patches.length
+}
+
+// Each patch has to be drawn from top to bottom. Two in one part of the page that had different
+// colors need different amounts of ink, unless one is too small to have an inside.
+function lostPatches() {
+  const [page] = shadesIn(new DOMRect(1, 1, 1, 1))
+  const inkOf = box => share(shadesIn(box), shade => contrast(shade, page) >= 3)
+  const drawn = patches.map(({ element, color }) => {
+    const box = element.getBoundingClientRect()
+    const part = element.closest("aside, figure, header, .standings")
+    const ends = [box.top, box.bottom - 2].map(y => inkOf(new DOMRect(box.x, y, box.width, 2)))
+    const name = `${part?.classList[0]} ${element.className}`
+    return { name, part, color, ink: inkOf(box), isWhole: !ends.includes(0), isLarge: Math.min(box.width, box.height) >= 7 }
+  })
+
+  const large = drawn.filter(patch => patch.isLarge)
+  const isAlike = (a, b) => a.part == b.part && a.color < b.color && Math.abs(a.ink - b.ink) < 0.08
+  return [...new Set([
+    ...drawn.filter(patch => !patch.isWhole).map(patch => `${patch.name} has gone`),
+    ...large.flatMap(a => large.filter(b => isAlike(a, b)).map(b => `${a.name} looks like ${b.name}`)),
+  ])]
+}
