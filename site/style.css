@@ -94,6 +94,11 @@ button > kbd { position: absolute; top: 0.4rem; left: 0.4rem; padding: 0 0.35rem
 .seat-otis { --seat: #eda72c; --wall: #e4ecc4; --skin: #a56c45; --hair: #2f221c }
 .seat-mei { --seat: #7873c4; --wall: #dce9f3; --skin: #f3cfa4; --hair: #2c2a33 }
 
+/* Forced colors take backgrounds away, so what's usually told by its color is then solid, striped or hollow. */
+@media (forced-colors: active) {
+  :root { --stripes: repeating-linear-gradient(135deg, CanvasText 0 2px, Canvas 0 4px); --edge: inset 0 0 0 1px CanvasText }
+}
+
 @media (prefers-reduced-motion: reduce) {
   *, ::before, ::after { animation: none !important; transition: none !important }
 }

@@ -145,7 +145,8 @@ function notePatches() {
 }
 
 // Each patch has to be drawn from top to bottom. Two in one part of the page that had different
-// colors need different amounts of ink, unless one is too small to have an inside.
+// colors need different amounts of ink, unless one is too small to have an inside. The marks differ
+// by their shapes, so they're left to readMarks.
 function lostPatches() {
   const [page] = shadesIn(new DOMRect(1, 1, 1, 1))
   const inkOf = box => share(shadesIn(box), shade => contrast(shade, page) >= 3)
@@ -154,10 +155,10 @@ function lostPatches() {
     const part = element.closest("aside, figure, header, .standings")
     const ends = [box.top, box.bottom - 2].map(y => inkOf(new DOMRect(box.x, y, box.width, 2)))
     const name = `${part?.classList[0]} ${element.className}`
-    return { name, part, color, ink: inkOf(box), isWhole: !ends.includes(0), isLarge: Math.min(box.width, box.height) >= 7 }
+    return { name, part, color, box, ink: inkOf(box), isWhole: !ends.includes(0) }
   })
 
-  const large = drawn.filter(patch => patch.isLarge)
+  const large = drawn.filter(({ box, name }) => Math.min(box.width, box.height) >= 7 && !name.includes(" mark "))
   const isAlike = (a, b) => a.part == b.part && a.color < b.color && Math.abs(a.ink - b.ink) < 0.08
   return [...new Set([
     ...drawn.filter(patch => !patch.isWhole).map(patch => `${patch.name} has gone`),

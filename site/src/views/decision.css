@@ -85,3 +85,13 @@ li { flex: 1; display: grid; margin: 0; text-align: center }
   .price { order: 1; margin-left: 0.25rem }
   .joy-line { inset: 1.4rem auto 0 calc(var(--foot) + var(--share) * var(--bar-room)); border-width: 0 0 0 2px }
 }
+
+@media (forced-colors: active) {
+  .bar { forced-color-adjust: none; background: CanvasText }
+  .ruled-out .bar { background: Canvas; box-shadow: var(--edge) }
+  .ruled-out .survivors { border-style: dotted }
+
+  /* The line shows across a bar, and stops short of a price, which it would seem to cross out. */
+  .joy-line { background: Canvas }
+  .price { justify-self: stretch }
+}

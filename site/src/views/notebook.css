@@ -38,5 +38,16 @@ h2 { font-size: 1.3rem }
 
 @container data-table (max-width: 18rem) {
   .notebook :global(tr > :nth-child(2)) { --share-of-row: 1.5 }
+}
+
+@media (max-width: 21em) {
   .mark { width: max(10px, 0.5rem); height: max(10px, 0.5rem) }
+}
+
+@media (forced-colors: active) {
+  .mark { forced-color-adjust: none; border-color: CanvasText; border-radius: 0 }
+  .mark.enjoyed { background: CanvasText }
+  .mark.own { background: CanvasText; box-shadow: inset 0 0 0 2px Canvas }
+  .mark.elsewhere { background: linear-gradient(135deg, Canvas 45%, CanvasText 0) }
+  .mark.unknown { border-color: CanvasText }
 }

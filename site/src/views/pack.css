@@ -65,3 +65,8 @@ h2 { font-size: 1.3rem }
   .facts { gap: 0.1rem 0.25rem; font-size: 0.72rem }
   .joy { padding: 0 0.3rem }
 }
+
+/* The look lets a pressed button keep its own background, so this one needs its own ink too. */
+@media (forced-colors: active) {
+  .thing-card[aria-pressed="true"] { color: var(--ink) }
+}

@@ -43,3 +43,9 @@ li :global(.portrait) { grid-row: span 3; width: 3.4rem; border-radius: 50%; bac
   li { grid-template-columns: minmax(0, 1fr); padding-block: 0.2rem }
   li :global(.portrait) { display: none }
 }
+
+@media (forced-colors: active) {
+  .bar { forced-color-adjust: none; background: Canvas }
+  .enjoyed { background: CanvasText }
+  .paid { background: var(--stripes); box-shadow: var(--edge) }
+}

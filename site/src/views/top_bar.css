@@ -27,3 +27,9 @@ i { width: 7px; height: 14px; border-radius: 3px; background: var(--rule) }
   .date { min-width: 0; font-size: 0.9rem }
   i { width: 5px }
 }
+
+@media (forced-colors: active) {
+  i { forced-color-adjust: none; background: Canvas; box-shadow: var(--edge) }
+  .past { background: CanvasText }
+  .today { background: var(--stripes) }
+}
