@@ -47,6 +47,14 @@ test "four people choose from left to right and back, with 61 covers" {
   expect tab.texts(css(".seat-rosa .summary")) == ["Rosa buried nothing, and had a lovely year."]
 }
 
+test "a winner who's called You gets a verb to match, and other sentences take the name as it is" {
+  (name, verb) = each(("You", "win"), ("YOU", "win"), ("Youssef", "wins"))
+  tab = open_diary(deal_7_with(:with_friends([name, "Rosa", "Otis", "Mei"]), 80), 1280)
+  expect see_the_end(tab) == ["2,662", "2,050", "2,374", "1,982"]
+  expect tab.texts(css("h1")) == ["{name} {verb}, fifty years on."]
+  expect tab.has_text(css(".seat-you .summary"), "{name} passed up")
+}
+
 test "four people who bury everything share the win at 0" {
   var diary = Diary { deal: 8, seating: four() }
   while diary.replay().chooser() is some(seat) {
