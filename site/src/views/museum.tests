@@ -240,3 +240,18 @@ test "on a phone, Unveil stays within reach as the page follows the cases" {
   wait(8s)
   expect tab.bounding_box(css("h1")).y < 0.0 and tab.bounding_box("Unveil everything") == at_first
 }
+
+fn verdict_for(winner: Seat, name: Str) -> Text {
+  var names: List<Text?> = ["Al", "Bo", "Cy", "Di"]
+  names[Int(winner)] = name
+  verdict([winner], :with_friends(names))
+}
+
+test "in any seat, You win in any mix of capitals, and anyone else wins" {
+  seat = Seat.all[each(0..4)]
+  you = "{each("y", "Y")}{each("o", "O")}{each("u", "U")}"
+  expect verdict_for(seat, you) == "{you} win, fifty years on."
+  for other in ["{you}ng", "Ba{you}", "{you} two", "{you}!", "Yo", "Yoü"] {
+    expect verdict_for(seat, other) == "{other} wins, fifty years on."
+  }
+}
