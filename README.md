@@ -28,7 +28,7 @@ On picks 5, 10, 15 and 20, "While it went round" says what became of the other t
 
 **Play with friends** and **New game** open a dialog that makes each of Rosa, Otis and Mei a person or the computer. The first seat is always a person, and with no other it's a game for one, which has no names and no covers. The dialog, **Replay this deal** and **Play again** keep the last game's seats and names, except that **Play with friends** starts with Rosa's seat as a person.
 
-- **Names.** Once trimmed, a person's name has 1 to 12 characters, and no two seats' names match, ignoring case. That includes the computer's seats, which keep their own names. A letter with its accents is one character, and so is an emoji. No seat is labeled "You", unless someone types that as their name. A long name may be shortened on the screen, but never hides a figure.
+- **Names.** Once trimmed, a person's name has 1 to 12 characters, and no two seats' names match, ignoring case. That includes the computer's seats, which keep their own names. A letter with its accents is one character, and so is an emoji. No seat is labeled "You", unless someone types that as their name. For that name, in capitals or small letters, the verdict says "win" and not "wins". No other sentence changes. A long name may be shortened on the screen, but never hides a figure.
 - **Turns.** People choose from left to right on odd picks, and from right to left on even ones, so whoever chose last keeps the screen. The computer's rivals choose just as they do in a game for one, and never dig.
 - **The cover.** "Pass to Otis" comes first, whenever the person changes, and after any reload, new tab or catching up. It shows only what's public, and no double click, held key or shortcut gets past it. Its button sits out the first half second, since not every browser reports a double tap. Behind it are that person's own pack, capsule and notebook.
 - **Choices.** A choice is final, and saved at once. A pick's four choices take effect together, when the last person has chosen. Until then nobody learns anything of another's choice. After the last pick, the screen shows only what's public.

@@ -1,4 +1,6 @@
 // The ending, in which the survivors are unveiled from the cheapest to the dearest.
+import unicode
+
 import ../ceremony
 import ../rules/calendar { Seat, year_buried, year_opened }
 import ../rules/exhibits { exhibits }
@@ -57,7 +59,11 @@ pub view Museum(game: Game, on.new_game) {
 fn verdict(seats: [Seat], seating: Seating) -> Text {
   if seats == [:you] and seating == :for_one { return "You knew what was worth keeping. You win!" }
   names = seats.map(seat => seating.name_of(seat))
-  if names is [winner] { return "{winner} wins, fifty years on." }
+  if names is [winner] {
+    verb = if unicode.name_key(winner) == "you" { "win" } else { "wins" }
+    return "{winner} {verb}, fifty years on."
+  }
+
   "{names[..names.size - 1].join(", ")} and {names[names.size - 1]} share the win."
 }
 
