@@ -9,13 +9,14 @@ const overlap = (a, b) =>
   Math.min(a.right, b.right) - Math.max(a.left, b.left) > 0.5 &&
   Math.min(a.bottom, b.bottom) - Math.max(a.top, b.top) > 0.5
 
-// Each word that shows. Its box leaves out the font's blank space above and below the letters.
+// Each word that shows, apart from a name that may be shortened. Its box leaves out the font's blank
+// space above and below the letters.
 function words() {
   const found = []
   const nodes = document.createTreeWalker(document.body, NodeFilter.SHOW_TEXT)
   for (let node; node = nodes.nextNode();) {
     const element = node.parentElement
-    if (!element.checkVisibility() || element.closest(".sr-only")) continue
+    if (!element.checkVisibility() || element.closest(".sr-only, .who bdi, .yard .name")) continue
     for (const word of node.data.matchAll(/[^\s-]+/g)) {
       const range = new Range()
       range.setStart(node, word.index)
@@ -28,7 +29,7 @@ function words() {
   return found
 }
 
-const shapes = () => all(".mark, .bar, .thing, .icon, .choice, .thing-card, .notebook").map(element =>
+const shapes = () => all(".mark, .bar, .thing, .who svg, .bubble, .dig, .choice, .thing-card, .notebook").map(element =>
   ({ name: `.${element.classList[0]}`, element, box: element.getBoundingClientRect(), isShape: true }))
 
 function isCutOff({ element, box }) {
@@ -43,11 +44,12 @@ function isCutOff({ element, box }) {
 function outOfSight(selector) {
   scrollTo(0, 0)
   const faults = all(selector).length ? [] : ["it isn't there"]
-  for (const frame of all("html, .data-table")) {
-    if (frame.scrollWidth > frame.clientWidth) faults.push(`${frame.className || "the page"} scrolls sideways`)
+  for (const frame of all("html, dialog, .data-table")) {
+    if (frame.scrollWidth > frame.clientWidth) faults.push(`${frame.className || frame.localName} scrolls sideways`)
   }
 
-  const pieces = [...words(), ...shapes()]
+  const top = all("dialog")[0] ?? document.body
+  const pieces = [...words(), ...shapes()].filter(piece => top.contains(piece.element))
   const holds = (outer, inner) => outer.isShape && outer.element.contains(inner.element)
   for (const piece of pieces.filter(piece => piece.element.closest(selector))) {
     if (piece.isBroken) faults.push(`${piece.name} is broken in two`)
