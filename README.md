@@ -83,6 +83,7 @@ From 340 pixels wide, at the browser's font sizes from 16 to 24 pixels, every fi
 
 - **The tables** keep each figure under its own heading, and the notebook keeps a mark for every copy. A name or a heading takes a second line where it has to, and where there's least room a row's name goes above its figures. The museum's table leaves out the season, along with its heading, at 600 pixels or less. That width grows with the font size, to 900 at 24.
 - **The price chart** goes below the two buttons where it has no room between them. Where ten prices wouldn't fit side by side, its bars lie down, with a line for each.
+- **With large text on a phone,** the street's yards go two by two, and the standings leave out their portraits.
 
 ## In high contrast
 
@@ -130,7 +131,7 @@ These hold for every deal and every way of playing. The claims are in site/src/r
 - That a save from before seats or replays still opens, that a reload or a second tab leaves a replay as it is, and that the line about replays shows and fits. The page is also tried with all 99,999 deals played.
 - That no animation makes the page scroll sideways, and that no button turns up where "Unveil everything" has just been.
 - Each figure in the two tables is in sight and under its heading. Tests measure where it's drawn, in a few random games, on a page that's opened at a phone's width and then resized and sorted. A script does the same on the built site, at each font size from 16 to 24 pixels.
-- Each kind's price chart is whole, to scale and clear of all else, on drawn screens at those font sizes.
+- Each kind's price chart is whole, to scale and clear of all else, on drawn screens at those font sizes. Another script checks the rest of each screen there for words that overlap or are cut off.
 - That with forced colors every word is legible, each mark looks like its entry in the legend and no other, and the bars and the calendar show. A script reads the pixels, on Chromium's light and dark themes.
 
 ## The code

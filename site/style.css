@@ -39,7 +39,7 @@ h1, h2, h3 { font-family: var(--font-heading); font-weight: 700; letter-spacing:
 
 .page dialog { border: 2px solid var(--ink); border-radius: 16px; background: var(--cream); color: var(--ink) }
 
-.page .big { height: auto; padding: 0.7rem 1.6rem; border: 2px solid var(--ink); border-radius: 14px; box-shadow: 0 3px 0 var(--ink); font-size: 1.15rem; font-weight: 700 }
+.page .big { height: auto; padding: 0.7rem 1.6rem; border: 2px solid var(--ink); border-radius: 14px; box-shadow: 0 3px 0 var(--ink); font-size: 1.15rem; font-weight: 700; white-space: normal }
 
 /* A button's shortcut sits in its corner. */
 button > kbd { position: absolute; top: 0.4rem; left: 0.4rem; padding: 0 0.35rem; border: 1px solid; border-radius: 5px; background: none; box-shadow: none; color: inherit; font: 0.75rem/1.4 var(--font-sans); opacity: 0.6 }

@@ -40,7 +40,7 @@ h2 { font-size: 1.3rem }
   .notebook :global(tr > :nth-child(2)) { --share-of-row: 1.5 }
 }
 
-@media (max-width: 21em) {
+@media (max-width: 21.2em) {
   .mark { width: max(10px, 0.5rem); height: max(10px, 0.5rem) }
 }
 

@@ -38,6 +38,12 @@ li :global(.portrait) { grid-row: span 3; width: 3.4rem; border-radius: 50%; bac
   .parts { grid-column: 1 / -1; font-size: 0.7rem }
 }
 
+/* In each of those three layouts, large text can leave no room for a portrait beside a name and a total. */
+@media (max-width: 21.2em), (min-width: 601px) and (max-width: 30em), (min-width: 1001px) and (max-width: 58em) {
+  li { grid-template-columns: minmax(0, 1fr) }
+  li :global(.portrait) { display: none }
+}
+
 @media (max-height: 480px) and (min-width: 560px) {
   .standings { grid-template-columns: repeat(4, minmax(0, 1fr)) }
   li { grid-template-columns: minmax(0, 1fr); padding-block: 0.2rem }

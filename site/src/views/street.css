@@ -78,3 +78,8 @@ li :global(.thing) { display: block; width: 100%; height: auto }
   ul { padding: 0 3px }
   li, .crowded li { width: 1.1rem }
 }
+
+/* With large text on a phone, the yards go two by two. */
+@media (max-width: 21.2em) {
+  .yard { grid-column: span 2 }
+}

@@ -11,6 +11,7 @@ hgroup p { margin-top: 0.3rem; color: var(--faded-ink); font-size: 1.15rem }
 
 .lesson { display: grid; grid-template-columns: 1fr 1.1fr; align-items: center; gap: 1.3rem 2.5rem }
 .start { display: flex; flex-wrap: wrap; justify-content: center; gap: 0.7rem }
+.start > button { max-width: 100% }
 .friends { background: var(--cream); color: var(--ink) }
 .start > div { width: 100%; text-align: center }
 

@@ -21,7 +21,7 @@
   .year { max-width: 78rem }
 }
 
-@media (max-width: 1120px) {
+@media (max-width: 1120px), (max-width: 52.5em) {
   .year { grid-template-columns: minmax(0, 1fr); max-width: 56rem }
 }
 
