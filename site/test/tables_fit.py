@@ -28,6 +28,15 @@ def check_deal_7(tab):
 
     check_text_grows(tab, [".gain", "th span"])
 
+    # The standings stick to the top of the screen, and the table has to be read below them.
+    for font_size, width, height in itertools.product([16, 20, 24], [340, 500, 640], [300, 400, 500]):
+        tab.set_screen(width, font_size, height)
+        room = tab.run("""() => {
+          scrollTo(0, document.body.offsetHeight)
+          return innerHeight - all(".scoreboard")[0].getBoundingClientRect().bottom
+        }""")
+        tab.expect("there's room for a row below the standings", room >= 3 * font_size, True)
+
 
 def check_on_any_screen(tab, rng, headings):
     """The table reads as it does on a laptop, where tables.tests compares it with the rules."""
