@@ -39,7 +39,7 @@ Two rules always hold. Until the museum opens, what a person is shown depends on
 ## The museum
 
 - Each case is kept in sight as it's unveiled, together with the standings. The page scrolls to follow them, and on a phone **Unveil everything** stays at the foot of the screen.
-- From the last case on, the sentence that says who won stays at the top of the screen with the standings.
+- From the last case on, the sentence that says who won stays at the top of the screen with the standings. If together they'd fill it, they scroll, and leave room for a row of the tables.
 - Each person has a "Was it worth keeping?". A burial's Gain is what it added to its owner's total, supposing that their later copies of that kind had been enjoyed, and all other picks were the same. The gains add up to the prices less the points passed up, and a row whose Gain isn't its Price less its Passed up says why.
 
 ## Your best total

@@ -8,6 +8,9 @@
 .decided { position: sticky; top: 0; z-index: 1; display: grid; grid-template-columns: minmax(0, 1fr); background: var(--gallery) }
 :global(:root):has(.museum .decided) { scroll-padding-block: min(18rem, 100dvh - 17.6rem) 0.6rem }
 
+/* With large text on a low screen, the verdict and the standings still leave room to read the tables. */
+.decided { max-height: calc(100dvh - 4rem); overflow-y: auto }
+
 header { display: flex; flex-wrap: wrap; align-items: end; gap: 0.8rem 1.5rem }
 
 /* This keeps “Play again” from turning up under a pointer that was aiming for “Unveil everything”. */
