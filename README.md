@@ -18,7 +18,7 @@ It's written in Stet, whose pages are experimental. It has only been tried in Ch
 
 ## Giving up a game
 
-**Enter alone never gives up a game that's under way,** which it is from anyone's first choice until the museum opens. **New game** then shows a warning, and Enter does nothing there until something else has been pressed in the dialog. Pressing **Deal** gives the game up, and so does Enter after typing a number. With no game to lose, Enter deals at once.
+**Enter alone never gives up a game that's under way.** A game is under way from anyone's first choice until the museum opens. **New game** then shows a warning, and Enter in the deal's number does nothing until something else has been pressed in the dialog. Pressing **Deal** gives the game up, and so does Enter after typing a number. With no game to lose, Enter deals at once.
 
 ## The pack that comes back
 
@@ -83,11 +83,19 @@ From 340 pixels wide, at the browser's font sizes from 16 to 24 pixels, every fi
 
 - **The tables** keep each figure under its own heading, and the notebook keeps a mark for every copy. A name or a heading takes a second line where it has to, and where there's least room a row's name goes above its figures. The museum's table leaves out the season, along with its heading, at 600 pixels or less. That width grows with the font size, to 900 at 24.
 - **The price chart** goes below the two buttons where it has no room between them. Where ten prices wouldn't fit side by side, its bars lie down, with a line for each.
-- **With large text on a phone,** the street's yards go two by two, and the standings leave out their portraits.
+- **The rest** makes room for large text too. The notebook goes below the pack sooner, the museum has fewer cases to a row, the standings may leave out their portraits, and on a phone the street's yards go two by two.
 
 ## In high contrast
 
-With forced colors, on a light theme or a dark one, nothing that the game needs is told by color alone. The notebook's marks are a solid circle for enjoyed, a square with a dot for your capsule, a half-filled square for a rival's and an empty circle for unknown, as in its legend. The chart's bars are solid, or hollow if they're ruled out. The standings' bars are solid for what was enjoyed, and striped for what was buried.
+With forced colors, on a light theme or a dark one, shapes take the place of colors. The notebook's marks are a solid circle for enjoyed, a square with a dot for your capsule, a half-filled square for a rival's and an empty circle for unknown, as in its legend. The chart's bars are solid, or hollow if they're ruled out. The standings' bars are solid for what was enjoyed, and striped for what was buried.
+
+## Limits
+
+- Font sizes above 24 pixels may not fit.
+- A browser that crashes may lose the latest picks and a new best total. A save that's cut short loses all its parts.
+- Names that only look alike, or look blank, can pass.
+- The shortcuts go by the character that's typed, so they depend on the keyboard's layout.
+- On a very low screen, an edge of a case may be out of sight as it's unveiled.
 
 ## What's proved
 
@@ -143,5 +151,7 @@ These hold for every deal and every way of playing. The claims are in site/src/r
 | session.stet, ceremony.stet, keys.stet | The saved game and who has the screen, the pacing of the ending, and the shortcuts |
 | app.stet, views/ | The screens, each part with its own style sheet |
 | art/ | The SVG drawings |
+
+The scripts in site/test/ try the built site in Chromium, for what Stet's page tests can't do: stop an animation, change the font size or force the colors.
 
 The page uses Stet's look, data_table, dialog, tooltips, shortcuts and icons. It leaves out toasts, since each notice has a place of its own on the page, and the shortcuts' palette and help sheet, since each key is printed on its button. A seat is chosen with a plain select, since its options need no markup. The dig asks its question in a plain Dialog and not by `dialog.confirm`, because the same dialog goes on to show what was found.
