@@ -1,6 +1,7 @@
 import test_tabs { BrowserTab, css, open_tab, wait }
 
-import ./page_helpers { names_in_pack, open_deal_7, open_saved, play_turns }
+import ./page_helpers { names_in_pack, open_game, open_saved, play }
+import ./test_helpers/games { deal_7 }
 
 with test_tabs
 
@@ -11,7 +12,7 @@ test "a new visitor is dealt a pack of five" {
 }
 
 test "each card gives its joy and its copies, and the craze adds 50" {
-  tab = open_deal_7()
+  tab = open_game(deal_7.after(0))
   expect names_in_pack(tab) == ["Tin robot", "Ticket stub", "Yo-yo", "Orange soda", "Baseball card"]
   expect tab.texts(css(".thing-card .joy")) == ["+120", "+110", "+70", "+90", "+130"]
   expect tab.has_text(css("#card-1"), "10 in town")
@@ -20,17 +21,17 @@ test "each card gives its joy and its copies, and the craze adds 50" {
 }
 
 test "the pack says where it goes next, and that changes with the season" {
-  tab = open_deal_7()
+  tab = open_game(deal_7.after(0))
   expect tab.texts(css(".passing")) == ["The rest go to Rosa. One will come back to you."]
-  play_turns(tab, 0, 4)
+  play(tab, 1, 4)
   expect tab.texts(css(".passing")) == ["It’s the last in the pack."]
-  play_turns(tab, 4, 6)
+  play(tab, 5, 6)
   expect tab.texts(css(".passing")) == ["The rest go to Mei."]
   expect tab.texts(css(".craze")) == ["Summer craze: comic books, +50"]
 }
 
 test "picking a thing up shows both of its futures" {
-  tab = open_deal_7()
+  tab = open_game(deal_7.after(0))
   tab.click(css("#card-4"))
   expect tab.texts(css(".choice strong")) == ["+130", "$0 to $350"]
   expect tab.texts(css(".ladder .price"))
@@ -43,7 +44,7 @@ test "picking a thing up shows both of its futures" {
 
 test "the prices that your notes rule out are left out" {
   // Of the seven sodas, three have been enjoyed, one is yours, and Otis's has gone missing.
-  tab = open_deal_7(turns: 13)
+  tab = open_game(deal_7.after(13))
   tab.click(css("#card-0"))
   expect tab.texts(css(".bury strong")) == ["$37 to $66"]
   expect tab.texts(css(".ladder li:not(.ruled-out) .survivors")) == ["3", "4"]
@@ -52,36 +53,36 @@ test "the prices that your notes rule out are left out" {
 
 test "the last pick's price is certain" {
   // Six ticket stubs have been enjoyed, and this would be the fourth to be buried.
-  tab = open_deal_7(turns: 19)
+  tab = open_game(deal_7.after(19))
   tab.click(css("#card-0"))
   expect tab.texts(css(".bury strong")) == ["$75"]
 }
 
 test "a double click spends only one turn" {
-  tab = open_deal_7()
+  tab = open_game(deal_7.after(0))
   tab.click(css("#card-0"))
   tab.double_click(css(".enjoy"))
   expect names_in_pack(tab).size == 4
 }
 
 test "a reload goes on from the same turn" {
-  tab = open_deal_7()
-  play_turns(tab, 0, 7)
+  tab = open_game(deal_7.after(0))
+  play(tab, 1, 7)
   tab.reload()
   expect names_in_pack(tab) == ["Souvenir plate", "Lunch box", "Lunch box"]
 }
 
 test "a turn that's played in another tab puts down what you'd picked up" {
-  tab = open_deal_7()
+  tab = open_game(deal_7.after(0))
   other = open_tab("/")
   tab.click(css("#card-1"))
   expect tab.count(css(".enjoy")) == 1
-  play_turns(other, 0, 1)
+  play(other, 1, 1)
   expect names_in_pack(tab).size == 4 and tab.count(css(".enjoy")) == 0
 }
 
 test "the street shows everyone's points, and what they just did" {
-  tab = open_deal_7(turns: 3)
+  tab = open_game(deal_7.after(3))
   expect tab.texts(css(".date")) == ["Spring 1977 · pick 4 of 20"]
   expect tab.texts(css(".yard .points")) == ["210 pts", "220 pts", "0 pts", "260 pts"]
   expect tab.texts(css(".bubble b")) == ["+90", "+90", "Buried", "+130"]
@@ -90,14 +91,14 @@ test "the street shows everyone's points, and what they just did" {
 }
 
 test "the last pick of a season is scored by that season's craze, and not the next one's" {
-  tab = open_deal_7(turns: 5)
+  tab = open_game(deal_7.after(5))
   expect tab.texts(css(".date")) == ["Summer 1977 · pick 6 of 20"]
   expect tab.count(css(".days .past")) == 5 and tab.count(css(".scenery.summer")) == 1
   expect tab.texts(css(".bubble b")) == ["+70", "+130", "+130", "+80"]
 }
 
 test "you can see into your own capsule, and only count what's in the others" {
-  tab = open_deal_7(turns: 7)
+  tab = open_game(deal_7.after(7))
   expect tab.texts(css(".seat-you .capsule li")) == ["Ticket stub", "Orange soda", "Mixtape"]
   expect tab.texts(css(".seat-otis .capsule li")) == List.filled(6, "A secret")
   expect tab.texts(css(".seat-mei .capsule li")) == ["A secret", "A secret"]
@@ -105,7 +106,7 @@ test "you can see into your own capsule, and only count what's in the others" {
 }
 
 test "the rules open over the game, and close again" {
-  tab = open_deal_7()
+  tab = open_game(deal_7.after(0))
   tab.click("How to play")
   expect tab.has_text(css("dialog"), "Every copy in town gets picked")
   expect tab.has_text(css("dialog"), "“While it went round” says what became of the rest.")
@@ -116,8 +117,8 @@ test "the rules open over the game, and close again" {
 
 test "a whole game can be played, from the first pack to the museum and on to the next game" {
   set_time_limit(120s)
-  tab = open_deal_7()
-  play_turns(tab, 0, 20)
+  tab = open_game(deal_7.after(0))
+  play(tab, 1, 20)
   tab.click("Wait fifty years")
   wait(15s)
   expect tab.texts(css(".total")) == ["1,797", "2,360", "2,581", "2,780"]
@@ -135,19 +136,19 @@ test "a save can't open the museum early" {
 }
 
 test "the game goes on when it can't be saved" {
-  tab = open_deal_7()
+  tab = open_game(deal_7.after(0))
   tab.set_storage_full(true)
-  play_turns(tab, 0, 2)
+  play(tab, 1, 2)
   expect tab.texts(css(".date")) == ["Spring 1977 · pick 3 of 20"]
 }
 
 test "no screen is wider than a small phone, a tablet or a laptop" {
   set_time_limit(120s)
   welcome = open_tab("/", browser: "first visit")
-  tab = open_deal_7(turns: 15)
+  tab = open_game(deal_7.after(15))
   tab.press("1")
   expect fits_every_width(welcome) and fits_every_width(tab)
-  play_turns(tab, 15, 20)
+  play(tab, 16, 20)
   tab.click("Wait fifty years")
   wait(15s)
   expect fits_every_width(tab)
@@ -171,8 +172,8 @@ test "on a phone, each new screen starts at its top" {
 
 test "pressing things at random never breaks the page" {
   set_time_limit(120s)
-  for turns in [0, 18] {
-    tab = open_deal_7(turns: turns)
+  for picks in [0, 18] {
+    tab = open_game(deal_7.after(picks))
     tab.run_random_steps(40)
     expect tab.count(css("h1")) == 1
     tab.close()

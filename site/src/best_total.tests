@@ -2,9 +2,9 @@
 import json
 import test_tabs { BrowserTab, css, open_tab, role, wait }
 
-import ./friends_helpers { deal_7_with, pair }
-import ./page_helpers { deal_7_after, open_diary, open_saved, play_turns }
+import ./page_helpers { open_game, open_saved, play }
 import ./rules/diary { Diary }
+import ./test_helpers/games { deal_7, pair }
 
 with test_tabs
 
@@ -15,14 +15,6 @@ fn start_deal(tab: BrowserTab, deal: Int) {
   tab.click(if tab.count(css(".welcome")) == 1 { "Play a friend’s deal" } else { "New game" })
   tab.type(css("dialog input"), "{deal}")
   tab.click("Deal")
-}
-
-// Takes the first thing in each of a game's packs, and presses E to enjoy it or B to bury it.
-fn play_all(tab: BrowserTab, key: Str) {
-  for _ in 0..20 {
-    tab.press("1")
-    tab.press(key)
-  }
 }
 
 // Goes from the end of the year to the finished museum.
@@ -37,7 +29,7 @@ fn expect_ending(tab: BrowserTab, total: Str, best: Str) {
 test "an unfinished game that's marked as having an open museum ends like any other" {
   set_time_limit(120s)
   tab = open_saved(`{"diary":{"deal":7},"is_museum_open":true,"best_total":0}`)
-  play_turns(tab, 0, 20)
+  play(tab, 1, 20)
   for _ in 0..2 {
     expect tab.is_visible("Wait fifty years")
     expect tab.texts(css(".capsule li")).count(label => label == "A secret") == 13
@@ -65,13 +57,13 @@ test "a game that can't be read is reported, and the best total is kept" {
 
   start_deal(tab, 8)
   expect not tab.is_visible(lost_game)
-  play_all(tab, "e")
+  play(tab, 1, 20, burials: :nothing, device: :keyboard)
   expect_ending(tab, "1,620", "2,500")
 }
 
 test "a game whose seats or names are damaged is reported, and the best total is kept" {
   sound = `["Sam",null,"Otis",null]`
-  saved = json.fill(`{"diary":?,"best_total":1000}`, deal_7_with(pair(), 13))
+  saved = json.fill(`{"diary":?,"best_total":1000}`, pair().after(6, chosen: 1))
   expect saved.contains(sound)
   tab = open_saved(
     saved.replace(sound, each("7", `["Sam",null,"Otis"]`, `["Sam",null,"sam",null]`))
@@ -83,10 +75,10 @@ test "a game whose seats or names are damaged is reported, and the best total is
 test "a save from before there were seats is a game for one" {
   set_time_limit(120s)
   text = `{"diary":{"deal":7,"moves":?,"is_replay":false},"is_museum_open":false,"best_total":0,"played_deals":[7],"is_game_lost":false}`
-  tab = open_saved(text.replace("?", json.encode(deal_7_after(13).moves)))
+  tab = open_saved(text.replace("?", json.encode(deal_7.after(13).moves)))
   expect tab.count(css(".cover, .chooser, .replay-note")) == 0
   expect tab.texts(css(".yard .name")) == ["You", "Rosa", "Otis", "Mei"]
-  play_turns(tab, 13, 20)
+  play(tab, 14, 20)
   expect_ending(tab, "1,797", "1,797")
   expect tab.texts(css(".total")) == ["1,797", "2,360", "2,581", "2,780"]
   expect tab.texts(css(".gain")) == ["+90", "+35", "+230", "−170", "−78"]
@@ -105,9 +97,9 @@ test "a first visit has no report and no best total" {
 
 test "a sound game is kept when the best total can't be read" {
   set_time_limit(120s)
-  tab = open_saved(json.fill(`{"diary":?,"best_total":"lots"}`, deal_7_after(13)))
+  tab = open_saved(json.fill(`{"diary":?,"best_total":"lots"}`, deal_7.after(13)))
   expect tab.texts(css(".date")) == ["Fall 1977 · pick 14 of 20"]
-  play_turns(tab, 13, 20)
+  play(tab, 14, 20)
   expect_ending(tab, "1,797", "1,797")
 }
 
@@ -115,7 +107,7 @@ test "a sound game is kept when the best total can't be read" {
 fn begin_a_replay() -> BrowserTab {
   tab = open_tab("/")
   start_deal(tab, 7)
-  play_all(tab, "b")
+  play(tab, 1, 20, burials: :everything, device: :keyboard)
   expect_ending(tab, "1,065", "1,065")
   tab.click("Replay this deal")
   tab
@@ -124,11 +116,11 @@ fn begin_a_replay() -> BrowserTab {
 test "a replay is scored as usual and doesn't count, even after a reload, but the next deal does" {
   set_time_limit(120s)
   tab = begin_a_replay()
-  play_turns(tab, 0, 10)
+  play(tab, 1, 10)
   expect tab.is_visible(replay_note)
   tab.reload()
   expect tab.is_visible(replay_note)
-  play_turns(tab, 10, 20)
+  play(tab, 11, 20)
   expect tab.is_visible(replay_note)
   expect_ending(tab, "1,797", "1,065")
   expect tab.is_visible(replay_note)
@@ -137,7 +129,7 @@ test "a replay is scored as usual and doesn't count, even after a reload, but th
   tab.click("Play again")
   start_deal(tab, 8)
   expect not tab.is_visible(replay_note)
-  play_all(tab, "e")
+  play(tab, 1, 20, burials: :nothing, device: :keyboard)
   expect_ending(tab, "1,620", "1,620")
   expect not tab.is_visible(replay_note)
 }
@@ -146,14 +138,14 @@ test "a deal that was given up after one pick is a replay when its number is typ
   set_time_limit(120s)
   tab = open_tab("/")
   start_deal(tab, 7)
-  play_turns(tab, 0, 1)
+  play(tab, 1, 1)
   start_deal(tab, 8)
-  play_all(tab, "e")
+  play(tab, 1, 20, burials: :nothing, device: :keyboard)
   expect_ending(tab, "1,620", "1,620")
   tab.click("Play again")
   start_deal(tab, 7)
   expect tab.is_visible(replay_note)
-  play_turns(tab, 0, 20)
+  play(tab, 1, 20)
   expect_ending(tab, "1,797", "1,620")
 }
 
@@ -162,9 +154,9 @@ test "neither a look at the first pack nor a second tab makes a game a replay" {
   tab = open_tab("/")
   start_deal(tab, 7)
   start_deal(tab, 7)
-  play_turns(tab, 0, 10)
+  play(tab, 1, 10)
   other = open_tab("/")
-  play_turns(other, 10, 20)
+  play(other, 11, 20)
   expect not tab.is_visible(replay_note) and not other.is_visible(replay_note)
   expect_ending(other, "1,797", "1,797")
 }
@@ -172,13 +164,13 @@ test "neither a look at the first pack nor a second tab makes a game a replay" {
 // Deal 7 after 13 picks, as it was saved before replays were told apart.
 fn open_older_save() -> BrowserTab {
   text = `{"diary":{"deal":7,"moves":?},"is_museum_open":false,"best_total":1000}`
-  open_saved(text.replace("?", json.encode(deal_7_after(13).moves)))
+  open_saved(text.replace("?", json.encode(deal_7.after(13).moves)))
 }
 
 test "an older save's game is no replay" {
   set_time_limit(120s)
   tab = open_older_save()
-  play_turns(tab, 13, 20)
+  play(tab, 14, 20)
   expect_ending(tab, "1,797", "1,797")
 }
 
@@ -186,21 +178,21 @@ test "an older save's deal has been played" {
   set_time_limit(120s)
   tab = open_older_save()
   start_deal(tab, 7)
-  play_turns(tab, 0, 20)
+  play(tab, 1, 20)
   expect_ending(tab, "1,797", "1,000")
 }
 
 test "a replay doesn't count in a tab that has fallen behind another tab's first game" {
   set_time_limit(120s)
   tab = begin_a_replay()
-  play_turns(tab, 0, 20)
+  play(tab, 1, 20)
   elsewhere = `{"diary":{"deal":8},"best_total":1065,"played_deals":[7]}`
   tab.store(:local, "worth-keeping", elsewhere, is_heard: false)
   tab.click("Wait fifty years")
   expect tab.texts(css(".date")) == ["Spring 1977 · pick 1 of 20"]
   expect not tab.is_visible(replay_note)
   expect tab.stored(:local, "worth-keeping")?.contains(`"best_total":1065,`) == true
-  play_all(tab, "e")
+  play(tab, 1, 20, burials: :nothing, device: :keyboard)
   expect_ending(tab, "1,620", "1,620")
 }
 
@@ -208,7 +200,7 @@ test "once every deal has been played, one that comes by chance is a replay" {
   set_time_limit(120s)
   tab = open_saved(json.fill(`{"played_deals":?}`, List.filled_by(99_999, i => i + 1)))
   tab.click("Open the first pack")
-  play_turns(tab, 0, 1)
+  play(tab, 1, 1)
   expect tab.is_visible(replay_note)
 }
 
@@ -223,7 +215,7 @@ fn damage(tab: BrowserTab, name: Str) {
 test "a lost game's deal has still been played, and a replay is still one if that memory is lost" {
   tab = open_tab("/")
   start_deal(tab, 7)
-  play_turns(tab, 0, 1)
+  play(tab, 1, 1)
   damage(tab, "diary")
   expect tab.is_visible(lost_game)
   start_deal(tab, 7)
@@ -234,9 +226,9 @@ test "a lost game's deal has still been played, and a replay is still one if tha
 
 test "the line about replays fits from 340 pixels up, and is one line that's clear of the rest" {
   set_time_limit(120s)
-  turns = each(0, 20)
-  tab = open_diary(Diary { ..deal_7_after(turns), is_replay: true }, 1280)
-  if turns == 20 { expect_ending(tab, "1,797", "0") }
+  picks = each(0, 20)
+  tab = open_game(Diary { ..deal_7.after(picks), is_replay: true })
+  if picks == 20 { expect_ending(tab, "1,797", "0") }
   for width in [340, 390, 601, 768, 1000, 1001, 1280] {
     tab.resize(width, 800)
     note = tab.bounding_box(css(".replay-note"))

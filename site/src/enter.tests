@@ -2,10 +2,10 @@
 import json
 import test_tabs { BrowserTab, css, open_tab }
 
-import ./friends_helpers { deal_7_with, pair }
-import ./page_helpers { deal_7_after, open_deal_7, open_diary }
+import ./page_helpers { open_game }
 import ./rules/diary { Diary }
 import ./rules/save { Saved }
+import ./test_helpers/games { deal_7, pair }
 
 with test_tabs
 
@@ -17,8 +17,8 @@ fn expect_kept(tab: BrowserTab, game: Diary) {
 
 test "from any control on the screen, Enter never gives up the game" {
   set_time_limit(120s)
-  game = each(deal_7_after(12), deal_7_after(20), deal_7_with(pair(), 1))
-  tab = open_diary(game, 1280)
+  game = each(deal_7.after(12), deal_7.after(20), pair().after(0, chosen: 1))
+  tab = open_game(game)
   tab.set_frame_rate(4)
   for tab_presses in 0..=tab.count(css("button, [tabindex='0']")) + 1 {
     tab.store(:local, "worth-keeping", json.fill(`{"diary":?}`, game))
@@ -31,7 +31,7 @@ test "from any control on the screen, Enter never gives up the game" {
 
 test "it makes no difference how the dialog was opened, or what was pressed before that" {
   set_time_limit(120s)
-  tab = open_deal_7(turns: 12)
+  tab = open_game(deal_7.after(12))
   for opening in ["enter", "space", "shift+enter"] {
     tab.click("New game")
     tab.press("8")
@@ -47,7 +47,7 @@ test "it makes no difference how the dialog was opened, or what was pressed befo
     tab.key_up("enter")
     if opening == "shift+enter" { tab.key_up("shift") }
     tab.press("enter")
-    expect_kept(tab, deal_7_after(12))
+    expect_kept(tab, deal_7.after(12))
     tab.click("Cancel")
   }
 }
@@ -55,7 +55,7 @@ test "it makes no difference how the dialog was opened, or what was pressed befo
 test "Enter doesn't give up a game that another tab began after the dialog opened" {
   tab = open_tab("/")
   tab.click(each("Play a friend’s deal", "Play with friends"))
-  game = deal_7_after(1)
+  game = deal_7.after(1)
   tab.store(:local, "worth-keeping", json.fill(`{"diary":?}`, game), is_heard: each(false, true))
   for _ in 0..4 { tab.press("enter") }
   expect_kept(tab, game)

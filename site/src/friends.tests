@@ -1,23 +1,18 @@
 // Whole games among friends, and what each person's screen does and doesn't tell them.
 import test_tabs { BrowserTab, css }
 
-import ./friends_helpers {
-  choose, deal_7_with, expect_only_what_is_public, four, lift, open_pair, pair, pair_totals,
-  play_on, see_the_end,
-}
-import ./page_helpers { names_in_pack, open_diary }
-import ./rules/diary { Diary }
-import ./rules/game { Choice }
-import ./rules/seating { Seating }
+import ./friends_helpers { expect_only_what_is_public, lift, play_with_friends, see_the_end }
+import ./page_helpers { choose, names_in_pack, open_game }
 import ./rules/things { Fate }
 import ./table_helpers { expect_table_in_sight }
+import ./test_helpers/games { four, friends, pair, pair_totals }
 
 with test_tabs
 
 test "the pair's game has 21 covers, ends in public, and appraises each person's capsule" {
   set_time_limit(120s)
-  tab = open_pair()
-  expect play_on(tab, pair(), 0)
+  tab = open_game(pair().after(0))
+  expect play_with_friends(tab, pair(), 1)
     == List<Text>.filled_by(21, i => if i % 2 == 0 { "Sam" } else { "Otis" })
   for _ in 0..2 {
     expect tab.is_visible("Wait fifty years") and tab.count(css(".cover")) == 0
@@ -37,8 +32,8 @@ test "the pair's game has 21 covers, ends in public, and appraises each person's
 
 test "four people choose from left to right and back, with 61 covers" {
   set_time_limit(120s)
-  tab = open_diary(deal_7_with(four(), 0), 1280)
-  covers = play_on(tab, four(), 0)
+  tab = open_game(four().after(0))
+  covers = play_with_friends(tab, four(), 1)
   expect covers.size == 61
   expect covers[..8] == ["Sam", "Rosa", "Otis", "Mei", "Otis", "Rosa", "Sam", "Rosa"]
   expect see_the_end(tab) == ["2,662", "2,050", "2,374", "1,982"]
@@ -49,19 +44,14 @@ test "four people choose from left to right and back, with 61 covers" {
 
 test "a winner who's called You gets a verb to match, and other sentences take the name as it is" {
   (name, verb) = each(("You", "win"), ("YOU", "win"), ("Youssef", "wins"))
-  tab = open_diary(deal_7_with(:with_friends([name, "Rosa", "Otis", "Mei"]), 80), 1280)
+  tab = open_game(friends([name, "Rosa", "Otis", "Mei"]).after(20))
   expect see_the_end(tab) == ["2,662", "2,050", "2,374", "1,982"]
   expect tab.texts(css("h1")) == ["{name} {verb}, fifty years on."]
   expect tab.has_text(css(".seat-you .summary"), "{name} passed up")
 }
 
 test "four people who bury everything share the win at 0" {
-  var diary = Diary { deal: 8, seating: four() }
-  while diary.replay().chooser() is some(seat) {
-    diary.add(:pick(Choice { kind: diary.replay().game.hand(seat)[0], fate: :buried }))
-  }
-
-  tab = open_diary(diary, 1280)
+  tab = open_game(four().burying_everything().after(20))
   expect see_the_end(tab) == ["0", "0", "0", "0"] and tab.count(css(".winner")) == 4
   expect tab.texts(css("h1")) == ["Sam, Rosa, Otis and Mei share the win."]
 }
@@ -69,26 +59,26 @@ test "four people who bury everything share the win at 0" {
 // Plays Sam's first choice, and returns what the cover and then Otis's screen show.
 fn seen_by_otis(tab: BrowserTab, sams_fate: Fate) -> (Text, Text) {
   lift(tab, "Sam")
-  choose(tab, sams_fate)
+  choose(tab, sams_fate, :keyboard)
   cover = tab.screen()
   lift(tab, "Otis")
   (cover, tab.screen())
 }
 
 test "nothing shows of Sam's choice until Otis has made his" {
-  other = open_pair()
+  other = open_game(pair().after(0))
   if_buried = seen_by_otis(other, :buried)
   expect other.count(css(".dig")) == 0
   other.close()
 
-  tab = open_pair()
+  tab = open_game(pair().after(0))
   expect seen_by_otis(tab, :enjoyed) == if_buried
   expect tab.texts(css(".chooser")) == ["Otis’s turn"]
   expect tab.texts(css(".yard h2")) == ["Sam 0 pts", "Rosa 0 pts", "Otis 0 pts", "Mei 0 pts"]
   expect tab.texts(css(".passing")) == ["The rest go to Mei. One will come back to you."]
   expect tab.name_of(css("#marks-robot")) == "5 unknown"
 
-  choose(tab, :buried)
+  choose(tab, :buried, :keyboard)
   expect tab.texts(css(".date, .chooser")) == ["Spring 1977 · pick 2 of 20", "Otis’s turn"]
   expect tab.texts(css(".seat-you .points")) == ["120 pts"]
   expect tab.has_text(css(".news"), "Sam enjoyed the tin robot.")
@@ -105,33 +95,33 @@ fn dig_up(tab: BrowserTab, name: Str) -> List<Text> {
 
 test "each person's dig finds only finished picks, and nobody else learns of it" {
   set_time_limit(120s)
-  other = open_pair(choices: 15)
+  other = open_game(pair().after(7, chosen: 1))
   lift(other, "Sam")
   if_not_dug = other.screen()
   other.close()
 
   // It's pick 7, on which Sam buries a mixtape.
-  tab = open_pair(choices: 12)
+  tab = open_game(pair().after(6))
   lift(tab, "Sam")
   expect names_in_pack(tab)[0] == "Mixtape"
-  choose(tab, :buried)
+  choose(tab, :buried, :keyboard)
   lift(tab, "Otis")
   expect dig_up(tab, "Sam") == ["Ticket stub", "Orange soda"]
   expect tab.texts(css(".seat-otis .digs-left, .dig")) == ["What you saw", "No digs left"]
-  choose(tab, :enjoyed)
+  choose(tab, :enjoyed, :keyboard)
   expect tab.texts(css(".seat-you .capsule li")) == ["Ticket stub", "Orange soda", "A secret"]
   expect names_in_pack(tab)[0] == "Comic book"
-  choose(tab, :buried)
+  choose(tab, :buried, :keyboard)
   expect_only_what_is_public(tab)
   lift(tab, "Sam")
   expect tab.screen() == if_not_dug
   expect dig_up(tab, "Otis") == ["Baseball card", "Ticket stub"]
-  _ = play_on(tab, pair(), 15)
+  _ = play_with_friends(tab, pair(), 8, chosen: 1)
   expect see_the_end(tab) == pair_totals
 }
 
 test "a name shows as it was typed, wherever its seat is named" {
-  tab = open_diary(deal_7_with(:with_friends(["<b>Jo</b>", none, "Al", none]), 10), 1280)
+  tab = open_game(friends(["<b>Jo</b>", none, "Al", none]).after(5))
   lift(tab, "Al")
   expect tab.texts(css(".yard .name")) == ["<b>Jo</b>", "Rosa", "Al", "Mei"]
   expect tab.attribute(css(".seat-otis .above"), "data-tip") == "That’s Al’s house."
@@ -163,8 +153,8 @@ test "the longest names fit from 340 pixels up, and hide no figure" {
 
   // The second letter is among the widest that there are. The first seat goes on to win.
   name = each("W", "Ǆ").repeat(12)
-  seating: Seating = :with_friends([name, "MMMMMMMMMMMM", "美美美美美美美美美美美美", "Mei"])
-  tab = open_diary(deal_7_with(seating, 79), 340, has_touch: true)
+  plan = friends([name, "MMMMMMMMMMMM", "美美美美美美美美美美美美", "Mei"])
+  tab = open_game(plan.after(19, chosen: 3), width: 340, has_touch: true)
   expect_to_fit(tab, ".yard", ".yard .points")
   lift(tab, name)
   tab.press("1")
@@ -175,7 +165,7 @@ test "the longest names fit from 340 pixels up, and hide no figure" {
   tab.click(css(".seat-otis .dig"))
   expect_to_fit(tab, ".yard", ".yard .points")
   tab.click("Not yet")
-  choose(tab, :enjoyed)
+  choose(tab, :enjoyed, :keyboard)
   expect see_the_end(tab) == ["2,662", "2,050", "2,374", "1,982"]
   expect_to_fit(tab, ".who", ".who .total")
   expect_table_in_sight(tab)
@@ -184,7 +174,7 @@ test "the longest names fit from 340 pixels up, and hide no figure" {
 
 test "pressing things at random never breaks a game with friends" {
   set_time_limit(120s)
-  tab = open_pair(choices: each(13, 39))
+  tab = open_game(pair().after(each(6, 19), chosen: 1))
   tab.run_random_steps(40)
   expect tab.count(css("h1")) == 1
 }

@@ -4,7 +4,7 @@
 import random
 import test_tabs { BrowserTab, becomes_true, css, wait }
 
-import ./page_helpers { names_in_pack, open_diary }
+import ./page_helpers { names_in_pack, open_game }
 import ./rules/calendar { Seat }
 import ./rules/diary { Diary }
 import ./rules/game { Choice, Game, Pick }
@@ -27,7 +27,7 @@ test "each turn shows just what you may know, and the museum then bears it out" 
   // Each rival is dug up in two games, once early and once late.
   rival = Seat.all[1 + seed % 3]
   dig_turn = seed / 3 * 10 + rng.below(6)
-  tab = open_diary(diary, 1280)
+  tab = open_game(diary)
   for turn in 0..20 {
     if turn >= dig_turn and diary.replay().game.can_dig(:you, rival) {
       diary.add(:dig(rival))

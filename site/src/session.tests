@@ -2,7 +2,8 @@
 import json { Json }
 import test_tabs { BrowserTab, css, open_tab }
 
-import ./page_helpers { deal_7_after, open_deal_7, play_turns }
+import ./page_helpers { open_game, play }
+import ./test_helpers/games { deal_7 }
 
 with test_tabs
 
@@ -24,18 +25,18 @@ test "a pick that was meant for a turn that has gone isn't spent on the next" {
     diary: Diary { deal: 7, moves: [:pick(Choice { kind: :robot, fate: :enjoyed })] },
   }
 
-  tab = open_deal_7()
+  tab = open_game(deal_7.after(0))
   tab.click(css("#card-1"))
   save_unheard(tab, elsewhere)
   tab.click(css(".bury"))
   expect saved_in(tab) == elsewhere
 
-  play_turns(tab, 1, 2)
+  play(tab, 2, 2)
   expect tab.texts(css(".seat-you .capsule li")) == ["Ticket stub"]
 }
 
 test "waiting fifty years doesn't open the museum on a game that another tab has just begun" {
-  tab = open_deal_7(turns: 20)
+  tab = open_game(deal_7.after(20))
   save_unheard(tab, Stored { diary: Diary { deal: 8 } })
   tab.click("Wait fifty years")
   expect saved_in(tab)
@@ -43,8 +44,8 @@ test "waiting fifty years doesn't open the museum on a game that another tab has
 }
 
 test "a first game counts in a tab that has fallen behind a replay, even one with the same picks" {
-  replay = Diary { ..deal_7_after(each(0, 20)), is_replay: true }
-  tab = open_deal_7(turns: 20)
+  replay = Diary { ..deal_7.after(each(0, 20)), is_replay: true }
+  tab = open_game(deal_7.after(20))
   save_unheard(tab, Stored { diary: replay })
   tab.click("Wait fifty years")
   expect saved_in(tab) == Stored { diary: replay, is_museum_open: false, best_total: 1797 }
@@ -59,7 +60,7 @@ fn under_way_elsewhere() -> Stored {
 
 test "the museum's buttons don't erase a game that another tab has begun" {
   button = each("Play again", "Replay this deal")
-  tab = open_deal_7(turns: 20)
+  tab = open_game(deal_7.after(20))
   tab.click("Wait fifty years")
   tab.reload()
   save_unheard(tab, under_way_elsewhere())
@@ -77,7 +78,7 @@ test "the first screen doesn't erase a game that another tab has begun" {
 }
 
 test "a new deal gives up another tab's game only once you've been warned" {
-  tab = open_deal_7()
+  tab = open_game(deal_7.after(0))
   tab.click("New game")
   tab.type(css("dialog input"), "8")
   save_unheard(tab, under_way_elsewhere())
@@ -92,7 +93,7 @@ test "a new deal gives up another tab's game only once you've been warned" {
 }
 
 test "a lost game is still reported after a tab that hadn't heard of it saves its total" {
-  tab = open_deal_7(turns: 20)
+  tab = open_game(deal_7.after(20))
   tab.store(:local, "worth-keeping", "not json", is_heard: false)
   tab.click("Wait fifty years")
   tab.reload()

@@ -3,7 +3,7 @@
 import random
 import test_tabs { BrowserTab, css }
 
-import ./page_helpers { open_deal_7, open_diary }
+import ./page_helpers { open_game }
 import ./rules/calendar { season_of, turn_count }
 import ./rules/diary { Diary }
 import ./rules/gains { gain_from }
@@ -13,6 +13,7 @@ import ./rules/scores { final_price }
 import ./rules/secrets { sight_of }
 import ./rules/things { Fate, Kind, joy_of }
 import ./table_helpers { cells_under, expect_table_in_sight }
+import ./test_helpers/games { deal_7, with_choices }
 import ./views/appraisal { reason_for }
 
 with test_tabs
@@ -23,14 +24,11 @@ const game_count = 4
 // The narrowest screen, and both sides of each width at which a style sheet changes a table's room.
 const edge_widths = [340, 600, 601, 768, 769, 1120, 1121, 1699, 1700]
 
-fn draw_diary(edit rng: random.Rng, turns: Int) -> Diary {
-  var diary = Diary { deal: 1 + rng.below(99_999) }
-  for _ in 0..turns {
-    hand = diary.replay().game.hand(:you)
-    diary.add(:pick(Choice { kind: hand[rng.below(hand.size)], fate: Fate.all[rng.below(2)] }))
-  }
-
-  diary
+fn draw_diary(edit rng: random.Rng, picks: Int) -> Diary {
+  with_choices(Diary { deal: 1 + rng.below(99_999) }, picks, (game, seat) => {
+    hand = game.hand(seat)
+    Choice { kind: hand[rng.below(hand.size)], fate: Fate.all[rng.below(2)] }
+  })
 }
 
 fn draw_phone_width(edit rng: random.Rng) -> Int { 340 + rng.below(100) }
@@ -62,11 +60,11 @@ test "the notebook has each name, mark and price in sight, under its heading" {
   set_time_limit(120s)
   seed = each(1..=game_count)
   var rng = random.new(seed)
-  turns = rng.below(turn_count)
-  diary = draw_diary(edit rng, turns)
+  picks = rng.below(turn_count)
+  diary = draw_diary(edit rng, picks)
   sight = sight_of(diary.replay().game, :you)
   prices = Kind.all.map(kind => note_on(sight, kind).best_price().map(price => "${price}") else "–")
-  tab = open_diary(diary, draw_phone_width(edit rng), has_touch: seed % 2 == 0)
+  tab = open_game(diary, width: draw_phone_width(edit rng), has_touch: seed % 2 == 0)
   at_each_width(tab, edit rng, () => {
     expect cells_under(tab, "Thing") == Kind.all.map(kind => "{kind.label}")
     expect cells_under(tab, "At best") == prices
@@ -92,7 +90,7 @@ test "the museum's table has each figure in sight, under its heading" {
     if reason is some(why) { "{burials[i].kind.label} {why}" } else { "{burials[i].kind.label}" }
   })
 
-  tab = open_diary(diary, draw_phone_width(edit rng), has_touch: seed % 2 == 0)
+  tab = open_game(diary, width: draw_phone_width(edit rng), has_touch: seed % 2 == 0)
   tab.click("Wait fifty years")
   tab.reload()
   at_each_width(tab, edit rng, () => {
@@ -111,8 +109,8 @@ test "the museum's table has each figure in sight, under its heading" {
 
 test "a table doesn't fit a phone by making its figures small" {
   // The notebook's text is 0.8rem on a phone and 0.9rem on a laptop. The museum's stays the same.
-  expect share_on_a_phone(open_deal_7(), ".best") > 0.88
-  tab = open_deal_7(turns: 20)
+  expect share_on_a_phone(open_game(deal_7.after(0)), ".best") > 0.88
+  tab = open_game(deal_7.after(20))
   tab.click("Wait fifty years")
   tab.reload()
   expect share_on_a_phone(tab, ".gain") > 0.99

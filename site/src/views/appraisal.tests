@@ -1,9 +1,8 @@
 import test_tabs { BrowserTab, css, wait }
 
-import ../page_helpers { open_deal_7, open_diary }
-import ../rules/diary { Diary }
-import ../rules/game { Choice }
+import ../page_helpers { open_game }
 import ../table_helpers { cells_under, expect_table_in_sight }
+import ../test_helpers/games { Plan, deal_7 }
 
 with test_tabs
 
@@ -29,13 +28,13 @@ fn expect_deal_7_figures(tab: BrowserTab) {
 
 test "on a narrow screen, each of your burials has its figures in sight, under their headings" {
   set_time_limit(120s)
-  tab = open_deal_7(turns: 20, width: each(340, 390, 600, 601))
+  tab = open_game(deal_7.after(20), width: each(340, 390, 600, 601))
   go_to_the_end(tab)
   expect_deal_7_figures(tab)
 }
 
 test "a laptop has the seasons too, and the figures keep their headings as it's narrowed" {
-  tab = open_deal_7(turns: 20, width: 1366)
+  tab = open_game(deal_7.after(20), width: 1366)
   go_to_the_end(tab)
   expect cells_under(tab, "Buried in") == ["Spring", "Summer", "Summer", "Fall", "Winter"]
   expect_deal_7_figures(tab)
@@ -44,12 +43,7 @@ test "a laptop has the seasons too, and the figures keep their headings as it's 
 }
 
 test "a capsule of twenty things fits a phone, with its losses and its largest gains" {
-  var diary = Diary { deal: 31 }
-  for _ in 0..20 {
-    diary.add(:pick(Choice { kind: diary.replay().game.hand(:you)[0], fate: :buried }))
-  }
-
-  tab = open_diary(diary, 360)
+  tab = open_game(Plan { deal: 31, burials: :everything }.after(20), width: 360)
   go_to_the_end(tab)
   expect cells_under(tab, "Thing").size == 20
   expect figures_of(tab, "Snapshot") == [("60", "$200", "+140")]

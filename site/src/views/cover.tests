@@ -1,11 +1,9 @@
 import json
 import test_tabs { BrowserTab, css, open_tab, role, wait }
 
-import ../friends_helpers {
-  choose, deal_7_with, expect_only_what_is_public, lift, open_pair, pair, pair_totals, play_on,
-  see_the_end,
-}
-import ../page_helpers { names_in_pack, open_diary }
+import ../friends_helpers { expect_only_what_is_public, lift, play_with_friends, see_the_end }
+import ../page_helpers { choose, names_in_pack, open_game }
+import ../test_helpers/games { pair, pair_totals }
 
 with test_tabs
 
@@ -14,7 +12,7 @@ fn is_covered_for(tab: BrowserTab, name: Str) -> Bool {
 }
 
 test "a double click, and then the shortcuts, stop at the cover" {
-  tab = open_pair()
+  tab = open_game(pair().after(0))
   lift(tab, "Sam")
   tab.click(css("#card-0"))
   tab.double_click(css(".enjoy"))
@@ -29,9 +27,9 @@ test "a double click, and then the shortcuts, stop at the cover" {
 }
 
 test "a cover's button takes no press until a double tap would be over" {
-  tab = open_pair()
+  tab = open_game(pair().after(0))
   lift(tab, "Sam")
-  choose(tab, :enjoyed)
+  choose(tab, :enjoyed, :keyboard)
   wait(400ms)
   expect tab.is_disabled("I’m Otis")
   wait(100ms)
@@ -40,7 +38,7 @@ test "a cover's button takes no press until a double tap would be over" {
 
 test "a key that's held doesn't lift the cover, or choose for the next person" {
   key = each("enter", "e")
-  tab = open_pair()
+  tab = open_game(pair().after(0))
   lift(tab, "Sam")
   tab.press("1")
   tab.focus(css(".enjoy"))
@@ -57,7 +55,7 @@ test "a key that's held doesn't lift the cover, or choose for the next person" {
 }
 
 test "the keyboard can lift the cover, and is then on the pack" {
-  tab = open_pair()
+  tab = open_game(pair().after(0))
   wait(500ms)
   expect tab.is_focused(css(".cover h2"))
   tab.press("tab")
@@ -69,7 +67,7 @@ test "a tooltip on a secret doesn't outlast its owner's turn" {
   secret = each(".seat-you .capsule li", "#marks-ticket_stub")
 
   // At this width the street stays where it is, so the pointer is still on the capsule.
-  tab = open_diary(deal_7_with(pair(), 4), 900)
+  tab = open_game(pair().after(2), width: 900)
   tab.resize(900, 1600)
   lift(tab, "Sam")
   tab.press("1")
@@ -79,7 +77,7 @@ test "a tooltip on a secret doesn't outlast its owner's turn" {
   if each(false, true) {
     tab.press("e")
   } else {
-    tab.store(:local, "worth-keeping", json.fill(`{"diary":?}`, deal_7_with(pair(), 5)))
+    tab.store(:local, "worth-keeping", json.fill(`{"diary":?}`, pair().after(2, chosen: 1)))
   }
 
   expect is_covered_for(tab, "Otis")
@@ -88,9 +86,9 @@ test "a tooltip on a secret doesn't outlast its owner's turn" {
 
 test "a reload, a second tab and a tab that catches up are all covered" {
   set_time_limit(120s)
-  tab = open_pair(choices: 12)
+  tab = open_game(pair().after(6))
   lift(tab, "Sam")
-  choose(tab, :buried)
+  choose(tab, :buried, :keyboard)
   lift(tab, "Otis")
   tab.reload()
   other = open_tab("/")
@@ -99,41 +97,41 @@ test "a reload, a second tab and a tab that catches up are all covered" {
   // The first tab hears of this choice, and covers the screen though it's still Otis's turn.
   lift(tab, "Otis")
   lift(other, "Otis")
-  choose(other, :enjoyed)
+  choose(other, :enjoyed, :keyboard)
   expect is_covered_for(tab, "Otis") and other.count(css(".cover")) == 0
   expect tab.texts(css(".date")) == ["Summer 1977 · pick 8 of 20"]
 }
 
 test "a choice in a tab that has fallen behind is dropped, and it catches up to a cover" {
   set_time_limit(120s)
-  tab = open_pair(choices: 13)
+  tab = open_game(pair().after(6, chosen: 1))
   lift(tab, "Otis")
-  elsewhere = json.fill(`{"diary":?}`, deal_7_with(pair(), 14))
+  elsewhere = json.fill(`{"diary":?}`, pair().after(7))
   tab.store(:local, "worth-keeping", elsewhere, is_heard: false)
-  choose(tab, :buried)
+  choose(tab, :buried, :keyboard)
   expect is_covered_for(tab, "Otis")
   expect tab.texts(css(".date")) == ["Summer 1977 · pick 8 of 20"]
-  _ = play_on(tab, pair(), 14)
+  _ = play_with_friends(tab, pair(), 8)
   expect see_the_end(tab) == pair_totals
 }
 
 test "catching up closes a dig, and puts its finds away" {
-  tab = open_pair(choices: 13)
+  tab = open_game(pair().after(6, chosen: 1))
   lift(tab, "Otis")
   tab.click(css(".seat-mei .dig"))
   tab.click("Start digging")
-  tab.store(:local, "worth-keeping", json.fill(`{"diary":?}`, deal_7_with(pair(), 15)))
+  tab.store(:local, "worth-keeping", json.fill(`{"diary":?}`, pair().after(7, chosen: 1)))
   expect_only_what_is_public(tab)
   lift(tab, "Sam")
   expect tab.count(css("dialog")) == 0
 }
 
 test "friends go on taking turns when nothing can be saved" {
-  tab = open_pair()
+  tab = open_game(pair().after(0))
   tab.set_storage_full(true)
   lift(tab, "Sam")
-  choose(tab, :enjoyed)
+  choose(tab, :enjoyed, :keyboard)
   lift(tab, "Otis")
-  choose(tab, :buried)
+  choose(tab, :buried, :keyboard)
   expect tab.texts(css(".date")) == ["Spring 1977 · pick 2 of 20"] and names_in_pack(tab).size == 4
 }

@@ -1,18 +1,19 @@
 import test_tabs { css, open_tab }
 
-import ../page_helpers { open_deal_7, play_turns }
+import ../page_helpers { open_game, play }
+import ../test_helpers/games { deal_7 }
 
 with test_tabs
 
 test "there's nothing to dig until a rival has buried something" {
-  tab = open_deal_7()
+  tab = open_game(deal_7.after(0))
   expect tab.count(css(".dig")) == 0
-  play_turns(tab, 0, 1)
+  play(tab, 1, 1)
   expect tab.count(css(".dig")) == 3
 }
 
 test "backing out keeps the dig for later" {
-  tab = open_deal_7(turns: 2)
+  tab = open_game(deal_7.after(2))
   tab.click("Dig up Otis’s capsule")
   expect tab.has_text(css("dialog"), "You’ll see the 2 things in there now")
   tab.click("Not yet")
@@ -23,7 +24,7 @@ test "backing out keeps the dig for later" {
 }
 
 test "a dig shows what's there, fills in the notebook, and can't be had again after a reload" {
-  tab = open_deal_7(turns: 5)
+  tab = open_game(deal_7.after(5))
   tab.click("Dig up Otis’s capsule")
   tab.click("Start digging")
   expect tab.texts(css(".finds li")) == ["Ticket stub", "Tin robot", "Orange soda", "Teddy bear"]
@@ -34,7 +35,7 @@ test "a dig shows what's there, fills in the notebook, and can't be had again af
   // The soda had already gone missing, and isn't counted twice.
   expect tab.name_of(css("#marks-soda")) == "2 enjoyed, 1 buried by a rival, 4 unknown"
 
-  play_turns(tab, 5, 6)
+  play(tab, 6, 6)
   tab.reload()
   expect tab.texts(css(".dig")) == ["What you saw"]
   expect tab.texts(css(".seat-otis .capsule li"))[3..] == ["Teddy bear", "A secret"]
@@ -43,7 +44,7 @@ test "a dig shows what's there, fills in the notebook, and can't be had again af
 }
 
 test "a dig in another tab uses up the one that you were about to make" {
-  tab = open_deal_7(turns: 2)
+  tab = open_game(deal_7.after(2))
   tab.click("Dig up Otis’s capsule")
   other = open_tab("/")
   other.click("Dig up Mei’s capsule")

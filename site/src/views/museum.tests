@@ -1,9 +1,9 @@
 import test_tabs { BoundingBox, BrowserTab, becomes_true, css, wait }
 
-import ../page_helpers { deal_7_after, open_deal_7, open_diary }
+import ../page_helpers { open_game, play }
 import ../rules/diary { Diary }
-import ../rules/game { Choice }
 import ../rules/turns { rival_choice }
+import ../test_helpers/games { deal_7, friends, with_choices }
 
 with test_tabs
 
@@ -13,13 +13,13 @@ fn wait_fifty_years(tab: BrowserTab) {
 }
 
 fn open_museum() -> BrowserTab {
-  tab = open_deal_7(turns: 20)
+  tab = open_game(deal_7.after(20))
   wait_fifty_years(tab)
   tab
 }
 
 test "the year ends with a count of what's buried, and then the years go by" {
-  tab = open_deal_7(turns: 20)
+  tab = open_game(deal_7.after(20))
   expect tab.has_text(css(".year-end"), "has 18 things under the snow")
   expect tab.count(css(".dig")) == 0 and tab.count(css(".capsule [data-kind]")) == 5
   tab.click("Wait fifty years")
@@ -89,11 +89,8 @@ test "a replay deals the same packs, and leaves your best total alone" {
   expect tab.texts(css(".record")) == ["Deal 7 · your best total is 1,797"]
   tab.click("Replay this deal")
   expect tab.has_text(css("#card-0"), "Tin robot")
-  for turn in 0..20 {
-    tab.press(if turn == 0 { "5" } else { "1" })
-    tab.press("b")
-  }
-
+  for key in ["5", "b"] { tab.press(key) }
+  play(tab, 2, 20, burials: :everything, device: :keyboard)
   wait_fifty_years(tab)
   tab.click("Unveil everything")
   expect tab.texts(css(".appraisal tbody td"))[..3]
@@ -109,7 +106,7 @@ test "a double click on Unveil doesn't go on to start another game" {
 }
 
 test "on a phone, a tap that's just too late for Unveil doesn't land on Replay" {
-  tab = open_diary(deal_7_after(20), 390, has_touch: true)
+  tab = open_game(deal_7.after(20), width: 390, has_touch: true)
   wait_fifty_years(tab)
   aimed_at = tab.bounding_box("Unveil everything")
   wait(10s)
@@ -124,11 +121,7 @@ test "no button turns up within a fingertip of where Unveil was" {
 
   // A win has a longer headline than a loss, which moves what's beside and below it.
   is_won = each(false, true)
-  tab = open_diary(
-    if is_won { well_played() } else { deal_7_after(20) },
-    1280,
-    has_touch: has_touch,
-  )
+  tab = open_game(if is_won { well_played() } else { deal_7.after(20) }, has_touch: has_touch)
   wait_fifty_years(tab)
   widths = [340, 390, 480, 560, 600, 601, 700, 820, 900, 1000, 1050, 1100, 1280, 1920]
   aimed_at = widths.map(width => {
@@ -145,9 +138,7 @@ test "no button turns up within a fingertip of where Unveil was" {
 }
 
 fn well_played() -> Diary {
-  var diary = Diary { deal: 7 }
-  for _ in 0..20 { diary.add(:pick(rival_choice(diary.replay().game, :you))) }
-  diary
+  with_choices(Diary { deal: 7 }, 20, (game, seat) => rival_choice(game, seat))
 }
 
 // A browser gives a tap to a button that it only just missed.
@@ -180,7 +171,7 @@ test "each case is in sight as it's unveiled, together with the standings, and t
   set_time_limit(120s)
   (width, height) =
     each((390, 800), (340, 568), (340, 480), (568, 320), (800, 360), (768, 1024), (1280, 600))
-  tab = open_diary(deal_7_after(20), width, has_touch: width < 1000)
+  tab = open_game(deal_7.after(20), width: width, has_touch: width < 1000)
   tab.resize(width, height)
   wait_fifty_years(tab)
   for unveiled in 1..=12 {
@@ -208,13 +199,9 @@ fn expect_verdict_in_sight(tab: BrowserTab, sentence: Str) {
 test "a long verdict leaves the standings and the last case in sight on a phone" {
   set_time_limit(120s)
   names: List<Text> = ["W".repeat(12), "M".repeat(12), "美".repeat(12), "Mei"]
-  var diary = Diary { deal: 8, seating: :with_friends(names.map(name => some(name))) }
-  while diary.replay().chooser() is some(seat) {
-    diary.add(:pick(Choice { kind: diary.replay().game.hand(seat)[0], fate: :buried }))
-  }
-
+  diary = friends(names.map(name => some(name))).burying_everything().after(20)
   (width, height) = each((390, 800), (340, 568))
-  tab = open_diary(diary, width, has_touch: true)
+  tab = open_game(diary, width: width, has_touch: true)
   tab.resize(width, height)
   wait_fifty_years(tab)
   wait(10s)
@@ -225,7 +212,7 @@ test "a long verdict leaves the standings and the last case in sight on a phone"
 }
 
 test "the verdict is in sight after Unveil everything too, however far down the page has got" {
-  tab = open_diary(deal_7_after(20), 390, has_touch: true)
+  tab = open_game(deal_7.after(20), width: 390, has_touch: true)
   wait_fifty_years(tab)
   wait(8s)
   tab.click("Unveil everything")
@@ -234,7 +221,7 @@ test "the verdict is in sight after Unveil everything too, however far down the 
 }
 
 test "on a phone, Unveil stays within reach as the page follows the cases" {
-  tab = open_diary(deal_7_after(20), 390, has_touch: true)
+  tab = open_game(deal_7.after(20), width: 390, has_touch: true)
   wait_fifty_years(tab)
   at_first = tab.bounding_box("Unveil everything")
   wait(8s)

@@ -1,8 +1,9 @@
 import json
 import test_tabs { BrowserTab, css, open_tab, role }
 
-import ../friends_helpers { choose, deal_7_with, lift, pair, pair_totals, see_the_end }
-import ../page_helpers { names_in_pack, open_deal_7, open_diary, open_saved, play_turns }
+import ../friends_helpers { lift, see_the_end }
+import ../page_helpers { choose, names_in_pack, open_game, open_saved, play }
+import ../test_helpers/games { deal_7, friends, pair, pair_totals }
 
 with test_tabs
 
@@ -16,7 +17,7 @@ test "a friend's number deals the same packs" {
 }
 
 test "a bad number or a change of heart leaves the game as it was" {
-  tab = open_deal_7(turns: 2)
+  tab = open_game(deal_7.after(2))
   for mistake in ["0", "100000", "seven"] {
     tab.click("New game")
     expect tab.has_text(css(".giving-up"), "which is deal 7.")
@@ -30,8 +31,8 @@ test "a bad number or a change of heart leaves the game as it was" {
 }
 
 test "Enter on New game, however often, leaves a game that's under way as it was" {
-  (turns, date) = each((12, "Fall 1977 · pick 13 of 20"), (20, "Winter 1977 · all picked"))
-  tab = open_deal_7(turns: turns)
+  (picks, date) = each((12, "Fall 1977 · pick 13 of 20"), (20, "Winter 1977 · all picked"))
+  tab = open_game(deal_7.after(picks))
   saved = tab.stored(:local, "worth-keeping")
   if each(false, true) { tab.click("New game") } else { tab.press_in("New game", "enter") }
   for _ in 0..6 {
@@ -44,7 +45,7 @@ test "Enter on New game, however often, leaves a game that's under way as it was
 }
 
 test "Enter gives up a game on Deal, or after a number or anything else has been pressed" {
-  tab = open_deal_7(turns: 12)
+  tab = open_game(deal_7.after(12))
   tab.press_in("New game", "enter")
   tab.press("enter")
   step = each("a number", "a pasted number", "Deal", "a key", "a click")
@@ -64,7 +65,7 @@ test "Enter gives up a game on Deal, or after a number or anything else has been
 
 test "with no game to lose, Enter deals at once" {
   is_first_visit = each(false, true)
-  tab = if is_first_visit { open_tab("/") } else { open_deal_7() }
+  tab = if is_first_visit { open_tab("/") } else { open_game(deal_7.after(0)) }
   tab.click(if is_first_visit { "Play a friend’s deal" } else { "New game" })
   tab.press("enter")
   expect tab.count(css("dialog, .cover")) == 0 and names_in_pack(tab).size == 5
@@ -72,7 +73,7 @@ test "with no game to lose, Enter deals at once" {
 }
 
 test "a new game starts clean, with nothing picked up" {
-  tab = open_deal_7(turns: 2)
+  tab = open_game(deal_7.after(2))
   tab.click(css("#card-0"))
   tab.click("New game")
   tab.click("Deal")
@@ -84,7 +85,7 @@ test "a game can be started over a damaged save, and again when nothing can be s
   tab = open_saved(`{"diary":{"deal":0}}`)
   tab.click("Open the first pack")
   tab.set_storage_full(true)
-  play_turns(tab, 0, 1)
+  play(tab, 1, 1)
   tab.click("New game")
   tab.type(css("dialog input"), "7")
   tab.click("Deal")
@@ -114,9 +115,9 @@ test "Play with friends starts with Rosa as a person" {
   expect seats_in(tab) == ["person", "computer", "computer"]
   tab.click("Deal")
   lift(tab, "Sam")
-  choose(tab, :enjoyed)
+  choose(tab, :enjoyed, :keyboard)
   lift(tab, "Rosa")
-  choose(tab, :enjoyed)
+  choose(tab, :enjoyed, :keyboard)
   expect tab.texts(css(".date")) == ["Spring 1977 · pick 2 of 20"]
 }
 
@@ -175,7 +176,7 @@ test "a friend's game given up after the first choice has been played, and is a 
   seat_the_pair(tab)
   tab.click("Deal")
   lift(tab, "Sam")
-  choose(tab, :enjoyed)
+  choose(tab, :enjoyed, :keyboard)
   tab.click("New game")
   expect tab.has_text(css(".giving-up"), "which is deal 7.")
   tab.type(css("dialog [inputmode]"), "7")
@@ -191,10 +192,7 @@ test "a friend's game given up after the first choice has been played, and is a 
 test "a game with friends doesn't count, and each way out of its museum keeps its seats" {
   set_time_limit(120s)
   tab = open_saved(
-    json.fill(
-      `{"diary":?,"best_total":1000}`,
-      deal_7_with(:with_friends(["Sam", none, "Al", none]), 40),
-    )
+    json.fill(`{"diary":?,"best_total":1000}`, friends(["Sam", none, "Al", none]).after(20))
   )
   expect tab.texts(css(".replay-note")) == [friends_note]
   expect see_the_end(tab) == pair_totals
@@ -212,12 +210,12 @@ test "a game with friends doesn't count, and each way out of its museum keeps it
   expect tab.texts(css(".replay-note")) == [friends_note]
   expect (tab.stored(:local, "worth-keeping")?.contains(`"deal":7,`) == true)
     == (button == "Replay this deal")
-  choose(tab, :enjoyed)
+  choose(tab, :enjoyed, :keyboard)
   lift(tab, "Al")
 }
 
 test "a new game is covered, even for the person who was just choosing" {
-  tab = open_diary(deal_7_with(pair(), 0), 1280)
+  tab = open_game(pair().after(0))
   lift(tab, "Sam")
   tab.click("New game")
   tab.click("Deal")

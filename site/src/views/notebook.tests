@@ -1,14 +1,15 @@
 import test_tabs { BrowserTab, css }
 
-import ../page_helpers { open_deal_7 }
+import ../page_helpers { open_game }
 import ../table_helpers { cells_under, expect_table_in_sight }
+import ../test_helpers/games { deal_7 }
 
 with test_tabs
 
 fn marks(tab: BrowserTab, kind: Kind) -> Text { tab.name_of(css("#marks-{kind.name}")) }
 
 test "at first every copy is unknown, and the best price is a sole survivor's" {
-  tab = open_deal_7()
+  tab = open_game(deal_7.after(0))
   expect tab.texts(css(".notebook .rule")) == ["Price = $50 × enjoyed ÷ buried"]
   expect tab.count(css(".marks .unknown")) == 80
   expect tab.texts(css(".legend li:has(.elsewhere)")) == ["buried by a rival"]
@@ -16,7 +17,7 @@ test "at first every copy is unknown, and the best price is a sole survivor's" {
 }
 
 test "after spring, it has the burials from packs that you'd held, and no others" {
-  tab = open_deal_7(turns: 5)
+  tab = open_game(deal_7.after(5))
   expect marks(tab, :soda) == "2 enjoyed, 1 buried by a rival, 4 unknown"
   expect marks(tab, :teddy) == "1 enjoyed, 1 buried by a rival, 2 unknown"
 
@@ -30,13 +31,13 @@ test "after spring, it has the burials from packs that you'd held, and no others
 }
 
 test "a kind that's all accounted for has no best price" {
-  tab = open_deal_7(turns: 17)
+  tab = open_game(deal_7.after(17))
   expect marks(tab, :skate) == "4 enjoyed"
   expect tab.texts(css(".best"))[10] == "–"
 }
 
 test "the kinds in your pack stand out, and so does the one you've picked up" {
-  tab = open_deal_7(turns: 3)
+  tab = open_game(deal_7.after(3))
   tab.click(css("#card-0"))
   expect tab.texts(css(".held")) == ["Baseball card", "Yo-yo"]
   expect tab.texts(css(".chosen")) == ["Yo-yo"]
@@ -44,19 +45,19 @@ test "the kinds in your pack stand out, and so does the one you've picked up" {
 
 test "once you've held every pack, what you never saw must be buried" {
   // Mei buried a comic on the first turn, and it's only now that no pack could be hiding it.
-  expect marks(open_deal_7(turns: 18), :comic) == "8 enjoyed, 1 buried by a rival"
+  expect marks(open_game(deal_7.after(18)), :comic) == "8 enjoyed, 1 buried by a rival"
 }
 
 test "on a phone, every best price is in sight" {
   set_time_limit(120s)
-  tab = open_deal_7(turns: 13, width: each(340, 360, 390))
+  tab = open_game(deal_7.after(13), width: each(340, 360, 390))
   expect cells_under(tab, "At best")
     == ["$200", "$400", "$175", "$350", "$83", "$66", "$100", "$200", "$200", "$200", "$150", "$50"]
   expect_table_in_sight(tab)
 }
 
 test "on a small phone, the longest row has room for its name, ten marks and its price" {
-  tab = open_deal_7(width: 340)
+  tab = open_game(deal_7.after(0), width: 340)
   row = "tr:has(#marks-ticket_stub)"
   expect tab.texts(css("{row} .name, {row} .best")) == ["Ticket stub", "$450"]
   parts = tab.bounding_boxes(css("{row} .name, {row} .mark, {row} .best"))
@@ -65,7 +66,7 @@ test "on a small phone, the longest row has room for its name, ten marks and its
 }
 
 test "on a laptop, the notebook has room for its longest name in bold" {
-  tab = open_deal_7(turns: 7, width: 1366)
+  tab = open_game(deal_7.after(7), width: 1366)
   expect tab.texts(css(".held")) == ["Lunch box", "Souvenir plate"]
   expect_table_in_sight(tab)
 }

@@ -1,10 +1,10 @@
 import test_tabs { BrowserTab, css }
 
-import ../friends_helpers { choose, deal_7_with, expect_only_what_is_public, four, lift, open_pair }
-import ../page_helpers { names_in_pack, open_deal_7, open_diary, play_turns }
+import ../friends_helpers { expect_only_what_is_public, lift }
+import ../page_helpers { choose, names_in_pack, open_game, play }
 import ../rules/diary { Diary }
 import ../rules/game { Choice }
-import ../rules/seating { Seating }
+import ../test_helpers/games { Plan, deal_7, four, friends, pair, with_choices }
 
 with test_tabs
 
@@ -30,17 +30,17 @@ table lines_in_deal_7(pick: Int) -> List<Text> {
 
 test "each season's last pick says what became of the pack, and no other pick does" {
   set_time_limit(120s)
-  tab = open_deal_7()
+  tab = open_game(deal_7.after(0))
   for pick in 1..=20 {
     expect lines(tab) == lines_in_deal_7(pick) and tab.is_visible(heading) == (pick % 5 == 0)
-    play_turns(tab, pick - 1, pick)
+    play(tab, pick, pick)
   }
 
   expect tab.is_visible("Wait fifty years") and not tab.is_visible(heading)
 }
 
 test "the lines have pictures, and stay when the thing is picked up and after a reload" {
-  tab = open_deal_7(turns: 4)
+  tab = open_game(deal_7.after(4))
   expect names_in_pack(tab) == ["Yo-yo"]
   expect [1, 2, 3].map(line => pictures_in_line(tab, line))
     == [["ball_card"], ["soda"], ["ticket_stub"]]
@@ -54,7 +54,7 @@ test "the lines have pictures, and stay when the thing is picked up and after a 
 }
 
 test "with friends, each person has the lines for their own pack, and a cover has none" {
-  tab = open_pair(choices: 8)
+  tab = open_game(pair().after(4))
   expect_only_what_is_public(tab)
   lift(tab, "Sam")
   expect lines(tab) == [
@@ -62,7 +62,7 @@ test "with friends, each person has the lines for their own pack, and a cover ha
     "Otis buried the ticket stub.",
     "Mei enjoyed the orange soda.",
   ]
-  choose(tab, :enjoyed)
+  choose(tab, :enjoyed, :keyboard)
   expect_only_what_is_public(tab)
   lift(tab, "Otis")
   expect lines(tab) == [
@@ -74,26 +74,21 @@ test "with friends, each person has the lines for their own pack, and a cover ha
 
 // Four people bury the first thing in their pack on four picks of deal 7, except that Rosa takes
 // the one at `position` from the first seat's pack.
-fn all_bury(seating: Seating, position: Int) -> Diary {
-  var diary = Diary { deal: 7, seating }
-  for _ in 0..16 {
-    draft = diary.replay()
-    seat = draft.chooser() else panic("it's still spring")
-    at = if seat == :rosa and draft.game.turns_played == 1 { position } else { 0 }
-    diary.add(:pick(Choice { kind: draft.game.hand(seat)[at], fate: :buried }))
-  }
-
-  diary
+fn all_bury(plan: Plan, position: Int) -> Diary {
+  with_choices(plan.after(0), 16, (game, seat) => {
+    at = if seat == :rosa and game.turns_played == 1 { position } else { 0 }
+    Choice { kind: game.hand(seat)[at], fate: :buried }
+  })
 }
 
 test "the lines don't say who buried which of several things, beyond what a dig has found" {
   // Rosa and Otis have the ticket stub and the yo-yo, one way round and then the other.
-  other = open_diary(all_bury(four(), 1), 1280)
+  other = open_game(all_bury(four(), 1))
   lift(other, "Sam")
   if_swapped = other.screen()
   other.close()
 
-  tab = open_diary(all_bury(four(), 0), 1280)
+  tab = open_game(all_bury(four(), 0))
   lift(tab, "Sam")
   expect tab.screen() == if_swapped
   expect lines(tab) == ["Rosa", "Otis", "Mei"].map(
@@ -113,10 +108,10 @@ test "the lines don't say who buried which of several things, beyond what a dig 
 
 test "two copies among the secrets are both accounted for" {
   // Mei's pack is a ticket stub, a comic book, two teddy bears and a soda.
-  tab = open_diary(all_bury(four(), 0), 1280)
+  tab = open_game(all_bury(four(), 0))
   for name in ["Sam", "Rosa", "Otis"] {
     lift(tab, name)
-    choose(tab, :enjoyed)
+    choose(tab, :enjoyed, :keyboard)
   }
 
   lift(tab, "Mei")
@@ -139,7 +134,7 @@ fn expect_lines_to_fit(tab: BrowserTab) {
 test "the lines fit from 340 pixels up, with a long name" {
   set_time_limit(120s)
   name = "W".repeat(12)
-  tab = open_diary(deal_7_with(:with_friends([name, none, "Otis", none]), 18), 340)
+  tab = open_game(friends([name, none, "Otis", none]).after(9), width: 340)
   lift(tab, "Otis")
   expect lines(tab) == [
     "Rosa enjoyed the ticket stub.",
@@ -152,7 +147,7 @@ test "the lines fit from 340 pixels up, with a long name" {
 test "so do the longest lines, with the widest names" {
   set_time_limit(120s)
   names: List<Text?> = ["Sam", "Ǆ".repeat(12), "W".repeat(12), "美".repeat(12)]
-  tab = open_diary(all_bury(:with_friends(names), 0), 340)
+  tab = open_game(all_bury(friends(names), 0), width: 340)
   lift(tab, "Sam")
   expect tab.count(css(".went-round .thing")) == 9
   expect_lines_to_fit(tab)
