@@ -1,7 +1,8 @@
-import test_tabs { BrowserTab, css, open_tab, wait }
+import test_tabs { BrowserTab, css, open_tab }
 
-import ./page_helpers { names_in_pack, open_game, open_saved, play }
+import ./page_helpers { open_game, open_saved }
 import ./test_helpers/games { deal_7 }
+import ./test_helpers/steps { names_in_pack, play, totals, wait_fifty_years, wait_for_every_case }
 
 with test_tabs
 
@@ -119,9 +120,9 @@ test "a whole game can be played, from the first pack to the museum and on to th
   set_time_limit(120s)
   tab = open_game(deal_7.after(0))
   play(tab, 1, 20)
-  tab.click("Wait fifty years")
-  wait(15s)
-  expect tab.texts(css(".total")) == ["1,797", "2,360", "2,581", "2,780"]
+  wait_fifty_years(tab)
+  wait_for_every_case()
+  expect totals(tab) == ["1,797", "2,360", "2,581", "2,780"]
   tab.click("Play again")
   expect tab.texts(css(".date")) == ["Spring 1977 · pick 1 of 20"]
 }
@@ -149,8 +150,8 @@ test "no screen is wider than a small phone, a tablet or a laptop" {
   tab.press("1")
   expect fits_every_width(welcome) and fits_every_width(tab)
   play(tab, 16, 20)
-  tab.click("Wait fifty years")
-  wait(15s)
+  wait_fifty_years(tab)
+  wait_for_every_case()
   expect fits_every_width(tab)
 }
 

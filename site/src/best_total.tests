@@ -2,29 +2,17 @@
 import json
 import test_tabs { BrowserTab, css, open_tab, role, wait }
 
-import ./page_helpers { open_game, open_saved, play }
+import ./page_helpers { open_game, open_saved }
 import ./rules/diary { Diary }
 import ./test_helpers/games { deal_7, pair }
+import ./test_helpers/steps {
+  expect_ending, play, start_deal, time_per_case, totals, wait_fifty_years,
+}
 
 with test_tabs
 
 const lost_game = "Your saved game couldn’t be read."
 const replay_note = "A replay doesn’t count toward your best total."
-
-fn start_deal(tab: BrowserTab, deal: Int) {
-  tab.click(if tab.count(css(".welcome")) == 1 { "Play a friend’s deal" } else { "New game" })
-  tab.type(css("dialog input"), "{deal}")
-  tab.click("Deal")
-}
-
-// Goes from the end of the year to the finished museum.
-fn expect_ending(tab: BrowserTab, total: Str, best: Str) {
-  tab.click("Wait fifty years")
-  wait(3500ms)
-  tab.click("Unveil everything")
-  expect tab.texts(css(".seat-you .total")) == [total]
-  expect tab.texts(css(".record"))[0].ends_with(" · your best total is {best}")
-}
 
 test "an unfinished game that's marked as having an open museum ends like any other" {
   set_time_limit(120s)
@@ -36,11 +24,10 @@ test "an unfinished game that's marked as having an open museum ends like any ot
     tab.reload()
   }
 
-  tab.click("Wait fifty years")
-  wait(3500ms)
+  wait_fifty_years(tab)
   for unveiled in 0..12 {
     expect tab.count(css(".case h3")) == unveiled
-    wait(800ms)
+    wait(time_per_case)
   }
 
   expect tab.texts(css(".record")) == ["Deal 7 · your best total is 1,797"]
@@ -80,7 +67,7 @@ test "a save from before there were seats is a game for one" {
   expect tab.texts(css(".yard .name")) == ["You", "Rosa", "Otis", "Mei"]
   play(tab, 14, 20)
   expect_ending(tab, "1,797", "1,797")
-  expect tab.texts(css(".total")) == ["1,797", "2,360", "2,581", "2,780"]
+  expect totals(tab) == ["1,797", "2,360", "2,581", "2,780"]
   expect tab.texts(css(".gain")) == ["+90", "+35", "+230", "−170", "−78"]
 }
 
@@ -124,7 +111,7 @@ test "a replay is scored as usual and doesn't count, even after a reload, but th
   expect tab.is_visible(replay_note)
   expect_ending(tab, "1,797", "1,065")
   expect tab.is_visible(replay_note)
-  expect tab.texts(css(".total")) == ["1,797", "2,360", "2,581", "2,780"]
+  expect totals(tab) == ["1,797", "2,360", "2,581", "2,780"]
 
   tab.click("Play again")
   start_deal(tab, 8)

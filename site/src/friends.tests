@@ -1,11 +1,14 @@
 // Whole games among friends, and what each person's screen does and doesn't tell them.
 import test_tabs { BrowserTab, css }
 
-import ./friends_helpers { expect_only_what_is_public, lift, play_with_friends, see_the_end }
-import ./page_helpers { choose, names_in_pack, open_game }
+import ./page_helpers { open_game }
 import ./rules/things { Fate }
-import ./table_helpers { expect_table_in_sight }
 import ./test_helpers/games { four, friends, pair, pair_totals }
+import ./test_helpers/steps {
+  choose, dig_up, expect_only_what_is_public, lift, names_in_pack, play_with_friends, see_the_end,
+  totals,
+}
+import ./test_helpers/tables { expect_table_in_sight }
 
 with test_tabs
 
@@ -20,7 +23,8 @@ test "the pair's game has 21 covers, ends in public, and appraises each person's
     tab.reload()
   }
 
-  expect see_the_end(tab) == pair_totals
+  see_the_end(tab)
+  expect totals(tab) == pair_totals
   expect tab.texts(css("h1")) == ["Mei wins, fifty years on."]
   expect tab.texts(css(".who span")) == ["Sam", "Rosa", "Otis", "Mei"]
   expect tab.texts(css(".appraisal h2"))
@@ -36,7 +40,8 @@ test "four people choose from left to right and back, with 61 covers" {
   covers = play_with_friends(tab, four(), 1)
   expect covers.size == 61
   expect covers[..8] == ["Sam", "Rosa", "Otis", "Mei", "Otis", "Rosa", "Sam", "Rosa"]
-  expect see_the_end(tab) == ["2,662", "2,050", "2,374", "1,982"]
+  see_the_end(tab)
+  expect totals(tab) == ["2,662", "2,050", "2,374", "1,982"]
   expect tab.texts(css("h1")) == ["Sam wins, fifty years on."]
   expect tab.texts(css(".owner")) == ["Sam", "Rosa", "Otis", "Mei"]
   expect tab.texts(css(".seat-rosa .summary")) == ["Rosa buried nothing, and had a lovely year."]
@@ -45,14 +50,16 @@ test "four people choose from left to right and back, with 61 covers" {
 test "a winner who's called You gets a verb to match, and other sentences take the name as it is" {
   (name, verb) = each(("You", "win"), ("YOU", "win"), ("Youssef", "wins"))
   tab = open_game(friends([name, "Rosa", "Otis", "Mei"]).after(20))
-  expect see_the_end(tab) == ["2,662", "2,050", "2,374", "1,982"]
+  see_the_end(tab)
+  expect totals(tab) == ["2,662", "2,050", "2,374", "1,982"]
   expect tab.texts(css("h1")) == ["{name} {verb}, fifty years on."]
   expect tab.has_text(css(".seat-you .summary"), "{name} passed up")
 }
 
 test "four people who bury everything share the win at 0" {
   tab = open_game(four().burying_everything().after(20))
-  expect see_the_end(tab) == ["0", "0", "0", "0"] and tab.count(css(".winner")) == 4
+  see_the_end(tab)
+  expect totals(tab) == ["0", "0", "0", "0"] and tab.count(css(".winner")) == 4
   expect tab.texts(css("h1")) == ["Sam, Rosa, Otis and Mei share the win."]
 }
 
@@ -85,14 +92,6 @@ test "nothing shows of Sam's choice until Otis has made his" {
   expect tab.texts(css(".seat-otis .capsule li")) == ["Baseball card"]
 }
 
-fn dig_up(tab: BrowserTab, name: Str) -> List<Text> {
-  tab.click("Dig up {name}’s capsule")
-  tab.click("Start digging")
-  finds = tab.texts(css(".finds li"))
-  tab.click("Put it all back")
-  finds
-}
-
 test "each person's dig finds only finished picks, and nobody else learns of it" {
   set_time_limit(120s)
   other = open_game(pair().after(7, chosen: 1))
@@ -117,7 +116,8 @@ test "each person's dig finds only finished picks, and nobody else learns of it"
   expect tab.screen() == if_not_dug
   expect dig_up(tab, "Otis") == ["Baseball card", "Ticket stub"]
   _ = play_with_friends(tab, pair(), 8, chosen: 1)
-  expect see_the_end(tab) == pair_totals
+  see_the_end(tab)
+  expect totals(tab) == pair_totals
 }
 
 test "a name shows as it was typed, wherever its seat is named" {
@@ -166,7 +166,8 @@ test "the longest names fit from 340 pixels up, and hide no figure" {
   expect_to_fit(tab, ".yard", ".yard .points")
   tab.click("Not yet")
   choose(tab, :enjoyed, :keyboard)
-  expect see_the_end(tab) == ["2,662", "2,050", "2,374", "1,982"]
+  see_the_end(tab)
+  expect totals(tab) == ["2,662", "2,050", "2,374", "1,982"]
   expect_to_fit(tab, ".who", ".who .total")
   expect_table_in_sight(tab)
   expect tab.bounding_box(css(".winner svg:not(.portrait)")).width >= 14.0

@@ -1,7 +1,8 @@
 import test_tabs { css }
 
-import ./page_helpers { names_in_pack, open_game }
+import ./page_helpers { open_game }
 import ./test_helpers/games { deal_7 }
+import ./test_helpers/steps { names_in_pack }
 
 with test_tabs
 

@@ -2,13 +2,14 @@
 // The expected answers come from that record, and not from the outlook or the notes. A game takes
 // seconds in Chromium, so they're drawn from a few seeds.
 import random
-import test_tabs { BrowserTab, becomes_true, css, wait }
+import test_tabs { BrowserTab, becomes_true, css }
 
-import ./page_helpers { names_in_pack, open_game }
+import ./page_helpers { open_game }
 import ./rules/calendar { Seat }
 import ./rules/diary { Diary }
 import ./rules/game { Choice, Game, Pick }
 import ./rules/things { Fate, Kind }
+import ./test_helpers/steps { dig_up, names_in_pack, totals, wait_fifty_years }
 
 with test_tabs
 
@@ -31,7 +32,8 @@ test "each turn shows just what you may know, and the museum then bears it out" 
   for turn in 0..20 {
     if turn >= dig_turn and diary.replay().game.can_dig(:you, rival) {
       diary.add(:dig(rival))
-      dig_up(tab, diary.replay().game, rival)
+      finds = burials(diary.replay().game).filter(pick => pick.seat == rival)
+      expect dig_up(tab, rival.label) == finds.map(pick => "{pick.kind.label}")
     }
 
     game = diary.replay().game
@@ -48,8 +50,7 @@ test "each turn shows just what you may know, and the museum then bears it out" 
   game = diary.replay().game
   expect game.dig_by(:you) is not none and not offers.is_empty()
   expect_year(tab, game)
-  tab.click("Wait fifty years")
-  wait(3500ms)
+  wait_fifty_years(tab)
   expect_museum(tab, game)
   for offer in offers {
     expect offer.lowest <= price_of(game, offer.kind) <= offer.highest
@@ -76,15 +77,6 @@ fn joy_so_far(game: Game, seat: Seat) -> Int {
 fn price_of(game: Game, kind: Kind) -> Int {
   survivors = burials(game).count(pick => pick.kind == kind)
   50 * (kind.copies - survivors) / survivors
-}
-
-fn dig_up(tab: BrowserTab, game: Game, rival: Seat) {
-  finds = burials(game).filter(pick => pick.seat == rival).map(pick => "{pick.kind.label}")
-  tab.click("Dig up {rival.label}’s capsule")
-  expect tab.count(css("dialog [data-kind]")) == 0
-  tab.click("Start digging")
-  expect tab.texts(css(".finds li")) == finds
-  tab.click("Put it all back")
 }
 
 fn expect_year(tab: BrowserTab, game: Game) {

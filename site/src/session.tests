@@ -2,8 +2,9 @@
 import json { Json }
 import test_tabs { BrowserTab, css, open_tab }
 
-import ./page_helpers { open_game, play }
+import ./page_helpers { open_game }
 import ./test_helpers/games { deal_7 }
+import ./test_helpers/steps { play, reload_to_the_end }
 
 with test_tabs
 
@@ -61,8 +62,7 @@ fn under_way_elsewhere() -> Stored {
 test "the museum's buttons don't erase a game that another tab has begun" {
   button = each("Play again", "Replay this deal")
   tab = open_game(deal_7.after(20))
-  tab.click("Wait fifty years")
-  tab.reload()
+  reload_to_the_end(tab)
   save_unheard(tab, under_way_elsewhere())
   tab.click(button)
   expect saved_in(tab) == under_way_elsewhere()

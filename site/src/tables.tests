@@ -12,8 +12,9 @@ import ./rules/notes { note_on }
 import ./rules/scores { final_price }
 import ./rules/secrets { sight_of }
 import ./rules/things { Fate, Kind, joy_of }
-import ./table_helpers { cells_under, expect_table_in_sight }
 import ./test_helpers/games { deal_7, with_choices }
+import ./test_helpers/steps { reload_to_the_end }
+import ./test_helpers/tables { cells_under, expect_table_in_sight }
 import ./views/appraisal { reason_for }
 
 with test_tabs
@@ -91,8 +92,7 @@ test "the museum's table has each figure in sight, under its heading" {
   })
 
   tab = open_game(diary, width: draw_phone_width(edit rng), has_touch: seed % 2 == 0)
-  tab.click("Wait fifty years")
-  tab.reload()
+  reload_to_the_end(tab)
   at_each_width(tab, edit rng, () => {
     expect cells_under(tab, "Thing") == things
     expect cells_under(tab, "Passed up") == joys.map(joy => "{joy}")
@@ -111,8 +111,7 @@ test "a table doesn't fit a phone by making its figures small" {
   // The notebook's text is 0.8rem on a phone and 0.9rem on a laptop. The museum's stays the same.
   expect share_on_a_phone(open_game(deal_7.after(0)), ".best") > 0.88
   tab = open_game(deal_7.after(20))
-  tab.click("Wait fifty years")
-  tab.reload()
+  reload_to_the_end(tab)
   expect share_on_a_phone(tab, ".gain") > 0.99
 }
 

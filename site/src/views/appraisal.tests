@@ -1,16 +1,11 @@
-import test_tabs { BrowserTab, css, wait }
+import test_tabs { BrowserTab, css }
 
 import ../page_helpers { open_game }
-import ../table_helpers { cells_under, expect_table_in_sight }
 import ../test_helpers/games { Plan, deal_7 }
+import ../test_helpers/steps { see_the_end }
+import ../test_helpers/tables { cells_under, expect_table_in_sight }
 
 with test_tabs
-
-fn go_to_the_end(tab: BrowserTab) {
-  tab.click("Wait fifty years")
-  wait(3500ms)
-  tab.click("Unveil everything")
-}
 
 fn expect_deal_7_figures(tab: BrowserTab) {
   expect cells_under(tab, "Thing") == [
@@ -29,13 +24,13 @@ fn expect_deal_7_figures(tab: BrowserTab) {
 test "on a narrow screen, each of your burials has its figures in sight, under their headings" {
   set_time_limit(120s)
   tab = open_game(deal_7.after(20), width: each(340, 390, 600, 601))
-  go_to_the_end(tab)
+  see_the_end(tab)
   expect_deal_7_figures(tab)
 }
 
 test "a laptop has the seasons too, and the figures keep their headings as it's narrowed" {
   tab = open_game(deal_7.after(20), width: 1366)
-  go_to_the_end(tab)
+  see_the_end(tab)
   expect cells_under(tab, "Buried in") == ["Spring", "Summer", "Summer", "Fall", "Winter"]
   expect_deal_7_figures(tab)
   tab.resize(390, 800)
@@ -44,7 +39,7 @@ test "a laptop has the seasons too, and the figures keep their headings as it's 
 
 test "a capsule of twenty things fits a phone, with its losses and its largest gains" {
   tab = open_game(Plan { deal: 31, burials: :everything }.after(20), width: 360)
-  go_to_the_end(tab)
+  see_the_end(tab)
   expect cells_under(tab, "Thing").size == 20
   expect figures_of(tab, "Snapshot") == [("60", "$200", "+140")]
 

@@ -1,9 +1,11 @@
 import json
 import test_tabs { BrowserTab, css, open_tab, role, wait }
 
-import ../friends_helpers { expect_only_what_is_public, lift, play_with_friends, see_the_end }
-import ../page_helpers { choose, names_in_pack, open_game }
+import ../page_helpers { open_game }
 import ../test_helpers/games { pair, pair_totals }
+import ../test_helpers/steps {
+  choose, expect_only_what_is_public, lift, names_in_pack, play_with_friends, see_the_end, totals,
+}
 
 with test_tabs
 
@@ -112,7 +114,8 @@ test "a choice in a tab that has fallen behind is dropped, and it catches up to 
   expect is_covered_for(tab, "Otis")
   expect tab.texts(css(".date")) == ["Summer 1977 · pick 8 of 20"]
   _ = play_with_friends(tab, pair(), 8)
-  expect see_the_end(tab) == pair_totals
+  see_the_end(tab)
+  expect totals(tab) == pair_totals
 }
 
 test "catching up closes a dig, and puts its finds away" {

@@ -1,7 +1,8 @@
 import test_tabs { css, open_tab }
 
-import ../page_helpers { open_game, play }
+import ../page_helpers { open_game }
 import ../test_helpers/games { deal_7 }
+import ../test_helpers/steps { dig_up, play }
 
 with test_tabs
 
@@ -25,10 +26,7 @@ test "backing out keeps the dig for later" {
 
 test "a dig shows what's there, fills in the notebook, and can't be had again after a reload" {
   tab = open_game(deal_7.after(5))
-  tab.click("Dig up Otis’s capsule")
-  tab.click("Start digging")
-  expect tab.texts(css(".finds li")) == ["Ticket stub", "Tin robot", "Orange soda", "Teddy bear"]
-  tab.click("Put it all back")
+  expect dig_up(tab, "Otis") == ["Ticket stub", "Tin robot", "Orange soda", "Teddy bear"]
   expect tab.texts(css(".digs-left")) == ["No digs left"]
   expect tab.name_of(css("#marks-robot")) == "1 enjoyed, 1 buried by a rival, 3 unknown"
 

@@ -1,16 +1,14 @@
 import test_tabs { BoundingBox, BrowserTab, becomes_true, css, wait }
 
-import ../page_helpers { open_game, play }
+import ../page_helpers { open_game }
 import ../rules/diary { Diary }
 import ../rules/turns { rival_choice }
 import ../test_helpers/games { deal_7, friends, with_choices }
+import ../test_helpers/steps {
+  play, see_the_end, time_lapse, time_per_case, totals, wait_fifty_years, wait_for_every_case,
+}
 
 with test_tabs
-
-fn wait_fifty_years(tab: BrowserTab) {
-  tab.click("Wait fifty years")
-  wait(3500ms)
-}
 
 fn open_museum() -> BrowserTab {
   tab = open_game(deal_7.after(20))
@@ -23,7 +21,7 @@ test "the year ends with a count of what's buried, and then the years go by" {
   expect tab.has_text(css(".year-end"), "has 18 things under the snow")
   expect tab.count(css(".dig")) == 0 and tab.count(css(".capsule [data-kind]")) == 5
   tab.click("Wait fifty years")
-  wait(1750ms)
+  wait(time_lapse / 2)
   expect tab.texts(css("h1")) == ["2002"]
 }
 
@@ -48,16 +46,16 @@ test "each case has its kind's counts, its price and its lenders" {
 
 test "the totals grow with each case, and the winner is named only after the last" {
   tab = open_museum()
-  expect tab.texts(css(".total")) == ["1,140", "2,210", "1,390", "1,880"]
+  expect totals(tab) == ["1,140", "2,210", "1,390", "1,880"]
   expect tab.count(css(".case h3")) == 0
 
   // The skate, the plates and the ticket stubs come first.
-  wait(2500ms)
-  expect tab.texts(css(".total")) == ["1,372", "2,210", "1,581", "1,955"]
+  wait(time_per_case * 3 + 100ms)
+  expect totals(tab) == ["1,372", "2,210", "1,581", "1,955"]
   expect tab.texts(css("h1")) == ["The capsules are open…"] and tab.count(css(".winner")) == 0
 
-  wait(10s)
-  expect tab.texts(css(".total")) == ["1,797", "2,360", "2,581", "2,780"]
+  wait_for_every_case()
+  expect totals(tab) == ["1,797", "2,360", "2,581", "2,780"]
   expect tab.texts(css(".seat-you .parts")) == ["1,140 enjoyed + $657 buried"]
   expect tab.attribute(css(".seat-you .paid"), "style")?.contains("23%") == true
   expect tab.attribute(css(".seat-you .bar .enjoyed"), "style")?.contains("41%") == true
@@ -91,8 +89,7 @@ test "a replay deals the same packs, and leaves your best total alone" {
   expect tab.has_text(css("#card-0"), "Tin robot")
   for key in ["5", "b"] { tab.press(key) }
   play(tab, 2, 20, burials: :everything, device: :keyboard)
-  wait_fifty_years(tab)
-  tab.click("Unveil everything")
+  see_the_end(tab)
   expect tab.texts(css(".appraisal tbody td"))[..3]
     == ["Baseball card Worth $83 before later copies", "Spring", "130"]
   expect tab.count(css(".gain")) == 20 and tab.has_text(css(".loss"), "−")
@@ -109,7 +106,7 @@ test "on a phone, a tap that's just too late for Unveil doesn't land on Replay" 
   tab = open_game(deal_7.after(20), width: 390, has_touch: true)
   wait_fifty_years(tab)
   aimed_at = tab.bounding_box("Unveil everything")
-  wait(10s)
+  wait_for_every_case()
   expect not tab.bounding_box("Replay this deal").overlaps(aimed_at)
 }
 
@@ -129,7 +126,7 @@ test "no button turns up within a fingertip of where Unveil was" {
     within_a_fingertip(tab.bounding_box("Unveil everything"))
   })
 
-  wait(10s)
+  wait_for_every_case()
   expect tab.has_text(css("h1"), "You win!") == is_won
   for i, width in widths {
     tab.resize(width, 1000)
@@ -155,7 +152,7 @@ test "a case that's still veiled doesn't show that nothing survived" {
   // No roller skate was buried, and theirs is the first case.
   tab = open_museum()
   expect tab.count(css(".lost")) == 0
-  wait(900ms)
+  wait(time_per_case + 100ms)
   expect tab.texts(css(".lost h3")) == ["Roller skate"]
 }
 
@@ -204,7 +201,7 @@ test "a long verdict leaves the standings and the last case in sight on a phone"
   tab = open_game(diary, width: width, has_touch: true)
   tab.resize(width, height)
   wait_fifty_years(tab)
-  wait(10s)
+  wait_for_every_case()
   expect_verdict_in_sight(tab, "{names[..3].join(", ")} and Mei share the win.")
   standings = tab.bounding_box(css(".standings"))
   case = tab.bounding_box(css(".case:last-child"))
@@ -214,7 +211,7 @@ test "a long verdict leaves the standings and the last case in sight on a phone"
 test "the verdict is in sight after Unveil everything too, however far down the page has got" {
   tab = open_game(deal_7.after(20), width: 390, has_touch: true)
   wait_fifty_years(tab)
-  wait(8s)
+  wait(time_per_case * 10)
   tab.click("Unveil everything")
   expect tab.bounding_box(css(".eyebrow")).y < 0.0
   expect_verdict_in_sight(tab, "Mei wins, fifty years on.")
@@ -224,7 +221,7 @@ test "on a phone, Unveil stays within reach as the page follows the cases" {
   tab = open_game(deal_7.after(20), width: 390, has_touch: true)
   wait_fifty_years(tab)
   at_first = tab.bounding_box("Unveil everything")
-  wait(8s)
+  wait(time_per_case * 10)
   expect tab.bounding_box(css("h1")).y < 0.0 and tab.bounding_box("Unveil everything") == at_first
 }
 

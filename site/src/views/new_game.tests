@@ -1,9 +1,9 @@
 import json
 import test_tabs { BrowserTab, css, open_tab, role }
 
-import ../friends_helpers { lift, see_the_end }
-import ../page_helpers { choose, names_in_pack, open_game, open_saved, play }
+import ../page_helpers { open_game, open_saved }
 import ../test_helpers/games { deal_7, friends, pair, pair_totals }
+import ../test_helpers/steps { choose, lift, names_in_pack, play, see_the_end, totals }
 
 with test_tabs
 
@@ -195,7 +195,8 @@ test "a game with friends doesn't count, and each way out of its museum keeps it
     json.fill(`{"diary":?,"best_total":1000}`, friends(["Sam", none, "Al", none]).after(20))
   )
   expect tab.texts(css(".replay-note")) == [friends_note]
-  expect see_the_end(tab) == pair_totals
+  see_the_end(tab)
+  expect totals(tab) == pair_totals
   expect tab.texts(css(".record, .replay-note"))
     == ["Deal 7 · your best total is 1,000", friends_note]
 

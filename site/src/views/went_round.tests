@@ -1,10 +1,12 @@
 import test_tabs { BrowserTab, css }
 
-import ../friends_helpers { expect_only_what_is_public, lift }
-import ../page_helpers { choose, names_in_pack, open_game, play }
+import ../page_helpers { open_game }
 import ../rules/diary { Diary }
 import ../rules/game { Choice }
 import ../test_helpers/games { Plan, deal_7, four, friends, pair, with_choices }
+import ../test_helpers/steps {
+  choose, dig_up, expect_only_what_is_public, lift, names_in_pack, play,
+}
 
 with test_tabs
 
@@ -96,9 +98,7 @@ test "the lines don't say who buried which of several things, beyond what a dig 
   )
   expect pictures_in_line(tab, 1) == ["ticket_stub", "soda", "yo_yo"]
 
-  tab.click("Dig up Otis’s capsule")
-  tab.click("Start digging")
-  tab.click("Put it all back")
+  _ = dig_up(tab, "Otis")
   expect lines(tab) == [
     "Rosa buried the ticket stub or the orange soda.",
     "Otis buried the yo-yo.",
