@@ -1,7 +1,7 @@
 import test_tabs { BrowserTab, css, open_tab }
 
-import ./page_helpers { open_game, open_saved }
 import ./test_helpers/games { deal_7 }
+import ./test_helpers/saves { open_game, open_text }
 import ./test_helpers/steps { names_in_pack, play, totals, wait_fifty_years, wait_for_every_case }
 
 with test_tabs
@@ -128,11 +128,11 @@ test "a whole game can be played, from the first pack to the museum and on to th
 }
 
 test "a damaged save goes back to the first screen" {
-  expect open_saved(`{"diary":{"deal":0}}`).is_visible("Open the first pack")
+  expect open_text(`{"diary":{"deal":0}}`).is_visible("Open the first pack")
 }
 
 test "a save can't open the museum early" {
-  tab = open_saved(`{"diary":{"deal":7},"is_museum_open":true}`)
+  tab = open_text(`{"diary":{"deal":7},"is_museum_open":true}`)
   expect names_in_pack(tab).size == 5
 }
 

@@ -2,9 +2,11 @@
 import json
 import test_tabs { BrowserTab, css, open_tab, role, wait }
 
-import ./page_helpers { open_game, open_saved }
 import ./rules/diary { Diary }
 import ./test_helpers/games { deal_7, pair }
+import ./test_helpers/saves {
+  Save, open_game, open_save, open_text, spoil, store, store_text, stored, stored_text,
+}
 import ./test_helpers/steps {
   expect_ending, play, start_deal, time_per_case, totals, wait_fifty_years,
 }
@@ -16,7 +18,7 @@ const replay_note = "A replay doesn’t count toward your best total."
 
 test "an unfinished game that's marked as having an open museum ends like any other" {
   set_time_limit(120s)
-  tab = open_saved(`{"diary":{"deal":7},"is_museum_open":true,"best_total":0}`)
+  tab = open_save(Save { diary: deal_7.after(0), is_museum_open: true })
   play(tab, 1, 20)
   for _ in 0..2 {
     expect tab.is_visible("Wait fifty years")
@@ -35,7 +37,7 @@ test "an unfinished game that's marked as having an open museum ends like any ot
 
 test "a game that can't be read is reported, and the best total is kept" {
   set_time_limit(120s)
-  tab = open_saved(`{"diary":{"deal":7,"moves":["shrug"]},"best_total":2500}`)
+  tab = open_text(`{"diary":{"deal":7,"moves":["shrug"]},"best_total":2500}`)
   for _ in 0..2 {
     expect tab.texts(role(:alert)) == [lost_game]
     expect tab.texts(css(".best-total")) == ["Your best total is 2,500."]
@@ -50,11 +52,9 @@ test "a game that can't be read is reported, and the best total is kept" {
 
 test "a game whose seats or names are damaged is reported, and the best total is kept" {
   sound = `["Sam",null,"Otis",null]`
-  saved = json.fill(`{"diary":?,"best_total":1000}`, pair().after(6, chosen: 1))
+  saved = Save { diary: pair().after(6, chosen: 1), best_total: 1000 }.text()
   expect saved.contains(sound)
-  tab = open_saved(
-    saved.replace(sound, each("7", `["Sam",null,"Otis"]`, `["Sam",null,"sam",null]`))
-  )
+  tab = open_text(saved.replace(sound, each("7", `["Sam",null,"Otis"]`, `["Sam",null,"sam",null]`)))
   expect tab.texts(role(:alert)) == [lost_game]
   expect tab.texts(css(".best-total")) == ["Your best total is 1,000."]
 }
@@ -62,7 +62,7 @@ test "a game whose seats or names are damaged is reported, and the best total is
 test "a save from before there were seats is a game for one" {
   set_time_limit(120s)
   text = `{"diary":{"deal":7,"moves":?,"is_replay":false},"is_museum_open":false,"best_total":0,"played_deals":[7],"is_game_lost":false}`
-  tab = open_saved(text.replace("?", json.encode(deal_7.after(13).moves)))
+  tab = open_text(text.replace("?", json.encode(deal_7.after(13).moves)))
   expect tab.count(css(".cover, .chooser, .replay-note")) == 0
   expect tab.texts(css(".yard .name")) == ["You", "Rosa", "Otis", "Mei"]
   play(tab, 14, 20)
@@ -72,7 +72,7 @@ test "a save from before there were seats is a game for one" {
 }
 
 test "a save that can't be read at all is reported, with no best total" {
-  tab = open_saved(each("not json", "", "null", "[]", `{"best_total":25`))
+  tab = open_text(each("not json", "", "null", "[]", `{"best_total":25`))
   expect tab.texts(role(:alert)) == [lost_game] and tab.count(css(".best-total")) == 0
 }
 
@@ -84,7 +84,7 @@ test "a first visit has no report and no best total" {
 
 test "a sound game is kept when the best total can't be read" {
   set_time_limit(120s)
-  tab = open_saved(json.fill(`{"diary":?,"best_total":"lots"}`, deal_7.after(13)))
+  tab = open_text(spoil(Save { diary: deal_7.after(13) }.text(), "best_total", `"lots"`))
   expect tab.texts(css(".date")) == ["Fall 1977 · pick 14 of 20"]
   play(tab, 14, 20)
   expect_ending(tab, "1,797", "1,797")
@@ -151,7 +151,7 @@ test "neither a look at the first pack nor a second tab makes a game a replay" {
 // Deal 7 after 13 picks, as it was saved before replays were told apart.
 fn open_older_save() -> BrowserTab {
   text = `{"diary":{"deal":7,"moves":?},"is_museum_open":false,"best_total":1000}`
-  open_saved(text.replace("?", json.encode(deal_7.after(13).moves)))
+  open_text(text.replace("?", json.encode(deal_7.after(13).moves)))
 }
 
 test "an older save's game is no replay" {
@@ -173,29 +173,30 @@ test "a replay doesn't count in a tab that has fallen behind another tab's first
   set_time_limit(120s)
   tab = begin_a_replay()
   play(tab, 1, 20)
-  elsewhere = `{"diary":{"deal":8},"best_total":1065,"played_deals":[7]}`
-  tab.store(:local, "worth-keeping", elsewhere, is_heard: false)
+  store(
+    tab,
+    Save { diary: Diary { deal: 8 }, best_total: 1065, played_deals: [7] },
+    is_heard: false,
+  )
   tab.click("Wait fifty years")
   expect tab.texts(css(".date")) == ["Spring 1977 · pick 1 of 20"]
   expect not tab.is_visible(replay_note)
-  expect tab.stored(:local, "worth-keeping")?.contains(`"best_total":1065,`) == true
+  expect stored(tab).best_total == 1065
   play(tab, 1, 20, burials: :nothing, device: :keyboard)
   expect_ending(tab, "1,620", "1,620")
 }
 
 test "once every deal has been played, one that comes by chance is a replay" {
   set_time_limit(120s)
-  tab = open_saved(json.fill(`{"played_deals":?}`, List.filled_by(99_999, i => i + 1)))
+  tab = open_save(Save { played_deals: List.filled_by(99_999, i => i + 1) })
   tab.click("Open the first pack")
   play(tab, 1, 1)
   expect tab.is_visible(replay_note)
 }
 
 // Spoils one field of what the page saved.
-fn damage(tab: BrowserTab, name: Str) {
-  saved = tab.stored(:local, "worth-keeping") else panic("nothing was saved")
-  expect saved.contains("\"{name}\":")
-  tab.store(:local, "worth-keeping", saved.replace("\"{name}\":", "\"{name}\":0.5,\"was\":"))
+fn damage(tab: BrowserTab, field: Str) {
+  store_text(tab, spoil(stored_text(tab) else panic("nothing was saved"), field, "0.5"))
   tab.reload()
 }
 

@@ -1,18 +1,17 @@
 // Enter alone never gives up a game that's under way, wherever the focus is.
-import json
 import test_tabs { BrowserTab, css, open_tab }
 
-import ./page_helpers { open_game }
 import ./rules/diary { Diary }
-import ./rules/save { Saved }
 import ./test_helpers/games { deal_7, pair }
+import ./test_helpers/saves { Save, open_game, store, stored }
 
 with test_tabs
 
 // Enter may have played on, but every move that was made is still there.
 fn expect_kept(tab: BrowserTab, game: Diary) {
-  saved = json.decode<Saved>(tab.stored(:local, "worth-keeping") else "")
-  expect saved.diary is some(now) and now.deal == game.deal and now.moves.starts_with(game.moves)
+  expect stored(tab).diary is some(now)
+    and now.deal == game.deal
+    and now.moves.starts_with(game.moves)
 }
 
 test "from any control on the screen, Enter never gives up the game" {
@@ -21,7 +20,7 @@ test "from any control on the screen, Enter never gives up the game" {
   tab = open_game(game)
   tab.set_frame_rate(4)
   for tab_presses in 0..=tab.count(css("button, [tabindex='0']")) + 1 {
-    tab.store(:local, "worth-keeping", json.fill(`{"diary":?}`, game))
+    store(tab, Save { diary: game })
     tab.reload()
     for _ in 0..tab_presses { tab.press("tab") }
     for _ in 0..4 { tab.press("enter") }
@@ -56,7 +55,7 @@ test "Enter doesn't give up a game that another tab began after the dialog opene
   tab = open_tab("/")
   tab.click(each("Play a friend’s deal", "Play with friends"))
   game = deal_7.after(1)
-  tab.store(:local, "worth-keeping", json.fill(`{"diary":?}`, game), is_heard: each(false, true))
+  store(tab, Save { diary: game }, is_heard: each(false, true))
   for _ in 0..4 { tab.press("enter") }
   expect_kept(tab, game)
 }

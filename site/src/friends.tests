@@ -1,9 +1,9 @@
 // Whole games among friends, and what each person's screen does and doesn't tell them.
 import test_tabs { BrowserTab, css }
 
-import ./page_helpers { open_game }
 import ./rules/things { Fate }
 import ./test_helpers/games { four, friends, pair, pair_totals }
+import ./test_helpers/saves { open_game }
 import ./test_helpers/steps {
   choose, dig_up, expect_only_what_is_public, lift, names_in_pack, play_with_friends, see_the_end,
   totals,

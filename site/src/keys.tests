@@ -1,7 +1,7 @@
 import test_tabs { css }
 
-import ./page_helpers { open_game }
 import ./test_helpers/games { deal_7 }
+import ./test_helpers/saves { open_game }
 import ./test_helpers/steps { names_in_pack }
 
 with test_tabs

@@ -4,11 +4,11 @@
 import random
 import test_tabs { BrowserTab, becomes_true, css }
 
-import ./page_helpers { open_game }
 import ./rules/calendar { Seat }
 import ./rules/diary { Diary }
 import ./rules/game { Choice, Game, Pick }
 import ./rules/things { Fate, Kind }
+import ./test_helpers/saves { open_game }
 import ./test_helpers/steps { dig_up, names_in_pack, totals, wait_fifty_years }
 
 with test_tabs

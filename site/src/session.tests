@@ -1,36 +1,20 @@
 // A tab may act before it has heard of another tab's save.
-import json { Json }
-import test_tabs { BrowserTab, css, open_tab }
+import test_tabs { css, open_tab }
 
-import ./page_helpers { open_game }
 import ./test_helpers/games { deal_7 }
+import ./test_helpers/saves { Save, open_game, store, store_text, stored }
 import ./test_helpers/steps { play, reload_to_the_end }
 
 with test_tabs
 
-// What's in the browser's storage. Unlike a Saved, a test can make one with anything in it.
-data Stored { diary: Diary? = none, is_museum_open: Bool = false, best_total: Int = 0 }
-Stored is Json
-
-fn save_unheard(tab: BrowserTab, saved: Stored) {
-  tab.store(:local, "worth-keeping", json.encode(saved), is_heard: false)
-}
-
-fn saved_in(tab: BrowserTab) -> Stored? {
-  json.try_decode<Stored>(try tab.stored(:local, "worth-keeping"))
-}
-
 test "a pick that was meant for a turn that has gone isn't spent on the next" {
   // There's a ticket stub in both your first pack and your second.
-  elsewhere = Stored {
-    diary: Diary { deal: 7, moves: [:pick(Choice { kind: :robot, fate: :enjoyed })] },
-  }
-
+  elsewhere = Save { diary: deal_7.after(1) }
   tab = open_game(deal_7.after(0))
   tab.click(css("#card-1"))
-  save_unheard(tab, elsewhere)
+  store(tab, elsewhere, is_heard: false)
   tab.click(css(".bury"))
-  expect saved_in(tab) == elsewhere
+  expect stored(tab) == elsewhere
 
   play(tab, 2, 2)
   expect tab.texts(css(".seat-you .capsule li")) == ["Ticket stub"]
@@ -38,42 +22,36 @@ test "a pick that was meant for a turn that has gone isn't spent on the next" {
 
 test "waiting fifty years doesn't open the museum on a game that another tab has just begun" {
   tab = open_game(deal_7.after(20))
-  save_unheard(tab, Stored { diary: Diary { deal: 8 } })
+  store(tab, Save { diary: Diary { deal: 8 } }, is_heard: false)
   tab.click("Wait fifty years")
-  expect saved_in(tab)
-    == Stored { diary: Diary { deal: 8 }, is_museum_open: false, best_total: 1797 }
+  expect stored(tab) == Save { diary: Diary { deal: 8 }, is_museum_open: false, best_total: 1797 }
 }
 
 test "a first game counts in a tab that has fallen behind a replay, even one with the same picks" {
   replay = Diary { ..deal_7.after(each(0, 20)), is_replay: true }
   tab = open_game(deal_7.after(20))
-  save_unheard(tab, Stored { diary: replay })
+  store(tab, Save { diary: replay }, is_heard: false)
   tab.click("Wait fifty years")
-  expect saved_in(tab) == Stored { diary: replay, is_museum_open: false, best_total: 1797 }
+  expect stored(tab) == Save { diary: replay, is_museum_open: false, best_total: 1797 }
 }
 
-fn under_way_elsewhere() -> Stored {
-  Stored {
-    diary: Diary { deal: 7, moves: [:pick(Choice { kind: :robot, fate: :enjoyed })] },
-    best_total: 1797,
-  }
-}
+fn under_way_elsewhere() -> Save { Save { diary: deal_7.after(1), best_total: 1797 } }
 
 test "the museum's buttons don't erase a game that another tab has begun" {
   button = each("Play again", "Replay this deal")
   tab = open_game(deal_7.after(20))
   reload_to_the_end(tab)
-  save_unheard(tab, under_way_elsewhere())
+  store(tab, under_way_elsewhere(), is_heard: false)
   tab.click(button)
-  expect saved_in(tab) == under_way_elsewhere()
+  expect stored(tab) == under_way_elsewhere()
   expect tab.texts(css(".date")) == ["Spring 1977 · pick 2 of 20"]
 }
 
 test "the first screen doesn't erase a game that another tab has begun" {
   tab = open_tab("/")
-  save_unheard(tab, under_way_elsewhere())
+  store(tab, under_way_elsewhere(), is_heard: false)
   tab.click("Open the first pack")
-  expect saved_in(tab) == under_way_elsewhere()
+  expect stored(tab) == under_way_elsewhere()
   expect tab.texts(css(".date")) == ["Spring 1977 · pick 2 of 20"]
 }
 
@@ -81,20 +59,20 @@ test "a new deal gives up another tab's game only once you've been warned" {
   tab = open_game(deal_7.after(0))
   tab.click("New game")
   tab.type(css("dialog input"), "8")
-  save_unheard(tab, under_way_elsewhere())
+  store(tab, under_way_elsewhere(), is_heard: false)
   expect tab.count(css(".giving-up")) == 0
   tab.click("Deal")
-  expect saved_in(tab) == under_way_elsewhere()
+  expect stored(tab) == under_way_elsewhere()
   expect tab.has_text(css(".giving-up"), "which is deal 7.")
 
   tab.click("Deal")
-  expect saved_in(tab) == Stored { diary: Diary { deal: 8 }, best_total: 1797 }
+  expect stored(tab) == Save { diary: Diary { deal: 8 }, best_total: 1797, played_deals: [7] }
   expect tab.count(css("dialog")) == 0
 }
 
 test "a lost game is still reported after a tab that hadn't heard of it saves its total" {
   tab = open_game(deal_7.after(20))
-  tab.store(:local, "worth-keeping", "not json", is_heard: false)
+  store_text(tab, "not json", is_heard: false)
   tab.click("Wait fifty years")
   tab.reload()
   expect tab.is_visible("Your saved game couldn’t be read.")

@@ -3,7 +3,6 @@
 import random
 import test_tabs { BrowserTab, css }
 
-import ./page_helpers { open_game }
 import ./rules/calendar { season_of, turn_count }
 import ./rules/diary { Diary }
 import ./rules/gains { gain_from }
@@ -13,6 +12,7 @@ import ./rules/scores { final_price }
 import ./rules/secrets { sight_of }
 import ./rules/things { Fate, Kind, joy_of }
 import ./test_helpers/games { deal_7, with_choices }
+import ./test_helpers/saves { open_game }
 import ./test_helpers/steps { reload_to_the_end }
 import ./test_helpers/tables { cells_under, expect_table_in_sight }
 import ./views/appraisal { reason_for }

@@ -1,7 +1,7 @@
 import test_tabs { BrowserTab, css }
 
-import ../page_helpers { open_game }
 import ../test_helpers/games { Plan, deal_7 }
+import ../test_helpers/saves { open_game }
 import ../test_helpers/steps { see_the_end }
 import ../test_helpers/tables { cells_under, expect_table_in_sight }
 

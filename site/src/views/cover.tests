@@ -1,8 +1,7 @@
-import json
 import test_tabs { BrowserTab, css, open_tab, role, wait }
 
-import ../page_helpers { open_game }
 import ../test_helpers/games { pair, pair_totals }
+import ../test_helpers/saves { Save, open_game, store, stored_text }
 import ../test_helpers/steps {
   choose, expect_only_what_is_public, lift, names_in_pack, play_with_friends, see_the_end, totals,
 }
@@ -19,9 +18,9 @@ test "a double click, and then the shortcuts, stop at the cover" {
   tab.click(css("#card-0"))
   tab.double_click(css(".enjoy"))
   wait(1s)
-  saved = tab.stored(:local, "worth-keeping")
+  saved = stored_text(tab)
   for key in ["1", "e", "enter", "space"] { tab.press(key) }
-  expect is_covered_for(tab, "Otis") and tab.stored(:local, "worth-keeping") == saved
+  expect is_covered_for(tab, "Otis") and stored_text(tab) == saved
   lift(tab, "Otis")
   expect names_in_pack(tab)
     == ["Baseball card", "Orange soda", "Ticket stub", "Baseball card", "Comic book"]
@@ -79,7 +78,7 @@ test "a tooltip on a secret doesn't outlast its owner's turn" {
   if each(false, true) {
     tab.press("e")
   } else {
-    tab.store(:local, "worth-keeping", json.fill(`{"diary":?}`, pair().after(2, chosen: 1)))
+    store(tab, Save { diary: pair().after(2, chosen: 1) })
   }
 
   expect is_covered_for(tab, "Otis")
@@ -108,8 +107,7 @@ test "a choice in a tab that has fallen behind is dropped, and it catches up to 
   set_time_limit(120s)
   tab = open_game(pair().after(6, chosen: 1))
   lift(tab, "Otis")
-  elsewhere = json.fill(`{"diary":?}`, pair().after(7))
-  tab.store(:local, "worth-keeping", elsewhere, is_heard: false)
+  store(tab, Save { diary: pair().after(7) }, is_heard: false)
   choose(tab, :buried, :keyboard)
   expect is_covered_for(tab, "Otis")
   expect tab.texts(css(".date")) == ["Summer 1977 · pick 8 of 20"]
@@ -123,7 +121,7 @@ test "catching up closes a dig, and puts its finds away" {
   lift(tab, "Otis")
   tab.click(css(".seat-mei .dig"))
   tab.click("Start digging")
-  tab.store(:local, "worth-keeping", json.fill(`{"diary":?}`, pair().after(7, chosen: 1)))
+  store(tab, Save { diary: pair().after(7, chosen: 1) })
   expect_only_what_is_public(tab)
   lift(tab, "Sam")
   expect tab.count(css("dialog")) == 0

@@ -1,9 +1,9 @@
 import test_tabs { BoundingBox, BrowserTab, becomes_true, css, wait }
 
-import ../page_helpers { open_game }
 import ../rules/diary { Diary }
 import ../rules/turns { rival_choice }
 import ../test_helpers/games { deal_7, friends, with_choices }
+import ../test_helpers/saves { open_game }
 import ../test_helpers/steps {
   play, see_the_end, time_lapse, time_per_case, totals, wait_fifty_years, wait_for_every_case,
 }

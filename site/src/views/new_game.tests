@@ -1,8 +1,7 @@
-import json
 import test_tabs { BrowserTab, css, open_tab, role }
 
-import ../page_helpers { open_game, open_saved }
 import ../test_helpers/games { deal_7, friends, pair, pair_totals }
+import ../test_helpers/saves { Save, open_game, open_save, open_text, stored, stored_text }
 import ../test_helpers/steps { choose, lift, names_in_pack, play, see_the_end, totals }
 
 with test_tabs
@@ -33,7 +32,7 @@ test "a bad number or a change of heart leaves the game as it was" {
 test "Enter on New game, however often, leaves a game that's under way as it was" {
   (picks, date) = each((12, "Fall 1977 · pick 13 of 20"), (20, "Winter 1977 · all picked"))
   tab = open_game(deal_7.after(picks))
-  saved = tab.stored(:local, "worth-keeping")
+  saved = stored_text(tab)
   if each(false, true) { tab.click("New game") } else { tab.press_in("New game", "enter") }
   for _ in 0..6 {
     tab.press("enter")
@@ -41,7 +40,7 @@ test "Enter on New game, however often, leaves a game that's under way as it was
   }
 
   tab.reload()
-  expect tab.texts(css(".date")) == [date] and tab.stored(:local, "worth-keeping") == saved
+  expect tab.texts(css(".date")) == [date] and stored_text(tab) == saved
 }
 
 test "Enter gives up a game on Deal, or after a number or anything else has been pressed" {
@@ -59,8 +58,7 @@ test "Enter gives up a game on Deal, or after a number or anything else has been
 
   tab.press("enter")
   expect tab.texts(css(".date")) == ["Spring 1977 · pick 1 of 20"] and tab.count(css("dialog")) == 0
-  expect (tab.stored(:local, "worth-keeping")?.contains(`"deal":8,`) == true)
-    == step.ends_with("number")
+  expect (stored(tab).diary?.deal == 8) == step.ends_with("number")
 }
 
 test "with no game to lose, Enter deals at once" {
@@ -69,7 +67,7 @@ test "with no game to lose, Enter deals at once" {
   tab.click(if is_first_visit { "Play a friend’s deal" } else { "New game" })
   tab.press("enter")
   expect tab.count(css("dialog, .cover")) == 0 and names_in_pack(tab).size == 5
-  expect tab.stored(:local, "worth-keeping")?.contains(`"deal":7,`) == false
+  expect stored(tab).diary is some(diary) and diary.deal != 7
 }
 
 test "a new game starts clean, with nothing picked up" {
@@ -82,7 +80,7 @@ test "a new game starts clean, with nothing picked up" {
 }
 
 test "a game can be started over a damaged save, and again when nothing can be saved" {
-  tab = open_saved(`{"diary":{"deal":0}}`)
+  tab = open_text(`{"diary":{"deal":0}}`)
   tab.click("Open the first pack")
   tab.set_storage_full(true)
   play(tab, 1, 1)
@@ -163,7 +161,7 @@ test "a name that can't be used is refused with the reason, and nothing is dealt
     tab.click("Deal")
     expect tab.texts(role(:alert)) == [reason]
       and tab.attribute(first_name, "aria-invalid") == "true"
-    expect tab.stored(:local, "worth-keeping") is none
+    expect stored_text(tab) is none
   }
 
   tab.type(first_name, "WWWWWWWWWWWW")
@@ -191,9 +189,7 @@ test "a friend's game given up after the first choice has been played, and is a 
 
 test "a game with friends doesn't count, and each way out of its museum keeps its seats" {
   set_time_limit(120s)
-  tab = open_saved(
-    json.fill(`{"diary":?,"best_total":1000}`, friends(["Sam", none, "Al", none]).after(20))
-  )
+  tab = open_save(Save { diary: friends(["Sam", none, "Al", none]).after(20), best_total: 1000 })
   expect tab.texts(css(".replay-note")) == [friends_note]
   see_the_end(tab)
   expect totals(tab) == pair_totals
@@ -209,8 +205,7 @@ test "a game with friends doesn't count, and each way out of its museum keeps it
 
   lift(tab, "Sam")
   expect tab.texts(css(".replay-note")) == [friends_note]
-  expect (tab.stored(:local, "worth-keeping")?.contains(`"deal":7,`) == true)
-    == (button == "Replay this deal")
+  expect (stored(tab).diary?.deal == 7) == (button == "Replay this deal")
   choose(tab, :enjoyed, :keyboard)
   lift(tab, "Al")
 }

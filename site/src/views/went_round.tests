@@ -1,9 +1,9 @@
 import test_tabs { BrowserTab, css }
 
-import ../page_helpers { open_game }
 import ../rules/diary { Diary }
 import ../rules/game { Choice }
 import ../test_helpers/games { Plan, deal_7, four, friends, pair, with_choices }
+import ../test_helpers/saves { open_game }
 import ../test_helpers/steps {
   choose, dig_up, expect_only_what_is_public, lift, names_in_pack, play,
 }
