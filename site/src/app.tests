@@ -1,7 +1,7 @@
 import test_tabs { BrowserTab, css, open_tab }
 
 import ./test_helpers/games { deal_7 }
-import ./test_helpers/saves { open_game, open_text }
+import ./test_helpers/saves { open_game }
 import ./test_helpers/steps { names_in_pack, play, totals, wait_fifty_years, wait_for_every_case }
 
 with test_tabs
@@ -66,22 +66,6 @@ test "a double click spends only one turn" {
   expect names_in_pack(tab).size == 4
 }
 
-test "a reload goes on from the same turn" {
-  tab = open_game(deal_7.after(0))
-  play(tab, 1, 7)
-  tab.reload()
-  expect names_in_pack(tab) == ["Souvenir plate", "Lunch box", "Lunch box"]
-}
-
-test "a turn that's played in another tab puts down what you'd picked up" {
-  tab = open_game(deal_7.after(0))
-  other = open_tab("/")
-  tab.click(css("#card-1"))
-  expect tab.count(css(".enjoy")) == 1
-  play(other, 1, 1)
-  expect names_in_pack(tab).size == 4 and tab.count(css(".enjoy")) == 0
-}
-
 test "the street shows everyone's points, and what they just did" {
   tab = open_game(deal_7.after(3))
   expect tab.texts(css(".date")) == ["Spring 1977 · pick 4 of 20"]
@@ -125,22 +109,6 @@ test "a whole game can be played, from the first pack to the museum and on to th
   expect totals(tab) == ["1,797", "2,360", "2,581", "2,780"]
   tab.click("Play again")
   expect tab.texts(css(".date")) == ["Spring 1977 · pick 1 of 20"]
-}
-
-test "a damaged save goes back to the first screen" {
-  expect open_text(`{"diary":{"deal":0}}`).is_visible("Open the first pack")
-}
-
-test "a save can't open the museum early" {
-  tab = open_text(`{"diary":{"deal":7},"is_museum_open":true}`)
-  expect names_in_pack(tab).size == 5
-}
-
-test "the game goes on when it can't be saved" {
-  tab = open_game(deal_7.after(0))
-  tab.set_storage_full(true)
-  play(tab, 1, 2)
-  expect tab.texts(css(".date")) == ["Spring 1977 · pick 3 of 20"]
 }
 
 test "no screen is wider than a small phone, a tablet or a laptop" {

@@ -80,11 +80,11 @@ pub fn Plan.after(self, picks: Int, chosen: Int = 0) -> Diary {
   )
 }
 
-// Adds `count` choices to a game, each made by `choose` for the person whose turn it is.
-pub fn with_choices(take diary: Diary, count: Int, choose: fn(Game, Seat) -> Choice) -> Diary {
+// Adds `count` choices to a game, each made by `decide` for the person whose turn it is.
+pub fn with_choices(take diary: Diary, count: Int, decide: fn(Game, Seat) -> Choice) -> Diary {
   for _ in 0..count {
     draft = diary.replay()
-    diary.add(:pick(choose(draft.game, draft.chooser() else panic("the year is over"))))
+    diary.add(:pick(decide(draft.game, draft.chooser() else panic("the year is over"))))
   }
 
   diary

@@ -1,6 +1,7 @@
 // What a person does on the page, from dealing a game to seeing its museum.
 import test_tabs { BrowserTab, css, wait }
 
+import ../rules/calendar { Seat }
 import ../rules/things { Fate }
 import ./games { Burials, Plan }
 
@@ -12,6 +13,22 @@ pub fn start_deal(tab: BrowserTab, deal: Int) {
   tab.click(if tab.count(css(".welcome")) == 1 { "Play a friend’s deal" } else { "New game" })
   tab.type(css("dialog input"), "{deal}")
   tab.click("Deal")
+}
+
+// The label of the dialog's field for the first seat's name.
+pub const first_name = "First seat: name"
+
+// Fills in the dialog for the pair's game, from the first screen.
+pub fn seat_the_pair(tab: BrowserTab) {
+  tab.click("Play with friends")
+  tab.type(css("dialog [inputmode]"), "7")
+  tab.type("Rosa’s seat", "Computer")
+  tab.type("Otis’s seat", "A person")
+}
+
+// Who the dialog has in Rosa's, Otis's and Mei's seats.
+pub fn seats_in(tab: BrowserTab) -> List<Text> {
+  [Seat.rosa, Seat.otis, Seat.mei].map(seat => tab.value("{seat.label}’s seat"))
 }
 
 pub fn names_in_pack(tab: BrowserTab) -> List<Text> { tab.texts(css(".thing-card strong")) }
@@ -113,6 +130,9 @@ pub fn reload_to_the_end(tab: BrowserTab) {
 
 // The four totals in the standings, from left to right.
 pub fn totals(tab: BrowserTab) -> List<Text> { tab.texts(css(".total")) }
+
+pub const replay_note = "A replay doesn’t count toward your best total."
+pub const friends_note = "A game with friends doesn’t count toward your best total."
 
 // Sees the end of a game for one, and checks its total and the best total.
 pub fn expect_ending(tab: BrowserTab, total: Str, best: Str) {

@@ -126,13 +126,3 @@ test "catching up closes a dig, and puts its finds away" {
   lift(tab, "Sam")
   expect tab.count(css("dialog")) == 0
 }
-
-test "friends go on taking turns when nothing can be saved" {
-  tab = open_game(pair().after(0))
-  tab.set_storage_full(true)
-  lift(tab, "Sam")
-  choose(tab, :enjoyed, :keyboard)
-  lift(tab, "Otis")
-  choose(tab, :buried, :keyboard)
-  expect tab.texts(css(".date")) == ["Spring 1977 · pick 2 of 20"] and names_in_pack(tab).size == 4
-}

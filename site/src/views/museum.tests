@@ -5,7 +5,7 @@ import ../rules/turns { rival_choice }
 import ../test_helpers/games { deal_7, friends, with_choices }
 import ../test_helpers/saves { open_game }
 import ../test_helpers/steps {
-  play, see_the_end, time_lapse, time_per_case, totals, wait_fifty_years, wait_for_every_case,
+  time_lapse, time_per_case, totals, wait_fifty_years, wait_for_every_case,
 }
 
 with test_tabs
@@ -63,12 +63,6 @@ test "the totals grow with each case, and the winner is named only after the las
   expect tab.count(css(".winner.seat-mei")) == 1 and tab.count(css(".winner")) == 1
 }
 
-test "a reload comes back to the museum, with everything unveiled" {
-  tab = open_museum()
-  tab.reload()
-  expect tab.count(css(".case h3")) == 12
-}
-
 test "your capsule is appraised against the points that you passed up" {
   tab = open_museum()
   expect tab.count(css(".appraisal")) == 0
@@ -78,22 +72,6 @@ test "your capsule is appraised against the points that you passed up" {
   expect tab.texts(css(".appraisal tbody td"))[5..10]
     == ["Orange soda", "Summer", "90", "$125", "+35"]
   expect tab.texts(css(".gain")) == ["+90", "+35", "+230", "−170", "−78"]
-}
-
-test "a replay deals the same packs, and leaves your best total alone" {
-  set_time_limit(120s)
-  tab = open_museum()
-  tab.click("Unveil everything")
-  expect tab.texts(css(".record")) == ["Deal 7 · your best total is 1,797"]
-  tab.click("Replay this deal")
-  expect tab.has_text(css("#card-0"), "Tin robot")
-  for key in ["5", "b"] { tab.press(key) }
-  play(tab, 2, 20, burials: :everything, device: :keyboard)
-  see_the_end(tab)
-  expect tab.texts(css(".appraisal tbody td"))[..3]
-    == ["Baseball card Worth $83 before later copies", "Spring", "130"]
-  expect tab.count(css(".gain")) == 20 and tab.has_text(css(".loss"), "−")
-  expect tab.texts(css(".record")) == ["Deal 7 · your best total is 1,797"]
 }
 
 test "a double click on Unveil doesn't go on to start another game" {

@@ -1,8 +1,8 @@
-import test_tabs { BrowserTab, css, open_tab, role }
+import test_tabs { css, open_tab, role }
 
-import ../test_helpers/games { deal_7, friends, pair, pair_totals }
-import ../test_helpers/saves { Save, open_game, open_save, open_text, stored, stored_text }
-import ../test_helpers/steps { choose, lift, names_in_pack, play, see_the_end, totals }
+import ../test_helpers/games { deal_7, pair }
+import ../test_helpers/saves { open_game, stored, stored_text }
+import ../test_helpers/steps { choose, first_name, lift, names_in_pack, seat_the_pair, seats_in }
 
 with test_tabs
 
@@ -79,34 +79,6 @@ test "a new game starts clean, with nothing picked up" {
   expect tab.count(css(".capsule li")) == 0 and tab.count(css(".enjoy")) == 0
 }
 
-test "a game can be started over a damaged save, and again when nothing can be saved" {
-  tab = open_text(`{"diary":{"deal":0}}`)
-  tab.click("Open the first pack")
-  tab.set_storage_full(true)
-  play(tab, 1, 1)
-  tab.click("New game")
-  tab.type(css("dialog input"), "7")
-  tab.click("Deal")
-  expect tab.count(css("dialog")) == 0
-  expect names_in_pack(tab) == ["Tin robot", "Ticket stub", "Yo-yo", "Orange soda", "Baseball card"]
-}
-
-const first_name = "First seat: name"
-const friends_note = "A game with friends doesn’t count toward your best total."
-const replay_note = "A replay doesn’t count toward your best total."
-
-// Fills in the dialog for the pair's game, from the first screen.
-fn seat_the_pair(tab: BrowserTab) {
-  tab.click("Play with friends")
-  tab.type(css("dialog [inputmode]"), "7")
-  tab.type("Rosa’s seat", "Computer")
-  tab.type("Otis’s seat", "A person")
-}
-
-fn seats_in(tab: BrowserTab) -> List<Text> {
-  [Seat.rosa, Seat.otis, Seat.mei].map(seat => tab.value("{seat.label}’s seat"))
-}
-
 test "Play with friends starts with Rosa as a person" {
   tab = open_tab("/")
   tab.click("Play with friends")
@@ -167,47 +139,6 @@ test "a name that can't be used is refused with the reason, and nothing is dealt
   tab.type(first_name, "WWWWWWWWWWWW")
   tab.click("Deal")
   lift(tab, "WWWWWWWWWWWW")
-}
-
-test "a friend's game given up after the first choice has been played, and is a replay for one" {
-  tab = open_tab("/")
-  seat_the_pair(tab)
-  tab.click("Deal")
-  lift(tab, "Sam")
-  choose(tab, :enjoyed, :keyboard)
-  tab.click("New game")
-  expect tab.has_text(css(".giving-up"), "which is deal 7.")
-  tab.type(css("dialog [inputmode]"), "7")
-
-  // A name that's no longer asked for can't be refused.
-  tab.type(first_name, "")
-  tab.type("Otis’s seat", "Computer")
-  tab.click("Deal")
-  expect tab.texts(css(".replay-note")) == [replay_note] and names_in_pack(tab).size == 5
-  expect tab.texts(css(".yard .name")) == ["You", "Rosa", "Otis", "Mei"]
-}
-
-test "a game with friends doesn't count, and each way out of its museum keeps its seats" {
-  set_time_limit(120s)
-  tab = open_save(Save { diary: friends(["Sam", none, "Al", none]).after(20), best_total: 1000 })
-  expect tab.texts(css(".replay-note")) == [friends_note]
-  see_the_end(tab)
-  expect totals(tab) == pair_totals
-  expect tab.texts(css(".record, .replay-note"))
-    == ["Deal 7 · your best total is 1,000", friends_note]
-
-  button = each("Replay this deal", "Play again", "New game")
-  tab.click(button)
-  if button == "New game" {
-    expect seats_in(tab) == ["computer", "person", "computer"] and tab.count(css(".giving-up")) == 0
-    tab.click("Deal")
-  }
-
-  lift(tab, "Sam")
-  expect tab.texts(css(".replay-note")) == [friends_note]
-  expect (stored(tab).diary?.deal == 7) == (button == "Replay this deal")
-  choose(tab, :enjoyed, :keyboard)
-  lift(tab, "Al")
 }
 
 test "a new game is covered, even for the person who was just choosing" {

@@ -1,11 +1,21 @@
-// A tab may act before it has heard of another tab's save.
+// A browser's tabs share one game, and a tab may act before it has heard of another's save.
 import test_tabs { css, open_tab }
 
+import ./rules/diary { Diary }
 import ./test_helpers/games { deal_7 }
 import ./test_helpers/saves { Save, open_game, store, store_text, stored }
-import ./test_helpers/steps { play, reload_to_the_end }
+import ./test_helpers/steps { names_in_pack, play, reload_to_the_end }
 
 with test_tabs
+
+test "a turn that's played in another tab puts down what you'd picked up" {
+  tab = open_game(deal_7.after(0))
+  other = open_tab("/")
+  tab.click(css("#card-1"))
+  expect tab.count(css(".enjoy")) == 1
+  play(other, 1, 1)
+  expect names_in_pack(tab).size == 4 and tab.count(css(".enjoy")) == 0
+}
 
 test "a pick that was meant for a turn that has gone isn't spent on the next" {
   // There's a ticket stub in both your first pack and your second.
