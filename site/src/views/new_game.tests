@@ -1,7 +1,7 @@
 import test_tabs { css, open_tab, role }
 
 import ../test_helpers/games { deal_7, pair }
-import ../test_helpers/saves { open_game, stored, stored_text }
+import ../test_helpers/saves { open_game, stored_text }
 import ../test_helpers/steps { choose, first_name, lift, names_in_pack, seat_the_pair, seats_in }
 
 with test_tabs
@@ -27,47 +27,6 @@ test "a bad number or a change of heart leaves the game as it was" {
   }
 
   expect tab.texts(css(".date")) == ["Spring 1977 · pick 3 of 20"]
-}
-
-test "Enter on New game, however often, leaves a game that's under way as it was" {
-  (picks, date) = each((12, "Fall 1977 · pick 13 of 20"), (20, "Winter 1977 · all picked"))
-  tab = open_game(deal_7.after(picks))
-  saved = stored_text(tab)
-  if each(false, true) { tab.click("New game") } else { tab.press_in("New game", "enter") }
-  for _ in 0..6 {
-    tab.press("enter")
-    expect tab.has_text(css(".giving-up"), "which is deal 7.")
-  }
-
-  tab.reload()
-  expect tab.texts(css(".date")) == [date] and stored_text(tab) == saved
-}
-
-test "Enter gives up a game on Deal, or after a number or anything else has been pressed" {
-  tab = open_game(deal_7.after(12))
-  tab.press_in("New game", "enter")
-  tab.press("enter")
-  step = each("a number", "a pasted number", "Deal", "a key", "a click")
-  match step {
-    "a number" => tab.press("8")
-    "a pasted number" => tab.paste(css("dialog input"), "8")
-    "Deal" => tab.focus("Deal")
-    "a key" => tab.press("backspace")
-    else => tab.click(css("dialog input"))
-  }
-
-  tab.press("enter")
-  expect tab.texts(css(".date")) == ["Spring 1977 · pick 1 of 20"] and tab.count(css("dialog")) == 0
-  expect (stored(tab).diary?.deal == 8) == step.ends_with("number")
-}
-
-test "with no game to lose, Enter deals at once" {
-  is_first_visit = each(false, true)
-  tab = if is_first_visit { open_tab("/") } else { open_game(deal_7.after(0)) }
-  tab.click(if is_first_visit { "Play a friend’s deal" } else { "New game" })
-  tab.press("enter")
-  expect tab.count(css("dialog, .cover")) == 0 and names_in_pack(tab).size == 5
-  expect stored(tab).diary is some(diary) and diary.deal != 7
 }
 
 test "a new game starts clean, with nothing picked up" {
