@@ -2,7 +2,7 @@
 import test_tabs { BrowserTab, css }
 
 import ./rules/things { Fate }
-import ./test_helpers/games { four, friends, pair, pair_totals }
+import ./test_helpers/games { four, pair, pair_totals }
 import ./test_helpers/saves { open_game }
 import ./test_helpers/steps {
   choose, dig_up, expect_only_what_is_public, lift, names_in_pack, play_with_friends, see_the_end,
@@ -44,22 +44,6 @@ test "four people choose from left to right and back, with 61 covers" {
   expect tab.texts(css("h1")) == ["Sam wins, fifty years on."]
   expect tab.texts(css(".owner")) == ["Sam", "Rosa", "Otis", "Mei"]
   expect tab.texts(css(".seat-rosa .summary")) == ["Rosa buried nothing, and had a lovely year."]
-}
-
-test "a winner who's called You gets a verb to match, and other sentences take the name as it is" {
-  (name, verb) = each(("You", "win"), ("YOU", "win"), ("Youssef", "wins"))
-  tab = open_game(friends([name, "Rosa", "Otis", "Mei"]).after(20))
-  see_the_end(tab)
-  expect totals(tab) == ["2,662", "2,050", "2,374", "1,982"]
-  expect tab.texts(css("h1")) == ["{name} {verb}, fifty years on."]
-  expect tab.has_text(css(".seat-you .summary"), "{name} passed up")
-}
-
-test "four people who bury everything share the win at 0" {
-  tab = open_game(four().burying_everything().after(20))
-  see_the_end(tab)
-  expect totals(tab) == ["0", "0", "0", "0"] and tab.count(css(".winner")) == 4
-  expect tab.texts(css("h1")) == ["Sam, Rosa, Otis and Mei share the win."]
 }
 
 // Plays Sam's first choice, and returns what the cover and then Otis's screen show.

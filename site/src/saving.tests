@@ -3,7 +3,7 @@ import test_tabs { css }
 
 import ./test_helpers/games { deal_7, pair }
 import ./test_helpers/saves { open_game }
-import ./test_helpers/steps { choose, lift, names_in_pack, play, wait_fifty_years }
+import ./test_helpers/steps { choose, lift, names_in_pack, open_museum, play }
 
 with test_tabs
 
@@ -15,8 +15,7 @@ test "a reload goes on from the same turn" {
 }
 
 test "a reload comes back to the museum, with everything unveiled" {
-  tab = open_game(deal_7.after(20))
-  wait_fifty_years(tab)
+  tab = open_museum()
   tab.reload()
   expect tab.count(css(".case h3")) == 12
 }

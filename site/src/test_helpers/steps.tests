@@ -3,7 +3,8 @@ import test_tabs { BrowserTab, css, wait }
 
 import ../rules/calendar { Seat }
 import ../rules/things { Fate }
-import ./games { Burials, Plan }
+import ./games { Burials, Plan, deal_7 }
+import ./saves { open_game }
 
 // The time lapse shows each of the fifty years for 70ms, and then a case is unveiled every 800ms.
 pub const time_lapse = 70ms * 50
@@ -111,6 +112,13 @@ pub fn dig_up(tab: BrowserTab, name: Str) -> List<Text> {
 pub fn wait_fifty_years(tab: BrowserTab) {
   tab.click("Wait fifty years")
   wait(time_lapse)
+}
+
+// Deal 7's museum as it opens, with every case still veiled.
+pub fn open_museum(width: Int = 1280, has_touch: Bool = false) -> BrowserTab {
+  tab = open_game(deal_7.after(20), width: width, has_touch: has_touch)
+  wait_fifty_years(tab)
+  tab
 }
 
 // Lets the twelve cases be unveiled one by one, with a little time to spare.

@@ -2,10 +2,21 @@ import test_tabs { BrowserTab, css }
 
 import ../test_helpers/games { Plan, deal_7 }
 import ../test_helpers/saves { open_game }
-import ../test_helpers/steps { see_the_end }
+import ../test_helpers/steps { open_museum, see_the_end }
 import ../test_helpers/tables { cells_under, expect_table_in_sight }
 
 with test_tabs
+
+test "your capsule is appraised against the points that you passed up" {
+  tab = open_museum()
+  expect tab.count(css(".appraisal")) == 0
+  tab.click("Unveil everything")
+  expect tab.texts(css(".summary"))
+    == ["You passed up 550 points to bury 5 things, and the museum paid $657."]
+  expect tab.texts(css(".appraisal tbody td"))[5..10]
+    == ["Orange soda", "Summer", "90", "$125", "+35"]
+  expect tab.texts(css(".gain")) == ["+90", "+35", "+230", "−170", "−78"]
+}
 
 fn expect_deal_7_figures(tab: BrowserTab) {
   expect cells_under(tab, "Thing") == [

@@ -1,17 +1,15 @@
 // The ending, in which the survivors are unveiled from the cheapest to the dearest.
-import unicode
-
 import ../ceremony
-import ../rules/calendar { Seat, year_buried, year_opened }
+import ../rules/calendar { year_buried, year_opened }
 import ../rules/exhibits { exhibits }
 import ../rules/game { Game }
 import ../rules/scores { winners }
-import ../rules/seating { Seating }
 import ../session
 import ./appraisal { Appraisal }
 import ./display_case { DisplayCase }
 import ./replay_note { ReplayNote }
 import ./standings { Standings }
+import ./verdict { verdict }
 
 pub view Museum(game: Game, on.new_game) {
   live cases = exhibits(game)
@@ -55,17 +53,3 @@ pub view Museum(game: Game, on.new_game) {
     }
   </main>
 }
-
-fn verdict(seats: [Seat], seating: Seating) -> Text {
-  if seats == [:you] and seating == :for_one { return "You knew what was worth keeping. You win!" }
-  names = seats.map(seat => seating.name_of(seat))
-  if names is [winner] {
-    verb = if unicode.name_key(winner) == "you" { "win" } else { "wins" }
-    return "{winner} {verb}, fifty years on."
-  }
-
-  "{names[..names.size - 1].join(", ")} and {names[names.size - 1]} share the win."
-}
-
-expect verdict([:you], :for_one) == "You knew what was worth keeping. You win!"
-expect verdict([:you, :otis], :for_one) == "You and Otis share the win."
