@@ -2,7 +2,7 @@
 import test_tabs { BrowserTab, css }
 
 import ./rules/things { Fate }
-import ./test_helpers/games { four, pair, pair_totals }
+import ./test_helpers/games { four, friends, pair, pair_totals }
 import ./test_helpers/saves { open_game }
 import ./test_helpers/steps {
   choose, dig_up, expect_only_what_is_public, lift, names_in_pack, play_with_friends, see_the_end,
@@ -31,6 +31,20 @@ test "the pair's game has 21 covers, ends in public, and appraises each person's
   expect tab.texts(css(".appraisal.seat-you .gain")) == ["+90", "+210", "+30", "−104", "−78"]
   expect tab.texts(css(".appraisal.seat-otis .gain")) == ["−47", "+6", "−5", "−37", "+90"]
   expect tab.count(css(".lenders li", text: "Sam")) == 5 and not tab.screen().contains("You")
+}
+
+test "three people pass the screen there and back, and the computer's capsule isn't appraised" {
+  set_time_limit(120s)
+  three = friends(["Sam", "Rosa", none, "Mei"])
+  tab = open_game(three.after(0))
+  covers = play_with_friends(tab, three, 1)
+  expect covers.size == 41 and covers[..6] == ["Sam", "Rosa", "Mei", "Rosa", "Sam", "Rosa"]
+  see_the_end(tab)
+  expect totals(tab) == ["2,385", "1,900", "3,115", "2,190"]
+  expect tab.texts(css("h1")) == ["Otis wins, fifty years on."]
+  expect tab.texts(css(".appraisal.seat-you .gain")) == ["+45", "+35", "+75", "+30", "+90"]
+  expect tab.texts(css(".appraisal.seat-mei .gain")) == ["+180", "+75", "−45"]
+  expect tab.texts(css(".owner")) == ["Sam", "Rosa", "Mei"] and tab.count(css(".appraisal")) == 3
 }
 
 test "four people choose from left to right and back, with 61 covers" {

@@ -34,7 +34,7 @@ import ../rules/things { Fate }
 // A game in which every person takes the first thing in their pack.
 pub data Plan { deal: DealNumber = 7, seating: Seating = :for_one, burials: Burials = :usual }
 
-pub type Burials = usual | nothing | everything
+pub type Burials = usual | nothing | everything | only_on(Int)
 
 // The picks on which the person in each seat buries, unless a test says otherwise.
 table usual_burials(seat: Seat) -> List<Int> {
@@ -49,6 +49,7 @@ pub fn Burials.fate_of(self, seat: Seat, pick: Int) -> Fate {
     :usual => usual_burials(seat).has(pick)
     :nothing => false
     :everything => true
+    :only_on(chosen) => pick == chosen
   }
 
   if is_buried { :buried } else { :enjoyed }

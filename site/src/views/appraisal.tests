@@ -2,7 +2,7 @@ import test_tabs { BrowserTab, css }
 
 import ../test_helpers/games { Plan, deal_7 }
 import ../test_helpers/saves { open_game }
-import ../test_helpers/steps { open_museum, see_the_end }
+import ../test_helpers/steps { open_museum, see_the_end, totals }
 import ../test_helpers/tables { cells_under, expect_table_in_sight }
 
 with test_tabs
@@ -16,6 +16,26 @@ test "your capsule is appraised against the points that you passed up" {
   expect tab.texts(css(".appraisal tbody td"))[5..10]
     == ["Orange soda", "Summer", "90", "$125", "+35"]
   expect tab.texts(css(".gain")) == ["+90", "+35", "+230", "−170", "−78"]
+}
+
+test "one burial is appraised as 1 thing" {
+  tab = open_game(Plan { burials: :only_on(6) }.after(20))
+  see_the_end(tab)
+  expect tab.texts(css(".summary"))
+    == ["You passed up 90 points to bury 1 thing, and the museum paid $125."]
+  expect totals(tab) == ["1,725", "2,360", "2,740", "2,675"]
+}
+
+test "a gain of 0 is no loss, and Gain sorts up, then down, then back to the order of burial" {
+  tab = open_game(Plan { deal: 1 }.after(20))
+  see_the_end(tab)
+  as_buried: List<Text> = ["+6", "+0", "+15", "+70", "−76"]
+  rising: List<Text> = ["−76", "+0", "+6", "+15", "+70"]
+  expect tab.texts(css(".gain")) == as_buried and tab.texts(css(".loss")) == ["−76"]
+  for gains in [rising, rising.reversed(), as_buried] {
+    tab.click("Gain")
+    expect tab.texts(css(".gain")) == gains
+  }
 }
 
 fn expect_deal_7_figures(tab: BrowserTab) {

@@ -2,7 +2,7 @@ import test_tabs { css, open_tab }
 
 import ../test_helpers/games { deal_7 }
 import ../test_helpers/saves { open_game }
-import ../test_helpers/steps { dig_up, play }
+import ../test_helpers/steps { dig_up, play, see_the_end, totals }
 
 with test_tabs
 
@@ -39,6 +39,19 @@ test "a dig shows what's there, fills in the notebook, and can't be had again af
   expect tab.texts(css(".seat-otis .capsule li"))[3..] == ["Teddy bear", "A secret"]
   tab.click("What you saw")
   expect tab.count(css(".finds li")) == 4
+}
+
+test "a dig on the last pick is still there to see when the year is over" {
+  tab = open_game(deal_7.after(19))
+  tab.click("Dig up Rosa’s capsule")
+  expect tab.has_text(css("dialog"), "You’ll see the 1 thing in there now")
+  tab.click("Not yet")
+  expect dig_up(tab, "Rosa") == ["Baseball card"]
+  play(tab, 20, 20)
+  expect tab.is_visible("Wait fifty years") and tab.count(css(".digs-left")) == 0
+  expect tab.texts(css(".seat-rosa :is(.capsule li, .dig)")) == ["Baseball card", "What you saw"]
+  see_the_end(tab)
+  expect totals(tab) == ["1,797", "2,360", "2,581", "2,780"]
 }
 
 test "a dig in another tab uses up the one that you were about to make" {

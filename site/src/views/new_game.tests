@@ -2,7 +2,9 @@ import test_tabs { css, open_tab, role }
 
 import ../test_helpers/games { deal_7, pair }
 import ../test_helpers/saves { open_game, stored_text }
-import ../test_helpers/steps { choose, first_name, lift, names_in_pack, seat_the_pair, seats_in }
+import ../test_helpers/steps {
+  choose, first_name, lift, names_in_pack, seat_the_pair, seats_in, start_deal,
+}
 
 with test_tabs
 
@@ -13,6 +15,14 @@ test "a friend's number deals the same packs" {
   tab.type(css("dialog input"), " 7 ")
   tab.press("enter")
   expect names_in_pack(tab) == ["Tin robot", "Ticket stub", "Yo-yo", "Orange soda", "Baseball card"]
+}
+
+test "the highest number is a deal" {
+  tab = open_tab("/")
+  start_deal(tab, 99_999)
+  expect names_in_pack(tab)
+    == ["Comic book", "Baseball card", "Roller skate", "Tin robot", "Comic book"]
+  expect tab.texts(css(".thing-card .joy")) == ["+130", "+80", "+140", "+170", "+130"]
 }
 
 test "a bad number or a change of heart leaves the game as it was" {
@@ -98,6 +108,24 @@ test "a name that can't be used is refused with the reason, and nothing is dealt
   tab.type(first_name, "WWWWWWWWWWWW")
   tab.click("Deal")
   lift(tab, "WWWWWWWWWWWW")
+}
+
+test "one mistake is refused at a time, a name before the number, and only its field is marked" {
+  tab = open_tab("/")
+  tab.click("Play with friends")
+  tab.type(css("dialog [inputmode]"), "0")
+  tab.type("Mei’s seat", "A person")
+  for (name, reason, field) in [
+    ("Abcdefghijklm", "A name can have at most 12 characters.", "[aria-label='Mei’s seat: name']"),
+    ("Mei", "Enter a number from 1 to 99999, or nothing.", "[inputmode]"),
+  ] {
+    tab.type("Mei’s seat: name", name)
+    tab.click("Deal")
+    expect tab.texts(role(:alert)) == [reason]
+    expect tab.count(css("[aria-invalid=true]")) == 1
+      and tab.attribute(css(field), "aria-invalid") == "true"
+    expect tab.count(css(".welcome")) == 1 and stored_text(tab) is none
+  }
 }
 
 test "a new game is covered, even for the person who was just choosing" {

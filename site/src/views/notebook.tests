@@ -2,6 +2,7 @@ import test_tabs { BrowserTab, css }
 
 import ../test_helpers/games { deal_7 }
 import ../test_helpers/saves { open_game }
+import ../test_helpers/steps { play }
 import ../test_helpers/tables { cells_under, expect_table_in_sight }
 
 with test_tabs
@@ -34,6 +35,21 @@ test "a kind that's all accounted for has no best price" {
   tab = open_game(deal_7.after(17))
   expect marks(tab, :skate) == "4 enjoyed"
   expect tab.texts(css(".best"))[10] == "–"
+}
+
+test "At best sorts up and then down, with no price last, and stays sorted on the next pick" {
+  tab = open_game(deal_7.after(17))
+  for (first, last) in [
+    ("Teddy bear $50", "Comic book $400"), ("Comic book $400", "Teddy bear $50"),
+  ] {
+    tab.click("At best")
+    rows = tab.texts(css("tbody tr"))
+    expect rows[0] == first and rows[10] == last and rows[11] == "Roller skate –"
+  }
+
+  play(tab, 18, 18)
+  expect tab.texts(css(".best"))[..6] == ["$100", "$83", "$75", "$75", "$66", "$50"]
+  expect tab.texts(css(".best"))[6..] == List.filled(6, "–")
 }
 
 test "the kinds in your pack stand out, and so does the one you've picked up" {

@@ -1,8 +1,8 @@
 import test_tabs { css }
 
-import ../test_helpers/games { four, friends }
+import ../test_helpers/games { Plan, four, friends }
 import ../test_helpers/saves { open_game }
-import ../test_helpers/steps { see_the_end, totals }
+import ../test_helpers/steps { expect_ending, see_the_end, totals }
 
 with test_tabs
 
@@ -28,6 +28,14 @@ test "a winner who's called You gets a verb to match, and other sentences take t
   expect totals(tab) == ["2,662", "2,050", "2,374", "1,982"]
   expect tab.texts(css("h1")) == ["{name} {verb}, fifty years on."]
   expect tab.has_text(css(".seat-you .summary"), "{name} passed up")
+}
+
+test "two rivals who tie share the win, and just they have crowns" {
+  tab = open_game(Plan { deal: 360 }.after(20))
+  expect_ending(tab, "1,818", "1,818")
+  expect totals(tab) == ["1,818", "2,275", "2,423", "2,423"]
+  expect tab.texts(css("h1")) == ["Otis and Mei share the win."]
+  expect tab.texts(css(".who span:has(svg)")) == ["Otis", "Mei"]
 }
 
 test "four people who bury everything share the win at 0" {
