@@ -1,54 +1,61 @@
 #!/usr/bin/env python3
 """Nothing makes the page scroll sideways while it moves.
 
-Stet's page tests finish each animation before they measure, so this plays the built site in
-Chromium and stops the animations partway. It serves animations_fit.html, which posts its findings.
+Stet's page tests finish each animation before they measure, so this stops the animations partway.
 """
-import http.server
-import os
-import pathlib
-import queue
-import signal
-import subprocess
-import sys
-import tempfile
-import threading
+from chromium import open_tab
 
-reports = queue.Queue()
+odd_picks = range(1, 21, 2)
 
 
-class Handler(http.server.SimpleHTTPRequestHandler):
-    def __init__(self, *arguments):
-        super().__init__(*arguments, directory=os.environ["SITE"])
-
-    def translate_path(self, path):
-        if path == "/check":
-            return str(pathlib.Path(__file__).with_suffix(".html"))
-        return super().translate_path(path)
-
-    def do_POST(self):
-        report = self.rfile.read(int(self.headers["Content-Length"])).decode()
-        self.send_response(204)
-        self.end_headers()
-        reports.put(report)
-
-    def log_message(self, *arguments):
-        pass
+def check_spill(tab, moment):
+    tab.expect(f"something moves at {moment}", tab.run("() => document.getAnimations().length > 0"), True)
+    tab.expect(f"the pixels by which {moment} makes the page too wide", tab.run("widestSpill"), 0)
 
 
-server = http.server.ThreadingHTTPServer(("127.0.0.1", 0), Handler)
-threading.Thread(target=server.serve_forever, daemon=True).start()
-with tempfile.TemporaryDirectory(ignore_cleanup_errors=True) as profile:
-    command = [os.environ.get("CHROME_PATH", "chromium"), "--headless", f"--user-data-dir={profile}"]
-    if os.geteuid() == 0:
-        command.append("--no-sandbox")  # Chromium won't start as root without this.
-    command.append(f"http://127.0.0.1:{server.server_port}/check")
-    browser = subprocess.Popen(command, stderr=subprocess.DEVNULL, start_new_session=True)
-    try:
-        report = reports.get(timeout=180)
-    finally:
-        os.killpg(browser.pid, signal.SIGKILL)
-        browser.wait()
+def check_dig(tab):
+    tab.click(".seat-otis .dig")
+    tab.click("dialog .primary")
+    tab.wait_for(".finds")
+    check_spill(tab, "the dig")
+    tab.click("dialog .primary")
 
-if report != "ok":
-    sys.exit(report)
+
+def check_ending(tab):
+    tab.wait_fifty_years()
+    check_spill(tab, "the time lapse")
+    tab.click(".unveil")
+    tab.wait_for(".record")
+    check_spill(tab, "the museum")
+
+
+def check_game_for_one(tab):
+    tab.start(7)
+    check_spill(tab, "the first pack")
+    for pick in range(1, 21):
+        tab.play([pick], odd_picks)
+        check_spill(tab, f"pick {pick}")
+        if pick == 10:
+            check_dig(tab)
+    check_ending(tab)
+
+
+def check_game_with_friends(tab):
+    tab.start(7, ["W" * 12, None, "Otis", None])
+    for choice in range(1, 13):
+        if tab.has(".cover"):
+            check_spill(tab, "a cover")
+            tab.lift_cover()
+            check_spill(tab, "a lifted cover")
+        tab.choose(is_buried=choice % 2 == 1)
+        check_spill(tab, f"a friend's choice {choice}")
+
+
+with open_tab() as tab:
+    tab.hold_animations()
+    for width in [340, 390, 768, 1280]:
+        tab.set_screen(width, height=700)
+        check_game_for_one(tab)
+
+    tab.set_screen(340, height=700)
+    check_game_with_friends(tab)

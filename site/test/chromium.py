@@ -1,6 +1,7 @@
-"""Drives the built site in Chromium, for the browser's settings that Stet's page tests can't change.
+"""Drives the built site in Chromium, for what Stet's page tests can't do.
 
-The scripts beside this one import it. It talks to the browser by the DevTools protocol, on a pipe.
+Each script beside this one imports it, and checks the one thing that its name says. It talks to the
+browser by the DevTools protocol, on a pipe.
 """
 import contextlib
 import functools
@@ -33,6 +34,7 @@ class Tab:
         self.address = address
         self.faults = []
         self.session = None
+        self.motion = "reduce"  # So nothing is measured on its way.
         target = self.call("Target.createTarget", url="about:blank")["targetId"]
         self.session = self.call("Target.attachToTarget", targetId=target, flatten=True)["sessionId"]
         self.call("Page.enable")
@@ -94,14 +96,21 @@ class Tab:
         self.wait_until(f"matchMedia('(width: {width}px) and (height: {height / font_size}em)').matches")
 
     def force_colors(self, theme):
-        """The theme is "light", "dark" or None. Motion is always reduced, so nothing is measured on its way."""
+        """The theme is "light", "dark" or None."""
         self.theme = theme
         features = {
             "forced-colors": "active" if theme else "none",
             "prefers-color-scheme": theme or "light",
-            "prefers-reduced-motion": "reduce",
+            "prefers-reduced-motion": self.motion,
         }
         self.call("Emulation.setEmulatedMedia", features=[{"name": n, "value": v} for n, v in features.items()])
+
+    def hold_animations(self):
+        """From now on the page has its animations, and each waits at its start, however slow this machine is."""
+        self.motion = "no-preference"
+        self.force_colors(self.theme)
+        self.call("Animation.enable")
+        self.call("Animation.setPlaybackRate", playbackRate=0)
 
     def take_picture(self):
         """The functions in measure.js that read pixels read them from this."""
@@ -124,31 +133,49 @@ class Tab:
     def wait_for(self, selector):
         self.wait_until(f"document.querySelector({json.dumps(selector)})")
 
-    def click(self, selector, shift=False):
+    def has(self, selector):
+        return self.run("selector => document.querySelector(selector) != null", selector)
+
+    def click(self, selector, shift=False, count=1):
+        """With a count of 2, this is the second click of a double click."""
         self.wait_for(selector)
-        self.run("""async (selector, shiftKey) => {
-          document.querySelector(selector).dispatchEvent(new MouseEvent("click", { bubbles: true, shiftKey }))
+        self.run("""async (selector, shiftKey, detail) => {
+          document.querySelector(selector).dispatchEvent(new MouseEvent("click", { bubbles: true, shiftKey, detail }))
           await new Promise(requestAnimationFrame)
-        }""", selector, shift)
+        }""", selector, shift, count)
 
     def texts(self, selector):
         return self.run("selector => [...document.querySelectorAll(selector)].map(it => it.innerText)", selector)
 
-    def start(self, deal, seating="for_one"):
+    def start(self, deal, names=None):
+        """For a game with friends, give each seat's name, or None for the computer."""
         self.load()
+        seating = {"with_friends": names} if names else "for_one"
         saved = json.dumps({"diary": {"deal": deal, "seating": seating}})
         self.run("saved => localStorage.setItem('worth-keeping', saved)", saved)
         self.load()
 
-    def play(self, picks, burials=(2, 6, 7, 11, 16)):
-        """Takes the first thing on each of these picks, which are numbered from 1."""
-        for pick in picks:
-            self.click("#card-0")
-            self.click(".bury" if pick in burials else ".enjoy")
+    def choose(self, is_buried):
+        """Takes the first thing in the pack."""
+        self.click("#card-0")
+        self.click(".bury" if is_buried else ".enjoy")
+        self.wait_for(".prompt, .year-end, .cover")
 
-    def see_the_museum(self):
+    def play(self, picks, burials=(2, 6, 7, 11, 16)):
+        """Plays these picks of a game for one. They're numbered from 1."""
+        for pick in picks:
+            self.choose(pick in burials)
+
+    def lift_cover(self):
+        self.click(".cover button:enabled")
+        self.wait_for("#card-0")
+
+    def wait_fifty_years(self):
         self.click(".year-end button")
         self.wait_for(".time-lapse")
+
+    def see_the_museum(self):
+        self.wait_fifty_years()
         self.load()  # A reload goes straight to the finished display.
 
 

@@ -92,6 +92,28 @@ function readChart() {
   }
 }
 
+// How much of the screen is left below something that sticks to its top, at the foot of the page.
+function roomBelow(selector) {
+  scrollTo(0, document.body.offsetHeight)
+  return innerHeight - all(selector)[0].getBoundingClientRect().bottom
+}
+
+// Holds all of the animations at a few points along their way, and leaves them at their end.
+// Returns the most by which the page was too wide.
+function widestSpill() {
+  const page = document.documentElement
+  const animations = document.getAnimations()
+  let spill = 0
+  for (const share of [0, 0.3, 0.6, 1]) {
+    for (const animation of animations) {
+      const { delay, duration } = animation.effect.getComputedTiming()
+      animation.currentTime = delay + share * duration
+    }
+    spill = Math.max(spill, page.scrollWidth - page.clientWidth)
+  }
+  return spill
+}
+
 let picture
 
 async function keepPicture(base64) {

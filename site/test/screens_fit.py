@@ -25,5 +25,5 @@ with open_tab() as tab:
     tab.see_the_museum()
     check_on_any_screen(tab, rng, "header, .scoreboard, .gallery")
 
-    tab.start(7, {"with_friends": ["W" * 12, None, "M" * 12, None]})
+    tab.start(7, ["W" * 12, None, "M" * 12, None])
     check_on_any_screen(tab, rng, ".top-bar, .yard, .cover p")

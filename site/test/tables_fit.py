@@ -6,8 +6,7 @@ import random
 from chromium import draw_screens, font_sizes, open_tab
 
 
-def check_deal_7(tab):
-    tab.start(7)
+def check_notebook_of_deal_7(tab):
     usual_size = tab.run("textSize", ".best")
     for font_size, width in itertools.product([20, 24], [340, 360, 390]):
         tab.set_screen(width, font_size)
@@ -17,25 +16,13 @@ def check_deal_7(tab):
         tab.expect("the text is larger", tab.run("textSize", ".best") > usual_size, True)
         tab.expect_in_sight(".data-table")
 
-    check_text_grows(tab, [".best", "th span"])
-    tab.play(range(1, 21))
-    tab.see_the_museum()
+
+def check_appraisal_of_deal_7(tab):
     for font_size, width in itertools.product([20, 24], [340, 390, 601, 640]):
         tab.set_screen(width, font_size)
         tab.expect("Gain", tab.run("cellsUnder", "Gain"), ["+90", "+35", "+230", "−170", "−78"])
         tab.expect("Price", tab.run("cellsUnder", "Price"), ["$116", "$125", "$150", "$150", "$116"])
         tab.expect_in_sight(".data-table")
-
-    check_text_grows(tab, [".gain", "th span"])
-
-    # The standings stick to the top of the screen, and the table has to be read below them.
-    for font_size, width, height in itertools.product([16, 20, 24], [340, 500, 640], [300, 400, 500]):
-        tab.set_screen(width, font_size, height)
-        room = tab.run("""() => {
-          scrollTo(0, document.body.offsetHeight)
-          return innerHeight - all(".scoreboard")[0].getBoundingClientRect().bottom
-        }""")
-        tab.expect("there's room for a row below the standings", room >= 3 * font_size, True)
 
 
 def check_on_any_screen(tab, rng, headings):
@@ -90,6 +77,12 @@ def check_drawn_game(tab, rng):
 
 
 with open_tab() as tab:
-    check_deal_7(tab)
+    tab.start(7)
+    check_notebook_of_deal_7(tab)
+    check_text_grows(tab, [".best", "th span"])
+    tab.play(range(1, 21))
+    tab.see_the_museum()
+    check_appraisal_of_deal_7(tab)
+    check_text_grows(tab, [".gain", "th span"])
     for seed in range(2):
         check_drawn_game(tab, random.Random(seed))
