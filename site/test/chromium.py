@@ -4,6 +4,7 @@ Each script beside this one imports it, and checks the one thing that its name s
 browser by the DevTools protocol, on a pipe.
 """
 import contextlib
+import dataclasses
 import functools
 import http.server
 import json
@@ -28,6 +29,12 @@ def draw_screens(rng):
             yield dict(width=width, font_size=font_size, height=rng.choice([700, 1000]), has_touch=rng.random() < 0.5)
 
 
+@dataclasses.dataclass
+class Kept:
+    """A JavaScript object that lasts until the page is next loaded."""
+    id: str
+
+
 class Tab:
     def __init__(self, browser, address):
         self.browser = browser
@@ -38,7 +45,9 @@ class Tab:
         target = self.call("Target.createTarget", url="about:blank")["targetId"]
         self.session = self.call("Target.attachToTarget", targetId=target, flatten=True)["sessionId"]
         self.call("Page.enable")
-        self.call("Page.addScriptToEvaluateOnNewDocument", source=pathlib.Path(__file__).with_name("measure.js").read_text())
+        sources = [pathlib.Path(__file__).with_name(name).read_text() for name in ["boxes.js", "pixels.js"]]
+        self.call("Page.addScriptToEvaluateOnNewDocument", source="\n".join(sources))
+        self.find_window()
         self.force_colors(None)
         self.set_screen(1280)
 
@@ -66,13 +75,27 @@ class Tab:
         self.send(method, **params)
         return self.receive(lambda message: "id" in message)["result"]
 
-    def run(self, function, *arguments):
-        """Calls a JavaScript function in the page, and returns its answer."""
-        expression = f"({function})(...{json.dumps(arguments)})"
-        reply = self.call("Runtime.evaluate", expression=expression, awaitPromise=True, returnByValue=True)
+    def find_window(self):
+        """Each page that's loaded has a new window, on which its functions are called."""
+        self.window = self.call("Runtime.evaluate", expression="window")["result"]["objectId"]
+
+    def call_in_page(self, function, arguments, by_value):
+        reply = self.call(
+            "Runtime.callFunctionOn", functionDeclaration=function, objectId=self.window,
+            arguments=[{"objectId": it.id} if isinstance(it, Kept) else {"value": it} for it in arguments],
+            awaitPromise=True, returnByValue=by_value,
+        )
         if "exceptionDetails" in reply:
             raise RuntimeError(reply["result"].get("description"))
-        return reply["result"].get("value")
+        return reply["result"]
+
+    def run(self, function, *arguments):
+        """Calls a JavaScript function in the page, and returns its answer."""
+        return self.call_in_page(function, arguments, by_value=True).get("value")
+
+    def keep(self, function, *arguments):
+        """The same, but the answer stays in the page, to be passed to other functions there."""
+        return Kept(self.call_in_page(function, arguments, by_value=False)["objectId"])
 
     def expect(self, what, found, wanted):
         if found != wanted:
@@ -113,13 +136,14 @@ class Tab:
         self.call("Animation.setPlaybackRate", playbackRate=0)
 
     def take_picture(self):
-        """The functions in measure.js that read pixels read them from this."""
+        """Returns a picture of the top of the page, for the functions in pixels.js."""
         self.run("() => scrollTo(0, 0)")
-        self.run("keepPicture", self.call("Page.captureScreenshot")["data"])
+        return self.keep("decodePicture", self.call("Page.captureScreenshot")["data"])
 
     def load(self):
         self.send("Page.navigate", url=self.address)
         self.receive(lambda message: message.get("method") == "Page.loadEventFired")
+        self.find_window()
         self.wait_for("main")
 
     def wait_until(self, condition):
