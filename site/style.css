@@ -1,4 +1,5 @@
 @import "stet/look";
+@import "./styles/tables.css";
 
 @palette { color: #c2501f; gray: warm }
 
@@ -8,11 +9,15 @@
   --font-sans: "Avenir Next", Avenir, "Segoe UI", "Liberation Sans", system-ui, sans-serif;
   --font-heading: "Cooper Black", "Iowan Old Style", Georgia, "Liberation Serif", serif;
 
+  /* The palette has each color that two sheets share, apart from plain white and shadows. */
   --ink: #38271d;
   --faded-ink: #6e5a49;
   --paper: #f7ecd6;
   --cream: #fffaed;
   --rule: #dcc9a6;
+  --faint-rule: #eee0c4;
+  --brick: #a93a1c;
+  --bad-news: #b3341f;
   --red: #cf4530;
   --orange: #ec8433;
   --yellow: #f5bd3c;
@@ -23,7 +28,10 @@
   --pink: #f3a79b;
   --soil: #573a28;
   --gallery: #14302f;
+  --gallery-note: #c3d4cf;
   --brass: #e6c478;
+  --brass-glow: #e6c47822;
+  --buttermilk: #fff3d6;
 }
 
 /* A large monitor gets a larger game, and not just wider margins. */
@@ -48,19 +56,6 @@ button > kbd { position: absolute; top: 0.4rem; left: 0.4rem; padding: 0 0.35rem
   button > kbd { display: none }
 }
 
-/* A table fits its box, and wraps what it must. Left alone, it keeps 120px for each column and scrolls. */
-.page .data-table table { min-width: 0; table-layout: auto }
-.page .data-table { container: data-table / inline-size }
-
-/* Where large text leaves too little room, a row's name has a line to itself, above the other columns. */
-@container data-table (max-width: 18rem) {
-  .page .data-table tr { display: flex; flex-wrap: wrap }
-  .page .data-table tr > * { flex: var(--share-of-row, 1); align-content: center; min-width: 0; height: auto }
-  .page .data-table tr > :first-child { flex-basis: 100%; padding-bottom: 0; border-bottom: 0 }
-  .page .data-table :is(td, th:first-child) { box-shadow: none }
-  .page .data-table th button { flex-wrap: wrap; justify-content: flex-start; height: auto; min-height: 28px }
-}
-
 /* Every drawing shares one pen and one box of paints. */
 .drawing { stroke: var(--ink); stroke-width: 3; stroke-linecap: round; stroke-linejoin: round }
 .drawing .fine { stroke-width: 2 }
@@ -69,7 +64,7 @@ button > kbd { position: absolute; top: 0.4rem; left: 0.4rem; padding: 0 0.35rem
 .drawing .pale { stroke: var(--cream) }
 .drawing .ink { fill: var(--ink) }
 .drawing .white { fill: #fff }
-.drawing .cream { fill: #fff3d6 }
+.drawing .cream { fill: var(--buttermilk) }
 .drawing .red { fill: var(--red) }
 .drawing .orange { fill: var(--orange) }
 .drawing .yellow { fill: var(--yellow) }
@@ -89,7 +84,7 @@ button > kbd { position: absolute; top: 0.4rem; left: 0.4rem; padding: 0 0.35rem
 .drawing .spectacles { stroke-width: 1.4 }
 .drawing .wall { fill: var(--wall) }
 
-.seat-you { --seat: #2f9a90; --wall: #fff3d6; --skin: #e6b183; --hair: #8a5328 }
+.seat-you { --seat: #2f9a90; --wall: var(--buttermilk); --skin: #e6b183; --hair: #8a5328 }
 .seat-rosa { --seat: #dd5240; --wall: #fbd9cc; --skin: #d2976a; --hair: #5a2e1c }
 .seat-otis { --seat: #eda72c; --wall: #e4ecc4; --skin: #a56c45; --hair: #2f221c }
 .seat-mei { --seat: #7873c4; --wall: #dce9f3; --skin: #f3cfa4; --hair: #2c2a33 }

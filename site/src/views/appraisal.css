@@ -4,27 +4,18 @@ h2 { font-size: 1.5rem }
 .owner :global(.portrait) { flex: none; width: 2rem; border-radius: 50%; background: var(--seat) }
 .summary { color: var(--faded-ink); overflow-wrap: anywhere }
 
-.appraisal :global(th) { background: var(--cream) }
-.appraisal :global(tr) { --row-background: var(--cream) }
-.appraisal :global(td), .appraisal :global(th) { padding: 0.35rem 0.3rem; border-color: #eee0c4 }
+/* The rest of the table's look is in styles/tables.css. */
+.appraisal :global(td), .appraisal :global(th) { padding: 0.35rem 0.3rem }
 
-.name { display: flex; align-items: center; gap: 0.5rem; line-height: 1; white-space: normal }
-.name :global(.thing) { flex: none; width: 2rem }
+.name { gap: 0.5rem }
+.name :global(.thing) { width: 2rem }
 .reason { display: block; color: var(--faded-ink); font-size: 0.8rem; line-height: 1.2; white-space: normal }
 .gain { color: var(--teal) }
-.loss { color: #b3341f }
+.loss { color: var(--bad-news) }
 
 @media (max-width: 37.5em) {
   /* The second column is the season. This one rule hides both its heading and its cells. */
   .appraisal :global(tr > :nth-child(2)) { display: none }
-  .appraisal :global(td), .appraisal :global(th) { padding-inline: 0.15rem }
   .appraisal :global(th button) { gap: 2px; height: auto; min-height: 28px; text-align: end }
   .appraisal :global(th span) { line-height: 1.2; white-space: normal }
-  .name { gap: 0.3rem }
-  .name :global(.thing) { width: 1.5rem }
-}
-
-@container data-table (max-width: 18rem) {
-  .appraisal :global(tr > :nth-child(3)) { --share-of-row: 1.3 }
-  .appraisal :global(th span) { flex: 1 1 min-content }
 }

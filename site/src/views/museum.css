@@ -20,7 +20,7 @@ header { display: flex; flex-wrap: wrap; align-items: end; gap: 0.8rem 1.5rem }
 h1 { color: var(--cream); font-size: clamp(1.5rem, 4vw, 2.2rem); line-height: 1.25; overflow-wrap: anywhere }
 .actions { display: flex; flex-wrap: wrap; align-items: center; gap: 0.5rem }
 .actions button:not(.primary) { background: var(--cream); color: var(--ink) }
-.record { margin-right: 0.4rem; color: #c3d4cf; font-size: 0.9rem }
+.record { margin-right: 0.4rem; color: var(--gallery-note); font-size: 0.9rem }
 
 .gallery { display: grid; grid-template-columns: repeat(6, minmax(0, 1fr)); gap: 1.2rem 0.75rem; margin: 0; padding: 0.6rem 0 0; list-style: none }
 

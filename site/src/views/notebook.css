@@ -2,14 +2,13 @@
 h2 { font-size: 1.3rem }
 .rule { font-size: 1.05rem; font-weight: 700 }
 
-.notebook :global(td), .notebook :global(th) { height: auto; padding: 0.27rem 0.25rem; border-color: #eee0c4; font-size: 0.9rem }
-.notebook :global(th) { background: var(--cream) }
-.notebook :global(tr) { --row-background: var(--cream) }
+/* The rest of the table's look is in styles/tables.css. */
+.notebook :global(td), .notebook :global(th) { height: auto; padding: 0.27rem 0.25rem; font-size: 0.9rem }
 .notebook :global(tr:has(.held)) { --row-background: #fdf1d0 }
 .notebook :global(tr:has(.chosen)) { --row-background: #ffe294 }
 
-.name { display: flex; align-items: center; gap: 0.4rem; line-height: 1; white-space: normal }
-.name :global(.thing) { flex: none; width: 1.8rem; height: 1.8rem }
+.name { gap: 0.4rem }
+.name :global(.thing) { width: 1.8rem; height: 1.8rem }
 .held { font-weight: 700 }
 
 .marks { display: flex; gap: 2px }
@@ -30,14 +29,7 @@ h2 { font-size: 1.3rem }
 
 @media (max-width: 37.5em) {
   .notebook { padding-inline: 0.75rem }
-  .notebook :global(td), .notebook :global(th) { padding-inline: 0.15rem }
-  .name { gap: 0.3rem }
-  .name :global(.thing) { width: 1.5rem }
   .mark { width: 0.625rem; height: 0.625rem }
-}
-
-@container data-table (max-width: 18rem) {
-  .notebook :global(tr > :nth-child(2)) { --share-of-row: 1.5 }
 }
 
 @media (max-width: 21.2em) {

@@ -6,7 +6,7 @@ h2 { font-size: 1.3rem }
 .chooser { display: flex; align-items: center; gap: 0.3rem; padding: 0.1rem 0.7rem 0.1rem 0.3rem; border: 2px solid var(--seat); border-radius: 1.2rem; background: var(--wall); font-size: 1.1rem; font-weight: 700; overflow-wrap: anywhere }
 .chooser :global(.portrait) { flex: none; width: 1.6rem }
 .passing { color: var(--faded-ink); overflow-wrap: anywhere }
-.craze { display: flex; align-items: center; gap: 0.3rem; margin-left: auto; color: #a93a1c; font-weight: 700; animation: arrive 0.7s }
+.craze { display: flex; align-items: center; gap: 0.3rem; margin-left: auto; color: var(--brick); font-weight: 700; animation: arrive 0.7s }
 .craze :global(.thing) { width: 1.8rem }
 
 /* A pack slides in from the side that it was passed from. */

@@ -12,7 +12,7 @@
 }
 
 li { display: grid; grid-template-columns: auto minmax(0, 1fr); align-items: center; gap: 0.1rem 0.6rem; margin: 0; padding: 0.45rem 0.7rem; border: 2px solid transparent; border-radius: 12px; background: #ffffff12 }
-.winner { border-color: var(--brass); background: #e6c47822 }
+.winner { border-color: var(--brass); background: var(--brass-glow) }
 li :global(.portrait) { grid-row: span 3; width: 3.4rem; border-radius: 50%; background: var(--wall) }
 
 .who { display: flex; justify-content: space-between; align-items: baseline; font-family: var(--font-heading); font-size: 1.15rem; font-weight: 700; line-height: 1.2 }
@@ -20,7 +20,7 @@ li :global(.portrait) { grid-row: span 3; width: 3.4rem; border-radius: 50%; bac
 .who bdi { overflow: hidden; text-overflow: ellipsis; white-space: nowrap }
 .winner .who { color: var(--brass) }
 .total { font-size: 1.4rem }
-.parts { color: #c3d4cf; font-size: 0.8rem }
+.parts { color: var(--gallery-note); font-size: 0.8rem }
 
 .bar { display: flex; height: 8px; overflow: hidden; border-radius: 4px; background: #0005 }
 .bar i { transition: width 0.5s }

@@ -1,5 +1,5 @@
 .top-bar { display: flex; flex-wrap: wrap; align-items: center; gap: 0.2rem 2rem; max-width: 88rem; margin: 0 auto; padding: 0.55rem 1.25rem }
-h1 { color: #a93a1c; font-size: 1.55rem }
+h1 { color: var(--brick); font-size: 1.55rem }
 nav { display: flex; gap: 0.25rem; margin-left: auto }
 
 .calendar { display: flex; flex-wrap: wrap; align-items: center; gap: 0.2rem 1rem }
