@@ -1,5 +1,35 @@
 @import "stet/look";
 @import "./styles/tables.css";
+@import "./styles/large_text.css";
+
+/* Thresholds
+
+   The page has to fit from 340 pixels wide, at the browser's font sizes from 16 to 24 pixels. So
+   choose a query's unit by what it asks.
+
+   - Pixels ask what kind of screen this is. Use them for a rule that makes text smaller, so that
+     choosing a larger font size never shrinks it.
+   - Ems ask whether the text has room, since they grow with the font size. Use them for a number
+     of columns, or for leaving something out. Multiply by 16 for the width at the usual size.
+   - A container asks the same of a part whose room depends on what's beside it. There are two:
+     `data-table`, in styles/tables.css, and `play-area`, in views/year.css.
+
+   A query can't use a variable, so these are repeated. Change all of a row's places together. A
+   `min-` query for the other side of a threshold is one pixel more.
+
+   600px wide     A phone. It's in this sheet, and in most of the views'.
+   37.5em wide    The same 600px at the usual font size, for the rules that make room. It's in
+                  styles/tables.css, notebook.css, appraisal.css and museum.css.
+   740px high     A low laptop, on which the two choices still have to be in sight. It's in
+                  year.css, top_bar.css and decision.css.
+   480px high     A phone on its side, which has to show a case and the standings at once. It's in
+                  museum.css, display_case.css and standings.css.
+   560px wide     Enough for that phone to have the standings four across. It's in museum.css and
+                  standings.css.
+
+   Any other threshold is explained where it's used. The tests measure at the ones that change a
+   table's room, and list them as `edge_widths` in src/tables.tests and test/chromium.py. Those
+   also have 768px, where Stet's look changes. */
 
 @palette { color: #c2501f; gray: warm }
 
@@ -34,7 +64,8 @@
   --buttermilk: #fff3d6;
 }
 
-/* A large monitor gets a larger game, and not just wider margins. */
+/* A large monitor gets a larger game, and not just wider margins. The year is 88rem wide, which is
+   then 1661px. */
 @media (min-width: 1700px) and (min-height: 920px) {
   :root { font-size: 118% }
 }

@@ -66,16 +66,19 @@ li { flex: 1; display: grid; margin: 0; text-align: center }
   .ladder { --bar-room: 3.4rem }
 }
 
+/* This is about where the chart goes below the buttons. It makes text smaller, so it's in pixels. */
 @media (max-width: 700px) {
   .choice strong { font-size: 1.3rem }
 }
 
+/* The chart goes below the two buttons. They and their gaps take 25rem, and it needs the rest. At
+   the usual font size, this is the play area of a screen that's 700px wide. */
 @container play-area (max-width: 41.25rem) {
   .decision { grid-template-columns: 1fr 1fr; gap: 0.75rem 0.5rem; min-height: 5rem }
   .ladder { grid-column: 1 / -1; grid-row: 2 }
 }
 
-/* Where ten prices don't fit side by side, the bars lie down, with a line for each. */
+/* Where ten prices of 1.75rem don't fit side by side, the bars lie down, with a line for each. */
 @container play-area (max-width: 17.5rem) {
   .ladder { --foot: 1.6rem; --bar-room: calc(100cqw - var(--foot) - 2.6rem) }
   ol { display: grid; height: auto; padding-top: 1.4rem }

@@ -24,23 +24,14 @@ h1 { color: var(--cream); font-size: clamp(1.5rem, 4vw, 2.2rem); line-height: 1.
 
 .gallery { display: grid; grid-template-columns: repeat(6, minmax(0, 1fr)); gap: 1.2rem 0.75rem; margin: 0; padding: 0.6rem 0 0; list-style: none }
 
+/* A case's label needs about 12.5em, so a row goes from six cases to four, three and two. Two may
+   be as narrow as 9.5em each, which keeps them side by side on the smallest phone. */
 @media (max-width: 75em) {
   .gallery { grid-template-columns: repeat(4, minmax(0, 1fr)) }
 }
 
-/* Where the buttons go under the museum's name, the record keeps them clear of where “Unveil everything” was. */
-@media (max-width: 1099px) {
-  .record { display: flex; align-items: center; width: 100%; min-height: 3.25rem }
-}
-
 @media (max-width: 51.25em) {
   .gallery { grid-template-columns: repeat(3, minmax(0, 1fr)) }
-}
-
-@media (max-width: 600px) {
-  .museum { padding-inline: 0.6rem }
-  .eyebrow { font-size: 0.7rem; letter-spacing: 0.05em }
-  .decided h1 { padding-top: 0.3rem; font-size: 1.25rem }
 }
 
 @media (max-width: 37.5em) {
@@ -51,6 +42,19 @@ h1 { color: var(--cream); font-size: clamp(1.5rem, 4vw, 2.2rem); line-height: 1.
   .gallery { grid-template-columns: minmax(0, 1fr) }
 }
 
+/* Below about 1100px the buttons go under the museum's name, and the record then keeps them clear of
+   where “Unveil everything” was. museum_buttons.tests measures on both sides of that. */
+@media (max-width: 1099px) {
+  .record { display: flex; align-items: center; width: 100%; min-height: 3.25rem }
+}
+
+/* This makes text smaller, so it goes by the screen alone, where the cases go by the font size. */
+@media (max-width: 600px) {
+  .museum { padding-inline: 0.6rem }
+  .eyebrow { font-size: 0.7rem; letter-spacing: 0.05em }
+  .decided h1 { padding-top: 0.3rem; font-size: 1.25rem }
+}
+
 /* As the page follows the cases down, “Unveil everything” stays at the foot of a phone's screen. */
 @media (max-width: 600px) and (min-height: 481px) {
   :global(:root):has(.museum) { scroll-padding-bottom: 4rem }
@@ -59,6 +63,7 @@ h1 { color: var(--cream); font-size: clamp(1.5rem, 4vw, 2.2rem); line-height: 1.
   .unveil { position: fixed; bottom: 0.6rem; left: 50%; z-index: 1; translate: -50%; box-shadow: 0 2px 10px #000 }
 }
 
+/* On a phone on its side, the standings are one low row. */
 @media (max-height: 480px) and (min-width: 560px) {
   :global(:root):has(.museum) { scroll-padding-top: 5.5rem }
   :global(:root):has(.museum .decided) { scroll-padding-top: 7rem }

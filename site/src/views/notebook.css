@@ -22,18 +22,16 @@ h2 { font-size: 1.3rem }
 .legend li { display: flex; align-items: center; gap: 0.35rem; margin: 0 }
 .hint { color: var(--faded-ink); font-size: 0.8rem }
 
-/* This goes by the screen alone, so that a larger font size never makes the text smaller. */
+/* The next two queries agree at the usual font size. This one makes text smaller, so it goes by the
+   screen alone. */
 @media (max-width: 600px) {
   .notebook :global(td), .notebook :global(th) { font-size: 0.8rem }
 }
 
+/* This one makes room, so it follows the font size. In styles/large_text.css, the marks shrink again. */
 @media (max-width: 37.5em) {
   .notebook { padding-inline: 0.75rem }
   .mark { width: 0.625rem; height: 0.625rem }
-}
-
-@media (max-width: 21.2em) {
-  .mark { width: max(10px, 0.5rem); height: max(10px, 0.5rem) }
 }
 
 @media (forced-colors: active) {

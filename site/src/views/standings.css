@@ -27,6 +27,7 @@ li :global(.portrait) { grid-row: span 3; width: 3.4rem; border-radius: 50%; bac
 .enjoyed { background: var(--yellow) }
 .paid { background: #4fcabd }
 
+/* Four across, each needs about 250px for a portrait, a name and a total. */
 @media (max-width: 1000px) {
   .standings { grid-template-columns: repeat(2, minmax(0, 1fr)); gap: 0.35rem }
 }
@@ -38,12 +39,19 @@ li :global(.portrait) { grid-row: span 3; width: 3.4rem; border-radius: 50%; bac
   .parts { grid-column: 1 / -1; font-size: 0.7rem }
 }
 
-/* In each of those three layouts, large text can leave no room for a portrait beside a name and a total. */
-@media (max-width: 21.2em), (min-width: 601px) and (max-width: 30em), (min-width: 1001px) and (max-width: 58em) {
+/* Large text can leave no room for a portrait. Above 1000px, the four across need 14.5em each. */
+@media (min-width: 1001px) and (max-width: 58em) {
   li { grid-template-columns: minmax(0, 1fr) }
   li :global(.portrait) { display: none }
 }
 
+/* The two across need 15em each. A phone's are smaller, and are left to styles/large_text.css. */
+@media (min-width: 601px) and (max-width: 30em) {
+  li { grid-template-columns: minmax(0, 1fr) }
+  li :global(.portrait) { display: none }
+}
+
+/* A phone on its side gets one low row. museum.css allows for that height when it scrolls. */
 @media (max-height: 480px) and (min-width: 560px) {
   .standings { grid-template-columns: repeat(4, minmax(0, 1fr)) }
   li { grid-template-columns: minmax(0, 1fr); padding-block: 0.2rem }

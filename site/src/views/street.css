@@ -1,3 +1,4 @@
+/* With large text on a phone, styles/large_text.css puts the yards two by two. */
 .yard { position: relative; display: grid; grid-template: auto 1fr / minmax(0, 1fr) }
 .above { position: relative }
 
@@ -77,9 +78,4 @@ li :global(.thing) { display: block; width: 100%; height: auto }
   .nothing { padding-inline: 0.4rem; font-size: 0.7rem }
   ul { padding: 0 3px }
   li, .crowded li { width: 1.1rem }
-}
-
-/* With large text on a phone, the yards go two by two. */
-@media (max-width: 21.2em) {
-  .yard { grid-column: span 2 }
 }

@@ -15,6 +15,7 @@ i { width: 7px; height: 14px; border-radius: 3px; background: var(--rule) }
   .top-bar { max-width: 78rem; padding-block: 0.3rem }
 }
 
+/* The title, the calendar and the buttons no longer fit on one line. */
 @media (max-width: 1000px) {
   .top-bar { column-gap: 0.5rem }
   .progress { display: grid; gap: 0.2rem; order: 1; width: 100% }

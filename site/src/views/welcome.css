@@ -15,6 +15,7 @@ hgroup p { margin-top: 0.3rem; color: var(--faded-ink); font-size: 1.15rem }
 .friends { background: var(--cream); color: var(--ink) }
 .start > div { width: 100%; text-align: center }
 
+/* The rules and the lunch boxes no longer fit side by side. */
 @media (max-width: 760px) {
   .lesson { display: contents }
   .lesson > :global(.toy) { order: 1 }
