@@ -10,6 +10,11 @@ pub const year_buried = 1977
 pub const year_opened = year_buried + 50
 
 // The neighbors, in the order of their houses from left to right.
+//
+// `you` is the first seat, whoever is in it. Among friends that's just one of the people, and
+// needn't be the one at the screen. Saves spell it "you", so that spelling has to stay.
+//
+// A label is what a seat is called if nobody has typed a name for it. Show `Seating.name_of`.
 pub table Seat | label: Str {
   you          | "You"
   rosa         | "Rosa"

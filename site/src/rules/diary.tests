@@ -1,10 +1,13 @@
+import json
+
 import ./scores { total }
 import ./seating { seating_for }
 import ./things { Fate }
 
-// A save has only your moves, so a change to the things, the shuffle or the rivals rewrites games
-// that are under way. These sums were recorded from the game as people have it, and not worked out.
-// They mustn't change, since a saved game is finished under the rules that it began with.
+// A save has the deal's number, the seats and the people's moves, and the rest is replayed. So a
+// change to the things, the shuffle or the rivals rewrites games that are under way. These sums
+// were recorded from the game as people have it, and not worked out. They mustn't change, since a
+// saved game is finished under the rules that it began with.
 test "sixty saved games still end as they did" {
   set_time_limit(120s)
   var sums = List.filled(Seat.all.size, 0)
@@ -43,3 +46,5 @@ test "any moves at all can be replayed, and only those that count are written do
       + draft.choices.count(choice => choice is not none)
       + draft.game.digs.count(dig => dig is not none)
 }
+
+test "a save spells the first seat “you”" { expect json.encode(Move.dig(:you)) == `{"dig":"you"}` }

@@ -5,6 +5,7 @@ import ./game { Game }
 import ./notes { Note, note_on }
 import ./round_trip { Stop, round_trip }
 import ./scores { due_for, due_to, earnings, points }
+import ./seating { are_friends }
 import ./secrets { as_shown, is_sight_of, public_picks, sight_of }
 import ./sight { SeenPick, Sight, capsule_in }
 import ./things { Kind }
@@ -69,7 +70,7 @@ pub fn outlook_of(draft: Draft, holder: Seat?) -> Outlook {
 }
 
 fn viewer_of(draft: Draft, holder: Seat?) -> Seat? {
-  if draft.people == [:you] { return :you }
+  if not are_friends(draft.people) { return :you }
   if holder == draft.chooser() { holder } else { none }
 }
 

@@ -6,18 +6,26 @@ import ./calendar { Seat, seat_count }
 
 pub const longest_name = 12
 
-// Each seat's name from left to right, with none for the computer. A save with any others can't be
-// read.
-pub type Names = List<Text?> where are_friends(it) and fault_in(it) is none
+// Each seat's name from left to right, with none for the computer. The first seat is always a
+// person. A save with any other names can't be read.
+pub type Names = List<Text?>
+  where it.size == seat_count
+    and it[0] is not none
+    and are_friends(people_in(it))
+    and fault_in(it) is none
 
 pub type Seating = for_one | with_friends(Names)
 pub Seating is Json
 
 pub type NameFault = blank(Seat) | too_long(Seat) | taken(Seat)
 
-// The first seat is a person, and so is at least one other.
-fn are_friends(names: [Text?]) -> Bool {
-  names.size == seat_count and names[0] is not none and names[1..].any(name => name is not none)
+// A game is among friends unless the first seat is its only person. Nothing else decides that.
+pub fn are_friends(people: [Seat]) -> Bool { people != [:you] }
+
+pub fn people_in(names: [Text?]) -> List<Seat> {
+  require names.size == seat_count
+
+  Seat.all.filter(seat => names[Int(seat)] is not none)
 }
 
 // What's wrong with the leftmost name that can't be used, if there is one.
@@ -42,7 +50,7 @@ pub fn fault_in(names: [Text?]) -> NameFault? {
 pub fn seating_for(names: [Text?]) -> Seating fails NameFault {
   require names.size == seat_count and names[0] is not none
 
-  if not are_friends(names) { return :for_one }
+  if not are_friends(people_in(names)) { return :for_one }
   trimmed = names.map(name => name.map(typed => "{unicode.trim(typed)}"))
   if fault_in(trimmed) is some(fault) { fail fault }
   :with_friends(trimmed)
@@ -63,6 +71,12 @@ pub fn Seating.people(self) -> List<Seat> {
   }
 
   Seat.all.filter(seat => @is_person(seat))
+}
+
+pub fn Seating.has_friends(self) -> Bool {
+  claim result == (self != :for_one)
+
+  are_friends(@people())
 }
 
 pub fn Seating.name_of(self, seat: Seat) -> Text {

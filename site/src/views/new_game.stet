@@ -4,7 +4,7 @@ import widgets/dialog
 import ../art/people { Portrait }
 import ../rules/calendar { Seat }
 import ../rules/deal { DealNumber }
-import ../rules/seating { NameFault, Seating, longest_name, seating_for }
+import ../rules/seating { NameFault, Seating, are_friends, longest_name, people_in, seating_for }
 import ../session
 
 type Player = computer | person
@@ -17,7 +17,7 @@ fn place_in(seating: Seating, seat: Seat, seats_a_friend: Bool) -> Place {
   Place {
     seat,
     player: if is_person { :person } else { :computer },
-    name: if seat == :you and seating == :for_one { "Sam" } else { seating.name_of(seat) },
+    name: if seat == :you and not seating.has_friends() { "Sam" } else { seating.name_of(seat) },
   }
 }
 
@@ -27,7 +27,8 @@ pub view NewGame(seats_a_friend: Bool, on.close) {
   var is_refused = false
   var places = Seat.all.map(seat => place_in(session.seating, seat, seats_a_friend))
   var name_fault: NameFault? = none
-  live has_friends = @places.count(place => place.player == :person) > 1
+  live names = @places.map(place => if place.player == :person { some(place.name) } else { none })
+  live has_friends = are_friends(people_in(@names))
 
   // Whether anything but Enter has been pressed since the dialog opened.
   var is_touched = false
@@ -44,8 +45,7 @@ pub view NewGame(seats_a_friend: Bool, on.close) {
   fn start() {
     @is_refused = false
     @name_fault = none
-    names = @places.map(place => if place.player == :person { some(place.name) } else { none })
-    seating = seating_for(names) catch fault {
+    seating = seating_for(@names) catch fault {
       @name_fault = fault
       return
     }

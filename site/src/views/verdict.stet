@@ -5,7 +5,10 @@ import ../rules/calendar { Seat }
 import ../rules/seating { Seating }
 
 pub fn verdict(seats: [Seat], seating: Seating) -> Text {
-  if seats == [:you] and seating == :for_one { return "You knew what was worth keeping. You win!" }
+  if seats == [:you] and not seating.has_friends() {
+    return "You knew what was worth keeping. You win!"
+  }
+
   names = seats.map(seat => seating.name_of(seat))
   if names is [winner] {
     verb = if unicode.name_key(winner) == "you" { "win" } else { "wins" }
