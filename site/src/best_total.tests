@@ -124,17 +124,17 @@ test "a friend's game given up after the first choice has been played, and is a 
   tab.type(first_name, "")
   tab.type("Otis’s seat", "Computer")
   tab.click("Deal")
-  expect tab.texts(css(".replay-note")) == [replay_note] and names_in_pack(tab).size == 5
+  expect tab.texts(css(".uncounted-note")) == [replay_note] and names_in_pack(tab).size == 5
   expect tab.texts(css(".yard .name")) == ["You", "Rosa", "Otis", "Mei"]
 }
 
 test "a game with friends doesn't count, and each way out of its museum keeps its seats" {
   set_time_limit(120s)
   tab = open_save(Save { diary: friends(["Sam", none, "Al", none]).after(20), best_total: 1000 })
-  expect tab.texts(css(".replay-note")) == [friends_note]
+  expect tab.texts(css(".uncounted-note")) == [friends_note]
   see_the_end(tab)
   expect totals(tab) == pair_totals
-  expect tab.texts(css(".record, .replay-note"))
+  expect tab.texts(css(".record, .uncounted-note"))
     == ["Deal 7 · your best total is 1,000", friends_note]
 
   button = each("Replay this deal", "Play again", "New game")
@@ -145,7 +145,7 @@ test "a game with friends doesn't count, and each way out of its museum keeps it
   }
 
   lift(tab, "Sam")
-  expect tab.texts(css(".replay-note")) == [friends_note]
+  expect tab.texts(css(".uncounted-note")) == [friends_note]
   expect (stored(tab).diary?.deal == 7) == (button == "Replay this deal")
   choose(tab, :enjoyed, :keyboard)
   lift(tab, "Al")

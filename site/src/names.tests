@@ -22,7 +22,7 @@ test "a name shows as it was typed, wherever its seat is named" {
 fn expect_to_fit(tab: BrowserTab, boxes: Str, figures: Str) {
   for width in [340, 390, 600, 601, 1001, 1280] {
     tab.resize(width, 800)
-    expect not tab.overflows_horizontally(css("html, dialog, h1, h2, .replay-note, {boxes}"))
+    expect not tab.overflows_horizontally(css("html, dialog, h1, h2, .uncounted-note, {boxes}"))
     frames = tab.bounding_boxes(css(boxes))
     for i, figure in tab.bounding_boxes(css(figures)) {
       expect frames[i].x <= figure.x and figure.x + figure.width <= frames[i].x + frames[i].width

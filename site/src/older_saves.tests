@@ -12,7 +12,7 @@ test "a save from before there were seats is a game for one" {
   set_time_limit(120s)
   text = `{"diary":{"deal":7,"moves":?,"is_replay":false},"is_museum_open":false,"best_total":0,"played_deals":[7],"is_game_lost":false}`
   tab = open_text(text.replace("?", json.encode(deal_7.after(13).moves)))
-  expect tab.count(css(".cover, .chooser, .replay-note")) == 0
+  expect tab.count(css(".cover, .chooser, .uncounted-note")) == 0
   expect tab.texts(css(".yard .name")) == ["You", "Rosa", "Otis", "Mei"]
   play(tab, 14, 20)
   expect_ending(tab, "1,797", "1,797")

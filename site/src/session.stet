@@ -31,7 +31,7 @@ live draft = @diary.replay()
 pub live deal_number = @diary.deal
 pub live seating = @diary.seating
 pub live has_friends = @seating.has_friends()
-pub live is_replay = @diary.is_replay
+pub live why_uncounted = @diary.why_uncounted()
 pub live is_under_way = @draft.has_begun() and not @is_museum_open
 pub live is_museum_open = @saved.value.is_in_museum()
 

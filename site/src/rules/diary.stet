@@ -22,6 +22,16 @@ pub data Diary {
 
 pub Diary is Json
 
+// Why a game doesn't count toward the best total. A replay with friends is given the first reason.
+pub type Uncounted = with_friends | replay
+
+pub fn Diary.why_uncounted(self) -> Uncounted? {
+  if @seating.has_friends() { return :with_friends }
+  if @is_replay { :replay } else { none }
+}
+
+pub fn Diary.counts_toward_best(self) -> Bool { @why_uncounted() is none }
+
 // A move that the rules refuse has no effect.
 pub fn Diary.replay(self) -> Draft {
   claim never panics

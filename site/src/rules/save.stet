@@ -99,10 +99,7 @@ pub fn Saved.carry_out(edit self, request: Request, on_screen: Diary?) -> Bool {
   // A lost game is reported until a new one begins.
   claim @is_game_lost == (old @is_game_lost and not (result and request is :start(_, _)))
 
-  if request is :open_museum(total)
-      and on_screen is some(finished)
-      and not finished.is_replay
-      and finished.seating == :for_one {
+  if request is :open_museum(total) and on_screen is some(game) and game.counts_toward_best() {
     @best_total = max(@best_total, total)
   }
 

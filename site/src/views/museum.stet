@@ -7,8 +7,8 @@ import ../rules/scores { winners }
 import ../session
 import ./appraisal { Appraisal }
 import ./display_case { DisplayCase }
-import ./replay_note { ReplayNote }
 import ./standings { Standings }
+import ./uncounted_note { UncountedNote }
 import ./verdict { verdict }
 
 pub view Museum(game: Game, on.new_game) {
@@ -38,7 +38,7 @@ pub view Museum(game: Game, on.new_game) {
         }
       </div>
     </header>
-    if @is_final { <ReplayNote/> }
+    if @is_final { <UncountedNote/> }
     <div class="scoreboard" class.decided={@is_final}>
       <h1 aria-live="polite">
         if @is_final { {verdict(winners(game), session.seating)} } else { "The capsules are open…" }

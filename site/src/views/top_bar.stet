@@ -1,12 +1,12 @@
 // The title, how far the year has got, and the buttons that are always at hand.
 import ../rules/calendar { Season, pack_size, season_of, turn_count, year_buried }
 import ../session
-import ./replay_note { ReplayNote }
+import ./uncounted_note { UncountedNote }
 
 pub view TopBar(children: view()) {
   <header class="top-bar">
     <h1>"Worth Keeping for Later"</h1>
-    <div class="progress"><Calendar/><ReplayNote/></div>
+    <div class="progress"><Calendar/><UncountedNote/></div>
     <nav>children()</nav>
   </header>
 }
