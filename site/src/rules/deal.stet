@@ -7,6 +7,16 @@ import ./things { Kind, all_things }
 // The same number always gives the same packs and crazes.
 pub type DealNumber = Int where 1 <= it <= 99_999
 
+pub type NotADealNumber {}
+
+// Gives none if nothing was typed, which asks for a deal at random.
+pub fn read_deal_number(typed: Str) -> DealNumber? fails NotADealNumber {
+  if typed.is_blank() { return none }
+  number = typed.trim().to_int() else fail NotADealNumber {}
+  deal = DealNumber.of(number) else fail NotADealNumber {}
+  deal
+}
+
 pub type Deal { pub readonly packs: List<List<Kind>>, pub readonly crazes: List<Kind> }
   claim @packs.size == pack_count and every pack in @packs { pack.size == pack_size }
   claim every kind: Kind { copies_in(@packs, kind) == kind.copies }

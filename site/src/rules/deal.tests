@@ -21,3 +21,10 @@ test "no kind favors a place in the deal, or a season's craze" {
 fn surprise(found: Int, expected: F64) -> F64 {
   (F64(found) - expected) * (F64(found) - expected) / expected
 }
+
+test "a typed number is a deal's from 1 to 99999, and a blank asks for none" {
+  expect read_deal_number(each("1", " 1 ", "+1", "001")) == 1
+  expect read_deal_number("99999") == 99_999
+  expect read_deal_number(each("", "  ")) is none
+  expect read_deal_number(each("0", "-7", "100000", "7.0", "1 2", "seven")) fails NotADealNumber {}
+}
