@@ -78,7 +78,7 @@ const textSize = selector => parseFloat(getComputedStyle(all(selector)[0]).fontS
 // The length of each of the chart's bars, and how far along them the dashed line is, whichever way
 // they run. A price or a count is a stray unless it's in line with its own bar.
 function readChart() {
-  const boxes = selector => all(`.ladder ${selector}`).map(element => element.getBoundingClientRect())
+  const boxes = selector => all(`.price-chart ${selector}`).map(element => element.getBoundingClientRect())
   const bars = boxes(".bar"), [line] = boxes(".joy-line")
   const isUpright = line.width > line.height
   const isInLine = (label, bar) => isUpright

@@ -12,14 +12,14 @@ def check_deal_7(tab):
     tab.click("#card-0")
     for font_size, width in itertools.product([16, 20, 24], [340, 390, 701, 768, 1280, 1366]):
         tab.set_screen(width, font_size)
-        tab.expect("the prices", tab.texts(".ladder .price"), "$450 $200 $116 $75 $50 $33 $21 $12 $5 $0".split())
-        tab.expect_in_sight(".ladder")
+        tab.expect("the prices", tab.texts(".price-chart .price"), "$450 $200 $116 $75 $50 $33 $21 $12 $5 $0".split())
+        tab.expect_in_sight(".price-chart")
 
 
 def check_chart(tab, kind, font_size):
     """Each price is by its own bar, and the bars and the dashed line are to one scale."""
     chart = tab.run("readChart")
-    prices = [int(price[1:]) for price in tab.texts(".ladder .price")]
+    prices = [int(price[1:]) for price in tab.texts(".price-chart .price")]
     joy = int(tab.texts(".enjoy strong")[0])
     scale = chart["bars"][0] / prices[0]
     is_to_scale = [abs(length - value * scale) <= 2 for length, value in zip(chart["bars"] + [chart["line"]], prices + [joy])]

@@ -20,14 +20,14 @@ def check_deal_7(tab):
         tab.expect("the soda's marks", tab.run("readMarks", picture, "#marks-soda"), marks)
         tab.expect("the thing that's picked up", tab.texts("[aria-pressed=true] strong"), ["Snapshot"])
         tab.expect("its faint words", tab.run("faintWords", picture, "[aria-pressed=true]"), [])
-        bars = tab.run("inkIn", picture, ".ladder li:not(.ruled-out) .bar")
+        bars = tab.run("inkIn", picture, ".price-chart li:not(.ruled-out) .bar")
         tab.expect("its solid bars", [ink > 0.7 for ink in bars], [True] * 4)
 
     # The snapshot's only ruled-out price is $0, which has no bar. The soda has two with tall ones.
     tab.play([13])
     tab.click("#card-0")
     for picture in picture_in_each_theme(tab):
-        bars = tab.run("inkIn", picture, ".ladder li:nth-child(-n + 4) .bar")
+        bars = tab.run("inkIn", picture, ".price-chart li:nth-child(-n + 4) .bar")
         looks = ["solid" if ink > 0.7 else "hollow" if 0 < ink < 0.4 else "neither" for ink in bars]
         tab.expect("the soda's bars", looks, ["hollow", "hollow", "solid", "solid"])
 

@@ -21,7 +21,7 @@ with open_tab() as tab:
     tab.start(7)
     for picks in [range(1, 2), range(2, 15), range(15, 21)]:
         tab.play(picks)
-        check_on_any_screen(tab, rng, ".top-bar, .table")
+        check_on_any_screen(tab, rng, ".top-bar, .play-area")
     tab.see_the_museum()
     check_on_any_screen(tab, rng, "header, .scoreboard, .gallery")
 

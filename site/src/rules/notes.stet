@@ -3,7 +3,7 @@ import ./calendar { Seat }
 import ./deal { copies_in }
 import ./game { Game, goes_on_from, nothing_is_left_over }
 import ./pools { are_true, no_room_for, pools_of, secret_copies }
-import ./price { price }
+import ./price { price_with }
 import ./scores { earnings }
 import ./secrets { is_real, is_sight_of, sight_of }
 import ./sight { Sight }
@@ -102,9 +102,6 @@ pub fn Note.highest_price(self) -> Int {
 
   price_with(@kind, @fewest_survivors())
 }
-
-// Whatever isn't buried is enjoyed by the end of the year, so one count settles the price.
-pub fn price_with(kind: Kind, survivors: Int) -> Int { price(kind.copies - survivors, survivors) }
 
 // The most that burying another copy could fetch, or none if there's no copy left to bury.
 pub fn Note.best_price(self) -> Int? {

@@ -4,7 +4,7 @@ import ./deal { copies_in }
 import ./game { Game, Pick, is_left_of, is_true_record, source_of }
 import ./secrets { as_shown, is_real, is_secret, is_sight_of }
 import ./sight { SeenPick, Sight }
-import ./things { Kind }
+import ./things { Kind, copies_of }
 
 part proofs/pools
 
@@ -83,8 +83,6 @@ pub spec fn secret_copies(kind: Kind, game: Game, viewer: Seat) -> Int {
 pub spec fn no_room_for(kind: Kind, pool: Pool) -> Int {
   max(0, copies_of(kind, pool.things) - (pool.things.size - pool.buried))
 }
-
-pub spec fn copies_of(kind: Kind, things: [Kind]) -> Int { things.count(thing => thing == kind) }
 
 // A pool for each pack that this neighbor has held and passed on, by the pack's number.
 fn passed_pools(sight: Sight) -> Map<Int, Pool> {

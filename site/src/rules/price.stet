@@ -1,5 +1,5 @@
 // The formula that prices a buried thing.
-import ./things { most_copies }
+import ./things { Kind, most_copies }
 
 // Each time a thing is enjoyed, its kind gains this many dollars: one for each year underground.
 pub const dollars_per_memory = 50
@@ -12,6 +12,9 @@ pub fn price(enjoyed: Int, buried: Int) -> Int {
 
   dollars_per_memory * enjoyed / buried
 }
+
+// Whatever isn't buried is enjoyed by the end of the year, so one count settles the price.
+pub fn price_with(kind: Kind, survivors: Int) -> Int { price(kind.copies - survivors, survivors) }
 
 // Rounding could hide a difference, so these two hold just for the counts that a game can have.
 pub proof fn more_enjoyed_is_worth_more(enjoyed: Int, buried: Int) {

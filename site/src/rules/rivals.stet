@@ -3,11 +3,11 @@ import random
 
 import ./calendar { Seat }
 import ./game { Choice }
-import ./notes { price_with }
-import ./pools { Pool, copies_of, pools_of }
+import ./pools { Pool, pools_of }
+import ./price { price_with }
 import ./secrets { is_real, no_pack_has_more_than_five }
 import ./sight { Sight }
-import ./things { Kind, joy_of }
+import ./things { Kind, copies_of, joy_of }
 
 // A rival's guess at the chance that a thing which is still in a pack will end up buried.
 const usual_burial_chance = 0.2

@@ -2,10 +2,9 @@
 // Sight, so it tells a neighbor nothing that they couldn't work out for themselves.
 import ./calendar { Seat, pack_held, pack_size, season_of, seat_count }
 import ./game { Game, Pick, is_left_of, is_true_record, source_of }
-import ./pools { copies_of }
 import ./secrets { as_shown, is_real, is_secret, is_sight_of }
 import ./sight { SeenPick, Sight }
-import ./things { Fate, Kind }
+import ./things { Fate, Kind, copies_of }
 
 part proofs/round_trip
 

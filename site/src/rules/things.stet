@@ -37,6 +37,8 @@ pub fn joy_of(kind: Kind, craze: Kind) -> Int {
   kind.joy + if kind == craze { craze_bonus } else { 0 }
 }
 
+pub spec fn copies_of(kind: Kind, things: [Kind]) -> Int { things.count(thing => thing == kind) }
+
 // Every copy of every kind, in the table's order.
 pub fn all_things() -> List<Kind> {
   claim result.size == 80

@@ -37,9 +37,9 @@
 .enjoy { background: var(--yellow); color: var(--ink) }
 .bury { background: var(--teal); color: #fff }
 
-.ladder { --bar-room: 4.8rem; --foot: 1.3rem; display: grid; align-content: space-between; margin: 0 }
+.price-chart { --bar-room: 4.8rem; --foot: 1.3rem; display: grid; align-content: space-between; margin: 0 }
 figcaption { color: var(--faded-ink); font-size: 0.85rem; text-align: center }
-.chart { position: relative }
+.plot { position: relative }
 ol { display: flex; align-items: end; gap: 3px; height: calc(var(--bar-room) + var(--foot) + 1.2rem); margin: 0; padding: 0 }
 li { flex: 1; display: grid; margin: 0; text-align: center }
 .price { z-index: 1; justify-self: center; background: var(--paper); font-size: 0.8rem; font-weight: 700; line-height: 1.2 }
@@ -63,7 +63,7 @@ li { flex: 1; display: grid; margin: 0; text-align: center }
 @media (max-height: 740px) {
   .decision { min-height: 7.6rem }
   .choice { padding-block: 0.2rem }
-  .ladder { --bar-room: 3.4rem }
+  .price-chart { --bar-room: 3.4rem }
 }
 
 /* This is about where the chart goes below the buttons. It makes text smaller, so it's in pixels. */
@@ -75,12 +75,12 @@ li { flex: 1; display: grid; margin: 0; text-align: center }
    the usual font size, this is the play area of a screen that's 700px wide. */
 @container play-area (max-width: 41.25rem) {
   .decision { grid-template-columns: 1fr 1fr; gap: 0.75rem 0.5rem; min-height: 5rem }
-  .ladder { grid-column: 1 / -1; grid-row: 2 }
+  .price-chart { grid-column: 1 / -1; grid-row: 2 }
 }
 
 /* Where ten prices of 1.75rem don't fit side by side, the bars lie down, with a line for each. */
 @container play-area (max-width: 17.5rem) {
-  .ladder { --foot: 1.6rem; --bar-room: calc(100cqw - var(--foot) - 2.6rem) }
+  .price-chart { --foot: 1.6rem; --bar-room: calc(100cqw - var(--foot) - 2.6rem) }
   ol { display: grid; height: auto; padding-top: 1.4rem }
   li { display: flex; align-items: center }
   .survivors { order: -1; width: var(--foot); height: auto; border-width: 0 2px 0 0 }

@@ -2,8 +2,9 @@
 import icons { Icon }
 
 import ../rules/calendar { year_opened }
-import ../rules/notes { Note, price_with }
+import ../rules/notes { Note }
 import ../rules/outlook { Desk }
+import ../rules/price { price_with }
 import ../rules/things { Fate, joy_of }
 import ../session
 
@@ -18,7 +19,7 @@ pub view Decision(desk: Desk) {
         <strong>"+{joy}"</strong>
         <small>"points, and everyone sees"</small>
       </button>
-      <PriceLadder note={note} joy={joy}/>
+      <PriceChart note={note} joy={joy}/>
       <button class="plain choice bury" aria-keyshortcuts="B" on.click={decide(:buried)}>
         <kbd aria-hidden="true">"B"</kbd>
         <span class="verb"><Icon name={icons.shovel}/>"Bury it"</span>
@@ -48,15 +49,15 @@ fn price_range(note: Note) -> Text {
 }
 
 // A bar for each number of survivors. Those that your notes rule out are faded.
-view PriceLadder(note: Note, joy: Int) {
+view PriceChart(note: Note, joy: Int) {
   live kind = note.kind
   live tallest = max(price_with(@kind, 1), joy)
 
-  <figure class="ladder">
+  <figure class="price-chart">
     <figcaption>
       "Price each, by how many of the {@kind.copies} {@kind.plural} get buried"
     </figcaption>
-    <div class="chart">
+    <div class="plot">
       <ol>
         for survivors in 1..=@kind.copies {
           price = price_with(@kind, survivors)

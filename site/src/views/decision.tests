@@ -10,12 +10,12 @@ test "picking a thing up shows both of its futures" {
   tab = open_game(deal_7.after(0))
   tab.click(css("#card-4"))
   expect tab.texts(css(".choice strong")) == ["+130", "$0 to $350"]
-  expect tab.texts(css(".ladder .price"))
+  expect tab.texts(css(".price-chart .price"))
     == ["$350", "$150", "$83", "$50", "$30", "$16", "$7", "$0"]
   tab.click(css("#card-0"))
   expect tab.texts(css(".choice strong")) == ["+120", "$0 to $200"]
   expect tab.attribute(css(".joy-line"), "style")?.contains("0.6") == true
-  expect tab.attribute(css(".ladder li:nth-child(2) .bar"), "style")?.contains("0.375") == true
+  expect tab.attribute(css(".price-chart li:nth-child(2) .bar"), "style")?.contains("0.375") == true
 }
 
 test "the prices that your notes rule out are left out" {
@@ -23,7 +23,7 @@ test "the prices that your notes rule out are left out" {
   tab = open_game(deal_7.after(13))
   tab.click(css("#card-0"))
   expect tab.texts(css(".bury strong")) == ["$37 to $66"]
-  expect tab.texts(css(".ladder li:not(.ruled-out) .survivors")) == ["3", "4"]
+  expect tab.texts(css(".price-chart li:not(.ruled-out) .survivors")) == ["3", "4"]
   expect tab.has_text(css(".bury"), "You have 1 already")
 }
 

@@ -31,7 +31,7 @@ h3 { font-size: 1.1rem }
 .caption { color: #5f4d3e; font-family: Georgia, "Liberation Serif", serif; font-size: 0.85rem; font-style: italic; line-height: 1.2 }
 .sum { font-size: 0.72rem }
 
-.deal { display: flex; justify-content: space-between; align-items: center; gap: 0.3rem }
+.sale { display: flex; justify-content: space-between; align-items: center; gap: 0.3rem }
 .price { font-family: var(--font-heading); font-size: 1.75rem; line-height: 1.2 }
 .lost .price { font-size: 1.15rem }
 .lenders { display: flex; flex-wrap: wrap; justify-content: end; gap: 2px; margin: 0; padding: 0; list-style: none }

@@ -43,7 +43,7 @@ view Label(exhibit: Exhibit) {
       if exhibit.lenders.size == 1 { <span class="ribbon">"Sole survivor"</span> }
       <p class="caption">{caption(exhibit.kind)}</p>
       <p class="sum"><Formula enjoyed={exhibit.enjoyed} buried={exhibit.lenders.size}/></p>
-      <div class="deal">
+      <div class="sale">
         <strong class="price">"${price}"</strong>
         <ul class="lenders" aria-label="Buried by">
           for i, seat in exhibit.lenders key i {
@@ -56,7 +56,7 @@ view Label(exhibit: Exhibit) {
       </div>
     } else {
       <p class="caption">"All {exhibit.enjoyed} were loved to bits. Nobody thought to keep one."</p>
-      <div class="deal"><strong class="price">"None survive"</strong></div>
+      <div class="sale"><strong class="price">"None survive"</strong></div>
     }
   </div>
 }

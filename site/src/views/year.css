@@ -8,7 +8,7 @@
   padding: 0 1.25rem 1rem;
 }
 
-.table { container: play-area / inline-size; display: grid; grid-template-columns: minmax(0, 1fr); gap: 0.9rem }
+.play-area { container: play-area / inline-size; display: grid; grid-template-columns: minmax(0, 1fr); gap: 0.9rem }
 
 .year.over { grid-template-columns: minmax(0, 1fr); max-width: 68rem; padding-top: 1rem }
 .year.covered { grid-template-columns: minmax(0, 1fr); max-width: 56rem }

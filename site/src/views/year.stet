@@ -13,7 +13,7 @@ pub view Year() {
     class.over={session.outlook.is_over}
     class.covered={session.outlook.cover is not none}
   >
-    <div class="table">
+    <div class="play-area">
       <Street/>
       if session.outlook.is_over {
         <YearEnd/>
