@@ -3,7 +3,9 @@ import test_tabs { BrowserTab, css, open_tab }
 
 import ./test_helpers/games { deal_7 }
 import ./test_helpers/saves { open_game }
-import ./test_helpers/steps { names_in_pack, play, totals, wait_fifty_years, wait_for_every_case }
+import ./test_helpers/steps {
+  names_in_pack, play, start_deal, totals, wait_fifty_years, wait_for_every_case,
+}
 
 with test_tabs
 
@@ -13,12 +15,18 @@ test "a new visitor is dealt a pack of five" {
   expect names_in_pack(tab).size == 5
 }
 
+// This is the example in README.md.
 test "a whole game can be played, from the first pack to the museum and on to the next game" {
   set_time_limit(120s)
-  tab = open_game(deal_7.after(0))
+  tab = open_tab("/")
+  start_deal(tab, 7)
+  expect tab.texts(css("#card-0 :is(strong, .joy)")) == ["Tin robot", "+120"]
   play(tab, 1, 20)
   wait_fifty_years(tab)
   wait_for_every_case()
+  expect tab.texts(css(".case:has([data-kind=ticket_stub]) :is(.sum, .price)"))
+    == ["$50 × 7 enjoyed ÷ 3 buried", "$116"]
+  expect tab.texts(css(".seat-you .parts")) == ["1,140 enjoyed + $657 buried"]
   expect totals(tab) == ["1,797", "2,360", "2,581", "2,780"]
   tab.click("Play again")
   expect tab.texts(css(".date")) == ["Spring 1977 · pick 1 of 20"]
