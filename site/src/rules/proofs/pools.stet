@@ -208,6 +208,8 @@ proof fn the_passed_pools_add_up(by_pack: Map<Int, Pool>, kind: Kind, sight: Sig
   )
   prove taken_in_secret <= secrets
   prove copies_left <= in_packs
+  prove game.packs.sum(pack => pack.size - copies_of(kind, pack))
+    == game.packs.sum(pack => pack.size) - copies_in(game.packs, kind)
   prove others_left <= all_in_packs - in_packs
   prove copies <= taken_in_secret + copies_left
   prove surely <= taken_in_secret
